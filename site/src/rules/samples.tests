@@ -1,0 +1,47 @@
+// A small house for the rules' tests, with figures that are easy to work out by hand.
+import ./appliance { Appliance }
+import ./equipment { Inverter }
+import ./schedule { all_day, between, during }
+
+pub const ideal_inverter = Inverter {
+  running_limit: 2000,
+  surge_limit: 3500,
+  standby: 0,
+  loss_percent: 0,
+}
+
+// It uses 50 Wh in every hour.
+pub const fridge = Appliance {
+  id: 1,
+  name: "Fridge",
+  watts: 150,
+  starting_watts: 1200,
+  minutes: 20,
+  schedule: all_day,
+  status: :essential,
+}
+
+// It uses 250 Wh at 7 AM, and again at 6 PM.
+pub const pump = Appliance {
+  id: 2,
+  name: "Pump",
+  watts: 1000,
+  starting_watts: 3000,
+  minutes: 15,
+  schedule: during([7, 18]),
+}
+
+// It uses 100 Wh at 7 AM.
+pub const kettle = Appliance {
+  id: 3,
+  name: "Kettle",
+  watts: 1500,
+  minutes: 4,
+  schedule: during([7]),
+}
+
+// It uses 500 Wh in each of four hours.
+pub const heater = Appliance { id: 4, name: "Heater", watts: 500, schedule: between(18, 22) }
+
+// It uses 10 Wh in each of two hours.
+pub const lamp = Appliance { id: 5, name: "Lamp", watts: 10, schedule: between(20, 22) }
