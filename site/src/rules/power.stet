@@ -1,0 +1,98 @@
+// Whether the inverter can carry everything that's on at once. Nothing here is told how much
+// energy is left, so a full battery can't hide an overload.
+import ./appliance { Appliance }
+import ./equipment { Inverter }
+import ./schedule { Hour, Schedule }
+
+// Motors usually start at different moments, but they all start together when power comes back.
+pub type MotorStarts = one_at_a_time | together
+
+// The worst moments of an hour, in watts. Appliances that share an hour may all run at once.
+pub data Draw { running: Int, starting: Int }
+
+pub type Limit = running | surge
+
+pub fn draw_at(appliances: [Appliance], hour: Hour, starts: MotorStarts) -> Draw {
+  running = appliances.sum(it => it.watts_at(hour))
+  surge = match starts {
+    :one_at_a_time => appliances.map(it => it.surge_at(hour)).max() else 0
+    :together => appliances.sum(it => it.surge_at(hour))
+  }
+
+  Draw { running, starting: running + surge }
+}
+
+// Which of the inverter's limits is broken in this hour, if either is.
+pub fn broken_limit(
+  appliances: [Appliance],
+  hour: Hour,
+  inverter: Inverter,
+  starts: MotorStarts,
+) -> Limit? {
+  spec running = appliances.sum(it => it.watts_at(hour))
+  spec room = inverter.surge_limit - running
+  spec can_start = match starts {
+    :one_at_a_time => room >= 0 and appliances.all(it => it.surge_at(hour) <= room)
+    :together => appliances.sum(it => it.surge_at(hour)) <= room
+  }
+
+  claim (result is none) == (running <= inverter.running_limit and can_start)
+  claim (result is some(:running)) == (running > inverter.running_limit)
+
+  draw = draw_at(appliances, hour, starts)
+  if draw.running > inverter.running_limit { return :running }
+  if draw.starting > inverter.surge_limit { return :surge }
+  none
+}
+
+// The harm to rule out is a pump that trips the inverter, by starting while something else runs,
+// in an hour that was called safe. This goes by the figures as they were entered.
+pub proof fn no_pair_trips_unflagged(
+  appliances: [Appliance],
+  hour: Hour,
+  inverter: Inverter,
+  starts: MotorStarts,
+  first: Size,
+  second: Size,
+) {
+  require first < appliances.size and second < appliances.size and first != second
+  require broken_limit(appliances, hour, inverter, starts) is none
+
+  spec motor = appliances[first]
+  spec other = appliances[second]
+
+  require motor.status != :off and motor.schedule.is_on[hour]
+  require other.status != :off and other.schedule.is_on[hour]
+
+  claim motor.watts + other.watts <= inverter.running_limit
+  claim (motor.starting_watts else 0) + other.watts <= inverter.surge_limit
+}
+
+// A combination of appliances that's too much, and all the hours in which it's on.
+pub data Overload { hours: Schedule, limit: Limit, draw: Draw, appliances: List<Appliance> }
+
+pub fn overloads(
+  appliances: [Appliance],
+  inverter: Inverter,
+  starts: MotorStarts,
+) -> List<Overload> {
+  claim every hour in 0..24 {
+    result.any(it => it.hours.has(hour))
+      == (broken_limit(appliances, hour, inverter, starts) is not none)
+  }
+
+  var found = List<Overload>()
+  for hour in 0..24 {
+    limit = broken_limit(appliances, hour, inverter, starts) else continue
+    running = appliances.filter(it => it.runs_at(hour))
+    position = found.find_where(it => it.appliances == running) else found.size
+    if position == found.size {
+      draw = draw_at(appliances, hour, starts)
+      found.push(Overload { hours: Schedule {}, limit, draw, appliances: running })
+    }
+
+    found[position].hours.is_on[hour] = true
+  }
+
+  found
+}
