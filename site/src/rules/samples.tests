@@ -1,6 +1,8 @@
 // A small house for the rules' tests, with figures that are easy to work out by hand.
 import ./appliance { Appliance }
-import ./equipment { Inverter }
+import ./equipment { Equipment, Inverter }
+import ./outage { Outage, Sky }
+import ./plan { Supply }
 import ./schedule { all_day, between, during }
 
 pub const ideal_inverter = Inverter {
@@ -45,3 +47,17 @@ pub const heater = Appliance { id: 4, name: "Heater", watts: 500, schedule: betw
 
 // It uses 10 Wh in each of two hours.
 pub const lamp = Appliance { id: 5, name: "Lamp", watts: 10, schedule: between(20, 22) }
+
+// A full battery with a tenth in reserve, for a clear winter's day that begins on Friday at 6 PM.
+pub fn one_day(capacity: Int, panels: Int = 0) -> Supply {
+  Supply {
+    equipment: Equipment {
+      panels,
+      capacity,
+      reserve_percent: 10,
+      charge_percent: 100,
+      inverter: ideal_inverter,
+    },
+    outage: Outage { weekday: :friday, start: 18, days: 1, season: :winter, skies: [Sky.sunny; 8] },
+  }
+}

@@ -1,0 +1,114 @@
+// Follows the battery through the outage, an hour at a time.
+import ./appliance { Appliance }
+import ./battery { Battery }
+import ./equipment { Inverter }
+import ./plan { Supply }
+import ./schedule { Hour }
+
+type Energy = Int where it >= 0
+
+// Where one hour's watt-hours came from and went, and what the battery holds at the end of it.
+// `spilled` is sun that a full battery had no room for, and `unmet` is demand that went without.
+pub data Flow {
+  solar: Int,
+  demand: Int,
+  charged: Energy,
+  supplied: Energy,
+  spilled: Energy,
+  unmet: Energy,
+  stored: Int,
+}
+
+pub data Forecast { start: Battery, hours: List<Flow> }
+
+// What the appliances and the inverter need in this hour of the day.
+fn demand_at(appliances: [Appliance], hour: Hour, inverter: Inverter) -> Int {
+  load = appliances.sum(it => it.energy_at(hour))
+  load + inverter.overhead(load)
+}
+
+// The sun serves the house first. The battery takes what's over, or makes up what's short.
+fn pass_hour(edit battery: Battery, solar: Int, demand: Int) -> Flow {
+  (over, short) = (max(0, solar - demand), max(0, demand - solar))
+  charged = battery.charge(over)
+  supplied = battery.supply(short)
+  Flow {
+    solar,
+    demand,
+    charged,
+    supplied,
+    spilled: over - charged,
+    unmet: short - supplied,
+    stored: battery.stored,
+  }
+}
+
+pub fn Forecast.new(supply: Supply, appliances: [Appliance]) -> Forecast {
+  spec capacity = supply.equipment.capacity
+  spec reserve_percent = supply.equipment.reserve_percent
+  claim result.start == supply.equipment.battery()
+  claim result.hours.size == supply.outage.days * 24
+
+  // The battery never holds more than its capacity, or supplies energy from below its reserve.
+  claim every flow in result.hours { 0 <= flow.stored <= capacity }
+  claim every flow in result.hours {
+    flow.supplied == 0 or flow.stored * 100 >= capacity * reserve_percent
+  }
+
+  // The house never goes without while the battery has energy to spare.
+  claim every flow in result.hours { flow.unmet == 0 or flow.stored <= result.start.reserve }
+
+  // No energy appears or vanishes, within an hour or between one and the next.
+  claim every flow in result.hours {
+    flow.solar + flow.supplied == (flow.demand - flow.unmet) + flow.charged + flow.spilled
+  }
+
+  claim every at, flow in result.hours {
+    flow.stored == result.stored_before(at) + flow.charged - flow.supplied
+  }
+
+  (equipment, outage) = (supply.equipment, supply.outage)
+  demands = List.filled_by(24, hour => demand_at(appliances, hour, equipment.inverter))
+  start = equipment.battery()
+  var battery = copy start, hours = List<Flow>()
+  for elapsed in 0..outage.hour_count() {
+    solar = outage.solar_at(elapsed, equipment.panels)
+    hours.push(pass_hour(edit battery, solar, demands[outage.hour_at(elapsed)]))
+  }
+
+  Forecast { start, hours }
+}
+
+// What the battery holds once this many hours have passed.
+pub fn Forecast.stored_before(self, elapsed: Size) -> Int {
+  if elapsed == 0 { @start.stored } else { @hours[elapsed - 1].stored }
+}
+
+// How many whole minutes pass before the power first runs out, or none if it never does.
+pub fn Forecast.runs_out_after(self) -> Int? {
+  claim (result is none) == @hours.all(flow => flow.unmet == 0)
+  claim if result is some(minutes) {
+    0 <= minutes < @hours.size * 60
+      and @hours[minutes / 60].unmet > 0
+      and @hours[..minutes / 60].all(flow => flow.unmet == 0)
+  }
+
+  elapsed = try @hours.find_where(flow => flow.unmet > 0)
+  flow = @hours[elapsed]
+  elapsed * 60 + flow.supplied * 60 / (flow.supplied + flow.unmet)
+}
+
+pub fn Forecast.shortfall(self) -> Int { @hours.sum(flow => flow.unmet) }
+
+// The number of hours that are without power for some or all of the time.
+pub fn Forecast.dark_hours(self) -> Int { @hours.count(flow => flow.unmet > 0) }
+
+pub fn Forecast.lowest(self) -> Int {
+  var lowest = @start.stored
+  for flow in @hours { lowest = min(lowest, flow.stored) }
+
+  lowest
+}
+
+// This rounds down, so only a battery that's really full reads 100%.
+pub fn Forecast.percent(self, stored: Int) -> Int { stored * 100 / @start.capacity }
