@@ -1,0 +1,113 @@
+// Works out what to switch off, so that the power lasts and the inverter isn't overloaded.
+import ./appliance { Appliance }
+import ./forecast { Forecast }
+import ./plan { Plan, Supply }
+import ./power
+
+// One thing to switch off. `runs_out_after` is the forecast, in minutes, once this and the steps
+// before it are done.
+pub data Step { appliance: Appliance, would_overload: Bool, runs_out_after: Int? }
+
+// `followed` is the list of appliances once every step is done.
+pub data Advice { steps: List<Step>, followed: List<Appliance> }
+
+pub fn Advice.new(plan: Plan) -> Advice {
+  // Nothing essential is ever suggested, and following the advice leaves it just as it was.
+  claim every step in result.steps {
+    step.appliance.status == :on and plan.appliances.has(step.appliance)
+  }
+
+  claim only_switches_off(plan.appliances, result.followed)
+  claim every at, appliance in plan.appliances {
+    if appliance.status == :essential { result.followed[at] == appliance }
+  }
+
+  // The house then goes no shorter of energy than it would with only the essentials on.
+  claim shortfall(plan.supply, result.followed)
+    <= shortfall(plan.supply, essentials_only(plan.appliances))
+
+  // If an hour is still overloaded, then only essentials run in it.
+  claim only_essentials_overload(plan.supply, result.followed)
+
+  followed = keep_what_fits(plan.supply, plan.appliances)
+  Advice { steps: steps_toward(plan, followed), followed }
+}
+
+spec fn only_switches_off(before: [Appliance], after: [Appliance]) -> Bool {
+  after.size == before.size and every at, appliance in before {
+    after[at] == appliance
+      or (appliance.status == :on and after[at] == Appliance { ..appliance, status: :off })
+  }
+}
+
+spec fn only_essentials_overload(supply: Supply, appliances: [Appliance]) -> Bool {
+  every hour in 0..24 {
+    is_within_limits(supply, appliances, hour)
+      or appliances.all(it => it.status == :essential or not it.runs_at(hour))
+  }
+}
+
+fn essentials_only(appliances: [Appliance]) -> List<Appliance> {
+  appliances.map(it => if it.status == :on { Appliance { ..it, status: :off } } else { it })
+}
+
+fn shortfall(supply: Supply, appliances: [Appliance]) -> Int {
+  Forecast(supply, appliances).shortfall()
+}
+
+fn is_within_limits(supply: Supply, appliances: [Appliance], hour: Int) -> Bool {
+  power.broken_limit(appliances, hour, supply.equipment.inverter, supply.starts) is none
+}
+
+// Whether something that could be switched off runs in an overloaded hour.
+fn overloads_needlessly(supply: Supply, appliances: [Appliance]) -> Bool {
+  claim result != only_essentials_overload(supply, appliances)
+
+  for hour in 0..24 {
+    has_extras = appliances.any(it => it.status == :on and it.runs_at(hour))
+    if has_extras and not is_within_limits(supply, appliances, hour) { return true }
+  }
+
+  false
+}
+
+// Starts from the essentials, and switches each of the others back on if it fits, from the most
+// important down. So nothing is given up for something that's ranked lower, and a phone charger
+// isn't switched off when the water heater is the problem.
+fn keep_what_fits(supply: Supply, appliances: [Appliance]) -> List<Appliance> {
+  claim only_essentials_overload(supply, result)
+
+  var kept = essentials_only(appliances)
+  unavoidable = shortfall(supply, kept)
+  for at, appliance in appliances {
+    if appliance.status != :on { continue }
+    var trial = copy kept
+    trial[at] = appliance
+    if not overloads_needlessly(supply, trial) and shortfall(supply, trial) <= unavoidable {
+      kept = trial
+    }
+  }
+
+  kept
+}
+
+// The least important appliance goes first, so she can stop once the power lasts long enough.
+fn steps_toward(plan: Plan, followed: [Appliance]) -> List<Step> {
+  proved require only_switches_off(plan.appliances, followed)
+  claim every step in result {
+    step.appliance.status == :on and plan.appliances.has(step.appliance)
+  }
+
+  var steps = List<Step>(), so_far = copy plan.appliances
+  for at, appliance in reverse plan.appliances {
+    if followed[at].status == appliance.status { continue }
+    so_far[at].status = :off
+    steps.push(Step {
+      appliance,
+      would_overload: overloads_needlessly(plan.supply, followed + [appliance]),
+      runs_out_after: Forecast(plan.supply, so_far).runs_out_after(),
+    })
+  }
+
+  steps
+}
