@@ -1,4 +1,5 @@
 // An appliance, with the power that it draws and the energy that it uses.
+import ./catalog { Kind }
 import ./equipment { Watts }
 import ./schedule { Hour, Schedule }
 
@@ -10,6 +11,7 @@ pub type Status = essential | on | off
 pub data Appliance {
   key id: Int,
   name: Text,
+  kind: Kind = :other,
   watts: Watts,
   // What its motor draws while it starts, if it has one.
   starting_watts: Watts? = none,

@@ -1,4 +1,5 @@
-// Everything that the homeowner has entered.
+// Everything that the homeowner has entered, and the ways in which she changes her list.
+import json { Json }
 import ./appliance { Appliance }
 import ./equipment { Equipment }
 import ./outage { Outage }
@@ -9,3 +10,30 @@ pub data Supply { equipment: Equipment, outage: Outage, starts: MotorStarts = :o
 
 // The most important appliance comes first.
 pub data Plan { supply: Supply, appliances: List<Appliance> }
+
+pub Plan is Json
+
+// Ranks it last, under a new id. A second "Fan" becomes "Fan 2", so a list can tell them apart.
+pub fn Plan.add(edit self, appliance: Appliance) {
+  id = (@appliances.map(it => it.id).max() else 0) + 1
+  name = @unused_name(appliance.name, id)
+  @appliances.push(Appliance { ..appliance, id, name })
+}
+
+// Replaces the appliance that has the same id, unless another tab has removed it.
+pub fn Plan.update(edit self, appliance: Appliance) {
+  at = @appliances.find_where(it => it.id == appliance.id) else return
+  @appliances[at] = Appliance { ..appliance, name: @unused_name(appliance.name, appliance.id) }
+}
+
+pub fn Plan.remove(edit self, id: Int) { @appliances.retain(it => it.id != id) }
+
+fn Plan.unused_name(self, wanted: Str, id: Int) -> Text {
+  var name: Text = wanted, number = 1
+  while @appliances.any(it => it.id != id and it.name == name) {
+    number += 1
+    name = "{wanted} {number}"
+  }
+
+  name
+}
