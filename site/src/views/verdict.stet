@@ -1,0 +1,53 @@
+// The two answers at the top of the page: does the energy last, and can the inverter carry it?
+import icons { Icon }
+import ../home
+import ../words
+import ../rules/schedule { Schedule }
+
+pub view Verdict() {
+  <div class="verdict" role="status">
+    if home.forecast.runs_out_after() is some(minutes) {
+      <RunsOut minutes={minutes}/>
+    } else {
+      <Lasts/>
+    }
+    <PowerCheck/>
+  </div>
+}
+
+view RunsOut(minutes: Int) {
+  <h2>"The power runs out " <em class="bad">{words.moment(home.outage, minutes)}</em></h2>
+  <p class="energy-check">
+    "That’s {words.duration(minutes)} into the outage. "
+    "The house goes short in {home.forecast.dark_hours()} of its {home.outage.hour_count()} hours."
+  </p>
+}
+
+view Lasts() {
+  live lowest = home.forecast.percent(home.forecast.lowest())
+
+  if home.overloads.is_empty() {
+    <h2>"The power lasts " <em class="good">"the whole outage"</em></h2>
+  } else {
+    <h2>"There’s enough energy, but " <em class="bad">"too much is on at once"</em></h2>
+  }
+  <p class="energy-check">
+    "The battery’s lowest point is {@lowest}%, and its reserve is {home.equipment.reserve_percent}%."
+  </p>
+}
+
+view PowerCheck() {
+  live hours = Schedule.of(hour => home.overloads.any(it => it.hours.has(hour)))
+
+  if home.overloads.is_empty() {
+    <p class="power-check good">
+      <Icon name={icons.circle_check}/>
+      "The inverter can run and start everything that’s on."
+    </p>
+  } else {
+    <p class="power-check bad">
+      <Icon name={icons.triangle_alert}/>
+      "The inverter could overload and cut out: {words.hours(@hours)}."
+    </p>
+  }
+}

@@ -1,0 +1,49 @@
+// How the page writes times, energy and lists.
+import ./rules/outage { Outage }
+import ./rules/schedule { Hour, Schedule }
+
+fn on_the_dial(hour: Hour) -> Int { (hour + 11) % 12 + 1 }
+
+fn half_of_day(hour: Hour) -> Str {
+  if hour < 12 { "AM" } else { "PM" }
+}
+
+pub fn clock(hour: Hour) -> Text { "{on_the_dial(hour)} {half_of_day(hour)}" }
+
+pub fn hours(schedule: Schedule) -> Text {
+  match schedule.hour_count() {
+    0 => "no hours set"
+    24 => "all day"
+    else => list(schedule.spans().map(span => "{clock(span.from)} to {clock(span.to)}"))
+  }
+}
+
+// The day and time once this many minutes of the outage have passed.
+pub fn moment(outage: Outage, minutes: Size) -> Text {
+  (elapsed, minute) = (minutes / 60, minutes % 60)
+  hour = outage.hour_at(elapsed)
+  past = if minute == 0 { "" } else { ":{minute.zero_pad(2)}" }
+  day = outage.weekday_of(outage.date_at(elapsed)).label
+  "{day} at {on_the_dial(hour)}{past} {half_of_day(hour)}"
+}
+
+pub fn duration(minutes: Size) -> Text {
+  if minutes < 60 { return "{minutes} min" }
+  if minutes % 60 == 0 { "{minutes / 60} h" } else { "{minutes / 60} h {minutes % 60} min" }
+}
+
+pub fn watts(amount: Int) -> Text { "{amount.with_commas()} W" }
+
+pub fn watt_hours(amount: Int) -> Text { "{amount.with_commas()} Wh" }
+
+// Thousands, with only the decimals that are needed to be exact, as in 13.5 or 1.024.
+pub fn kilo(amount: Size) -> Text {
+  var text = "{amount / 1000}.{(amount % 1000).zero_pad(3)}"
+  while text.ends_with("0") { text.truncate(text.size - 1) }
+  text.strip_suffix(".") else text
+}
+
+pub fn list(items: [Text]) -> Text {
+  if items.size < 2 { return items.join("") }
+  "{items[..items.size - 1].join(", ")} and {items[items.size - 1]}"
+}
