@@ -16,6 +16,7 @@
 body { background: var(--paper); }
 
 .outlook {
+  --scale-width: 2.6rem;
   padding-block: 1.5rem 2rem;
   background: linear-gradient(var(--night), var(--dusk));
 }

@@ -3,6 +3,7 @@ import storage
 import ./rules/example { example_plan }
 import ./rules/forecast { Forecast }
 import ./rules/power
+import ./rules/schedule { Schedule }
 
 live saved = storage.slot("plan", example_plan())
 
@@ -13,3 +14,4 @@ pub live starts = @saved.value.supply.starts
 
 pub live forecast = Forecast(@saved.value.supply, @appliances)
 pub live overloads = power.overloads(@appliances, @equipment.inverter, @starts)
+pub live overloaded_hours = Schedule.of(hour => @overloads.any(it => it.hours.has(hour)))

@@ -19,6 +19,11 @@ pub data Flow {
   stored: Int,
 }
 
+// How many whole minutes of the hour pass before the battery gives out.
+pub fn Flow.powered_minutes(self) -> Int {
+  if @unmet == 0 { 60 } else { @supplied * 60 / (@supplied + @unmet) }
+}
+
 pub data Forecast { start: Battery, hours: List<Flow> }
 
 // What the appliances and the inverter need in this hour of the day.
@@ -94,8 +99,7 @@ pub fn Forecast.runs_out_after(self) -> Int? {
   }
 
   elapsed = try @hours.find_where(flow => flow.unmet > 0)
-  flow = @hours[elapsed]
-  elapsed * 60 + flow.supplied * 60 / (flow.supplied + flow.unmet)
+  elapsed * 60 + @hours[elapsed].powered_minutes()
 }
 
 pub fn Forecast.shortfall(self) -> Int { @hours.sum(flow => flow.unmet) }

@@ -2,7 +2,6 @@
 import icons { Icon }
 import ../home
 import ../words
-import ../rules/schedule { Schedule }
 
 pub view Verdict() {
   <div class="verdict" role="status">
@@ -37,8 +36,6 @@ view Lasts() {
 }
 
 view PowerCheck() {
-  live hours = Schedule.of(hour => home.overloads.any(it => it.hours.has(hour)))
-
   if home.overloads.is_empty() {
     <p class="power-check good">
       <Icon name={icons.circle_check}/>
@@ -47,7 +44,7 @@ view PowerCheck() {
   } else {
     <p class="power-check bad">
       <Icon name={icons.triangle_alert}/>
-      "The inverter could overload and cut out: {words.hours(@hours)}."
+      "The inverter could overload and cut out: {words.hours(home.overloaded_hours)}."
     </p>
   }
 }

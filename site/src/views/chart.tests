@@ -1,0 +1,39 @@
+import test_tabs { css }
+import ../rules/samples { fridge, heater, kettle, one_day, pump }
+import ../visits { open_house }
+
+with test_tabs
+
+test "the charge falls to the reserve at the minute when the power runs out" {
+  tab = open_house(one_day(2000, panels: 1000), [fridge, heater])
+  line = tab.attribute(css("path.charge"), "d") else ""
+  expect line.starts_with("M0 0 L60 275 L120 550 L180 825 L196 900 L240 900 L300 900 ")
+  expect line.ends_with(" L1200 0 L1260 0 L1320 0 L1380 15 L1440 40")
+  expect tab.attribute(css("path.reserve"), "d") == "M0 900 H1440"
+
+  // The house is short from 9:16 PM until 8 AM.
+  expect tab.attribute(css(".blackout rect"), "x") == "196"
+  expect tab.attribute(css(".blackout rect"), "width") == "644"
+  expect (tab.attribute(css(".runs-out"), "style") else "").contains("13.61")
+}
+
+test "the sun and the demand share one scale, and one axis" {
+  tab = open_house(one_day(2000, panels: 1000), [fridge, heater])
+  expect tab.texts(css(".flow-plot .scale span")) == ["1", "kWh", "0"]
+  expect tab.texts(css(".axis span")) == ["6 PM", "Sat", "6 AM", "12 PM"]
+  expect (tab.attribute(css("path.demand"), "d") else "").contains("V450 H240 V950 H300")
+  expect (tab.attribute(css("path.solar"), "d") else "").contains("H780 V980 H840 V860 H900")
+}
+
+test "an overloaded hour is marked, though the battery is nearly full" {
+  tab = open_house(one_day(100_000), [fridge, pump, kettle])
+  expect (tab.attribute(css(".overload-mark"), "style") else "").contains("56.25%")
+  expect tab.count(css(".blackout rect, .runs-out")) == 0
+}
+
+test "pointing at an hour reads out its figures" {
+  tab = open_house(one_day(2000), [fridge, heater])
+  tab.point_at(css(".plots"), tab.bounding_box(css(".plots")).width * 3.5 / 24.0, 40.0)
+  expect tab.texts(css(".chart figcaption > *"))
+    == ["Friday at 9 PM", "Battery 17% → 10%", "Solar 0 Wh", "House 550 Wh", "Short by 400 Wh"]
+}
