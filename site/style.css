@@ -4,9 +4,13 @@
 
 :root {
   --radius: 0.6rem;
+  --page-width: 86rem;
+  --page-margin: clamp(0.75rem, 2.5vw, 2rem);
   --night: #0d1729;
   --dusk: #1a2b4a;
   --paper: light-dark(#f5f3ee, #0a101c);
+  --card: light-dark(#fff, #121c2e);
+  --popover: light-dark(#fff, #18243a);
   --battery: light-dark(#0d7a66, #55e0b5);
   --sun: light-dark(#a86500, #fbbf3c);
   --house: light-dark(#3f66b5, #93b4f7);
@@ -14,6 +18,7 @@
 }
 
 body { background: var(--paper); }
+h1, h2, h3, p { margin: 0; }
 
 .outlook {
   --scale-width: 2.6rem;
@@ -26,9 +31,9 @@ body { background: var(--paper); }
   grid-template-columns: minmax(0, 1fr) 21rem;
   align-items: start;
   gap: 1.5rem;
-  max-width: 86rem;
+  max-width: var(--page-width);
   margin-inline: auto;
-  padding-inline: clamp(0.75rem, 2.5vw, 2rem);
+  padding-inline: var(--page-margin);
 }
 
 .page-columns > * { display: grid; grid-template-columns: minmax(0, 1fr); gap: 1.25rem; }

@@ -1,13 +1,35 @@
 // A planner for a power outage: what a home's solar panels and battery can keep running.
+import widgets/tooltips
+import ./home
 import ./views/chart { Chart }
+import ./views/top_bar { TopBar }
 import ./views/verdict { Verdict }
+import ./views/weather { OutageFields, Skies }
 
 view Page() {
-  <main>
-    <div class="outlook dark">
-      <div class="page-columns">
-        <section aria-label="Outlook"><Verdict/><Chart/></section>
-      </div>
+  <div class="planner">
+    <TopBar/>
+    <main>
+      <Outlook/>
+    </main>
+  </div>
+  <tooltips.Tooltips/>
+}
+
+view Outlook() {
+  <div class="outlook dark">
+    <div class="page-columns">
+      <section aria-label="Outlook">
+        if home.is_unreadable {
+          <p class="alert warning" role="alert">
+            "Your saved plan couldn’t be read, so this is the example house."
+          </p>
+        }
+        <Verdict/>
+        <OutageFields/>
+        <Skies/>
+        <Chart/>
+      </section>
     </div>
-  </main>
+  </div>
 }

@@ -1,6 +1,6 @@
 // Opens the page on a plan of a test's choosing.
 import json
-import test_tabs { BrowserTab, open_blank_tab }
+import test_tabs { BrowserTab, css, open_blank_tab }
 import ./rules/appliance { Appliance }
 import ./rules/plan { Plan, Supply }
 
@@ -10,3 +10,5 @@ pub fn open_house(supply: Supply, appliances: List<Appliance>) -> BrowserTab {
   tab.visit("/")
   tab
 }
+
+pub fn headline(tab: BrowserTab) -> Text { tab.texts(css(".verdict h2")).join("") }

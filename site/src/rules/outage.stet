@@ -74,6 +74,11 @@ pub fn Outage.date_at(self, elapsed: Size) -> Size { (@start + elapsed) / 24 }
 
 pub fn Outage.date_count(self) -> Size { @date_at(@hour_count() - 1) + 1 }
 
+// How many of this date's hours the grid is down for.
+pub fn Outage.hours_on(self, date: Size) -> Int {
+  min(@start + @hour_count(), (date + 1) * 24) - max(@start, date * 24)
+}
+
 pub fn Outage.weekday_of(self, date: Size) -> Weekday { Weekday.all[(Int(@weekday) + date) % 7] }
 
 pub fn Outage.is_night(self, elapsed: Size) -> Bool {

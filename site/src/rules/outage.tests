@@ -14,7 +14,7 @@ test "the date changes at midnight, and not a day after the start" {
   expect (weekend.date_at(5), weekend.hour_at(5)) == (0, 23)
   expect (weekend.date_at(6), weekend.hour_at(6)) == (1, 0)
   expect weekend.weekday_of(1) == :monday
-  expect weekend.date_count() == 3
+  expect List.filled_by(weekend.date_count(), date => weekend.hours_on(date)) == [6, 24, 18]
   expect Outage { ..weekend, start: 0 }.date_count() == 2
 }
 

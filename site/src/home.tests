@@ -1,0 +1,50 @@
+import test_tabs { open_blank_tab, open_tab, role }
+import ./visits { headline }
+
+with test_tabs
+
+test "a change is kept through a reload" {
+  tab = open_tab("/")
+  tab.type("Lasting for", "5 days")
+  tab.reload()
+  expect tab.value("Lasting for") == "5"
+}
+
+test "starting over can be undone, and done again" {
+  tab = open_tab("/")
+  tab.click("Start over")
+  tab.click("Remove every appliance")
+  expect tab.is_visible("Energy lasts") and tab.is_visible("No overload")
+  tab.click("Undo")
+  expect tab.is_visible("Runs out after 29 h 55 min") and tab.is_visible("Overload")
+  expect tab.is_disabled("Undo")
+  tab.click("Redo")
+  expect tab.is_visible("Energy lasts")
+  tab.click("Start over")
+  tab.click("Go back to the example house")
+  expect tab.is_visible("Overload")
+}
+
+test "two tabs share the plan, and Undo can't erase the other's work" {
+  (first, second) = (open_tab("/"), open_tab("/"))
+  first.type("Lasting for", "5 days")
+  second.type("In the season", "summer")
+  expect (first.value("In the season"), second.value("Lasting for")) == ("summer", "5")
+  expect first.is_disabled("Undo") and second.is_enabled("Undo")
+}
+
+test "the page goes on working when it can't save" {
+  tab = open_tab("/")
+  tab.set_storage_full(true)
+  tab.type("Lasting for", "5 days")
+  tab.type("In the season", "summer")
+  expect (tab.value("In the season"), tab.value("Lasting for")) == ("summer", "5")
+}
+
+test "a saved plan that can't be read isn't passed off as the example" {
+  tab = open_blank_tab()
+  tab.store(:local, "plan", "[1, 2")
+  tab.visit("/")
+  expect tab.has_text(role(:alert), "couldn’t be read")
+  expect headline(tab) == "The power runs out Saturday at 9:55 PM"
+}

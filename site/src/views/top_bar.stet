@@ -1,0 +1,59 @@
+// The bar that stays in view, so that a change made far down the page shows its effect at once.
+import icons { Icon }
+import widgets/menus
+import ../home
+import ../words
+import ../rules/example { example_plan }
+
+pub view TopBar() {
+  <header class="dark">
+    <div class="bar">
+      <h1><Icon name={icons.battery_charging}/> "What the Battery Can Run"</h1>
+      <Summary/>
+      <div class="tools">
+        <button
+          class="ghost icon"
+          aria-label="Undo"
+          data-tip="Undo"
+          disabled={not home.history.can_undo()}
+          on.click={home.undo_change()}
+        >
+          <Icon name={icons.undo_2}/>
+        </button>
+        <button
+          class="ghost icon"
+          aria-label="Redo"
+          data-tip="Redo"
+          disabled={not home.history.can_redo()}
+          on.click={home.redo_change()}
+        >
+          <Icon name={icons.redo_2}/>
+        </button>
+        <menus.Menu class="ghost icon" aria-label="Start over" data-tip="Start over">
+          view label() { <Icon name={icons.ellipsis}/> }
+          <menus.MenuItem on.click={home.change(plan => plan.appliances.clear())}>
+            "Remove every appliance"
+          </menus.MenuItem>
+          <menus.MenuItem on.click={home.change(plan => plan = example_plan())}>
+            "Go back to the example house"
+          </menus.MenuItem>
+        </menus.Menu>
+      </div>
+    </div>
+  </header>
+}
+
+view Summary() {
+  <p class="summary">
+    if home.forecast.runs_out_after() is some(minutes) {
+      <span class="status danger">"Runs out after {words.duration(minutes)}"</span>
+    } else {
+      <span class="status success">"Energy lasts"</span>
+    }
+    if home.overloads.is_empty() {
+      <span class="status success">"No overload"</span>
+    } else {
+      <span class="status danger">"Overload"</span>
+    }
+  </p>
+}
