@@ -15,6 +15,7 @@
   --sun: light-dark(#a86500, #fbbf3c);
   --house: light-dark(#3f66b5, #93b4f7);
   --trouble: light-dark(#c62f2f, #ff9085);
+  --overload-stripes: repeating-linear-gradient(135deg, #d93c33 0 4px, #f0776c 4px 7px);
 }
 
 body { background: var(--paper); }
@@ -41,3 +42,19 @@ h1, h2, h3, p { margin: 0; }
 @media (max-width: 62rem) {
   .page-columns { grid-template-columns: minmax(0, 1fr); }
 }
+
+.workings { padding-block: 1.5rem 2rem; }
+
+.panel {
+  display: grid;
+  grid-template-columns: minmax(0, 1fr);
+  gap: 0.9rem;
+  padding: clamp(0.75rem, 2vw, 1.25rem);
+  border: 1px solid var(--border);
+  border-radius: 0.9rem;
+  outline: none;
+  background: var(--card);
+}
+
+.panel h2 { font-size: 1.15rem; }
+.panel > header { display: flex; flex-wrap: wrap; align-items: center; justify-content: space-between; gap: 0.6rem; }

@@ -1,6 +1,7 @@
 // A planner for a power outage: what a home's solar panels and battery can keep running.
 import widgets/tooltips
 import ./home
+import ./views/appliance_list { ApplianceList }
 import ./views/chart { Chart }
 import ./views/top_bar { TopBar }
 import ./views/verdict { Verdict }
@@ -11,6 +12,9 @@ view Page() {
     <TopBar/>
     <main>
       <Outlook/>
+      <div class="page-columns workings">
+        <ApplianceList/>
+      </div>
     </main>
   </div>
   <tooltips.Tooltips/>

@@ -1,6 +1,7 @@
 // The page's state: one plan, which is saved in the browser, and what's worked out from it.
 import storage
 import extra/undo
+import ./rules/appliance { Appliance }
 import ./rules/example { example_plan }
 import ./rules/forecast { Forecast }
 import ./rules/plan { Plan }
@@ -29,6 +30,8 @@ pub fn change(make_change: pure fn(edit Plan)) {
   @history.change(edit plan, make_change)
   @saved.set(plan)
 }
+
+pub fn update(appliance: Appliance) { change(plan => plan.update(appliance)) }
 
 pub fn undo_change() {
   var plan = copy @saved.value

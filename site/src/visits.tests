@@ -4,8 +4,13 @@ import test_tabs { BrowserTab, css, open_blank_tab }
 import ./rules/appliance { Appliance }
 import ./rules/plan { Plan, Supply }
 
-pub fn open_house(supply: Supply, appliances: List<Appliance>) -> BrowserTab {
+pub fn open_house(
+  supply: Supply,
+  appliances: List<Appliance>,
+  has_touch_screen: Bool = false,
+) -> BrowserTab {
   tab = open_blank_tab()
+  if has_touch_screen { tab.add_touch_screen() }
   tab.store(:local, "plan", json.encode(Plan { supply, appliances }))
   tab.visit("/")
   tab

@@ -1,0 +1,98 @@
+// The appliances in order of importance, each with its hours.
+import icons { Icon }
+import extra/sortable { Sortable }
+import ./hour_strip { HourScale, HourStrip }
+import ./pictures
+import ../home
+import ../words
+import ../rules/appliance { Appliance, Status }
+import ../rules/schedule { Schedule }
+
+pub view ApplianceList() {
+  <section class="panel appliances" aria-labelledby="appliances-title" tabindex="-1">
+    <header>
+      <hgroup>
+        <h2 id="appliances-title">"What you want to run"</h2>
+        <p>
+          "Drag the most important to the top, paint each one’s hours, and star the essentials."
+        </p>
+      </hgroup>
+    </header>
+    if home.appliances.is_empty() {
+      <p class="empty">"Nothing is plugged in yet. Add the things that you’d miss most first."</p>
+    } else {
+      <div class="over-hours"><HourScale/></div>
+      <Sortable
+        class="ranking"
+        label="Appliances, most important first"
+        items={home.appliances}
+        id={it => it.id}
+        name={it => it.name}
+        by_handle_only
+        on.move={home.change(plan => value.apply(edit plan.appliances, it => it.id))}
+      >
+        view row(appliance) { <Row appliance={appliance}/> }
+      </Sortable>
+    }
+  </section>
+}
+
+view Row(appliance: Appliance) {
+  live is_off = appliance.status == :off
+
+  <div class="appliance" class.off={@is_off}>
+    <div class="identity">
+      <Icon name={pictures.of_kind(appliance.kind)}/>
+      <b>{appliance.name}</b>
+      <small>{ratings(appliance)}</small>
+    </div>
+    <div class="hours">
+      <HourStrip
+        id="hours-{appliance.id}"
+        label={appliance.name}
+        schedule={appliance.schedule}
+        flagged={if @is_off { Schedule {} } else { home.overloaded_hours }}
+        on.change={home.update(Appliance { ..appliance, schedule: value })}
+      />
+    </div>
+    <p class="daily">
+      if @is_off {
+        "Off"
+      } else {
+        "{words.watt_hours(appliance.daily_energy())} " <small>"a day"</small>
+      }
+    </p>
+    <StatusControls appliance={appliance}/>
+  </div>
+}
+
+fn ratings(appliance: Appliance) -> Text {
+  var parts: List<Text> = [words.watts(appliance.watts)]
+  if appliance.starting_watts is some(watts) { parts.push("{watts.with_commas()} to start") }
+  if appliance.minutes < 60 { parts.push("{appliance.minutes} min/h") }
+  parts.join(" · ")
+}
+
+view StatusControls(appliance: Appliance) {
+  live is_essential = appliance.status == :essential
+
+  fn set(status: Status) { home.update(Appliance { ..appliance, status }) }
+
+  <button
+    class="ghost icon star"
+    aria-label="{appliance.name} is essential"
+    aria-pressed={@is_essential}
+    data-tip="Essential: never suggested for switching off"
+    on.click={set(if @is_essential { :on } else { :essential })}
+  >
+    <Icon name={icons.star}/>
+  </button>
+  <input
+    type="checkbox"
+    role="switch"
+    aria-label="{appliance.name} is on"
+    checked={appliance.status != :off}
+    disabled={@is_essential}
+    on.change={set(if checked { :on } else { :off })}
+  />
+}
