@@ -45,6 +45,10 @@ h1, h2, h3, p { margin: 0; }
 
 .workings { padding-block: 1.5rem 2rem; }
 
+@media (width > 62rem) {
+  .advice-column { position: sticky; top: 4rem; max-height: calc(100dvh - 5rem); overflow-y: auto; }
+}
+
 .panel {
   display: grid;
   grid-template-columns: minmax(0, 1fr);

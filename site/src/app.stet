@@ -3,6 +3,7 @@ import widgets/tooltips
 import ./home
 import ./views/appliance_list { ApplianceList }
 import ./views/chart { Chart }
+import ./views/overloads { Overloads }
 import ./views/top_bar { TopBar }
 import ./views/verdict { Verdict }
 import ./views/weather { OutageFields, Skies }
@@ -14,6 +15,7 @@ view Page() {
       <Outlook/>
       <div class="page-columns workings">
         <ApplianceList/>
+        <aside class="advice-column"><Overloads/></aside>
       </div>
     </main>
   </div>

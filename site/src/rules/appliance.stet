@@ -29,8 +29,10 @@ pub fn Appliance.watts_at(self, hour: Hour) -> Int {
 }
 
 // How much more it draws while starting than while running.
+pub fn Appliance.surge(self) -> Int { max(0, (@starting_watts else 0) - @watts) }
+
 pub fn Appliance.surge_at(self, hour: Hour) -> Int {
-  if @runs_at(hour) { max(0, (@starting_watts else 0) - @watts) } else { 0 }
+  if @runs_at(hour) { @surge() } else { 0 }
 }
 
 // The watt-hours that it uses in one scheduled hour, rounded up.

@@ -1,7 +1,12 @@
 /* These widths are fixed so that the hour scale and the power bars line up with every row's hours. */
 .appliances { --handle: 1.75rem; --identity: 16rem; --daily: 5rem; --controls: 5.25rem; gap: 0.35rem; }
 .appliances > header { margin-bottom: 0.6rem; }
-.over-hours { margin-inline: calc(var(--handle) + var(--identity)) calc(var(--daily) + var(--controls)); }
+
+.over-hours {
+  display: grid;
+  grid-template-columns: calc(var(--handle) + var(--identity)) minmax(0, 1fr) calc(var(--daily) + var(--controls));
+  align-items: center;
+}
 
 .ranking { gap: 0; }
 .ranking > :global(li) { gap: 0; padding: 0.35rem 0; border-width: 1px 0 0; border-radius: 0; background: var(--card); }
@@ -31,7 +36,7 @@ small { color: var(--muted-foreground); font-size: 0.75rem; }
 .off b { text-decoration: line-through; }
 
 @media (max-width: 46rem), (62rem < width < 76rem) {
-  .over-hours { margin-inline: var(--handle) 0; }
+  .over-hours { display: block; margin-left: var(--handle); }
   .appliance { grid-template-columns: minmax(0, 1fr) auto auto auto; gap: 0.3rem 0.1rem; padding-bottom: 0.3rem; }
   .hours { grid-area: 2 / 1 / auto / -1; }
 }

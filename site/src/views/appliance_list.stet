@@ -3,6 +3,7 @@ import icons { Icon }
 import extra/sortable { Sortable }
 import ./hour_strip { HourScale, HourStrip }
 import ./pictures
+import ./power_bars { PowerBars, PowerKey }
 import ../home
 import ../words
 import ../rules/appliance { Appliance, Status }
@@ -21,7 +22,7 @@ pub view ApplianceList() {
     if home.appliances.is_empty() {
       <p class="empty">"Nothing is plugged in yet. Add the things that you’d miss most first."</p>
     } else {
-      <div class="over-hours"><HourScale/></div>
+      <div class="over-hours"><PowerKey/><div><PowerBars/><HourScale/></div></div>
       <Sortable
         class="ranking"
         label="Appliances, most important first"

@@ -1,0 +1,40 @@
+// Says which appliances are too much together, and by how far.
+import icons { Icon }
+import ../home
+import ../words
+import ../rules/power { Overload }
+
+pub view Overloads() {
+  if home.overloads.is_empty() { return }
+  <section class="panel overloads" aria-labelledby="overloads-title">
+    <h2 id="overloads-title"><Icon name={icons.triangle_alert}/> "Too much at once"</h2>
+    for at, overload in home.overloads key at {
+      <details open={at == 0}>
+        <summary>{words.hours(overload.hours)}</summary>
+        <p>{explain(overload)}</p>
+        <p class="muted">"On then: {words.list(overload.appliances.map(it => it.name))}."</p>
+      </details>
+    }
+    <p>"A full battery won’t prevent this. Move something to another hour, or switch it off."</p>
+  </section>
+}
+
+fn explain(overload: Overload) -> Text {
+  inverter = home.equipment.inverter
+  (cause, watts, limit) = match overload.limit {
+    :running => ("With everything running", overload.draw.running, inverter.running_limit)
+    :surge => (what_starts(overload), overload.draw.starting, inverter.surge_limit)
+  }
+
+  "{cause}, the house draws {words.watts(watts)}. That’s {words.watts(watts - limit)} over the {overload.limit.name} limit."
+}
+
+fn what_starts(overload: Overload) -> Text {
+  motors = overload.appliances.filter(it => it.surge() > 0)
+  largest = motors.max_by(it => it.surge()) else return "With everything running"
+  if home.starts == :together and motors.size > 1 {
+    "When the motors start together"
+  } else {
+    "When “{largest.name}” starts"
+  }
+}

@@ -1,0 +1,32 @@
+import test_tabs { css }
+import ../rules/samples { fridge, heater, kettle, one_day, pump }
+import ../visits { open_house }
+
+with test_tabs
+
+test "each overload names its cause, and goes when something moves to another hour" {
+  tab = open_house(one_day(100_000), [fridge, pump, kettle, heater])
+  tab.click(css("summary", text: "6 PM to 7 PM"))
+  expect tab.texts(css(".overloads details > *")) == [
+    "7 AM to 8 AM",
+    "With everything running, the house draws 2,650 W. That’s 650 W over the running limit.",
+    "On then: Fridge, Pump and Kettle.",
+    "6 PM to 7 PM",
+    "When “Pump” starts, the house draws 3,650 W. That’s 150 W over the surge limit.",
+    "On then: Fridge, Pump and Heater.",
+  ]
+  tab.click("Kettle at 7 AM")
+  tab.click("Kettle at 8 AM")
+  expect tab.texts(css(".overloads summary")) == ["6 PM to 7 PM"]
+  tab.click("Heater is on")
+  expect tab.count(css(".overloads")) == 0
+}
+
+test "starting every motor together finds an overload that one at a time doesn't" {
+  tab = open_house(one_day(100_000), [fridge, pump])
+  expect tab.is_visible("No overload")
+  tab.click("Start every motor together")
+  expect tab.is_visible(
+    "When the motors start together, the house draws 4,200 W. That’s 700 W over the surge limit."
+  )
+}
