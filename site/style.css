@@ -18,7 +18,8 @@
   --overload-stripes: repeating-linear-gradient(135deg, #d93c33 0 4px, #f0776c 4px 7px);
 }
 
-body { background: var(--paper); }
+html { scroll-padding-top: 5rem; }
+body { background: var(--paper); overflow-wrap: break-word; }
 h1, h2, h3, p { margin: 0; }
 
 .outlook {
@@ -26,6 +27,8 @@ h1, h2, h3, p { margin: 0; }
   padding-block: 1.5rem 2rem;
   background: linear-gradient(var(--night), var(--dusk));
 }
+
+.outlook section > header { display: flex; flex-wrap: wrap; align-items: end; justify-content: space-between; gap: 0.75rem; }
 
 .page-columns {
   display: grid;

@@ -4,8 +4,9 @@ import ./home
 import ./views/appliance_list { ApplianceList }
 import ./views/chart { Chart }
 import ./views/overloads { Overloads }
+import ./views/switch_off { SwitchOffList }
 import ./views/top_bar { TopBar }
-import ./views/verdict { Verdict }
+import ./views/verdict { AdviceLink, Verdict }
 import ./views/weather { OutageFields, Skies }
 
 view Page() {
@@ -15,7 +16,7 @@ view Page() {
       <Outlook/>
       <div class="page-columns workings">
         <ApplianceList/>
-        <aside class="advice-column"><Overloads/></aside>
+        <aside class="advice-column"><SwitchOffList/><Overloads/></aside>
       </div>
     </main>
   </div>
@@ -31,7 +32,7 @@ view Outlook() {
             "Your saved plan couldn’t be read, so this is the example house."
           </p>
         }
-        <Verdict/>
+        <header><Verdict/><AdviceLink/></header>
         <OutageFields/>
         <Skies/>
         <Chart/>

@@ -1,12 +1,12 @@
 // The page's state: one plan, which is saved in the browser, and what's worked out from it.
 import storage
 import extra/undo
+import ./rules/advice { Advice }
 import ./rules/appliance { Appliance }
 import ./rules/example { example_plan }
 import ./rules/forecast { Forecast }
 import ./rules/plan { Plan }
 import ./rules/power
-import ./rules/schedule { Schedule }
 
 pub var history = undo.History<Plan>.new()
 
@@ -21,7 +21,13 @@ pub live starts = @saved.value.supply.starts
 
 pub live forecast = Forecast(@saved.value.supply, @appliances)
 pub live overloads = power.overloads(@appliances, @equipment.inverter, @starts)
-pub live overloaded_hours = Schedule.of(hour => @overloads.any(it => it.hours.has(hour)))
+pub live overloaded_hours = power.overloaded_hours(@appliances, @equipment.inverter, @starts)
+
+pub live advised = Advice(@saved.value)
+pub live advised_forecast = Forecast(@saved.value.supply, @advised.followed)
+
+pub live advised_overloaded_hours =
+  power.overloaded_hours(@advised.followed, @equipment.inverter, @starts)
 
 // Every edit comes through here, and is one step for Undo unless it changes nothing.
 pub fn change(make_change: pure fn(edit Plan)) {
@@ -32,6 +38,8 @@ pub fn change(make_change: pure fn(edit Plan)) {
 }
 
 pub fn update(appliance: Appliance) { change(plan => plan.update(appliance)) }
+
+pub fn follow_advice() { change(plan => plan.appliances = Advice(plan).followed) }
 
 pub fn undo_change() {
   var plan = copy @saved.value

@@ -68,6 +68,18 @@ pub proof fn no_pair_trips_unflagged(
   claim (motor.starting_watts else 0) + other.watts <= inverter.surge_limit
 }
 
+pub fn overloaded_hours(
+  appliances: [Appliance],
+  inverter: Inverter,
+  starts: MotorStarts,
+) -> Schedule {
+  claim every hour in 0..24 {
+    result.has(hour) == (broken_limit(appliances, hour, inverter, starts) is not none)
+  }
+
+  Schedule.of(hour => broken_limit(appliances, hour, inverter, starts) is not none)
+}
+
 // A combination of appliances that's too much, and all the hours in which it's on.
 pub data Overload { hours: Schedule, limit: Limit, draw: Draw, appliances: List<Appliance> }
 

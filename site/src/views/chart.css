@@ -10,6 +10,7 @@ path { fill: none; stroke-linejoin: round; vector-effect: non-scaling-stroke; }
 .blackout { fill: #ff5a4d; opacity: 0.25; }
 .charge { stroke: var(--battery); stroke-width: 2.5; }
 .charge-area { fill: var(--battery); opacity: 0.2; }
+.advised { stroke: #fff; stroke-width: 1.5; stroke-dasharray: 6 5; opacity: 0.8; }
 .reserve { stroke: var(--muted-foreground); stroke-dasharray: 2 4; }
 .solar { fill: var(--sun); opacity: 0.9; }
 .demand { fill: #5b85dbb0; stroke: var(--house); stroke-width: 1.25; }
@@ -54,6 +55,7 @@ figcaption strong { color: var(--foreground); }
 .key { display: inline-flex; align-items: center; gap: 0.4rem; font-variant-numeric: tabular-nums; }
 .key::before { content: ""; width: 0.9rem; }
 .charge-key::before { border-top: 3px solid var(--battery); }
+.advised-key::before { border-top: 2px dashed #fff; }
 .reserve-key::before { border-top: 2px dotted; }
 .solar-key::before { height: 0.6rem; background: var(--sun); }
 .demand-key::before { height: 0.6rem; background: var(--house); }

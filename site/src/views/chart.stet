@@ -58,6 +58,9 @@ view ChargePlot() {
       <Bands spans={@blackouts} class="blackout"/>
       <path class="charge-area" d="{@line} V{height} H0 Z"/>
       <path class="reserve" d="M0 {@reserve_y} H{@width}"/>
+      if not home.advised.steps.is_empty() {
+        <path class="advised" d={chart_paths.charge_line(home.advised_forecast)}/>
+      }
       <path class="charge" d={@line}/>
     </svg>
     if home.forecast.runs_out_after() is some(minutes) {
@@ -127,6 +130,9 @@ view TimeAxis() {
 
 view Legend() {
   <span class="key charge-key">"Battery"</span>
+  if not home.advised.steps.is_empty() {
+    <span class="key advised-key">"After switching off"</span>
+  }
   <span class="key reserve-key">"Reserve"</span>
   <span class="key solar-key">"Solar"</span>
   <span class="key demand-key">"House"</span>

@@ -14,6 +14,15 @@ pub view Verdict() {
   </div>
 }
 
+pub view AdviceLink() {
+  if not home.advised.steps.is_empty() {
+    <a class="button primary" href="#switch-off">
+      "See the {home.advised.steps.size.with_noun("thing", "things")} to switch off"
+      <Icon name={icons.arrow_down}/>
+    </a>
+  }
+}
+
 view RunsOut(minutes: Int) {
   <h2>"The power runs out " <em class="bad">{words.moment(home.outage, minutes)}</em></h2>
   <p class="energy-check">

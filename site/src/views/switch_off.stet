@@ -1,0 +1,77 @@
+// The list of what to switch off, and what would come of following it.
+import icons { Icon }
+import ../home
+import ../words
+import ../rules/advice { Step }
+
+pub view SwitchOffList() {
+  live steps = home.advised.steps
+  live already_off = home.appliances.filter(it => it.status == :off).map(it => it.name)
+
+  <section class="panel" id="switch-off" aria-labelledby="switch-off-title" tabindex="-1">
+    <hgroup>
+      <h2 id="switch-off-title">"What to switch off"</h2>
+      <p>"The least important goes first, and essentials never do."</p>
+    </hgroup>
+    if not @steps.is_empty() {
+      <ol class="steps">
+        for step in @steps key step.appliance.id { <StepRow step={step}/> }
+      </ol>
+    }
+    <Outcome/>
+    if not @already_off.is_empty() {
+      <p class="muted">"Already off: {words.list(@already_off)}."</p>
+    }
+    <footer class="row">
+      if not @steps.is_empty() {
+        <button class="primary" on.click={home.follow_advice()}>
+          <Icon name={icons.power}/> "Switch these off"
+        </button>
+      }
+    </footer>
+  </section>
+}
+
+view StepRow(step: Step) {
+  <li>
+    <b>{step.appliance.name}</b>
+    <small>
+      "Saves {words.watt_hours(step.appliance.daily_energy())} a day"
+      if step.would_overload { ", and avoids an overload" }
+    </small>
+    if step.runs_out_after is some(minutes) {
+      <span>"Energy until {words.moment(home.outage, minutes)}"</span>
+    } else {
+      <span class="success">"Energy for the whole outage"</span>
+    }
+  </li>
+}
+
+// Says honestly what's still wrong once the whole list has been followed.
+pub view Outcome() {
+  live runs_out = home.advised_forecast.runs_out_after()
+  live is_overloaded = home.advised_overloaded_hours.hour_count() > 0
+
+  if @runs_out is some(minutes) {
+    <p class="alert warning outcome">
+      "At best, the power runs out {words.moment(home.outage, minutes)}. "
+      "To last longer, give the essentials fewer hours, or start with more charge above the reserve."
+    </p>
+  }
+  if @is_overloaded {
+    <p class="alert danger outcome">
+      "The essentials alone could overload the inverter: {words.hours(home.advised_overloaded_hours)}. "
+      "They need separate hours, or a larger inverter."
+    </p>
+  }
+  if @runs_out is none and not @is_overloaded {
+    <p class="alert success outcome">
+      if home.advised.steps.is_empty() {
+        "Nothing more has to go. The"
+      } else {
+        "With these off, the"
+      }
+      " power lasts until the grid is back on {words.moment(home.outage, home.outage.hour_count() * 60)}."
+    </p>
+  }
+}
