@@ -65,3 +65,8 @@ h1, h2, h3, p { margin: 0; }
 
 .panel h2 { font-size: 1.15rem; }
 .panel > header { display: flex; flex-wrap: wrap; align-items: center; justify-content: space-between; gap: 0.6rem; }
+
+@media print {
+  body { background: none; }
+  .planner { display: none; }
+}

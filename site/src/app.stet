@@ -4,6 +4,7 @@ import ./home
 import ./views/appliance_list { ApplianceList }
 import ./views/chart { Chart }
 import ./views/overloads { Overloads }
+import ./views/printout { Printout }
 import ./views/switch_off { SwitchOffList }
 import ./views/top_bar { TopBar }
 import ./views/verdict { AdviceLink, Verdict }
@@ -20,6 +21,7 @@ view Page() {
       </div>
     </main>
   </div>
+  <Printout/>
   <tooltips.Tooltips/>
 }
 

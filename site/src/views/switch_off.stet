@@ -28,6 +28,7 @@ pub view SwitchOffList() {
           <Icon name={icons.power}/> "Switch these off"
         </button>
       }
+      <button on.click={Window.print()}><Icon name={icons.printer}/> "Print the list"</button>
     </footer>
   </section>
 }
@@ -35,10 +36,7 @@ pub view SwitchOffList() {
 view StepRow(step: Step) {
   <li>
     <b>{step.appliance.name}</b>
-    <small>
-      "Saves {words.watt_hours(step.appliance.daily_energy())} a day"
-      if step.would_overload { ", and avoids an overload" }
-    </small>
+    <small>{benefit(step)}</small>
     if step.runs_out_after is some(minutes) {
       <span>"Energy until {words.moment(home.outage, minutes)}"</span>
     } else {
@@ -47,7 +45,12 @@ view StepRow(step: Step) {
   </li>
 }
 
-// Says honestly what's still wrong once the whole list has been followed.
+pub fn benefit(step: Step) -> Text {
+  saving = "Saves {words.watt_hours(step.appliance.daily_energy())} a day"
+  if step.would_overload { "{saving}, and avoids an overload" } else { saving }
+}
+
+// Says what's still wrong once the whole list has been followed.
 pub view Outcome() {
   live runs_out = home.advised_forecast.runs_out_after()
   live is_overloaded = home.advised_overloaded_hours.hour_count() > 0

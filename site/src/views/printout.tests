@@ -1,0 +1,27 @@
+import test_tabs { css }
+import ../rules/samples { fridge, heater, lamp, one_day }
+import ../visits { open_house }
+
+with test_tabs
+
+test "the printout has the list, and nothing of the planner" {
+  tab = open_house(one_day(2000), [fridge, heater, lamp])
+  expect not tab.is_visible("Power outage plan")
+  tab.click("Print the list")
+  tab.set_printing(true)
+  expect tab.is_visible("Power outage plan") and not tab.is_visible("Print the list")
+  expect tab.texts(css(".conditions")) == [
+    "1 day from Friday at 6 PM, with a 2 kWh battery at 100% and 0 kW of panels. Weather: Fri sunny, Sat sunny.",
+  ]
+  expect tab.texts(css(".to-switch-off li > *")) == ["Heater", "Saves 2,000 Wh a day"]
+  expect tab.texts(css(".to-keep li > *"))
+    == ["Fridge (essential)", "all day, about 20 min an hour", "Lamp", "8 PM to 10 PM"]
+}
+
+test "what's been switched off in the plan is still printed, with what's still wrong" {
+  tab = open_house(one_day(1000), [fridge, heater, lamp])
+  tab.click("Switch these off")
+  tab.set_printing(true)
+  expect tab.texts(css(".to-switch-off b")) == ["Heater", "Lamp"]
+  expect tab.has_text(css(".printout .outcome"), "runs out Saturday at 12 PM")
+}
