@@ -63,8 +63,12 @@ h1, h2, h3, p { margin: 0; }
   background: var(--card);
 }
 
+.panel hgroup { flex: 1 1 16rem; }
 .panel h2 { font-size: 1.15rem; }
 .panel > header { display: flex; flex-wrap: wrap; align-items: center; justify-content: space-between; gap: 0.6rem; }
+
+.wide-dialog { width: 38rem; max-width: calc(100vw - 1.5rem); }
+.fields { display: grid; grid-template-columns: repeat(auto-fit, minmax(9.5rem, 1fr)); align-items: start; gap: 1rem; }
 
 @media print {
   body { background: none; }

@@ -39,6 +39,8 @@ pub fn change(make_change: pure fn(edit Plan)) {
 
 pub fn update(appliance: Appliance) { change(plan => plan.update(appliance)) }
 
+pub fn remove(id: Int) { change(plan => plan.remove(id)) }
+
 pub fn follow_advice() { change(plan => plan.appliances = Advice(plan).followed) }
 
 pub fn undo_change() {

@@ -23,6 +23,8 @@
 .identity { display: grid; grid-template-columns: auto minmax(0, 1fr); align-items: center; gap: 0 0.6rem; line-height: 1.3; }
 .identity :global(svg) { grid-row: span 2; width: 1.4rem; height: 1.4rem; color: var(--battery); }
 .identity b { overflow: hidden; font-weight: 600; text-overflow: ellipsis; white-space: nowrap; }
+.identity:hover b { color: var(--primary-text); text-decoration: underline; }
+.remove { margin-right: auto; }
 small { color: var(--muted-foreground); font-size: 0.75rem; }
 
 .daily { font-variant-numeric: tabular-nums; line-height: 1.2; text-align: right; }

@@ -1,6 +1,8 @@
 // The appliances in order of importance, each with its hours.
 import icons { Icon }
 import extra/sortable { Sortable }
+import ./add_appliance { AddAppliance }
+import ./appliance_form { ApplianceForm }
 import ./hour_strip { HourScale, HourStrip }
 import ./pictures
 import ./power_bars { PowerBars, PowerKey }
@@ -10,14 +12,17 @@ import ../rules/appliance { Appliance, Status }
 import ../rules/schedule { Schedule }
 
 pub view ApplianceList() {
+  var edited_id: Int? = none
+
   <section class="panel appliances" aria-labelledby="appliances-title" tabindex="-1">
     <header>
       <hgroup>
         <h2 id="appliances-title">"What you want to run"</h2>
         <p>
-          "Drag the most important to the top, paint each one’s hours, and star the essentials."
+          "Drag the most important to the top, paint each one’s hours, and star the essentials. Click a name to edit it."
         </p>
       </hgroup>
+      <AddAppliance/>
     </header>
     if home.appliances.is_empty() {
       <p class="empty">"Nothing is plugged in yet. Add the things that you’d miss most first."</p>
@@ -32,21 +37,50 @@ pub view ApplianceList() {
         by_handle_only
         on.move={home.change(plan => value.apply(edit plan.appliances, it => it.id))}
       >
-        view row(appliance) { <Row appliance={appliance}/> }
+        view row(appliance) {
+          <Row appliance={appliance} on.open={@edited_id = appliance.id}/>
+        }
       </Sortable>
     }
   </section>
+  if home.appliances.first_where(it => it.id == @edited_id) is some(appliance) {
+    <Editor appliance={appliance} on.close={@edited_id = none}/>
+  }
 }
 
-view Row(appliance: Appliance) {
+view Editor(appliance: Appliance, on.close) {
+  <ApplianceForm
+    key={appliance.id}
+    title="Edit appliance"
+    appliance={appliance}
+    on.save={
+      home.update(value)
+      on.close()
+    }
+    on.close={on.close()}
+  >
+    <button
+      type="button"
+      class="ghost danger remove"
+      on.click={
+        home.remove(appliance.id)
+        on.close()
+      }
+    >
+      "Remove"
+    </button>
+  </ApplianceForm>
+}
+
+view Row(appliance: Appliance, on.open) {
   live is_off = appliance.status == :off
 
   <div class="appliance" class.off={@is_off}>
-    <div class="identity">
+    <button class="plain identity" aria-label="Edit {appliance.name}" on.click={on.open()}>
       <Icon name={pictures.of_kind(appliance.kind)}/>
       <b>{appliance.name}</b>
       <small>{ratings(appliance)}</small>
-    </div>
+    </button>
     <div class="hours">
       <HourStrip
         id="hours-{appliance.id}"

@@ -1,0 +1,79 @@
+// The dialog for an appliance's own figures.
+import calls
+import unicode
+import widgets/dialog
+import ../words
+import ../rules/appliance { Appliance, Minutes }
+
+type Name = Text where not unicode.trim(it).is_empty(), "Give it a name."
+type Rating = Int where 1 <= it <= 1_000_000, "Enter from 1 to 1,000,000 watts."
+
+data Entry { name: Name, watts: Rating, starting_watts: Rating?, minutes: Minutes }
+
+// `children` are any more buttons for the form's foot.
+pub view ApplianceForm(
+  title: Str,
+  appliance: Appliance,
+  on.save: Appliance,
+  on.close,
+  children: view(),
+) {
+  var schedule = appliance.schedule
+
+  fn save(entry: Entry) {
+    Entry { name, watts, starting_watts, minutes } = entry
+    if starting_watts is some(starting) and starting < watts {
+      fail calls.invalid("This can’t be less than the running watts.", field: "starting_watts")
+    }
+
+    on.save(Appliance {
+      ..appliance,
+      name: unicode.trim(name),
+      watts,
+      starting_watts,
+      minutes,
+      schedule: @schedule,
+    })
+  }
+
+  <dialog.AlertDialog class="wide-dialog" aria-label={title} on.close={on.close()}>
+    <form on.submit={save(form)}>
+      <h2>{title}</h2>
+      <label>
+        "Name" <input name="name" value={appliance.name} maxlength="60" autocomplete="off"/>
+      </label>
+      <div class="fields">
+        <label>
+          "Running watts"
+          <input name="watts" inputmode="numeric" value={appliance.watts}/>
+          <small>"On its label, or volts × amps."</small>
+        </label>
+        <label>
+          "Starting watts"
+          <input name="starting_watts" inputmode="numeric" value={appliance.starting_watts}/>
+          <small>"For a motor, volts × LRA. Otherwise leave it blank."</small>
+        </label>
+        <label>
+          "Minutes an hour"
+          <input name="minutes" inputmode="numeric" value={appliance.minutes}/>
+          <small>"How long it really runs in each of its hours."</small>
+        </label>
+      </div>
+      <fieldset>
+        <legend>"Hours when it’s on"</legend>
+        <div class="hour-choices">
+          for hour in 0..24 {
+            <label>
+              <input type="checkbox" checked={edit @schedule.is_on[hour]}/> {words.clock(hour)}
+            </label>
+          }
+        </div>
+      </fieldset>
+      <footer>
+        children()
+        <button type="button" on.click={on.close()}>"Cancel"</button>
+        <button class="primary">"Save"</button>
+      </footer>
+    </form>
+  </dialog.AlertDialog>
+}
