@@ -40,7 +40,7 @@ h1, h2, h3, p { margin: 0; }
   padding-inline: var(--page-margin);
 }
 
-.page-columns > * { display: grid; grid-template-columns: minmax(0, 1fr); gap: 1.25rem; }
+.page-columns > :where(section, aside, div) { display: grid; grid-template-columns: minmax(0, 1fr); gap: 1.25rem; }
 
 @media (max-width: 62rem) {
   .page-columns { grid-template-columns: minmax(0, 1fr); }
@@ -69,6 +69,7 @@ h1, h2, h3, p { margin: 0; }
 
 .wide-dialog { width: 38rem; max-width: calc(100vw - 1.5rem); }
 .fields { display: grid; grid-template-columns: repeat(auto-fit, minmax(9.5rem, 1fr)); align-items: start; gap: 1rem; }
+.fields.pairs { grid-template-columns: 1fr 1fr; }
 
 @media print {
   body { background: none; }

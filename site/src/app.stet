@@ -6,6 +6,7 @@ import ./views/chart { Chart }
 import ./views/overloads { Overloads }
 import ./views/printout { Printout }
 import ./views/switch_off { SwitchOffList }
+import ./views/system { SystemCard }
 import ./views/top_bar { TopBar }
 import ./views/verdict { AdviceLink, Verdict }
 import ./views/weather { OutageFields, Skies }
@@ -39,6 +40,7 @@ view Outlook() {
         <Skies/>
         <Chart/>
       </section>
+      <SystemCard/>
     </div>
   </div>
 }

@@ -9,6 +9,7 @@ import ./rules/plan { Plan }
 import ./rules/power
 
 pub var history = undo.History<Plan>.new()
+var is_sliding = false
 
 // Undo would erase what another tab has done, so a change from there ends the history.
 live saved = storage.slot("plan", example_plan(), on.outside_change: @history.clear())
@@ -31,11 +32,20 @@ pub live advised_overloaded_hours =
 
 // Every edit comes through here, and is one step for Undo unless it changes nothing.
 pub fn change(make_change: pure fn(edit Plan)) {
+  @is_sliding = false
   @saved.read_again()
   var plan = copy @saved.value
   @history.change(edit plan, make_change)
   @saved.set(plan)
 }
+
+// A slider changes the plan as it moves, but only its first move begins a step for Undo.
+pub fn slide(make_change: pure fn(edit Plan)) {
+  if @is_sliding { @saved.change(make_change) } else { change(make_change) }
+  @is_sliding = true
+}
+
+pub fn end_slide() { @is_sliding = false }
 
 pub fn update(appliance: Appliance) { change(plan => plan.update(appliance)) }
 

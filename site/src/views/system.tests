@@ -1,0 +1,62 @@
+import test_tabs { css }
+import ../rules/samples { fridge, one_day }
+import ../visits { headline, open_house }
+
+with test_tabs
+
+test "the sliders set how much of the battery there is to use" {
+  tab = open_house(one_day(2000), [fridge])
+  tab.type("Charge at the start", "50")
+  tab.type("Kept in reserve", "25")
+  expect tab.is_visible("That leaves 500 Wh to use, before any sun.")
+  expect headline(tab) == "The power runs out Saturday at 4 AM"
+  tab.type("Kept in reserve", "80")
+  expect headline(tab) == "The power runs out Friday at 6 PM"
+}
+
+test "each drag of a slider is one step to undo" {
+  tab = open_house(one_day(2000), [fridge])
+  slider = "Charge at the start"
+  var stops = List<Text>()
+  for (from, to) in [(250.0, 200.0), (150.0, 100.0)] {
+    tab.point_at(slider, from, 8.0)
+    tab.pointer_down()
+    tab.point_at(slider, to, 8.0)
+    tab.pointer_up()
+    stops.push(tab.value(slider))
+  }
+
+  expect stops[0] != stops[1]
+  tab.click("Undo")
+  expect tab.value(slider) == stops[0]
+  tab.click("Undo")
+  expect tab.value(slider) == "100"
+}
+
+test "a preset overwrites what was typed, and can then be corrected" {
+  tab = open_house(one_day(9000), [fridge])
+  tab.click("Change your system")
+  tab.type(css("[name=running_limit]"), "123")
+  tab.click("Portable station")
+  tab.type(css("[name=capacity]"), "1.001")
+  tab.type(css("[name=loss_percent]"), "10")
+  tab.click("Save")
+  expect tab.texts(css(".system dd")) == ["0.4 kW", "1.001 kWh", "1,800 W", "2,700 W"]
+
+  // The 900 Wh go at 70 an hour: 50 for the fridge, 5 in losses and 15 on standby.
+  expect headline(tab) == "The power runs out Saturday at 6:51 AM"
+}
+
+test "a figure in the wrong unit is refused" {
+  (field, typed, message) = each(
+    ("capacity", "13500", "Enter from 0.1 to 1,000 kWh."),
+    ("panels", "400", "Enter from 0 to 99 kW. A 400 W panel is 0.4 kW."),
+    ("running_limit", "5", "Enter from 100 to 1,000,000 watts. 5 kW is 5000."),
+    ("surge_limit", "1999", "This can’t be less than the running limit."),
+  )
+  tab = open_house(one_day(9000), [fridge])
+  tab.click("Change your system")
+  tab.type(css("[name={field}]"), typed)
+  tab.click("Save")
+  expect tab.texts(css(".field-error")) == [message]
+}
