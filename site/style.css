@@ -49,7 +49,8 @@ h1, h2, h3, p { margin: 0; }
 .workings { padding-block: 1.5rem 2rem; }
 
 @media (width > 62rem) {
-  .advice-column { position: sticky; top: 4rem; max-height: calc(100dvh - 5rem); overflow-y: auto; }
+  .workings > * { grid-column: 1; }
+  .workings > .advice-column { grid-area: 1 / 2 / span 2; position: sticky; top: 4rem; max-height: calc(100dvh - 5rem); overflow-y: auto; }
 }
 
 .panel {
@@ -66,6 +67,8 @@ h1, h2, h3, p { margin: 0; }
 .panel hgroup { flex: 1 1 16rem; }
 .panel h2 { font-size: 1.15rem; }
 .panel > header { display: flex; flex-wrap: wrap; align-items: center; justify-content: space-between; gap: 0.6rem; }
+
+.ledger-table { max-height: 40rem; }
 
 .wide-dialog { width: 38rem; max-width: calc(100vw - 1.5rem); }
 .fields { display: grid; grid-template-columns: repeat(auto-fit, minmax(9.5rem, 1fr)); align-items: start; gap: 1rem; }

@@ -3,6 +3,7 @@ import widgets/tooltips
 import ./home
 import ./views/appliance_list { ApplianceList }
 import ./views/chart { Chart }
+import ./views/ledger { Ledger }
 import ./views/overloads { Overloads }
 import ./views/printout { Printout }
 import ./views/switch_off { SwitchOffList }
@@ -19,6 +20,7 @@ view Page() {
       <div class="page-columns workings">
         <ApplianceList/>
         <aside class="advice-column"><SwitchOffList/><Overloads/></aside>
+        <Ledger/>
       </div>
     </main>
   </div>

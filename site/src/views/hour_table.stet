@@ -1,0 +1,49 @@
+// The chart's figures, with a line for each hour of the outage.
+import fields
+import extra/data_table { column }
+import ../home
+import ../words
+import ../rules/forecast { Flow }
+
+data Line { elapsed: Int, flow: Flow }
+Line is fields.Fields
+
+pub view HourTable() {
+  live lines = List.filled_by(home.forecast.hours.size, elapsed => Line {
+    elapsed,
+    flow: home.forecast.hours[elapsed],
+  })
+
+  live columns = [
+    column("when", "Hour", has_data: false),
+    column("flow.solar", "Solar"),
+    column("flow.demand", "House"),
+    column("flow.stored", "Battery afterward"),
+    column("flow.unmet", "Short by"),
+  ]
+  live table = data_table.table(@lines, line => "{line.elapsed}", @columns, is_paged: false)
+
+  <data_table.Table table={@table} label="Energy by hour" class="ledger-table" cards={false}>
+    view cell(line, field) {
+      flow = line.flow
+      match field {
+        "when" => <When elapsed={line.elapsed}/>
+        "flow.solar" => "{words.watt_hours(flow.solar)}"
+        "flow.demand" => "{words.watt_hours(flow.demand)}"
+        "flow.stored" => "{words.watt_hours(flow.stored)} ({home.forecast.percent(flow.stored)}%)"
+        else => if flow.unmet > 0 {
+          <b class="danger">{words.watt_hours(flow.unmet)}</b>
+        } else {
+          "–"
+        }
+      }
+    }
+  </data_table.Table>
+}
+
+view When(elapsed: Int) {
+  "{words.moment(home.outage, elapsed * 60)} "
+  if home.overloaded_hours.has(home.outage.hour_at(elapsed)) {
+    <span class="badge danger">"Overload"</span>
+  }
+}

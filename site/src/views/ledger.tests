@@ -1,0 +1,34 @@
+import test_tabs { css }
+import ../rules/samples { fridge, heater, lamp, one_day }
+import ../visits { open_house }
+
+with test_tabs
+
+test "the itemized total has the inverter, and leaves out what's switched off" {
+  var supply = one_day(2000)
+  supply.outage.days = 2
+  supply.equipment.inverter.standby = 20
+  supply.equipment.inverter.loss_percent = 10
+  tab = open_house(supply, [fridge, heater, lamp])
+  tab.click("Lamp is on")
+  expect tab.texts(css(".ledger td")).chunks(5).map(cells => cells.join(" | ")) == [
+    "Heater | 500 W × 4 h | 2,000 Wh | 4,000 Wh | 50%",
+    "Fridge | 150 W × 8 h | 1,200 Wh | 2,400 Wh | 30%",
+    "The inverter itself | 20 W × 24 h, and 10% losses | 800 Wh | 1,600 Wh | 20%",
+  ]
+  expect tab.texts(css(".totals dd")) == ["4,000 Wh", "8,000 Wh", "0 Wh", "1,800 Wh", "6,200 Wh"]
+}
+
+test "the total is split between the sun, the battery and what's not covered" {
+  // The sun covers eight hours of the fridge, and 20 Wh at each of dawn and dusk.
+  tab = open_house(one_day(2000, panels: 1000), [fridge, heater])
+  expect tab.texts(css(".totals dd"))[1..] == ["3,200 Wh", "440 Wh", "1,880 Wh", "880 Wh"]
+}
+
+test "the hours are listed from the start of the outage" {
+  tab = open_house(one_day(2000), [fridge, heater])
+  tab.click("Hour by hour")
+  lines = tab.texts(css(".ledger td")).chunks(5).map(cells => cells.join(" | "))
+  expect lines[0] == "Friday at 6 PM | 0 Wh | 550 Wh | 1,450 Wh (72%) | –"
+  expect lines[3] == "Friday at 9 PM | 0 Wh | 550 Wh | 200 Wh (10%) | 400 Wh"
+}
