@@ -11,6 +11,9 @@
   --paper: light-dark(#f5f3ee, #0a101c);
   --card: light-dark(#fff, #121c2e);
   --popover: light-dark(#fff, #18243a);
+  --secondary: light-dark(#eceff3, #2a3a58);
+  --border: light-dark(#e1e3e6, #26334b);
+  --muted-foreground: light-dark(#5b636e, #b3bed0);
   --battery: light-dark(#0d7a66, #55e0b5);
   --sun: light-dark(#a86500, #fbbf3c);
   --house: light-dark(#3f66b5, #93b4f7);
@@ -68,13 +71,13 @@ h1, h2, h3, p { margin: 0; }
 .panel h2 { font-size: 1.15rem; }
 .panel > header { display: flex; flex-wrap: wrap; align-items: center; justify-content: space-between; gap: 0.6rem; }
 
-.ledger-table { max-height: 40rem; }
+.ledger { --background: var(--card); }
 
 .wide-dialog { width: 38rem; max-width: calc(100vw - 1.5rem); }
 .fields { display: grid; grid-template-columns: repeat(auto-fit, minmax(9.5rem, 1fr)); align-items: start; gap: 1rem; }
 .fields.pairs { grid-template-columns: 1fr 1fr; }
 
 @media print {
-  body { background: none; }
+  html, body { background: none; }
   .planner { display: none; }
 }

@@ -6,3 +6,22 @@ test "a first visit shows an example house with something to mend" {
   tab = open_tab("/")
   expect tab.texts(css(".verdict h2")) == ["The power runs out Saturday at 9:55 PM"]
 }
+
+test "the page fits a phone, even with a week's weather and a long name" {
+  tab = open_tab("/")
+  tab.resize(360, 740)
+  tab.type("Lasting for", "7 days")
+  tab.click("Edit Space heater")
+  tab.type("Name", "W".repeat(60))
+  tab.click("Save")
+  expect not tab.overflows_horizontally(css("html"))
+}
+
+test "the power bars line up with each appliance's hours" {
+  tab = open_tab("/")
+  for width in [390, 1366] {
+    tab.resize(width, 800)
+    (bars, hours) = (tab.bounding_box(css(".power-bars")), tab.bounding_box(css("#hours-1")))
+    expect (bars.x - hours.x).abs() < 1.0 and (bars.width - hours.width).abs() < 1.0
+  }
+}

@@ -42,3 +42,8 @@ small { color: var(--muted-foreground); font-size: 0.75rem; }
   .appliance { grid-template-columns: minmax(0, 1fr) auto auto auto; gap: 0.3rem 0.1rem; padding-bottom: 0.3rem; }
   .hours { grid-area: 2 / 1 / auto / -1; }
 }
+
+/* A phone has no room for a day's energy here, and the itemized total has it too. */
+@media (max-width: 30rem) {
+  .daily { display: none; }
+}

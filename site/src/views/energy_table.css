@@ -1,4 +1,4 @@
-.share { display: grid; grid-template-columns: 2.6rem 10rem; align-items: center; }
+.share { display: grid; grid-template-columns: 2.6rem minmax(4rem, 1fr); align-items: center; }
 .share i { height: 0.55rem; border-radius: 2px; background: var(--house); }
 
 .totals { display: grid; grid-template-columns: repeat(auto-fit, minmax(8.5rem, 1fr)); gap: 0.8rem; margin: 1.1rem 0.25rem 0; }

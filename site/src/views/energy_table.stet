@@ -38,7 +38,7 @@ fn inverter_line() -> Line {
 pub view EnergyTable() {
   live columns = [
     column("name", "Appliance"),
-    column("working", "Each day", sortable: false),
+    column("working", "Each day", sortable: false, width: 230),
     column("daily", "Energy a day"),
     column("whole", "Whole outage"),
     column("share", "Share", cell_class: "wide-only", has_data: false),
@@ -46,7 +46,7 @@ pub view EnergyTable() {
   live table =
     data_table.table(@lines, line => line.id, @columns, default_sort: "-daily", is_paged: false)
 
-  <data_table.Table table={@table} label="Energy by appliance" class="ledger-table">
+  <data_table.Table table={@table} label="Energy by appliance">
     view cell(line, field) {
       match field {
         "name" => "{line.name}"

@@ -23,7 +23,7 @@ pub view HourTable() {
   ]
   live table = data_table.table(@lines, line => "{line.elapsed}", @columns, is_paged: false)
 
-  <data_table.Table table={@table} label="Energy by hour" class="ledger-table" cards={false}>
+  <data_table.Table table={@table} label="Energy by hour" style.max-height="36rem" cards={false}>
     view cell(line, field) {
       flow = line.flow
       match field {

@@ -1,4 +1,4 @@
-.power-bars { position: relative; display: grid; grid-template-columns: repeat(24, 1fr); height: 5.5rem; margin-block: 1.1rem 0.3rem; }
+.power-bars { position: relative; display: grid; grid-template-columns: repeat(24, 1fr); height: 6.5rem; margin-block: 1.5rem 0.3rem; }
 .hour { position: relative; }
 .hour > div { position: absolute; inset: auto 1px 0; border-radius: 3px 3px 0 0; }
 .running { background: var(--house); }
@@ -7,7 +7,7 @@
 .overloaded > .starting { opacity: 0.5; }
 
 .limit { position: absolute; inset-inline: 0; border-top: 1px solid; color: var(--muted-foreground); font-size: 0.75rem; pointer-events: none; }
-.limit span { position: absolute; line-height: 1.3; white-space: nowrap; }
+.limit span { position: absolute; background: color-mix(in srgb, var(--card) 85%, transparent); line-height: 1.3; white-space: nowrap; }
 .surge-limit { border-top-style: dashed; }
 
 /* One label is over its line and the other under, so they can't collide when the limits are close. */

@@ -11,7 +11,7 @@ pub view SwitchOffList() {
   <section class="panel" id="switch-off" aria-labelledby="switch-off-title" tabindex="-1">
     <hgroup>
       <h2 id="switch-off-title">"What to switch off"</h2>
-      <p>"The least important goes first, and essentials never do."</p>
+      <p>"Least important first. Never an essential."</p>
     </hgroup>
     if not @steps.is_empty() {
       <ol class="steps">

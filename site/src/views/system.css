@@ -1,5 +1,4 @@
 .system { align-self: stretch; align-content: space-between; gap: 1rem; border-color: #ffffff1f; background: #ffffff0a; }
-header button { border-color: #ffffff38; background: var(--dusk); }
 
 dl { display: grid; grid-template-columns: 1fr 1fr; gap: 0.8rem; margin: 0; }
 dl > div { display: block; }
@@ -7,7 +6,7 @@ dt { margin: 0; color: var(--muted-foreground); font-weight: 400; }
 dd { margin: 0; font-size: 1.35rem; font-weight: 600; }
 
 label span { display: flex; justify-content: space-between; }
-input { width: 100%; accent-color: var(--battery); }
+input { width: 100%; }
 
 svg { width: 100%; max-width: 20rem; margin-inline: auto; stroke-linecap: round; stroke-linejoin: round; }
 .wall { fill: #3a4f78; }

@@ -1,6 +1,6 @@
 .outage, .outage label { display: flex; flex-wrap: wrap; align-items: center; gap: 0.5rem; }
 .outage label { color: var(--muted-foreground); font-weight: 400; }
-select { width: auto; border-color: #ffffff38; background-color: var(--dusk); font-weight: 550; }
+select { width: auto; field-sizing: content; border-color: #ffffff38; background-color: var(--dusk); font-weight: 550; }
 
 .skies { display: flex; margin: 0 0 -0.7rem var(--scale-width); }
 .date { flex-basis: 0; min-width: 2.2rem; container-type: inline-size; }
@@ -22,7 +22,7 @@ span { display: grid; line-height: 1.2; text-align: left; }
 small { overflow: hidden; color: var(--muted-foreground); text-overflow: ellipsis; white-space: nowrap; }
 
 @container (max-width: 7.5rem) {
-  .sky::after { display: none; }
+  .sky { background-image: none; }
 }
 
 @container (max-width: 5.5rem) {
