@@ -31,6 +31,7 @@ h1, h2, h3, p { margin: 0; }
   background: linear-gradient(var(--night), var(--dusk));
 }
 
+.introduction { margin-bottom: -0.8rem; color: var(--sun); }
 .outlook section > header { display: flex; flex-wrap: wrap; align-items: end; justify-content: space-between; gap: 0.75rem; }
 
 .page-columns {

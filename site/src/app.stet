@@ -2,6 +2,7 @@
 import widgets/tooltips
 import ./home
 import ./views/appliance_list { ApplianceList }
+import ./views/assumptions { Assumptions }
 import ./views/chart { Chart }
 import ./views/ledger { Ledger }
 import ./views/overloads { Overloads }
@@ -21,6 +22,7 @@ view Page() {
         <ApplianceList/>
         <aside class="advice-column"><SwitchOffList/><Overloads/></aside>
         <Ledger/>
+        <Assumptions/>
       </div>
     </main>
   </div>
@@ -37,6 +39,13 @@ view Outlook() {
             "Your saved plan couldn’t be read, so this is the example house."
           </p>
         }
+        <p class="introduction">
+          if home.is_example {
+            "A storm is coming to this example house. Change its system and appliances to make it yours."
+          } else {
+            "Your plan for the outage"
+          }
+        </p>
         <header><Verdict/><AdviceLink/></header>
         <OutageFields/>
         <Skies/>

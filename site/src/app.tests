@@ -5,6 +5,10 @@ with test_tabs
 test "a first visit shows an example house with something to mend" {
   tab = open_tab("/")
   expect tab.texts(css(".verdict h2")) == ["The power runs out Saturday at 9:55 PM"]
+  expect tab.has_text(css(".introduction"), "example house")
+  tab.click("Switch these off")
+  expect tab.texts(css(".introduction, .verdict h2"))
+    == ["Your plan for the outage", "The power lasts the whole outage"]
 }
 
 test "the page fits a phone, even with a week's weather and a long name" {

@@ -15,6 +15,7 @@ var is_sliding = false
 live saved = storage.slot("plan", example_plan(), on.outside_change: @history.clear())
 
 pub live is_unreadable = @saved.is_unreadable
+pub live is_example = @appliances == example_plan().appliances
 pub live appliances = @saved.value.appliances
 pub live equipment = @saved.value.supply.equipment
 pub live outage = @saved.value.supply.outage

@@ -73,5 +73,7 @@ pub fn Kind.typical(self) -> Appliance {
     starting_watts: @starting,
     minutes: @minutes,
     schedule: usual_hours(self),
+    // A new appliance is ranked last, and a breathing machine mustn't be the first thing to go.
+    status: if @group == :health { :essential } else { :on },
   }
 }

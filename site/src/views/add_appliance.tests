@@ -30,3 +30,12 @@ test "something that isn't in the catalog is added only when it's saved" {
   expect tab.texts(css(".identity b")) == ["Aquarium"]
   expect tab.texts(css(".daily")) == ["120 Wh a day"]
 }
+
+test "medical equipment is essential from the start, though it's ranked last" {
+  tab = open_house(one_day(1000), [])
+  tab.click("Add appliances")
+  tab.click(css(".kind", text: "Oxygen concentrator"))
+  tab.click("Done")
+  expect tab.attribute("Oxygen concentrator is essential", "aria-pressed") == "true"
+  expect tab.count(css(".steps li")) == 0
+}

@@ -44,6 +44,7 @@ view ToSwitchOff() {
     for step in home.advised.steps key step.appliance.id {
       <li><b>{step.appliance.name}</b> <span>{switch_off.benefit(step)}</span></li>
     }
+    <li>"Anything else that isn’t listed below"</li>
   </ul>
 }
 
