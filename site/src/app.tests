@@ -29,3 +29,8 @@ test "the power bars line up with each appliance's hours" {
     expect (bars.x - hours.x).abs() < 1.0 and (bars.width - hours.width).abs() < 1.0
   }
 }
+
+test "random use never breaks the page" {
+  set_time_limit(120s)
+  open_tab("/").run_random_steps(120)
+}

@@ -18,13 +18,18 @@ pub fn hours(schedule: Schedule) -> Text {
   }
 }
 
+// A week's outage ends on the same weekday that it began on.
+pub fn day(outage: Outage, date: Size) -> Text {
+  name = outage.weekday_of(date).label
+  if date < 7 { name } else { "the next {name}" }
+}
+
 // The day and time once this many minutes of the outage have passed.
 pub fn moment(outage: Outage, minutes: Size) -> Text {
   (elapsed, minute) = (minutes / 60, minutes % 60)
   hour = outage.hour_at(elapsed)
   past = if minute == 0 { "" } else { ":{minute.zero_pad(2)}" }
-  day = outage.weekday_of(outage.date_at(elapsed)).label
-  "{day} at {on_the_dial(hour)}{past} {half_of_day(hour)}"
+  "{day(outage, outage.date_at(elapsed))} at {on_the_dial(hour)}{past} {half_of_day(hour)}"
 }
 
 pub fn duration(minutes: Size) -> Text {

@@ -13,6 +13,7 @@ test "a moment is counted from the start of the outage" {
   expect moment(outage, 359) == "Friday at 11:59 PM"
   expect moment(outage, 360) == "Saturday at 12 AM"
   expect moment(outage, 365) == "Saturday at 12:05 AM"
+  expect moment(outage, 7 * 24 * 60) == "the next Friday at 6 PM"
 }
 
 test "amounts have no needless zeros" {

@@ -1,4 +1,4 @@
-import test_tabs { css }
+import test_tabs { css, open_tab }
 import ../rules/samples { fridge, one_day, pump }
 import ../visits { open_house }
 
@@ -40,4 +40,15 @@ test "Undo puts a removed appliance back at its rank" {
   expect tab.texts(css(".identity b")) == ["Fridge"]
   tab.click("Undo")
   expect tab.texts(css(".identity b")) == ["Pump", "Fridge"]
+}
+
+test "a form closes for good when another tab removes its appliance" {
+  first = open_house(one_day(9000), [pump])
+  second = open_tab("/")
+  first.click("Edit Pump")
+  expect first.is_visible(css("dialog"))
+  second.click("Edit Pump")
+  second.click("Remove")
+  second.click("Undo")
+  expect not first.is_visible(css("dialog"))
 }

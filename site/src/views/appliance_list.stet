@@ -13,6 +13,14 @@ import ../rules/schedule { Schedule }
 
 pub view ApplianceList() {
   var edited_id: Int? = none
+  live edited = home.appliances.first_where(it => it.id == @edited_id)
+
+  // If another tab removes the appliance, its form mustn't open again when the id comes back.
+  task forget_removed {
+    run while @edited is none
+
+    @edited_id = none
+  }
 
   <section class="panel appliances" aria-labelledby="appliances-title" tabindex="-1">
     <header>
@@ -43,7 +51,7 @@ pub view ApplianceList() {
       </Sortable>
     }
   </section>
-  if home.appliances.first_where(it => it.id == @edited_id) is some(appliance) {
+  if @edited is some(appliance) {
     <Editor appliance={appliance} on.close={@edited_id = none}/>
   }
 }

@@ -63,7 +63,7 @@ pub view Skies() {
 
 view SkyPicker(date: Int) {
   live weekday = home.outage.weekday_of(date)
-  live day = if date < 7 { "{@weekday.label}" } else { "the next {@weekday.label}" }
+  live day = words.day(home.outage, date)
   live chosen = home.outage.skies[date]
 
   <menus.Select class="sky" aria-label="Weather on {@day}: {@chosen.label}">
