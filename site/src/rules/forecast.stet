@@ -54,6 +54,12 @@ pub fn Forecast.new(supply: Supply, appliances: [Appliance]) -> Forecast {
   claim result.start == supply.equipment.battery()
   claim result.hours.size == supply.outage.days * 24
 
+  // Each hour is given its own sun, and is asked for at least what its appliances use.
+  claim every at, flow in result.hours {
+    flow.solar == supply.outage.solar_at(at, supply.equipment.panels)
+      and flow.demand >= appliances.sum(it => it.energy_at(supply.outage.hour_at(at)))
+  }
+
   // The battery never holds more than its capacity, or supplies energy from below its reserve.
   claim every flow in result.hours { 0 <= flow.stored <= capacity }
   claim every flow in result.hours {
