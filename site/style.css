@@ -10,8 +10,8 @@
   --dusk: #1a2b4a;
   --paper: light-dark(#f5f3ee, #0a101c);
   --card: light-dark(#fff, #121c2e);
-  --popover: light-dark(#fff, #18243a);
-  --secondary: light-dark(#eceff3, #2a3a58);
+  --popover: light-dark(#fff, #131d31);
+  --secondary: light-dark(#eceff3, #212f4a);
   --border: light-dark(#e1e3e6, #26334b);
   --muted-foreground: light-dark(#5b636e, #b3bed0);
   --battery: light-dark(#0d7a66, #55e0b5);

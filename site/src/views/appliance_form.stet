@@ -4,6 +4,7 @@ import unicode
 import widgets/dialog
 import ../words
 import ../rules/appliance { Appliance, Minutes }
+import ../rules/schedule { Hour, Schedule }
 
 type Name = Text where not unicode.trim(it).is_empty(), "Give it a name."
 type Rating = Int where 1 <= it <= 1_000_000, "Enter from 1 to 1,000,000 watts."
@@ -18,7 +19,12 @@ pub view ApplianceForm(
   on.close,
   children: view(),
 ) {
-  var schedule = appliance.schedule
+  var ticked: Schedule? = none
+  live schedule = @ticked else appliance.schedule
+
+  fn tick(hour: Hour, is_on: Bool) {
+    @ticked = Schedule.of(it => if it == hour { is_on } else { @schedule.has(it) })
+  }
 
   fn save(entry: Entry) {
     Entry { name, watts, starting_watts, minutes } = entry
@@ -37,6 +43,7 @@ pub view ApplianceForm(
   }
 
   <dialog.AlertDialog class="wide-dialog" aria-label={title} on.close={on.close()}>
+    // allow(unchecked-edit): A field that hasn't been touched follows another tab's changes.
     <form on.submit={save(form)}>
       <h2>{title}</h2>
       <label>
@@ -64,7 +71,11 @@ pub view ApplianceForm(
         <div class="hour-choices">
           for hour in 0..24 {
             <label>
-              <input type="checkbox" checked={edit @schedule.is_on[hour]}/> {words.clock(hour)}
+              <input
+                type="checkbox"
+                checked={@schedule.has(hour)}
+                on.change={tick(hour, checked)}
+              /> {words.clock(hour)}
             </label>
           }
         </div>

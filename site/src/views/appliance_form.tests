@@ -52,3 +52,16 @@ test "a form closes for good when another tab removes its appliance" {
   second.click("Undo")
   expect not first.is_visible(css("dialog"))
 }
+
+test "saving a form keeps what another tab has changed meanwhile" {
+  first = open_house(one_day(9000), [pump])
+  second = open_tab("/")
+  first.click("Edit Pump")
+  first.type("Name", "Well")
+  second.click("Pump at 1 PM")
+  second.click("Edit Pump")
+  second.type(css("[name=minutes]"), "30")
+  second.click("Save")
+  first.click("Save")
+  expect second.texts(css(".identity b, .daily")) == ["Well", "1,500 Wh a day"]
+}

@@ -17,8 +17,10 @@ pub view Chart() {
     @pointer.map(it => (it * F64(@hour_count)).floor().to_int_clamped(0, @hour_count - 1))
 
   <figure class="chart">
+    // For the keyboard, the same figures are in the table of hours.
     <div
       class="plots"
+      role="presentation"
       on.pointermove={@pointer = event.x / event.width}
       on.click={@pointer = event.x / event.width}
       on.pointerleave={if not event.touch { @pointer = none }}

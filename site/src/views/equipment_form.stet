@@ -25,7 +25,8 @@ fn from_kilo(amount: F64) -> Int {
 }
 
 pub view EquipmentForm(on.close) {
-  var shown = home.equipment
+  var picked: Preset? = none
+  live shown = @picked?.apply_to(home.equipment) else home.equipment
 
   // A new key replaces the fields, so that a preset also overwrites what has been typed.
   var presets_picked = 0
@@ -49,6 +50,7 @@ pub view EquipmentForm(on.close) {
   }
 
   <dialog.AlertDialog class="wide-dialog" aria-label="Your equipment" on.close={on.close()}>
+    // allow(unchecked-edit): A field that hasn't been touched follows another tab's changes.
     <form on.submit={save(form)}>
       <hgroup>
         <h2>"Your equipment"</h2>
@@ -60,7 +62,7 @@ pub view EquipmentForm(on.close) {
             type="button"
             class="small"
             on.click={
-              @shown = preset.apply_to(@shown)
+              @picked = preset
               @presets_picked += 1
             }
           >

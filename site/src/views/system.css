@@ -1,4 +1,5 @@
 .system { align-self: stretch; align-content: space-between; gap: 1rem; border-color: #ffffff1f; background: #ffffff0a; }
+header button { box-shadow: inset 0 0 0 1px #ffffff38; }
 
 dl { display: grid; grid-template-columns: 1fr 1fr; gap: 0.8rem; margin: 0; }
 dl > div { display: block; }
