@@ -9,6 +9,7 @@
   --night: #0d1729;
   --dusk: #1a2b4a;
   --paper: light-dark(#f5f3ee, #0a101c);
+  --background: light-dark(#fff, #121c2e);
   --card: light-dark(#fff, #121c2e);
   --popover: light-dark(#fff, #131d31);
   --secondary: light-dark(#eceff3, #212f4a);
@@ -32,7 +33,7 @@ h1, h2, h3, p { margin: 0; }
 }
 
 .introduction { margin-bottom: -0.8rem; color: var(--sun); }
-.outlook section > header { display: flex; flex-wrap: wrap; align-items: end; justify-content: space-between; gap: 0.75rem; }
+.outlook-controls { display: flex; flex-wrap: wrap; justify-content: space-between; gap: 0.75rem; }
 
 .page-columns {
   display: grid;
@@ -53,8 +54,9 @@ h1, h2, h3, p { margin: 0; }
 .workings { padding-block: 1.5rem 2rem; }
 
 @media (width > 62rem) {
+  .workings { grid-template-rows: auto auto 1fr; }
   .workings > * { grid-column: 1; }
-  .workings > .advice-column { grid-area: 1 / 2 / span 2; position: sticky; top: 4rem; max-height: calc(100dvh - 5rem); overflow-y: auto; }
+  .workings > .advice-column { grid-area: 1 / 2 / span 3; }
 }
 
 .panel {
@@ -71,8 +73,6 @@ h1, h2, h3, p { margin: 0; }
 .panel hgroup { flex: 1 1 16rem; }
 .panel h2 { font-size: 1.15rem; }
 .panel > header { display: flex; flex-wrap: wrap; align-items: center; justify-content: space-between; gap: 0.6rem; }
-
-.ledger { --background: var(--card); }
 
 .wide-dialog { width: 38rem; max-width: calc(100vw - 1.5rem); }
 .fields { display: grid; grid-template-columns: repeat(auto-fit, minmax(9.5rem, 1fr)); align-items: start; gap: 1rem; }

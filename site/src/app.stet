@@ -46,8 +46,8 @@ view Outlook() {
             "Your plan for the outage"
           }
         </p>
-        <header><Verdict/><AdviceLink/></header>
-        <OutageFields/>
+        <Verdict/>
+        <div class="outlook-controls"><OutageFields/><AdviceLink/></div>
         <Skies/>
         <Chart/>
       </section>

@@ -12,7 +12,7 @@ pub view Assumptions() {
     <div>
       <h2>"The power check"</h2>
       <p>
-        "Everything that shares an hour is counted as running at once, while the largest motor starts. "
+        "Everything that shares an hour is counted as running at once, while a motor starts. "
         "The battery’s line assumes that the inverter keeps going, and restarts when the sun comes back."
       </p>
     </div>

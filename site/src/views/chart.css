@@ -13,7 +13,8 @@ path { fill: none; stroke-linejoin: round; vector-effect: non-scaling-stroke; }
 .advised { stroke: #fff; stroke-width: 1.5; stroke-dasharray: 6 5; opacity: 0.8; }
 .reserve { stroke: var(--muted-foreground); stroke-dasharray: 2 4; }
 .solar { fill: var(--sun); opacity: 0.9; }
-.demand { fill: #5b85dbb0; stroke: var(--house); stroke-width: 1.25; }
+.demand-area { fill: var(--house); opacity: 0.45; }
+.demand { stroke: #5f8ff2; stroke-width: 1.75; }
 
 .scale {
   position: absolute;

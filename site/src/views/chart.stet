@@ -81,6 +81,7 @@ view FlowPlot() {
   // The scale ends at the next half of a kilowatt-hour.
   live peak = home.forecast.hours.map(flow => max(flow.solar, flow.demand)).max() else 0
   live most = max(1, @peak.ceil_div(500)) * 500
+  live demand = chart_paths.steps(home.forecast.hours.map(it => it.demand), @most)
 
   <div class="plot flow-plot">
     <div class="scale" aria-hidden="true">
@@ -93,8 +94,9 @@ view FlowPlot() {
       aria-label="The energy that the panels make and the house needs in each hour"
     >
       <Bands spans={@nights} class="night"/>
+      <path class="demand-area" d={@demand}/>
       <path class="solar" d={chart_paths.steps(home.forecast.hours.map(it => it.solar), @most)}/>
-      <path class="demand" d={chart_paths.steps(home.forecast.hours.map(it => it.demand), @most)}/>
+      <path class="demand" d={@demand}/>
     </svg>
     for elapsed in 0..@hour_count {
       if home.overloaded_hours.has(home.outage.hour_at(elapsed)) {

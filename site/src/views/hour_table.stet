@@ -15,7 +15,7 @@ pub view HourTable() {
   })
 
   live columns = [
-    column("when", "Hour", has_data: false),
+    column("when", "Hour", width: 280, has_data: false),
     column("flow.solar", "Solar"),
     column("flow.demand", "House"),
     column("flow.stored", "Battery afterward"),

@@ -19,6 +19,11 @@ h3 { font-size: 0.9rem; }
 i { display: inline-block; width: 0.65rem; height: 0.65rem; margin-right: 0.35rem; border-radius: 2px; }
 i.starting { margin-left: 0.8rem; }
 
+/* In these widths the list has columns to the right of its hours, so the labels can go there. */
+@media (46rem < width <= 62rem), (width >= 76rem) {
+  .limit span { left: calc(100% + 0.4rem); }
+}
+
 @media (prefers-reduced-motion: no-preference) {
   .hour > div { transition: height 0.2s; }
 }

@@ -47,7 +47,7 @@ view StepRow(step: Step) {
 
 pub fn benefit(step: Step) -> Text {
   saving = "Saves {words.watt_hours(step.appliance.daily_energy())} a day"
-  if step.would_overload { "{saving}, and avoids an overload" } else { saving }
+  if step.would_overload { "{saving}, and eases an overload" } else { saving }
 }
 
 // Says what's still wrong once the whole list has been followed.

@@ -46,7 +46,7 @@ test "it says so when even the essentials don't last" {
 
 test "an overload is on the list, until only essentials cause it" {
   tab = open_house(one_day(100_000), [Appliance { ..pump, status: :essential }, kettle])
-  expect tab.texts(css(".steps small")) == ["Saves 100 Wh a day, and avoids an overload"]
+  expect tab.texts(css(".steps small")) == ["Saves 100 Wh a day, and eases an overload"]
   tab.click("Kettle is essential")
   expect tab.count(css(".steps li")) == 0
   expect tab.has_text(

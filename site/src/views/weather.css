@@ -10,7 +10,7 @@ select { width: auto; field-sizing: content; border-color: #ffffff38; background
   gap: 0.55rem;
   width: calc(100% - 3px);
   height: 3rem;
-  padding: 0 0.6rem;
+  padding: 0 1.6rem 0 0.6rem;
   border-color: #ffffff38;
   background-color: var(--dusk);
 }
@@ -21,11 +21,8 @@ select { width: auto; field-sizing: content; border-color: #ffffff38; background
 span { display: grid; line-height: 1.2; text-align: left; }
 small { overflow: hidden; color: var(--muted-foreground); text-overflow: ellipsis; white-space: nowrap; }
 
-@container (max-width: 7.5rem) {
+@container (max-width: 9rem) {
   .sky { background-image: none; }
-}
-
-@container (max-width: 5.5rem) {
   .sky { flex-direction: column; justify-content: center; gap: 0.1rem; padding: 0; font-size: 0.72rem; }
   small { display: none; }
 }

@@ -12,7 +12,10 @@ test "an overcast day doesn't refill the battery for a second night" {
   // At 7 AM there are 250 Wh to use. The day makes 748 and takes 500, which leaves 498 at 5 PM.
   tab.click("Weather on Saturday: Sunny")
   tab.click("Overcast (25% sun)")
-  expect tab.texts(css(".skies small")) == ["Sunny", "Overcast", "Sunny"]
+  for sky in ["Friday: Sunny", "Saturday: Overcast", "Sunday: Sunny"] {
+    expect tab.is_visible("Weather on {sky}")
+  }
+
   expect headline(tab) == "The power runs out Sunday at 2:57 AM"
 }
 
