@@ -37,3 +37,9 @@ test "pointing at an hour reads out its figures" {
   expect tab.texts(css(".chart figcaption > *"))
     == ["Friday at 9 PM", "Battery 17% → 10%", "Solar 0 Wh", "House 550 Wh", "Short by 400 Wh"]
 }
+
+test "a winter's night is shaded from 5 PM to 7 AM" {
+  tab = open_house(one_day(2000), [fridge])
+  expect tab.attribute(css(".charge-plot .night rect:first-child"), "width") == "780"
+  expect tab.attribute(css(".charge-plot .night rect:last-child"), "x") == "1380"
+}

@@ -32,3 +32,14 @@ test "the hours are listed from the start of the outage" {
   expect lines[0] == "Friday at 6 PM | 0 Wh | 550 Wh | 1,450 Wh (72%) | –"
   expect lines[3] == "Friday at 9 PM | 0 Wh | 550 Wh | 200 Wh (10%) | 400 Wh"
 }
+
+test "an hour has its own sun, and says if it's overloaded" {
+  var supply = one_day(9000, panels: 1000)
+  supply.outage.start = 16
+  supply.equipment.inverter.running_limit = 600
+  tab = open_house(supply, [fridge, heater])
+  tab.click("Hour by hour")
+  lines = tab.texts(css(".ledger td")).chunks(5).map(cells => cells[..2].join(" | "))
+  expect lines[..3]
+    == ["Friday at 4 PM | 20 Wh", "Friday at 5 PM | 0 Wh", "Friday at 6 PM Overload | 0 Wh"]
+}

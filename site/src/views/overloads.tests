@@ -18,8 +18,10 @@ test "each overload names its cause, and goes when something moves to another ho
   tab.click("Kettle at 7 AM")
   tab.click("Kettle at 8 AM")
   expect tab.texts(css(".overloads summary")) == ["6 PM to 7 PM"]
+  expect tab.count(css(".flagged[aria-pressed=true]")) == 3
+  expect tab.name_of(css("#hours-4 .flagged")) == "Heater at 6 PM"
   tab.click("Heater is on")
-  expect tab.count(css(".overloads")) == 0
+  expect tab.count(css(".overloads, .flagged")) == 0
 }
 
 test "starting every motor together finds an overload that one at a time doesn't" {
