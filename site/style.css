@@ -45,7 +45,11 @@ h1, h2, h3, p { margin: 0; }
   padding-inline: var(--page-margin);
 }
 
-.page-columns > :where(section, aside, div) { display: grid; grid-template-columns: minmax(0, 1fr); gap: 1.25rem; }
+.page-columns > :where(section, aside, div) {
+  display: grid;
+  grid-template-columns: minmax(0, 1fr);
+  gap: 1.25rem;
+}
 
 @media (max-width: 62rem) {
   .page-columns { grid-template-columns: minmax(0, 1fr); }
@@ -72,10 +76,24 @@ h1, h2, h3, p { margin: 0; }
 
 .panel hgroup { flex: 1 1 16rem; }
 .panel h2 { font-size: 1.15rem; }
-.panel > header { display: flex; flex-wrap: wrap; align-items: center; justify-content: space-between; gap: 0.6rem; }
+
+.panel > header {
+  display: flex;
+  flex-wrap: wrap;
+  align-items: center;
+  justify-content: space-between;
+  gap: 0.6rem;
+}
 
 .wide-dialog { width: 38rem; max-width: calc(100vw - 1.5rem); }
-.fields { display: grid; grid-template-columns: repeat(auto-fit, minmax(9.5rem, 1fr)); align-items: start; gap: 1rem; }
+
+.fields {
+  display: grid;
+  grid-template-columns: repeat(auto-fit, minmax(9.5rem, 1fr));
+  align-items: start;
+  gap: 1rem;
+}
+
 .fields.pairs { grid-template-columns: 1fr 1fr; }
 
 @media print {

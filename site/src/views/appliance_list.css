@@ -1,5 +1,12 @@
 /* These widths are fixed so that the hour scale and the power bars line up with every row's hours. */
-.appliances { --handle: 1.75rem; --identity: 16rem; --daily: 5rem; --controls: 5.25rem; gap: 0.35rem; }
+.appliances {
+  --handle: 1.75rem;
+  --identity: 16rem;
+  --daily: 5rem;
+  --controls: 5.25rem;
+  gap: 0.35rem;
+}
+
 .appliances > header { margin-bottom: 0.6rem; }
 
 .over-hours {
@@ -9,7 +16,15 @@
 }
 
 .ranking { gap: 0; }
-.ranking > :global(li) { gap: 0; padding: 0.35rem 0; border-width: 1px 0 0; border-radius: 0; background: var(--card); }
+
+.ranking > :global(li) {
+  gap: 0;
+  padding: 0.35rem 0;
+  border-width: 1px 0 0;
+  border-radius: 0;
+  background: var(--card);
+}
+
 .ranking > :global(li > button) { flex: none; width: var(--handle); min-width: 0; margin: 0; }
 
 .appliance {
@@ -20,7 +35,14 @@
   min-width: 0;
 }
 
-.identity { display: grid; grid-template-columns: auto minmax(0, 1fr); align-items: center; gap: 0 0.6rem; line-height: 1.3; }
+.identity {
+  display: grid;
+  grid-template-columns: auto minmax(0, 1fr);
+  align-items: center;
+  gap: 0 0.6rem;
+  line-height: 1.3;
+}
+
 .identity :global(svg) { grid-row: span 2; width: 1.4rem; height: 1.4rem; color: var(--battery); }
 .identity b { overflow: hidden; font-weight: 600; text-overflow: ellipsis; white-space: nowrap; }
 .identity:hover b { color: var(--primary-text); text-decoration: underline; }
@@ -39,7 +61,13 @@ small { color: var(--muted-foreground); font-size: 0.75rem; }
 
 @media (max-width: 46rem), (62rem < width < 76rem) {
   .over-hours { display: block; margin-left: var(--handle); }
-  .appliance { grid-template-columns: minmax(0, 1fr) auto auto auto; gap: 0.3rem 0.1rem; padding-bottom: 0.3rem; }
+
+  .appliance {
+    grid-template-columns: minmax(0, 1fr) auto auto auto;
+    gap: 0.3rem 0.1rem;
+    padding-bottom: 0.3rem;
+  }
+
   .hours { grid-area: 2 / 1 / auto / -1; }
 }
 

@@ -1,4 +1,10 @@
-.chart { margin: 0; padding-left: var(--scale-width); font-size: 0.78rem; color: var(--muted-foreground); }
+.chart {
+  margin: 0;
+  padding-left: var(--scale-width);
+  font-size: 0.78rem;
+  color: var(--muted-foreground);
+}
+
 .plots { position: relative; display: grid; gap: 1.1rem; touch-action: pan-y; }
 .plot { position: relative; background: #ffffff12; }
 .charge-plot { height: clamp(9rem, 26vh, 15rem); }
@@ -27,7 +33,14 @@ path { fill: none; stroke-linejoin: round; vector-effect: non-scaling-stroke; }
 
 .axis { position: relative; height: 1.9rem; }
 .axis span { position: absolute; top: 0.45rem; translate: -50%; white-space: nowrap; }
-.axis span::before { content: ""; position: absolute; inset: -0.45rem auto 100% 50%; border-left: 1px solid; }
+
+.axis span::before {
+  content: "";
+  position: absolute;
+  inset: -0.45rem auto 100% 50%;
+  border-left: 1px solid;
+}
+
 .axis .midnight { color: var(--foreground); font-weight: 600; }
 
 .cursor { position: absolute; inset-block: 0; background: #ffffff26; pointer-events: none; }
@@ -51,7 +64,14 @@ path { fill: none; stroke-linejoin: round; vector-effect: non-scaling-stroke; }
   clip-path: polygon(0 0, 100% 0, 50% 100%);
 }
 
-figcaption { display: flex; flex-wrap: wrap; align-content: start; gap: 0.2rem 1.1rem; font-size: 0.85rem; }
+figcaption {
+  display: flex;
+  flex-wrap: wrap;
+  align-content: start;
+  gap: 0.2rem 1.1rem;
+  font-size: 0.85rem;
+}
+
 figcaption strong { color: var(--foreground); }
 .key { display: inline-flex; align-items: center; gap: 0.4rem; font-variant-numeric: tabular-nums; }
 .key::before { content: ""; width: 0.9rem; }

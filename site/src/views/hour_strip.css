@@ -1,4 +1,9 @@
-.hour-strip { display: grid; grid-template-columns: repeat(24, 1fr); touch-action: pan-y; user-select: none; }
+.hour-strip {
+  display: grid;
+  grid-template-columns: repeat(24, 1fr);
+  touch-action: pan-y;
+  user-select: none;
+}
 
 button {
   width: auto;
@@ -16,5 +21,11 @@ button[aria-pressed="true"] { background: var(--hour-color, light-dark(#2a9d84, 
 button[aria-pressed="true"].flagged { background: var(--overload-stripes); }
 button:hover { box-shadow: inset 0 0 0 1.5px var(--foreground); }
 
-.hour-scale { display: grid; grid-template-columns: repeat(4, 1fr); color: var(--muted-foreground); font-size: 0.72rem; }
+.hour-scale {
+  display: grid;
+  grid-template-columns: repeat(4, 1fr);
+  color: var(--muted-foreground);
+  font-size: 0.72rem;
+}
+
 .hour-scale span { padding-left: 0.25rem; border-left: 1px solid var(--input); }

@@ -1,5 +1,11 @@
 .steps { display: grid; gap: 0.85rem; margin: 0; padding: 0; list-style: none; }
-li { display: grid; grid-template-columns: auto minmax(0, 1fr); column-gap: 0.7rem; counter-increment: step; }
+
+li {
+  display: grid;
+  grid-template-columns: auto minmax(0, 1fr);
+  column-gap: 0.7rem;
+  counter-increment: step;
+}
 
 li::before {
   content: counter(step);

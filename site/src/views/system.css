@@ -1,4 +1,11 @@
-.system { align-self: stretch; align-content: space-between; gap: 1rem; border-color: #ffffff1f; background: #ffffff0a; }
+.system {
+  align-self: stretch;
+  align-content: space-between;
+  gap: 1rem;
+  border-color: #ffffff1f;
+  background: #ffffff0a;
+}
+
 header button { box-shadow: inset 0 0 0 1px #ffffff38; }
 
 dl { display: grid; grid-template-columns: 1fr 1fr; gap: 0.8rem; margin: 0; }
@@ -9,7 +16,14 @@ dd { margin: 0; font-size: 1.35rem; font-weight: 600; }
 label span { display: flex; justify-content: space-between; }
 input { width: 100%; }
 
-svg { width: 100%; max-width: 20rem; margin-inline: auto; stroke-linecap: round; stroke-linejoin: round; }
+svg {
+  width: 100%;
+  max-width: 20rem;
+  margin-inline: auto;
+  stroke-linecap: round;
+  stroke-linejoin: round;
+}
+
 .wall { fill: #3a4f78; }
 .roof { fill: #26385c; }
 .panels { fill: #2c5fc4; stroke: var(--house); stroke-width: 1.2; }

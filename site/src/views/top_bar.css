@@ -1,4 +1,10 @@
-header { position: sticky; top: 0; z-index: 5; border-bottom: 1px solid #ffffff1c; background: var(--night); }
+header {
+  position: sticky;
+  top: 0;
+  z-index: 5;
+  border-bottom: 1px solid #ffffff1c;
+  background: var(--night);
+}
 
 .bar {
   display: flex;
@@ -10,7 +16,15 @@ header { position: sticky; top: 0; z-index: 5; border-bottom: 1px solid #ffffff1
   padding: 0.45rem var(--page-margin);
 }
 
-h1 { display: flex; flex: 1; align-items: center; gap: 0.55rem; font-size: 1.05rem; white-space: nowrap; }
+h1 {
+  display: flex;
+  flex: 1;
+  align-items: center;
+  gap: 0.55rem;
+  font-size: 1.05rem;
+  white-space: nowrap;
+}
+
 h1 :global(svg) { width: 1.5rem; height: 1.5rem; color: var(--sun); }
 .summary { display: flex; gap: 1.1rem; }
 .tools { display: flex; }
