@@ -57,11 +57,7 @@ h1, h2, h3, p { margin: 0; }
 
 .workings { padding-block: 1.5rem 2rem; }
 
-@media (width > 62rem) {
-  .workings { grid-template-rows: auto auto 1fr; }
-  .workings > * { grid-column: 1; }
-  .workings > .advice-column { grid-area: 1 / 2 / span 3; }
-}
+.workings > :is(.ledger, .assumptions) { grid-column: 1 / -1; }
 
 .panel {
   display: grid;

@@ -20,7 +20,7 @@ view Page() {
       <Outlook/>
       <div class="page-columns workings">
         <ApplianceList/>
-        <aside class="advice-column"><SwitchOffList/><Overloads/></aside>
+        <aside><SwitchOffList/><Overloads/></aside>
         <Ledger/>
         <Assumptions/>
       </div>

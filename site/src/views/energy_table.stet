@@ -41,7 +41,7 @@ pub view EnergyTable() {
     column("working", "Each day", sortable: false, width: 230),
     column("daily", "Energy a day"),
     column("whole", "Whole outage"),
-    column("share", "Share", cell_class: "wide-only", has_data: false),
+    column("share", "Share", width: 240, cell_class: "wide-only", has_data: false),
   ]
   live table =
     data_table.table(@lines, line => line.id, @columns, default_sort: "-daily", is_paged: false)

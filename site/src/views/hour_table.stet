@@ -18,7 +18,7 @@ pub view HourTable() {
     column("when", "Hour", width: 280, has_data: false),
     column("flow.solar", "Solar"),
     column("flow.demand", "House"),
-    column("flow.stored", "Battery afterward"),
+    column("flow.stored", "Battery afterward", width: 190),
     column("flow.unmet", "Short by"),
   ]
   live table = data_table.table(@lines, line => "{line.elapsed}", @columns, is_paged: false)

@@ -1,0 +1,1 @@
+.badge { margin-left: 0.4rem; }
