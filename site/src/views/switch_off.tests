@@ -1,4 +1,4 @@
-import test_tabs { css }
+import test_tabs { BrowserTab, css, open_tab }
 import ../rules/appliance { Appliance }
 import ../rules/samples { fridge, heater, kettle, lamp, one_day, pump }
 import ../visits { headline, open_house }
@@ -53,4 +53,84 @@ test "an overload is on the list, until only essentials cause it" {
     css("#switch-off .outcome"),
     "The essentials alone could overload the inverter: 7 AM to 8 AM.",
   )
+}
+
+// The example's outage on a portable station, with only these appliances from the catalog.
+fn open_portable_station(names: [Str]) -> BrowserTab {
+  tab = open_tab("/")
+  tab.click("Start over")
+  tab.click("Remove every appliance")
+  tab.click("Change your system")
+  tab.click("Portable station")
+  tab.click("Save")
+  tab.click("Add appliances")
+  for name in names { tab.click(css(".kind", text: name)) }
+
+  tab.click("Done")
+  tab
+}
+
+// What the page says is still wrong, which the printout has to say too.
+fn outcome(tab: BrowserTab) -> List<Text> {
+  shown = tab.texts(css("#switch-off .outcome"))
+  tab.set_printing(true)
+  expect tab.texts(css(".printout .outcome")) == shown
+  tab.set_printing(false)
+  shown
+}
+
+fn runs_out(moment: Str, short: Str, needs: Str) -> Text {
+  "At best, the power runs out {moment}. Over the whole outage, the house is still {short} short. To last longer, it needs {needs}."
+}
+
+const all_but_charge = "a lower reserve, a larger battery or another source of power"
+
+test "an oxygen concentrator that doesn't last keeps its hours" {
+  tab = open_portable_station(["Oxygen concentrator"])
+  expect outcome(tab) == [runs_out("Friday at 8:31 PM", "24,249 Wh", all_but_charge)]
+}
+
+test "more charge and a lower reserve are offered only when there's some to be had" {
+  tab = open_portable_station(["Oxygen concentrator"])
+  always_offered = "a larger battery or another source of power"
+  tab.type("Kept in reserve", "0")
+  expect outcome(tab) == [runs_out("Friday at 9:01 PM", "24,049 Wh", always_offered)]
+  tab.type("Charge at the start", "50")
+  expect outcome(tab)
+    == [runs_out("Friday at 6:31 PM", "25,049 Wh", "more charge at the start, {always_offered}")]
+}
+
+test "the shortfall is what's left once the list is followed" {
+  tab = open_portable_station(["Oxygen concentrator", "Television"])
+  expect tab.texts(css(".steps b")) == ["Television"]
+  expect outcome(tab) == [runs_out("Friday at 8:31 PM", "24,249 Wh", all_but_charge)]
+}
+
+test "an empty house that runs out hears nothing of essentials" {
+  tab = open_portable_station([])
+  tab.type("Charge at the start", "10")
+  expect outcome(tab)
+    == [runs_out("Friday at 4 PM", "215 Wh", "more charge at the start, {all_but_charge}")]
+}
+
+test "essentials that overload the inverter aren't moved or switched off" {
+  tab = open_portable_station(["Oxygen concentrator", "Sump pump"])
+  tab.click("Sump pump is essential")
+  warning = "The essentials alone could overload the inverter: all day. They need a larger inverter, or another source of power for some of them."
+  expect tab.texts(css(".overloads summary, .overloads p")) == [
+    "all day",
+    "When “Sump pump” starts, the house draws 2,750 W. That’s 50 W over the surge limit.",
+    "On then: Oxygen concentrator and Sump pump.",
+    "A full battery won’t prevent this. {warning}",
+  ]
+  expect outcome(tab) == [runs_out("Friday at 8:04 PM", "27,417 Wh", all_but_charge), warning]
+}
+
+test "of two that overload the inverter, only the unstarred one has to give way" {
+  tab = open_portable_station(["Oxygen concentrator", "Sump pump"])
+  expect tab.texts(css(".steps b")) == ["Sump pump"]
+  expect tab.texts(css(".overloads > p")) == [
+    "A full battery won’t prevent this. Move something that isn’t essential to another hour, or switch it off: Sump pump.",
+  ]
+  expect outcome(tab) == [runs_out("Friday at 8:31 PM", "24,249 Wh", all_but_charge)]
 }
