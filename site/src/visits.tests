@@ -11,9 +11,14 @@ pub fn open_house(
 ) -> BrowserTab {
   tab = open_blank_tab()
   if has_touch_screen { tab.add_touch_screen() }
-  tab.store(:local, "plan", json.encode(Plan { supply, appliances }))
+  set_house(tab, supply, appliances)
   tab.visit("/")
   tab
+}
+
+// An open page hears this as a change from another tab, which is much quicker than a new visit.
+pub fn set_house(tab: BrowserTab, supply: Supply, appliances: List<Appliance>) {
+  tab.store(:local, "plan", json.encode(Plan { supply, appliances }))
 }
 
 pub fn headline(tab: BrowserTab) -> Text { tab.texts(css(".verdict h2")).join("") }

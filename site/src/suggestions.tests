@@ -1,0 +1,92 @@
+// No claim covers what a view says, so this reads the whole page and printout of many houses.
+import random
+import test_tabs { BrowserTab, css }
+import ./rules/appliance { Appliance, Status }
+import ./rules/forecast { Forecast }
+import ./rules/plan { Supply }
+import ./rules/power
+import ./rules/samples { fridge, heater, kettle, lamp, one_day, pump }
+import ./visits { open_house, set_house }
+import ./words
+
+with test_tabs
+
+test "the page and the printout suggest just what's safe and to be had, in any house" {
+  set_time_limit(120s)
+  var rng = random.new(each(1, 2, 3))
+  tab = open_house(one_day(1000), [])
+  for _ in 0..20 {
+    var supply = one_day([1000, 1000, 100_000][rng.below(3)])
+    supply.equipment.charge_percent = [0, 99, 100, 100][rng.below(4)]
+    supply.equipment.reserve_percent = [0, 0, 1, 100][rng.below(4)]
+    supply.starts = power.MotorStarts.all[rng.below(2)]
+    appliances = [fridge, pump, kettle, heater, lamp].map(it => Appliance {
+      ..it,
+      status: [Status.essential, :essential, :on, :on, :off][rng.below(5)],
+    })
+
+    set_house(tab, supply, appliances)
+    essentials = appliances.filter(it => it.status == :essential)
+    for_power = due_for_power(supply, essentials)
+    outcome = due_for_energy(supply, essentials) + for_power
+    at_once = due_for_extras(supply, appliances) + for_power
+    expect_just(tab, ".overloads", at_once)
+    expect_just(tab, "#switch-off", outcome)
+    expect_just(tab, "body", outcome + at_once)
+    tab.set_printing(true)
+    expect_just(tab, "body", outcome)
+    tab.set_printing(false)
+  }
+}
+
+fn due_for_energy(supply: Supply, essentials: [Appliance]) -> List<Text> {
+  short = Forecast(supply, essentials).shortfall()
+  if short == 0 { return [] }
+  charge = if supply.equipment.charge_percent == 100 { "" } else { "more charge at the start, " }
+  reserve = if supply.equipment.reserve_percent == 0 { "" } else { "a lower reserve, " }
+  [
+    "Over the whole outage, the house is still {short.with_commas()} Wh short.",
+    "To last longer, it needs {charge}{reserve}a larger battery or another source of power.",
+  ]
+}
+
+fn due_for_power(supply: Supply, essentials: [Appliance]) -> List<Text> {
+  hours = power.overloaded_hours(essentials, supply.equipment.inverter, supply.starts)
+  if hours.hour_count() == 0 { return [] }
+  [
+    "The essentials alone could overload the inverter: {words.hours(hours)}.",
+    "They need a larger inverter, or another source of power for some of them.",
+  ]
+}
+
+fn due_for_extras(supply: Supply, appliances: [Appliance]) -> List<Text> {
+  overloads = power.overloads(appliances, supply.equipment.inverter, supply.starts)
+  var names = appliances
+    .filter(it => it.status == :on and overloads.any(overload => overload.appliances.has(it)))
+    .map(it => it.name)
+  last = names.pop() else return []
+  choices = if names.is_empty() { last } else { "{names.join(", ")} or {last}" }
+  ["Move something that isn’t essential to another hour, or switch it off: {choices}."]
+}
+
+// Advice to cut something back or to find more power can hardly do without one of these.
+const advising_words: List<Text> = [
+  "essential", "starred", "switch", "turn", "move", "moving", "shorten", "fewer", "less",
+  "separate", "another", "longer", "more", "lower", "larger",
+]
+
+// These use such a word, but suggest nothing beyond the list.
+const harmless_phrases: List<Text> = [
+  "star the essentials", "Never an essential", "(essential)", "What to switch off",
+  "thing to switch off", "things to switch off", "After switching off", "Switch these off",
+  "Switch off", "Nothing more has to go",
+]
+
+// This part of the page has each sentence that's due, and no other advice.
+fn expect_just(tab: BrowserTab, selector: Str, due: [Text]) {
+  var text = tab.texts(css(selector)).join(" ")
+  expect due.filter(sentence => not text.contains(sentence)) == []
+  for phrase in due + harmless_phrases { text = text.replace(phrase, " ") }
+
+  expect advising_words.filter(word => text.lower_ascii().contains(word)) == []
+}
