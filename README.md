@@ -36,9 +36,15 @@ These are proved of the calculations in site/src/rules, for every plan on which 
 - **An essential is never suggested for switching off,** and following the advice leaves it as it
   was. Once the advice is followed, the house goes no shorter than it would with only the essentials
   on, and only essentials run in any hour that's still overloaded. (advice.stet)
+- **What's picked to move out of an overload is never an essential.** Of the others, it's just
+  those that are on in an overloaded hour. (remedies.stet)
+- **More charge is a remedy exactly when the battery doesn't start full, and a lower reserve exactly
+  when it has one.** A larger battery and another source of power always are. (remedies.stet)
 
 These are only tested.
 
+- No sentence on the page or the printout suggests switching off an essential, shortening or moving
+  its hours, or finding charge or reserve that isn't there. (suggestions.tests)
 - The advice follows the ranking and switches off no more than it has to, and its steps are just
   the appliances that following it switches off.
 - The sun's figures, the inverter's losses, and the minute within the hour when the power runs out.
@@ -62,6 +68,12 @@ The brief leaves these open, so they're this page's choices. The result is an es
 - The advice starts from the essentials and keeps each other appliance that still fits, in order of
   rank. It switches off whole appliances, and doesn't move hours. Something small may stay on when
   something larger and more important can't.
+- If the power still runs out once the list is followed, the page says when, and how many watt-hours
+  the house goes short over the whole outage. It offers only the four remedies above, and doesn't
+  work out whether one would be enough.
+- "Too much at once" names the unstarred appliances that are on in an overloaded hour, to move or
+  switch off. If the essentials alone overload, it offers a larger inverter or another source of
+  power, as the list and the printout do. A house with both troubles gets both suggestions.
 - An essential can't be switched off until its star is removed. Medical equipment from the catalog
   starts with a star.
 

@@ -48,7 +48,7 @@ pub fn kilo(amount: Size) -> Text {
   text.strip_suffix(".") else text
 }
 
-pub fn list(items: [Text]) -> Text {
+pub fn list(items: [Text], joined_by: Str = "and") -> Text {
   if items.size < 2 { return items.join("") }
-  "{items[..items.size - 1].join(", ")} and {items[items.size - 1]}"
+  "{items[..items.size - 1].join(", ")} {joined_by} {items[items.size - 1]}"
 }

@@ -30,6 +30,14 @@ pub const all_day = between(0, 0)
 
 pub fn Schedule.has(self, hour: Hour) -> Bool { @is_on[hour] }
 
+pub fn Schedule.overlaps(self, other: Schedule) -> Bool {
+  for hour in 0..24 {
+    if @has(hour) and other.has(hour) { return true }
+  }
+
+  false
+}
+
 pub fn Schedule.hour_count(self) -> Int { @is_on.count(is_on => is_on) }
 
 // The unbroken stretches, by their first hour. One that crosses midnight is a single span.

@@ -3,6 +3,7 @@ import icons { Icon }
 import ../home
 import ../words
 import ../rules/power { Overload }
+import ../rules/remedies
 
 pub view Overloads() {
   if home.overloads.is_empty() { return }
@@ -15,8 +16,27 @@ pub view Overloads() {
         <p class="muted">"On then: {words.list(overload.appliances.map(it => it.name))}."</p>
       </details>
     }
-    <p>"A full battery won’t prevent this. Move something to another hour, or switch it off."</p>
+    <WhatToDo/>
   </section>
+}
+
+// Both suggestions may be due, when clearing the others away still leaves an overload.
+view WhatToDo() {
+  live movable = remedies.movable(home.appliances, home.overloaded_hours).map(it => it.name)
+
+  <p>
+    "A full battery won’t prevent this. "
+    if not @movable.is_empty() {
+      "Move something that isn’t essential to another hour, or switch it off: "
+      "{words.list(@movable, joined_by: "or")}. "
+    }
+    if home.advised_overloaded_hours.hour_count() > 0 { <EssentialsOverload/> }
+  </p>
+}
+
+pub view EssentialsOverload() {
+  "The essentials alone could overload the inverter: {words.hours(home.advised_overloaded_hours)}. "
+  "They need a larger inverter, or another source of power for some of them."
 }
 
 fn explain(overload: Overload) -> Text {

@@ -1,8 +1,10 @@
 // The list of what to switch off, and what would come of following it.
 import icons { Icon }
+import ./overloads { EssentialsOverload }
 import ../home
 import ../words
 import ../rules/advice { Step }
+import ../rules/remedies
 
 pub view SwitchOffList() {
   live steps = home.advised.steps
@@ -53,20 +55,18 @@ pub fn benefit(step: Step) -> Text {
 // Says what's still wrong once the whole list has been followed.
 pub view Outcome() {
   live runs_out = home.advised_forecast.runs_out_after()
+  live shortfall = home.advised_forecast.shortfall()
+  live needs: List<Text> = remedies.for_shortfall(home.equipment).map(it => "{it.label}")
   live is_overloaded = home.advised_overloaded_hours.hour_count() > 0
 
   if @runs_out is some(minutes) {
     <p class="alert warning outcome">
       "At best, the power runs out {words.moment(home.outage, minutes)}. "
-      "To last longer, give the essentials fewer hours, or start with more charge above the reserve."
+      "Over the whole outage, the house is still {words.watt_hours(@shortfall)} short. "
+      "To last longer, it needs {words.list(@needs, joined_by: "or")}."
     </p>
   }
-  if @is_overloaded {
-    <p class="alert danger outcome">
-      "The essentials alone could overload the inverter: {words.hours(home.advised_overloaded_hours)}. "
-      "They need separate hours, or a larger inverter."
-    </p>
-  }
+  if @is_overloaded { <p class="alert danger outcome"><EssentialsOverload/></p> }
   if @runs_out is none and not @is_overloaded {
     <p class="alert success outcome">
       if home.advised.steps.is_empty() {
