@@ -60,3 +60,19 @@ test "a figure in the wrong unit is refused" {
   tab.click("Save")
   expect tab.texts(css(".field-error")) == [message]
 }
+
+test "a field's message is beneath it, and its neighbor is still beside it" {
+  (name, typed, neighbor_name) =
+    each(("capacity", "13500", "panels"), ("surge_limit", "1999", "running_limit"))
+  tab = open_house(one_day(9000), [fridge])
+  tab.resize(1280, 900)
+  tab.click("Change your system")
+  tab.type(css("[name={name}]"), typed)
+  tab.click("Save")
+  field = tab.bounding_box(css("[name={name}]"))
+  neighbor = tab.bounding_box(css("[name={neighbor_name}]"))
+  message = tab.bounding_box(css(".field-error"))
+  expect message.x == field.x
+  expect message.y >= field.y + field.height
+  expect neighbor.y == field.y
+}
