@@ -1,4 +1,6 @@
 import test_tabs { css, open_tab }
+import ./rules/samples { one_day, pump }
+import ./visits { open_house }
 
 with test_tabs
 
@@ -33,4 +35,29 @@ test "the power bars line up with each appliance's hours" {
 test "random use never breaks the page" {
   set_time_limit(120s)
   open_tab("/").run_random_steps(120)
+}
+
+test "in every form, each message is beneath its field, and no field leaves its column" {
+  set_time_limit(120s)
+  tab = open_house(one_day(9000), [pump])
+  tab.resize(each(390, 1280), 900)
+  tab.set_reduced_motion(true)
+  tab.click(each("Change your system", "Edit Pump"))
+  labels = css("dialog label:has(input[name])")
+  columns = tab.bounding_boxes(labels).map(it => (it.x, it.width))
+
+  // The mistakes pile up, until every field has one.
+  for at, label in tab.texts(labels) {
+    tab.type(label, if label == "Name" { " " } else { "-1" })
+    tab.click("Save")
+    (fields, messages) = (tab.bounding_boxes(labels), tab.bounding_boxes(css(".field-error")))
+    expect fields.map(it => (it.x, it.width)) == columns
+    expect messages.size == at + 1
+    for position, message in messages {
+      field = fields[position]
+      expect message.x == field.x and message.width <= field.width
+      expect 0.0 <= message.y - (field.y + field.height) < 10.0
+      expect not fields.any(it => it.overlaps(message))
+    }
+  }
 }
