@@ -50,21 +50,27 @@ pub view ApplianceForm(
         "Name" <input name="name" value={appliance.name} maxlength="60" autocomplete="off"/>
       </label>
       <div class="fields">
-        <label>
-          "Running watts"
-          <input name="watts" inputmode="numeric" value={appliance.watts}/>
-          <small>"On its label, or volts × amps."</small>
-        </label>
-        <label>
-          "Starting watts"
-          <input name="starting_watts" inputmode="numeric" value={appliance.starting_watts}/>
-          <small>"For a motor, volts × LRA. Otherwise leave it blank."</small>
-        </label>
-        <label>
-          "Minutes an hour"
-          <input name="minutes" inputmode="numeric" value={appliance.minutes}/>
-          <small>"How long it really runs in each of its hours."</small>
-        </label>
+        <div>
+          <label>
+            "Running watts"
+            <input name="watts" inputmode="numeric" value={appliance.watts}/>
+            <small>"On its label, or volts × amps."</small>
+          </label>
+        </div>
+        <div>
+          <label>
+            "Starting watts"
+            <input name="starting_watts" inputmode="numeric" value={appliance.starting_watts}/>
+            <small>"For a motor, volts × LRA. Otherwise leave it blank."</small>
+          </label>
+        </div>
+        <div>
+          <label>
+            "Minutes an hour"
+            <input name="minutes" inputmode="numeric" value={appliance.minutes}/>
+            <small>"How long it really runs in each of its hours."</small>
+          </label>
+        </div>
       </div>
       <fieldset>
         <legend>"Hours when it’s on"</legend>

@@ -123,5 +123,9 @@ view Fields(equipment: Equipment) {
 }
 
 view Field(name: HtmlName, label: Str, text: Str, hint: Str) {
-  <label>{label} <input name={name} inputmode="decimal" value={text}/> <small>{hint}</small></label>
+  <div>
+    <label>
+      {label} <input name={name} inputmode="decimal" value={text}/> <small>{hint}</small>
+    </label>
+  </div>
 }
