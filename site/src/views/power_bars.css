@@ -1,9 +1,10 @@
+.power-chart { position: relative; margin-block: 0.75rem 0.3rem; color: var(--muted-foreground); }
+
 .power-bars {
   position: relative;
   display: grid;
   grid-template-columns: repeat(24, 1fr);
   height: 6.5rem;
-  margin-block: 1.5rem 0.3rem;
 }
 
 .hour { position: relative; }
@@ -13,26 +14,23 @@
 .overloaded > div { background: var(--overload-stripes); }
 .overloaded > .starting { opacity: 0.5; }
 
-.limit {
-  position: absolute;
-  inset-inline: 0;
-  border-top: 1px solid;
-  color: var(--muted-foreground);
-  font-size: 0.75rem;
-  pointer-events: none;
-}
+.limit { position: absolute; inset-inline: 0; border-top: 1px solid; pointer-events: none; }
+.surge-limit { border-top-style: dashed; }
 
-.limit span {
-  position: absolute;
-  background: color-mix(in srgb, var(--card) 85%, transparent);
+/* Any hour's bar may reach the top, so with no room beside the bars, the labels are a key above. */
+.limit-labels {
+  display: flex;
+  flex-wrap: wrap;
+  gap: 0.2rem 0.8rem;
+  margin-bottom: 0.6rem;
+  font-size: 0.75rem;
   line-height: 1.3;
   white-space: nowrap;
 }
 
-.surge-limit { border-top-style: dashed; }
-
-/* One label is over its line and the other under, so they can't collide when the limits are close. */
-.surge-limit span { bottom: 1px; }
+.limit-labels span { display: flex; align-items: center; gap: 0.35rem; }
+.surge-label::before { content: ""; width: 1rem; border-top: 1px dashed; }
+.running-label::before { content: ""; width: 1rem; border-top: 1px solid; }
 
 .power-key { display: grid; gap: 0.35rem; }
 h3 { font-size: 0.9rem; }
@@ -50,7 +48,14 @@ i.starting { margin-left: 0.8rem; }
 
 /* In these widths the list has columns to the right of its hours, so the labels can go there. */
 @media (46rem < width <= 62rem), (width >= 76rem) {
-  .limit span { left: calc(100% + 0.4rem); }
+  .power-chart { margin-top: 1.5rem; }
+  .limit-labels { margin: 0; }
+  .limit-labels span { position: absolute; left: calc(100% + 0.4rem); }
+  .limit-labels span::before { content: none; }
+
+  /* One label is over its line and the other under, so they can't collide when the limits are close. */
+  .running-label { translate: 0 100%; }
+  .surge-label { margin-bottom: 1px; }
 }
 
 @media (prefers-reduced-motion: no-preference) {

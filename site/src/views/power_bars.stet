@@ -10,25 +10,31 @@ pub view PowerBars() {
 
   fn percent(watts: Int) -> F64 { F64(watts) * 100.0 / F64(@most) }
 
-  <div class="power-bars" role="group" aria-label="The most power drawn in each hour">
-    for hour, draw in @draws key hour {
-      figures = "{words.clock(hour)}: {words.watts(draw.running)} running, {words.watts(draw.starting)} starting"
-      <div
-        class="hour"
-        class.overloaded={home.overloaded_hours.has(hour)}
-        role="img"
-        aria-label={figures}
-        data-tip={figures}
-      >
-        <div class="starting" style.height="{percent(draw.starting)}%"></div>
-        <div class="running" style.height="{percent(draw.running)}%"></div>
-      </div>
-    }
-    <div class="limit surge-limit" style.bottom="{percent(@inverter.surge_limit)}%">
-      <span>"Surge limit {words.watts(@inverter.surge_limit)}"</span>
+  <div class="power-chart">
+    <div class="limit-labels">
+      <span class="surge-label" style.bottom="{percent(@inverter.surge_limit)}%">
+        "Surge limit {words.watts(@inverter.surge_limit)}"
+      </span>
+      <span class="running-label" style.bottom="{percent(@inverter.running_limit)}%">
+        "Running limit {words.watts(@inverter.running_limit)}"
+      </span>
     </div>
-    <div class="limit running-limit" style.bottom="{percent(@inverter.running_limit)}%">
-      <span>"Running limit {words.watts(@inverter.running_limit)}"</span>
+    <div class="power-bars" role="group" aria-label="The most power drawn in each hour">
+      for hour, draw in @draws key hour {
+        figures = "{words.clock(hour)}: {words.watts(draw.running)} running, {words.watts(draw.starting)} starting"
+        <div
+          class="hour"
+          class.overloaded={home.overloaded_hours.has(hour)}
+          role="img"
+          aria-label={figures}
+          data-tip={figures}
+        >
+          <div class="starting" style.height="{percent(draw.starting)}%"></div>
+          <div class="running" style.height="{percent(draw.running)}%"></div>
+        </div>
+      }
+      <div class="limit surge-limit" style.bottom="{percent(@inverter.surge_limit)}%"></div>
+      <div class="limit running-limit" style.bottom="{percent(@inverter.running_limit)}%"></div>
     </div>
   </div>
 }

@@ -12,7 +12,7 @@ test "the bars and the limits are drawn to one scale" with test_tabs {
   expect tab.attribute(css(".overloaded .starting"), "style") == "height: 93%;"
   expect tab.attribute(css(".running-limit"), "style") == "bottom: 40%;"
   expect tab.attribute(css(".surge-limit"), "style") == "bottom: 100%;"
-  expect tab.texts(css(".limit span")) == ["Surge limit 5,000 W", "Running limit 2,000 W"]
+  expect tab.texts(css(".limit-labels span")) == ["Surge limit 5,000 W", "Running limit 2,000 W"]
 }
 
 test "on a phone, the example's 7 AM bar is clear of both labels" with test_tabs {
