@@ -1,4 +1,5 @@
 import test_tabs { css }
+import ../rules/catalog { Kind }
 import ../rules/samples { fridge, heater, lamp, one_day }
 import ../visits { open_house }
 
@@ -24,4 +25,13 @@ test "what's been switched off in the plan is still printed, with what's still w
   tab.set_printing(true)
   expect tab.texts(css(".to-switch-off b")) == ["Heater", "Lamp"]
   expect tab.has_text(css(".printout .outcome"), "runs out Saturday at 12 PM")
+}
+
+test "a CPAP machine isn't held to its planned hours" {
+  tab = open_house(one_day(2000), [Kind.cpap.typical(), lamp])
+  tab.set_printing(true)
+  expect tab.texts(css(".printout h2")) == ["Switch off", "Keep running"]
+  expect tab.is_visible("Run what isn’t essential in these hours only.")
+  expect tab.texts(css(".to-keep li > *"))
+    == ["CPAP machine (essential)", "10 PM to 6 AM", "Lamp", "8 PM to 10 PM"]
 }
