@@ -72,14 +72,22 @@ fn due_for_extras(supply: Supply, appliances: [Appliance]) -> List<Text> {
 // Advice to cut something back or to find more power can hardly do without one of these.
 const advising_words: List<Text> = [
   "essential", "starred", "switch", "turn", "move", "moving", "shorten", "fewer", "less",
-  "separate", "another", "longer", "more", "lower", "larger",
+  "separate", "another", "longer", "more", "lower", "larger", "only",
 ]
 
 // These use such a word, but suggest nothing beyond the list.
 const harmless_phrases: List<Text> = [
-  "star the essentials", "Never an essential", "(essential)", "What to switch off",
-  "thing to switch off", "things to switch off", "After switching off", "Switch these off",
-  "Switch off", "Nothing more has to go",
+  "star the essentials",
+  "Never an essential",
+  "(essential)",
+  "What to switch off",
+  "thing to switch off",
+  "things to switch off",
+  "After switching off",
+  "Switch these off",
+  "Switch off",
+  "Nothing more has to go",
+  "Run what isn’t essential in these hours only.",
 ]
 
 // This part of the page has each sentence that's due, and no other advice.
