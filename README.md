@@ -20,7 +20,7 @@ It opens on an example house. Undo takes back any change.
 3. **Add appliances**, paint their hours, drag the most important to the top, and star the
    essentials. Click a name to correct its watts or remove it.
 4. Read **What to switch off**, and print it. The printout also has what you've already switched off
-   in the plan, and the hours for all that stays on.
+   in the plan, and the hours for all that stays on. Those hours are no limit on an essential.
 
 ## The rules, and what's proved
 
@@ -44,7 +44,8 @@ These are proved of the calculations in site/src/rules, for every plan on which 
 These are only tested.
 
 - No sentence on the page or the printout suggests switching off an essential, shortening or moving
-  its hours, or finding charge or reserve that isn't there. (suggestions.tests)
+  its hours, or finding charge or reserve that isn't there. suggestions.tests reads both for 60
+  houses, and knows advice by a list of words.
 - The advice follows the ranking and switches off no more than it has to, and its steps are just
   the appliances that following it switches off.
 - The sun's figures, the inverter's losses, and the minute within the hour when the power runs out.

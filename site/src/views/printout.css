@@ -4,6 +4,7 @@
   .printout { display: block; color: #000; font-size: 11pt; }
   h1 { margin-bottom: 0.3em; font-size: 22pt; }
   h2 { margin-top: 1.3em; padding-bottom: 0.2em; border-bottom: 2px solid; font-size: 14pt; }
+  h2 + p { margin-block: 0.4em; }
   ul { margin: 0 0 1em; padding: 0; }
 
   li {

@@ -10,7 +10,8 @@ pub view Printout() {
     <h2>"Switch off"</h2>
     <ToSwitchOff/>
     <Outcome/>
-    <h2>"Keep running, in these hours only"</h2>
+    <h2>"Keep running"</h2>
+    <p>"Run what isn’t essential in these hours only."</p>
     <ToKeep/>
     <p>
       "This is an estimate, so watch the battery’s own gauge. "
