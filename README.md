@@ -20,7 +20,8 @@ It opens on an example house. Undo takes back any change.
 3. **Add appliances**, paint their hours, drag the most important to the top, and star the
    essentials. Click a name to correct its watts or remove it.
 4. Read **What to switch off**, and print it. The printout also has what you've already switched off
-   in the plan, and the hours for all that stays on. Those hours are no limit on an essential.
+   in the plan, and the hours for all that stays on. Those hours are no limit on an essential, though
+   the estimate counts no others.
 
 ## The rules, and what's proved
 
@@ -33,7 +34,7 @@ These are proved of the calculations in site/src/rules, for every plan on which 
 - **An hour is flagged exactly when what's on in it passes the running limit or the surge limit,**
   however much energy remains. In an hour that isn't flagged, any appliance can start while any other
   runs. (power.stet)
-- **An essential is never suggested for switching off,** and following the advice leaves it as it
+- **An essential is never on the list to switch off,** and following the advice leaves it as it
   was. Once the advice is followed, the house goes no shorter than it would with only the essentials
   on, and only essentials run in any hour that's still overloaded. (advice.stet)
 - **What's picked to move out of an overload is never an essential.** Of the others, it's just
