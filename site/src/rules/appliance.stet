@@ -48,3 +48,15 @@ pub fn Appliance.energy_at(self, hour: Hour) -> Int {
 
 // What a day of its schedule takes, whether or not it's switched on now.
 pub fn Appliance.daily_energy(self) -> Int { @hourly_energy() * @schedule.hour_count() }
+
+// The other files' claims are written with the methods above, so this ties those to the figures as
+// they were entered. An essential counts like anything else that's on.
+pub proof fn counts_as_entered(appliance: Appliance, hour: Hour) {
+  spec is_on = appliance.status is :essential | :on and appliance.schedule.is_on[hour]
+  spec peak = max(appliance.watts, appliance.starting_watts else 0)
+  claim appliance.runs_at(hour) == is_on
+  claim appliance.watts_at(hour) == if is_on { appliance.watts } else { 0 }
+  claim appliance.watts_at(hour) + appliance.surge_at(hour) == if is_on { peak } else { 0 }
+  claim appliance.energy_at(hour)
+    == if is_on { (appliance.watts * appliance.minutes + 59) / 60 } else { 0 }
+}

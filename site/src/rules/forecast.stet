@@ -26,8 +26,16 @@ pub fn Flow.powered_minutes(self) -> Int {
 
 pub data Forecast { start: Battery, hours: List<Flow> }
 
+// What an hour has to ask for: the appliances' energy with its losses, rounded up, and the standby.
+pub spec fn needed_at(appliances: [Appliance], hour: Hour, inverter: Inverter) -> Int {
+  used = appliances.sum(it => it.energy_at(hour))
+  (used * (100 + inverter.loss_percent) + 99) / 100 + inverter.standby
+}
+
 // What the appliances and the inverter need in this hour of the day.
 fn demand_at(appliances: [Appliance], hour: Hour, inverter: Inverter) -> Int {
+  claim result == needed_at(appliances, hour, inverter)
+
   load = appliances.sum(it => it.energy_at(hour))
   load + inverter.overhead(load)
 }
@@ -58,6 +66,11 @@ pub fn Forecast.new(supply: Supply, appliances: [Appliance]) -> Forecast {
   claim every at, flow in result.hours {
     flow.solar == supply.outage.solar_at(at, supply.equipment.panels)
       and flow.demand >= appliances.sum(it => it.energy_at(supply.outage.hour_at(at)))
+  }
+
+  // Its demand is just that, with the inverter's standby and losses on top.
+  claim every at, flow in result.hours {
+    flow.demand == needed_at(appliances, supply.outage.hour_at(at), supply.equipment.inverter)
   }
 
   // The battery never holds more than its capacity, or supplies energy from below its reserve.

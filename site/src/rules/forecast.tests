@@ -37,6 +37,14 @@ test "the inverter drains the battery with nothing plugged in" {
   expect Forecast(supply, []).lowest() == 2000 - 24 * 25
 }
 
+test "the standby and the losses bring the time for running out forward" {
+  // An hour takes 550 + 55 + 25 Wh. Two leave 540 of the 1,800 Wh, which last for 51 minutes.
+  var supply = one_day(2000)
+  supply.equipment.inverter.standby = 25
+  supply.equipment.inverter.loss_percent = 10
+  expect Forecast(supply, [fridge, heater]).runs_out_after() == 2 * 60 + 51
+}
+
 test "one more appliance never leaves the house better off" (
   supply: Supply,
   appliances: List<Appliance>,
