@@ -82,6 +82,15 @@ pub fn Forecast.new(supply: Supply, appliances: [Appliance]) -> Forecast {
   // The house never goes without while the battery has energy to spare.
   claim every flow in result.hours { flow.unmet == 0 or flow.stored <= result.start.reserve }
 
+  // Sun is spilled only once the battery is full.
+  claim every flow in result.hours { flow.spilled == 0 or flow.stored == capacity }
+
+  // The sun serves the house first. So an hour that charges or spills neither draws on the battery
+  // nor goes short.
+  claim every flow in result.hours {
+    flow.charged + flow.spilled == 0 or flow.supplied + flow.unmet == 0
+  }
+
   // No energy appears or vanishes, within an hour or between one and the next.
   claim every flow in result.hours {
     flow.solar + flow.supplied == (flow.demand - flow.unmet) + flow.charged + flow.spilled
@@ -108,6 +117,10 @@ pub fn Forecast.stored_before(self, elapsed: Size) -> Int {
   if elapsed == 0 { @start.stored } else { @hours[elapsed - 1].stored }
 }
 
+spec fn covers(flow: Flow, minutes: Int) -> Bool {
+  (flow.supplied + flow.unmet) * minutes <= flow.supplied * 60
+}
+
 // How many whole minutes pass before the power first runs out, or none if it never does.
 pub fn Forecast.runs_out_after(self) -> Int? {
   claim (result is none) == @hours.all(flow => flow.unmet == 0)
@@ -115,6 +128,12 @@ pub fn Forecast.runs_out_after(self) -> Int? {
     0 <= minutes < @hours.size * 60
       and @hours[minutes / 60].unmet > 0
       and @hours[..minutes / 60].all(flow => flow.unmet == 0)
+  }
+
+  // With that hour's draw spread evenly, the battery covers these minutes, and not one more.
+  claim if result is some(minutes) {
+    covers(@hours[minutes / 60], minutes % 60)
+      and not covers(@hours[minutes / 60], minutes % 60 + 1)
   }
 
   elapsed = try @hours.find_where(flow => flow.unmet > 0)
