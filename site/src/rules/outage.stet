@@ -89,6 +89,14 @@ pub fn Outage.is_night(self, elapsed: Size) -> Bool {
 pub fn Outage.solar_at(self, elapsed: Size, panels: Watts) -> Int {
   claim 0 <= result <= panels
 
+  // It goes by the hour on the clock, and by the sky of its own date, which changes at midnight.
+  spec since_midnight = @start + elapsed
+  spec share = clear_output(@season, since_midnight % 24) * @skies[since_midnight / 24].percent
+  claim 0 <= panels * share - result * 10_000 < 10_000
+
+  // She's never told to count on sun between 7 PM and 5 AM.
+  claim 5 <= since_midnight % 24 < 19 or result == 0
+
   sky = @skies[@date_at(elapsed)]
   panels * clear_output(@season, @hour_at(elapsed)) * sky.percent / 10_000
 }
