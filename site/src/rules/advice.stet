@@ -33,6 +33,34 @@ pub fn Advice.new(plan: Plan) -> Advice {
   Advice { steps: steps_toward(plan, followed), followed }
 }
 
+// "At best" is true. Whatever else she might switch off, short of an essential, the power would run
+// out no later, and the house would be no less short. It lasts just as with only the essentials on.
+pub proof fn no_choice_lasts_longer(plan: Plan, choice: [Appliance]) {
+  require only_switches_off(plan.appliances, choice)
+
+  spec followed = Advice(plan).followed
+  spec bare = essentials_only(plan.appliances)
+  spec advised = Forecast(plan.supply, followed)
+  spec best = Forecast(plan.supply, bare)
+  spec chosen = Forecast(plan.supply, choice)
+  claim advised.shortfall() == best.shortfall() <= chosen.shortfall()
+    and advised.runs_out_after() == best.runs_out_after()
+    and advised.lasts_for() >= chosen.lasts_for()
+
+  switching_off_saves_energy(choice, bare)
+  forecast.using_more_never_helps(plan.supply, bare, choice)
+  switching_off_saves_energy(followed, bare)
+  forecast.using_more_never_helps(plan.supply, bare, followed)
+}
+
+proof fn switching_off_saves_energy(before: [Appliance], after: [Appliance]) {
+  require only_switches_off(before, after)
+
+  claim every hour in 0..24 {
+    after.sum(it => it.energy_at(hour)) <= before.sum(it => it.energy_at(hour))
+  }
+}
+
 spec fn only_switches_off(before: [Appliance], after: [Appliance]) -> Bool {
   after.size == before.size and every at, appliance in before {
     after[at] == appliance
@@ -48,6 +76,8 @@ spec fn only_essentials_overload(supply: Supply, appliances: [Appliance]) -> Boo
 }
 
 fn essentials_only(appliances: [Appliance]) -> List<Appliance> {
+  claim only_switches_off(appliances, result) and result.all(it => it.status != :on)
+
   appliances.map(it => if it.status == :on { Appliance { ..it, status: :off } } else { it })
 }
 

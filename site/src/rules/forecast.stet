@@ -154,3 +154,49 @@ pub fn Forecast.lowest(self) -> Int {
 
 // This rounds down, so only a battery that's really full reads 100%.
 pub fn Forecast.percent(self, stored: Int) -> Int { stored * 100 / @start.capacity }
+
+// The minutes until the power first runs out, or until the grid is back.
+pub spec fn Forecast.lasts_for(self) -> Int { @runs_out_after() else (@hours.size * 60) }
+
+// Using more energy never makes the power last longer, or leaves the house less short. If it leaves
+// the house no shorter, then the power runs out at the very same minute.
+pub proof fn using_more_never_helps(supply: Supply, fewer: [Appliance], more: [Appliance]) {
+  require every hour in 0..24 {
+    fewer.sum(it => it.energy_at(hour)) <= more.sum(it => it.energy_at(hour))
+  }
+
+  spec light = Forecast(supply, fewer)
+  spec heavy = Forecast(supply, more)
+  claim heavy.shortfall() >= light.shortfall()
+  claim heavy.lasts_for() <= light.lasts_for()
+  claim if heavy.shortfall() == light.shortfall() {
+    heavy.runs_out_after() == light.runs_out_after()
+  }
+
+  spec inverter = supply.equipment.inverter
+  spec hour_count = light.hours.size
+  prove every hour in 0..24 {
+    needed_at(fewer, hour, inverter) <= needed_at(more, hour, inverter)
+  }
+
+  prove every at in 0..hour_count { light.hours[at].demand <= heavy.hours[at].demand }
+
+  // The busier house's battery is never the fuller, so it goes at least as short in every hour.
+  prove every at in 0..=hour_count { heavy.stored_before(at) <= light.stored_before(at) }
+  prove every at in 0..hour_count { light.hours[at].unmet <= heavy.hours[at].unmet }
+  prove if heavy.shortfall() == light.shortfall() {
+    every at in 0..hour_count { light.hours[at].unmet == heavy.hours[at].unmet }
+  }
+
+  // In the hour when the quieter house runs out, the busier one has no more to draw on.
+  if light.runs_out_after() is some(minutes) {
+    gives_out_no_later(light.hours[minutes / 60], heavy.hours[minutes / 60], minutes % 60 + 1)
+  }
+}
+
+proof fn gives_out_no_later(light: Flow, heavy: Flow, minutes: Int) {
+  require heavy.unmet >= light.unmet and heavy.supplied <= light.supplied
+  require 0 <= minutes <= 60 and not covers(light, minutes)
+
+  claim every later in minutes..=60 { not covers(heavy, later) }
+}
