@@ -22,6 +22,9 @@ pub fn Advice.new(plan: Plan) -> Advice {
     if appliance.status == :essential { result.followed[at] == appliance }
   }
 
+  // The steps are just what following the advice switches off, the least important first.
+  claim lists_what_goes(plan, result.followed, result.steps, 0)
+
   // The house then goes no shorter of energy than it would with only the essentials on.
   claim shortfall(plan.supply, result.followed)
     <= shortfall(plan.supply, essentials_only(plan.appliances))
@@ -68,6 +71,37 @@ spec fn only_switches_off(before: [Appliance], after: [Appliance]) -> Bool {
   }
 }
 
+// The ranks, from the bottom of the list up to `from`, at which something has been switched off.
+spec fn ranks_switched_off(before: [Appliance], after: [Appliance], from: Int) -> [Int] {
+  require 0 <= from <= before.size == after.size
+  decreases before.size - from
+  claim result.all(at => from <= at < before.size)
+
+  if from == before.size { return [] }
+  lower = ranks_switched_off(before, after, from + 1)
+  if after[from] == before[from] { lower } else { lower + [from] }
+}
+
+spec fn lists_what_goes(plan: Plan, followed: [Appliance], steps: [Step], from: Int) -> Bool {
+  require 0 <= from <= plan.appliances.size == followed.size
+
+  ranks = ranks_switched_off(plan.appliances, followed, from)
+  steps.size == ranks.size
+    and every number, at in ranks { describes(steps[number], plan, followed, at) }
+}
+
+// A step's time is for the house with it and all the earlier steps done. It "eases an overload" if
+// putting it back would cause one that the essentials alone aren't to blame for.
+spec fn describes(step: Step, plan: Plan, followed: [Appliance], at: Int) -> Bool {
+  require 0 <= at < plan.appliances.size == followed.size
+
+  so_far = plan.appliances[..at] + followed[at..]
+  put_back = followed.with_item_at(at, plan.appliances[at])
+  step.appliance == plan.appliances[at]
+    and step.runs_out_after == runs_out_after(plan.supply, so_far)
+    and step.would_overload != only_essentials_overload(plan.supply, put_back)
+}
+
 spec fn only_essentials_overload(supply: Supply, appliances: [Appliance]) -> Bool {
   every hour in 0..24 {
     is_within_limits(supply, appliances, hour)
@@ -83,6 +117,10 @@ fn essentials_only(appliances: [Appliance]) -> List<Appliance> {
 
 fn shortfall(supply: Supply, appliances: [Appliance]) -> Int {
   Forecast(supply, appliances).shortfall()
+}
+
+fn runs_out_after(supply: Supply, appliances: [Appliance]) -> Int? {
+  Forecast(supply, appliances).runs_out_after()
 }
 
 fn is_within_limits(supply: Supply, appliances: [Appliance], hour: Int) -> Bool {
@@ -128,14 +166,21 @@ fn steps_toward(plan: Plan, followed: [Appliance]) -> List<Step> {
     step.appliance.status == :on and plan.appliances.has(step.appliance)
   }
 
+  claim lists_what_goes(plan, followed, result, 0)
+
   var steps = List<Step>(), so_far = copy plan.appliances
   for at, appliance in reverse plan.appliances {
+    invariant so_far == plan.appliances[..at] + followed[at..]
+    invariant lists_what_goes(plan, followed, steps, at)
+
     if followed[at].status == appliance.status { continue }
     so_far[at].status = :off
+    var put_back: List<Appliance> = followed
+    put_back[at] = appliance
     steps.push(Step {
       appliance,
-      would_overload: overloads_needlessly(plan.supply, followed + [appliance]),
-      runs_out_after: Forecast(plan.supply, so_far).runs_out_after(),
+      would_overload: overloads_needlessly(plan.supply, put_back),
+      runs_out_after: runs_out_after(plan.supply, so_far),
     })
   }
 
