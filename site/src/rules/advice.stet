@@ -22,6 +22,9 @@ pub fn Advice.new(plan: Plan) -> Advice {
     if appliance.status == :essential { result.followed[at] == appliance }
   }
 
+  // Each of the others stays on exactly if it fits beside the essentials and what's kept above it.
+  claim follows_the_ranking(plan.supply, plan.appliances, result.followed, plan.appliances.size)
+
   // The steps are just what following the advice switches off, the least important first.
   claim lists_what_goes(plan, result.followed, result.steps, 0)
 
@@ -68,6 +71,27 @@ spec fn only_switches_off(before: [Appliance], after: [Appliance]) -> Bool {
   after.size == before.size and every at, appliance in before {
     after[at] == appliance
       or (appliance.status == :on and after[at] == Appliance { ..appliance, status: :off })
+  }
+}
+
+// Whether a house does as well as the `bare` one, which has only its essentials on.
+spec fn fits(supply: Supply, house: [Appliance], bare: [Appliance]) -> Bool {
+  only_essentials_overload(supply, house) and shortfall(supply, house) <= shortfall(supply, bare)
+}
+
+spec fn follows_the_ranking(
+  supply: Supply,
+  appliances: [Appliance],
+  kept: [Appliance],
+  up_to: Int,
+) -> Bool {
+  require up_to <= appliances.size == kept.size
+
+  bare = essentials_only(appliances)
+  every at in 0..up_to {
+    if appliances[at].status == :on {
+      (kept[at].status == :on) == fits(supply, kept[..at] + [appliances[at]] + bare[at + 1..], bare)
+    }
   }
 }
 
@@ -144,10 +168,16 @@ fn overloads_needlessly(supply: Supply, appliances: [Appliance]) -> Bool {
 // isn't switched off when the water heater is the problem.
 fn keep_what_fits(supply: Supply, appliances: [Appliance]) -> List<Appliance> {
   claim only_essentials_overload(supply, result)
+  claim only_switches_off(appliances, result)
+  claim follows_the_ranking(supply, appliances, result, appliances.size)
 
   var kept = essentials_only(appliances)
   unavoidable = shortfall(supply, kept)
   for at, appliance in appliances {
+    invariant only_switches_off(appliances, kept)
+    invariant kept[at..] == essentials_only(appliances)[at..]
+    invariant follows_the_ranking(supply, appliances, kept, at)
+
     if appliance.status != :on { continue }
     var trial = copy kept
     trial[at] = appliance
