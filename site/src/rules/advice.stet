@@ -3,6 +3,7 @@ import ./appliance { Appliance }
 import ./forecast { Forecast }
 import ./plan { Plan, Supply }
 import ./power
+import ./schedule { Hour }
 
 // One thing to switch off. `runs_out_after` is the forecast, in minutes, once this and the steps
 // before it are done.
@@ -59,6 +60,60 @@ pub proof fn no_choice_lasts_longer(plan: Plan, choice: [Appliance]) {
   forecast.using_more_never_helps(plan.supply, bare, followed)
 }
 
+// She never gives something up for nothing, or for the sake of something that she ranked lower. If
+// any choice that fits keeps it, with all that the advice keeps above it, the advice keeps it too.
+pub proof fn nothing_goes_needlessly(plan: Plan, choice: [Appliance], at: Size) {
+  spec followed = Advice(plan).followed
+  spec bare = essentials_only(plan.appliances)
+
+  require only_switches_off(plan.appliances, choice)
+  require shortfall(plan.supply, choice) returns _ and fits(plan.supply, choice, bare)
+  require at < choice.size and choice[at].status == :on
+  require every above in 0..at { followed[above].status != :on or choice[above].status == :on }
+
+  claim followed[at] == plan.appliances[at]
+
+  trial = followed[..at] + [plan.appliances[at]] + bare[at + 1..]
+  switching_off_saves_energy(choice, trial)
+  switching_off_saves_power(plan.supply, choice, trial)
+  forecast.using_more_never_helps(plan.supply, trial, choice)
+  prove only_essentials_overload(plan.supply, trial)
+  prove shortfall(plan.supply, trial) returns _
+  prove shortfall(plan.supply, trial) <= shortfall(plan.supply, choice)
+  prove fits(plan.supply, trial, bare)
+}
+
+// If the power lasts and nothing overloads, she's told to switch off nothing.
+pub proof fn a_plan_that_works_is_left_alone(plan: Plan) {
+  require shortfall(plan.supply, plan.appliances) returns _
+  require shortfall(plan.supply, plan.appliances) == 0
+  require every hour in 0..24 { is_carried(plan.supply, plan.appliances, hour) }
+
+  spec advice = Advice(plan)
+  claim advice.followed == plan.appliances and advice.steps.is_empty()
+
+  prove every at in 0..plan.appliances.size { advice.followed[at] == plan.appliances[at] } by {
+    if plan.appliances[at].status == :on { nothing_goes_needlessly(plan, plan.appliances, at) }
+  }
+}
+
+// "The essentials alone could overload the inverter" is said of just the hours in which they could.
+pub proof fn what_still_overloads_is_essential(plan: Plan, hour: Hour) {
+  spec followed = Advice(plan).followed
+  spec bare = essentials_only(plan.appliances)
+  claim is_carried(plan.supply, followed, hour) == is_carried(plan.supply, bare, hour)
+
+  switching_off_saves_power(plan.supply, followed, bare)
+}
+
+proof fn switching_off_saves_power(supply: Supply, before: [Appliance], after: [Appliance]) {
+  require only_switches_off(before, after)
+
+  claim every hour in 0..24 {
+    if is_carried(supply, before, hour) { is_carried(supply, after, hour) }
+  }
+}
+
 proof fn switching_off_saves_energy(before: [Appliance], after: [Appliance]) {
   require only_switches_off(before, after)
 
@@ -87,10 +142,13 @@ spec fn follows_the_ranking(
 ) -> Bool {
   require up_to <= appliances.size == kept.size
 
+  // Each `returns _` only tells the lemmas that a forecast could be worked out.
   bare = essentials_only(appliances)
-  every at in 0..up_to {
+  shortfall(supply, bare) returns _ and every at in 0..up_to {
     if appliances[at].status == :on {
-      (kept[at].status == :on) == fits(supply, kept[..at] + [appliances[at]] + bare[at + 1..], bare)
+      trial = kept[..at] + [appliances[at]] + bare[at + 1..]
+      (shortfall(supply, trial) returns _ or not only_essentials_overload(supply, trial))
+        and (kept[at].status == :on) == fits(supply, trial, bare)
     }
   }
 }
@@ -126,9 +184,13 @@ spec fn describes(step: Step, plan: Plan, followed: [Appliance], at: Int) -> Boo
     and step.would_overload != only_essentials_overload(plan.supply, put_back)
 }
 
+spec fn is_carried(supply: Supply, appliances: [Appliance], hour: Hour) -> Bool {
+  power.can_carry(appliances, hour, supply.equipment.inverter, supply.starts)
+}
+
 spec fn only_essentials_overload(supply: Supply, appliances: [Appliance]) -> Bool {
   every hour in 0..24 {
-    is_within_limits(supply, appliances, hour)
+    is_carried(supply, appliances, hour)
       or appliances.all(it => it.status == :essential or not it.runs_at(hour))
   }
 }

@@ -22,6 +22,23 @@ pub fn draw_at(appliances: [Appliance], hour: Hour, starts: MotorStarts) -> Draw
   Draw { running, starting: running + surge }
 }
 
+// Whether the inverter can run all that's on in this hour, and start its motors meanwhile.
+pub spec fn can_carry(
+  appliances: [Appliance],
+  hour: Hour,
+  inverter: Inverter,
+  starts: MotorStarts,
+) -> Bool {
+  running = appliances.sum(it => it.watts_at(hour))
+  room = inverter.surge_limit - running
+  can_start = match starts {
+    :one_at_a_time => room >= 0 and appliances.all(it => it.surge_at(hour) <= room)
+    :together => appliances.sum(it => it.surge_at(hour)) <= room
+  }
+
+  running <= inverter.running_limit and can_start
+}
+
 // Which of the inverter's limits is broken in this hour, if either is.
 pub fn broken_limit(
   appliances: [Appliance],
@@ -30,13 +47,7 @@ pub fn broken_limit(
   starts: MotorStarts,
 ) -> Limit? {
   spec running = appliances.sum(it => it.watts_at(hour))
-  spec room = inverter.surge_limit - running
-  spec can_start = match starts {
-    :one_at_a_time => room >= 0 and appliances.all(it => it.surge_at(hour) <= room)
-    :together => appliances.sum(it => it.surge_at(hour)) <= room
-  }
-
-  claim (result is none) == (running <= inverter.running_limit and can_start)
+  claim (result is none) == can_carry(appliances, hour, inverter, starts)
   claim (result is some(:running)) == (running > inverter.running_limit)
 
   draw = draw_at(appliances, hour, starts)
