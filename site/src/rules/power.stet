@@ -12,7 +12,20 @@ pub data Draw { running: Int, starting: Int }
 
 pub type Limit = running | surge
 
+// Whether it's the draw of all these running, and then with every surge on top, or just the
+// largest.
+spec fn is_draw_of(draw: Draw, running: [Appliance], starts: MotorStarts) -> Bool {
+  extra = draw.starting - draw.running
+  draw.running == running.sum(it => it.watts) and match starts {
+    :together => extra == running.sum(it => it.surge())
+    :one_at_a_time => running.all(it => it.surge() <= extra)
+      and (extra == 0 or running.any(it => it.surge() == extra))
+  }
+}
+
 pub fn draw_at(appliances: [Appliance], hour: Hour, starts: MotorStarts) -> Draw {
+  claim is_draw_of(result, appliances.filter(it => it.runs_at(hour)), starts)
+
   running = appliances.sum(it => it.watts_at(hour))
   surge = match starts {
     :one_at_a_time => appliances.map(it => it.surge_at(hour)).max() else 0
@@ -94,6 +107,22 @@ pub fn overloaded_hours(
 // A combination of appliances that's too much, and all the hours in which it's on.
 pub data Overload { hours: Schedule, limit: Limit, draw: Draw, appliances: List<Appliance> }
 
+spec fn names_what_is_on(overload: Overload, appliances: [Appliance]) -> Bool {
+  every hour in 0..24 {
+    if overload.hours.has(hour) {
+      overload.appliances == appliances.filter(it => it.runs_at(hour))
+    }
+  }
+}
+
+spec fn is_too_much(overload: Overload, inverter: Inverter, starts: MotorStarts) -> Bool {
+  draw = overload.draw
+  is_draw_of(draw, overload.appliances, starts) and match overload.limit {
+    :running => draw.running > inverter.running_limit
+    :surge => draw.running <= inverter.running_limit and draw.starting > inverter.surge_limit
+  }
+}
+
 pub fn overloads(
   appliances: [Appliance],
   inverter: Inverter,
@@ -104,8 +133,26 @@ pub fn overloads(
       == (broken_limit(appliances, hour, inverter, starts) is not none)
   }
 
+  // No combination is listed twice, or with no hours.
+  claim every later in 0..result.size {
+    every earlier in 0..later { result[earlier].appliances != result[later].appliances }
+  }
+
+  claim every overload in result {
+    any hour in 0..24 { overload.hours.has(hour) }
+  }
+
+  // Its appliances are just those that are on in each of its hours.
+  claim every overload in result { names_what_is_on(overload, appliances) }
+
+  // Its watts are theirs, and they pass the limit that it names.
+  claim every overload in result { is_too_much(overload, inverter, starts) }
+
   var found = List<Overload>()
   for hour in 0..24 {
+    invariant every overload in found { names_what_is_on(overload, appliances) }
+    invariant every overload in found { is_too_much(overload, inverter, starts) }
+
     limit = broken_limit(appliances, hour, inverter, starts) else continue
     running = appliances.filter(it => it.runs_at(hour))
     position = found.find_where(it => it.appliances == running) else found.size
