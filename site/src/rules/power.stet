@@ -166,3 +166,37 @@ pub fn overloads(
 
   found
 }
+
+// The moment at which a limit is passed.
+pub type Cause = all_running | all_starting | one_starting(Appliance)
+
+// What's said of an overload: why it happens, the watts drawn, and how many of them are too many.
+pub data Excess { cause: Cause, watts: Int, over: Int }
+
+pub fn Overload.excess(self, inverter: Inverter, starts: MotorStarts) -> Excess {
+  spec limit = if @limit == :running { inverter.running_limit } else { inverter.surge_limit }
+  spec running = @appliances.sum(it => it.watts)
+  claim result.over == result.watts - limit
+
+  // For what `overloads` lists, she can check the watts by adding up the labels of those named.
+  claim if is_too_much(self, inverter, starts) {
+    result.over > 0 and match result.cause {
+      :all_running => result.watts == running
+      :all_starting => starts == :together
+        and result.watts == @appliances.sum(it => max(it.watts, it.starting_watts else 0))
+      :one_starting(motor) => @appliances.has(motor)
+        and result.watts == running - motor.watts + (motor.starting_watts else 0)
+    }
+  }
+
+  match @limit {
+    :running => Excess { cause: :all_running, watts: @draw.running, over: @draw.running - inverter.running_limit }
+    :surge => Excess { cause: what_starts(@appliances, starts), watts: @draw.starting, over: @draw.starting - inverter.surge_limit }
+  }
+}
+
+fn what_starts(running: [Appliance], starts: MotorStarts) -> Cause {
+  motors = running.filter(it => it.surge() > 0)
+  largest = motors.max_by(it => it.surge()) else return :all_running
+  if starts == :together and motors.size > 1 { :all_starting } else { :one_starting(largest) }
+}

@@ -2,7 +2,7 @@
 import icons { Icon }
 import ../home
 import ../words
-import ../rules/power { Overload }
+import ../rules/power { Excess, Overload }
 import ../rules/remedies
 
 pub view Overloads() {
@@ -40,21 +40,12 @@ pub view EssentialsOverload() {
 }
 
 fn explain(overload: Overload) -> Text {
-  inverter = home.equipment.inverter
-  (cause, watts, limit) = match overload.limit {
-    :running => ("With everything running", overload.draw.running, inverter.running_limit)
-    :surge => (what_starts(overload), overload.draw.starting, inverter.surge_limit)
+  Excess { cause, watts, over } = overload.excess(home.equipment.inverter, home.starts)
+  opening = match cause {
+    :all_running => "With everything running"
+    :all_starting => "When the motors start together"
+    :one_starting(motor) => "When “{motor.name}” starts"
   }
 
-  "{cause}, the house draws {words.watts(watts)}. That’s {words.watts(watts - limit)} over the {overload.limit.name} limit."
-}
-
-fn what_starts(overload: Overload) -> Text {
-  motors = overload.appliances.filter(it => it.surge() > 0)
-  largest = motors.max_by(it => it.surge()) else return "With everything running"
-  if home.starts == :together and motors.size > 1 {
-    "When the motors start together"
-  } else {
-    "When “{largest.name}” starts"
-  }
+  "{opening}, the house draws {words.watts(watts)}. That’s {words.watts(over)} over the {overload.limit.name} limit."
 }

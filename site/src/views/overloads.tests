@@ -1,4 +1,5 @@
 import test_tabs { css }
+import ../rules/appliance { Appliance }
 import ../rules/samples { fridge, heater, kettle, one_day, pump }
 import ../visits { open_house }
 
@@ -31,4 +32,15 @@ test "starting every motor together finds an overload that one at a time doesn't
   expect tab.is_visible(
     "When the motors start together, the house draws 4,200 W. That’s 700 W over the surge limit."
   )
+}
+
+test "a lone motor is named, even when all motors start together" {
+  var supply = one_day(100_000)
+  supply.starts = :together
+  supply.equipment.inverter.surge_limit = 3499
+  tab = open_house(supply, [heater, pump, Appliance { ..fridge, status: :off }])
+  expect tab.texts(css(".overloads details p")) == [
+    "When “Pump” starts, the house draws 3,500 W. That’s 1 W over the surge limit.",
+    "On then: Heater and Pump.",
+  ]
 }
