@@ -50,16 +50,23 @@ pub fn end_slide() { @is_sliding = false }
 
 pub fn update(appliance: Appliance) { change(plan => plan.update(appliance)) }
 
+pub fn switch(id: Int, is_on: Bool) { change(plan => plan.switch(id, is_on)) }
+
+pub fn star(id: Int, is_essential: Bool) { change(plan => plan.star(id, is_essential)) }
+
 pub fn remove(id: Int) { change(plan => plan.remove(id)) }
 
 pub fn follow_advice() { change(plan => plan.appliances = Advice(plan).followed) }
 
+// A tab that was frozen may have missed another's change, so these look for one first.
 pub fn undo_change() {
+  @saved.read_again()
   var plan = copy @saved.value
   if @history.undo(edit plan) { @saved.set(plan) }
 }
 
 pub fn redo_change() {
+  @saved.read_again()
   var plan = copy @saved.value
   if @history.redo(edit plan) { @saved.set(plan) }
 }

@@ -1,5 +1,7 @@
 import test_tabs { open_blank_tab, open_tab, role }
-import ./visits { headline }
+import ./rules/appliance { Appliance }
+import ./rules/samples { fridge, heater, one_day }
+import ./visits { headline, open_house, saved_plan, set_house_unheard }
 
 with test_tabs
 
@@ -39,6 +41,8 @@ test "the page goes on working when it can't save" {
   tab.type("Lasting for", "5 days")
   tab.type("In the season", "summer")
   expect (tab.value("In the season"), tab.value("Lasting for")) == ("summer", "5")
+  tab.click("Undo")
+  expect (tab.value("In the season"), tab.value("Lasting for")) == ("spring_or_fall", "5")
 }
 
 test "a saved plan that can't be read isn't passed off as the example" {
@@ -47,4 +51,30 @@ test "a saved plan that can't be read isn't passed off as the example" {
   tab.visit("/")
   expect tab.has_text(role(:alert), "couldn’t be read")
   expect headline(tab) == "The power runs out Saturday at 9:55 PM"
+}
+
+test "a tab that hasn't heard of a star leaves that essential on" {
+  (before, after) = each(
+    ("Fridge at 3 AM", "Heater is on"),
+    ("Fridge at 3 AM", "Switch these off"),
+    ("Heater is on", "Heater at 3 AM"),
+    ("Edit Heater", "Save"),
+  )
+  tab = open_house(one_day(2000), [fridge, heater])
+  tab.click(before)
+  set_house_unheard(tab, one_day(2000), [fridge, Appliance { ..heater, status: :essential }])
+  tab.click(after)
+  expect saved_plan(tab).appliances[1].status == :essential
+  expect tab.is_checked("Heater is on") and tab.is_disabled("Heater is on")
+}
+
+test "Undo and Redo can't erase a star that this tab hasn't heard of" {
+  button = each("Undo", "Redo")
+  tab = open_house(one_day(2000), [fridge, Appliance { ..heater, status: :off }])
+  tab.type("Lasting for", "5 days")
+  if button == "Redo" { tab.click("Undo") }
+  set_house_unheard(tab, one_day(2000), [fridge, Appliance { ..heater, status: :essential }])
+  tab.click(button)
+  expect saved_plan(tab).appliances[1].status == :essential
+  expect tab.is_disabled("Undo") and tab.is_disabled("Redo")
 }

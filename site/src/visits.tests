@@ -21,4 +21,13 @@ pub fn set_house(tab: BrowserTab, supply: Supply, appliances: List<Appliance>) {
   tab.store(:local, "plan", json.encode(Plan { supply, appliances }))
 }
 
+// A tab that's frozen in the background doesn't hear what another one saves.
+pub fn set_house_unheard(tab: BrowserTab, supply: Supply, appliances: List<Appliance>) {
+  tab.store(:local, "plan", json.encode(Plan { supply, appliances }), is_heard: false)
+}
+
+pub fn saved_plan(tab: BrowserTab) -> Plan {
+  json.try_decode<Plan>(tab.stored(:local, "plan") else "") else panic("no plan is saved")
+}
+
 pub fn headline(tab: BrowserTab) -> Text { tab.texts(css(".verdict h2")).join("") }

@@ -20,10 +20,28 @@ pub fn Plan.add(edit self, appliance: Appliance) {
   @appliances.push(Appliance { ..appliance, id, name })
 }
 
-// Replaces the appliance that has the same id, unless another tab has removed it.
+// Replaces the appliance that has the same id, unless another tab has removed it. The status stays,
+// since another tab may have starred it after this copy was drawn.
 pub fn Plan.update(edit self, appliance: Appliance) {
   at = @appliances.find_where(it => it.id == appliance.id) else return
-  @appliances[at] = Appliance { ..appliance, name: @unused_name(appliance.name, appliance.id) }
+  name = @unused_name(appliance.name, appliance.id)
+  @appliances[at] = Appliance { ..appliance, name, status: @appliances[at].status }
+}
+
+// A row's switch does nothing to an essential.
+pub fn Plan.switch(edit self, id: Int, is_on: Bool) {
+  for edit appliance in @appliances {
+    if appliance.id != id or appliance.status == :essential { continue }
+    appliance.status = if is_on { :on } else { :off }
+  }
+}
+
+// Starring something switches it on, and removing its star leaves it on.
+pub fn Plan.star(edit self, id: Int, is_essential: Bool) {
+  for edit appliance in @appliances {
+    if appliance.id != id or is_essential == (appliance.status == :essential) { continue }
+    appliance.status = if is_essential { :essential } else { :on }
+  }
 }
 
 pub fn Plan.remove(edit self, id: Int) { @appliances.retain(it => it.id != id) }

@@ -8,7 +8,7 @@ import ./pictures
 import ./power_bars { PowerBars, PowerKey }
 import ../home
 import ../words
-import ../rules/appliance { Appliance, Status }
+import ../rules/appliance { Appliance }
 import ../rules/schedule { Schedule }
 
 pub view ApplianceList() {
@@ -119,14 +119,12 @@ fn ratings(appliance: Appliance) -> Text {
 view StatusControls(appliance: Appliance) {
   live is_essential = appliance.status == :essential
 
-  fn set(status: Status) { home.update(Appliance { ..appliance, status }) }
-
   <button
     class="ghost icon star"
     aria-label="{appliance.name} is essential"
     aria-pressed={@is_essential}
     data-tip="Essential: never suggested for switching off"
-    on.click={set(if @is_essential { :on } else { :essential })}
+    on.click={home.star(appliance.id, not @is_essential)}
   >
     <Icon name={icons.star}/>
   </button>
@@ -136,6 +134,6 @@ view StatusControls(appliance: Appliance) {
     aria-label="{appliance.name} is on"
     checked={appliance.status != :off}
     disabled={@is_essential}
-    on.change={set(if checked { :on } else { :off })}
+    on.change={home.switch(appliance.id, checked)}
   />
 }
