@@ -1,6 +1,7 @@
 // A planner for a power outage: what a home's solar panels and battery can keep running.
 import widgets/tooltips
 import ./home
+import ./rules/plan
 import ./views/appliance_list { ApplianceList }
 import ./views/assumptions { Assumptions }
 import ./views/chart { Chart }
@@ -12,6 +13,12 @@ import ./views/system { SystemCard }
 import ./views/top_bar { TopBar }
 import ./views/verdict { AdviceLink, Verdict }
 import ./views/weather { OutageFields, Skies }
+
+// No edit, by any handler, switches an essential off.
+claim before home.save_edit(was, now) { plan.switches_no_essential_off(was, now) }
+
+// The only other way to save is by Undo or Redo, which bring back a whole plan that she had.
+claim never uses Storage.set except [home.save_edit, home.undo_change, home.redo_change]
 
 view Page() {
   <div class="planner">

@@ -5,7 +5,7 @@ import ./rules/advice { Advice }
 import ./rules/appliance { Appliance }
 import ./rules/example { example_plan }
 import ./rules/forecast { Forecast }
-import ./rules/plan { Plan }
+import ./rules/plan { Plan, leaves_essentials_alone }
 import ./rules/power
 
 pub var history = undo.History<Plan>.new()
@@ -34,15 +34,23 @@ pub live advised_overloaded_hours =
 // Every edit comes through here, and is one step for Undo unless it changes nothing.
 pub fn change(make_change: pure fn(edit Plan)) {
   @is_sliding = false
-  @saved.read_again()
-  var plan = copy @saved.value
-  @history.change(edit plan, make_change)
-  @saved.set(plan)
+  edit_newest(plan => @history.change(edit plan, make_change))
 }
+
+fn edit_newest(make_change: fn(edit Plan)) {
+  @saved.read_again()
+  before = copy @saved.value
+  var plan = copy before
+  make_change(edit plan)
+  save_edit(before, plan)
+}
+
+// The page's claims are about this call. They compare the plan with what it was before the edit.
+fn save_edit(_before: Plan, plan: Plan) { @saved.set(plan) }
 
 // A slider changes the plan as it moves, but only its first move begins a step for Undo.
 pub fn slide(make_change: pure fn(edit Plan)) {
-  if @is_sliding { @saved.change(make_change) } else { change(make_change) }
+  if @is_sliding { edit_newest(make_change) } else { change(make_change) }
   @is_sliding = true
 }
 
@@ -50,13 +58,25 @@ pub fn end_slide() { @is_sliding = false }
 
 pub fn update(appliance: Appliance) { change(plan => plan.update(appliance)) }
 
-pub fn switch(id: Int, is_on: Bool) { change(plan => plan.switch(id, is_on)) }
+pub fn switch(id: Int, is_on: Bool) {
+  change(plan => {
+    claim leaves_essentials_alone(old plan, plan)
+
+    plan.switch(id, is_on)
+  })
+}
 
 pub fn star(id: Int, is_essential: Bool) { change(plan => plan.star(id, is_essential)) }
 
 pub fn remove(id: Int) { change(plan => plan.remove(id)) }
 
-pub fn follow_advice() { change(plan => plan.appliances = Advice(plan).followed) }
+pub fn follow_advice() {
+  change(plan => {
+    claim leaves_essentials_alone(old plan, plan)
+
+    plan.appliances = Advice(plan).followed
+  })
+}
 
 // A tab that was frozen may have missed another's change, so these look for one first.
 pub fn undo_change() {

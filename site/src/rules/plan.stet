@@ -1,6 +1,6 @@
 // Everything that the homeowner has entered, and the ways in which she changes her list.
 import json { Json }
-import ./appliance { Appliance }
+import ./appliance { Appliance, Status }
 import ./equipment { Equipment }
 import ./outage { Outage }
 import ./power { MotorStarts }
@@ -12,6 +12,22 @@ pub data Supply { equipment: Equipment, outage: Outage, starts: MotorStarts = :o
 pub data Plan { supply: Supply, appliances: List<Appliance> }
 
 pub Plan is Json
+
+// Every essential is still at its rank, with its star, its hours and its figures.
+pub spec fn leaves_essentials_alone(before: Plan, after: Plan) -> Bool {
+  every at, appliance in before.appliances {
+    appliance.status != :essential or after.appliances.get(at) == appliance
+  }
+}
+
+// Whatever is off afterward had no star before. This allows removing an appliance, or its star.
+pub spec fn switches_no_essential_off(before: Plan, after: Plan) -> Bool {
+  every appliance in after.appliances {
+    appliance.status != :off
+      or before.appliances.any(it => it.id == appliance.id and it.status != :essential)
+      or before.appliances.all(it => it.id != appliance.id)
+  }
+}
 
 // Ranks it last, under a new id. A second "Fan" becomes "Fan 2", so a list can tell them apart.
 pub fn Plan.add(edit self, appliance: Appliance) {
@@ -30,6 +46,17 @@ pub fn Plan.update(edit self, appliance: Appliance) {
 
 // A row's switch does nothing to an essential.
 pub fn Plan.switch(edit self, id: Int, is_on: Bool) {
+  claim leaves_essentials_alone(old self, self)
+  claim switches_no_essential_off(old self, self)
+
+  // It does switch the one that's named, and changes nothing else.
+  spec status = if is_on { Status.on } else { :off }
+  claim @supply == old @supply and @appliances.size == old @appliances.size
+  claim every at, was in old @appliances {
+    is_switched = was.id == id and was.status != :essential
+    @appliances[at] == if is_switched { Appliance { ..was, status } } else { was }
+  }
+
   for edit appliance in @appliances {
     if appliance.id != id or appliance.status == :essential { continue }
     appliance.status = if is_on { :on } else { :off }

@@ -190,8 +190,16 @@ pub fn Overload.excess(self, inverter: Inverter, starts: MotorStarts) -> Excess 
   }
 
   match @limit {
-    :running => Excess { cause: :all_running, watts: @draw.running, over: @draw.running - inverter.running_limit }
-    :surge => Excess { cause: what_starts(@appliances, starts), watts: @draw.starting, over: @draw.starting - inverter.surge_limit }
+    :running => Excess {
+      cause: :all_running,
+      watts: @draw.running,
+      over: @draw.running - inverter.running_limit,
+    }
+    :surge => Excess {
+      cause: what_starts(@appliances, starts),
+      watts: @draw.starting,
+      over: @draw.starting - inverter.surge_limit,
+    }
   }
 }
 

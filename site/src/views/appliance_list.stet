@@ -105,7 +105,8 @@ view Row(appliance: Appliance, on.open) {
         "{words.watt_hours(appliance.daily_energy())} " <small>"a day"</small>
       }
     </p>
-    <StatusControls appliance={appliance}/>
+    <Star appliance={appliance}/>
+    <Switch appliance={appliance}/>
   </div>
 }
 
@@ -116,7 +117,7 @@ fn ratings(appliance: Appliance) -> Text {
   parts.join(" · ")
 }
 
-view StatusControls(appliance: Appliance) {
+view Star(appliance: Appliance) {
   live is_essential = appliance.status == :essential
 
   <button
@@ -128,12 +129,18 @@ view StatusControls(appliance: Appliance) {
   >
     <Icon name={icons.star}/>
   </button>
+}
+
+view Switch(appliance: Appliance) {
+  // It saves only by this edit, which leaves every essential alone, even if the row is out of date.
+  claim never uses Storage.set except [home.switch]
+
   <input
     type="checkbox"
     role="switch"
     aria-label="{appliance.name} is on"
     checked={appliance.status != :off}
-    disabled={@is_essential}
+    disabled={appliance.status == :essential}
     on.change={home.switch(appliance.id, checked)}
   />
 }

@@ -25,14 +25,19 @@ pub view SwitchOffList() {
       <p class="muted">"Already off: {words.list(@already_off)}."</p>
     }
     <footer class="row">
-      if not @steps.is_empty() {
-        <button class="primary" on.click={home.follow_advice()}>
-          <Icon name={icons.power}/> "Switch these off"
-        </button>
-      }
+      if not @steps.is_empty() { <FollowButton/> }
       <button on.click={Window.print()}><Icon name={icons.printer}/> "Print the list"</button>
     </footer>
   </section>
+}
+
+view FollowButton() {
+  // It saves only by this edit, which leaves every essential alone.
+  claim never uses Storage.set except [home.follow_advice]
+
+  <button class="primary" on.click={home.follow_advice()}>
+    <Icon name={icons.power}/> "Switch these off"
+  </button>
 }
 
 view StepRow(step: Step) {
