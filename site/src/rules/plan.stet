@@ -31,6 +31,12 @@ pub spec fn switches_no_essential_off(before: Plan, after: Plan) -> Bool {
 
 // Ranks it last, under a new id. A second "Fan" becomes "Fan 2", so a list can tell them apart.
 pub fn Plan.add(edit self, appliance: Appliance) {
+  // A row's controls find their appliance by its id, so they'd also change one that shared it.
+  spec count = old @appliances.size
+  claim @appliances.size == count + 1 and @appliances[..count] == old @appliances
+  claim every other in old @appliances { other.id != @appliances[count].id }
+  claim @appliances[count].status == appliance.status
+
   id = (@appliances.map(it => it.id).max() else 0) + 1
   name = @unused_name(appliance.name, id)
   @appliances.push(Appliance { ..appliance, id, name })
@@ -65,6 +71,13 @@ pub fn Plan.switch(edit self, id: Int, is_on: Bool) {
 
 // Starring something switches it on, and removing its star leaves it on.
 pub fn Plan.star(edit self, id: Int, is_essential: Bool) {
+  claim @supply == old @supply and @appliances.size == old @appliances.size
+  claim every at, was in old @appliances {
+    is_starred = if was.id == id { is_essential } else { was.status == :essential }
+    unstarred = if was.status == :off { Status.off } else { :on }
+    @appliances[at] == Appliance { ..was, status: if is_starred { :essential } else { unstarred } }
+  }
+
   for edit appliance in @appliances {
     if appliance.id != id or is_essential == (appliance.status == :essential) { continue }
     appliance.status = if is_essential { :essential } else { :on }

@@ -20,6 +20,16 @@ test "switching something off changes the answer, and starring it switches it ba
   expect tab.is_checked("Heater is on") and tab.is_disabled("Heater is on")
 }
 
+test "a switch goes back on, and an essential can go off once its star is removed" {
+  tab = open_house(one_day(2000), [fridge, heater])
+  tab.click("Fridge is essential")
+  expect tab.is_checked("Fridge is on") and tab.is_enabled("Fridge is on")
+  tab.click("Fridge is on")
+  expect tab.texts(css(".daily")) == ["Off", "2,000 Wh a day"]
+  tab.click("Fridge is on")
+  expect tab.texts(css(".daily")) == ["1,200 Wh a day", "2,000 Wh a day"]
+}
+
 test "the keys change the ranking, and it's saved" {
   tab = open_house(one_day(2000), [fridge, heater, lamp])
   tab.press_in(css(".ranking > li:last-child > button"), "space")
