@@ -5,6 +5,8 @@ import ./plan { Plan, Supply }
 import ./power
 import ./schedule { Hour }
 
+part advice_promises
+
 // One thing to switch off. `runs_out_after` is the forecast, in minutes, once this and the steps
 // before it are done.
 pub data Step { appliance: Appliance, would_overload: Bool, runs_out_after: Int? }
@@ -38,88 +40,6 @@ pub fn Advice.new(plan: Plan) -> Advice {
 
   followed = keep_what_fits(plan.supply, plan.appliances)
   Advice { steps: steps_toward(plan, followed), followed }
-}
-
-// "At best" is true. Whatever else she might switch off, short of an essential, the power would run
-// out no later, and the house would be no less short. It lasts just as with only the essentials on.
-pub proof fn no_choice_lasts_longer(plan: Plan, choice: [Appliance]) {
-  require only_switches_off(plan.appliances, choice)
-
-  spec followed = Advice(plan).followed
-  spec bare = essentials_only(plan.appliances)
-  spec advised = Forecast(plan.supply, followed)
-  spec best = Forecast(plan.supply, bare)
-  spec chosen = Forecast(plan.supply, choice)
-  claim advised.shortfall() == best.shortfall() <= chosen.shortfall()
-    and advised.runs_out_after() == best.runs_out_after()
-    and advised.lasts_for() >= chosen.lasts_for()
-
-  switching_off_saves_energy(choice, bare)
-  forecast.using_more_never_helps(plan.supply, bare, choice)
-  switching_off_saves_energy(followed, bare)
-  forecast.using_more_never_helps(plan.supply, bare, followed)
-}
-
-// She never gives something up for nothing, or for the sake of something that she ranked lower. If
-// any choice that fits keeps it, with all that the advice keeps above it, the advice keeps it too.
-pub proof fn nothing_goes_needlessly(plan: Plan, choice: [Appliance], at: Size) {
-  spec followed = Advice(plan).followed
-  spec bare = essentials_only(plan.appliances)
-
-  require only_switches_off(plan.appliances, choice)
-  require shortfall(plan.supply, choice) returns _ and fits(plan.supply, choice, bare)
-  require at < choice.size and choice[at].status == :on
-  require every above in 0..at { followed[above].status != :on or choice[above].status == :on }
-
-  claim followed[at] == plan.appliances[at]
-
-  trial = followed[..at] + [plan.appliances[at]] + bare[at + 1..]
-  switching_off_saves_energy(choice, trial)
-  switching_off_saves_power(plan.supply, choice, trial)
-  forecast.using_more_never_helps(plan.supply, trial, choice)
-  prove only_essentials_overload(plan.supply, trial)
-  prove shortfall(plan.supply, trial) returns _
-  prove shortfall(plan.supply, trial) <= shortfall(plan.supply, choice)
-  prove fits(plan.supply, trial, bare)
-}
-
-// If the power lasts and nothing overloads, she's told to switch off nothing.
-pub proof fn a_plan_that_works_is_left_alone(plan: Plan) {
-  require shortfall(plan.supply, plan.appliances) returns _
-  require shortfall(plan.supply, plan.appliances) == 0
-  require every hour in 0..24 { is_carried(plan.supply, plan.appliances, hour) }
-
-  spec advice = Advice(plan)
-  claim advice.followed == plan.appliances and advice.steps.is_empty()
-
-  prove every at in 0..plan.appliances.size { advice.followed[at] == plan.appliances[at] } by {
-    if plan.appliances[at].status == :on { nothing_goes_needlessly(plan, plan.appliances, at) }
-  }
-}
-
-// "The essentials alone could overload the inverter" is said of just the hours in which they could.
-pub proof fn what_still_overloads_is_essential(plan: Plan, hour: Hour) {
-  spec followed = Advice(plan).followed
-  spec bare = essentials_only(plan.appliances)
-  claim is_carried(plan.supply, followed, hour) == is_carried(plan.supply, bare, hour)
-
-  switching_off_saves_power(plan.supply, followed, bare)
-}
-
-proof fn switching_off_saves_power(supply: Supply, before: [Appliance], after: [Appliance]) {
-  require only_switches_off(before, after)
-
-  claim every hour in 0..24 {
-    if is_carried(supply, before, hour) { is_carried(supply, after, hour) }
-  }
-}
-
-proof fn switching_off_saves_energy(before: [Appliance], after: [Appliance]) {
-  require only_switches_off(before, after)
-
-  claim every hour in 0..24 {
-    after.sum(it => it.energy_at(hour)) <= before.sum(it => it.energy_at(hour))
-  }
 }
 
 spec fn only_switches_off(before: [Appliance], after: [Appliance]) -> Bool {
@@ -236,7 +156,6 @@ fn keep_what_fits(supply: Supply, appliances: [Appliance]) -> List<Appliance> {
   var kept = essentials_only(appliances)
   unavoidable = shortfall(supply, kept)
   for at, appliance in appliances {
-    invariant only_switches_off(appliances, kept)
     invariant kept[at..] == essentials_only(appliances)[at..]
     invariant follows_the_ranking(supply, appliances, kept, at)
 
@@ -262,6 +181,7 @@ fn steps_toward(plan: Plan, followed: [Appliance]) -> List<Step> {
 
   var steps = List<Step>(), so_far = copy plan.appliances
   for at, appliance in reverse plan.appliances {
+    // The advice has been followed from the bottom of the list up to here.
     invariant so_far == plan.appliances[..at] + followed[at..]
     invariant lists_what_goes(plan, followed, steps, at)
 

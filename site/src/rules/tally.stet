@@ -32,6 +32,7 @@ spec fn used_at(appliances: [Appliance], hour: Hour) -> Int {
   appliances.sum(it => it.energy_at(hour))
 }
 
+// Adding a day up by appliance and adding it up by hour give the same total.
 proof fn adds_up_either_way(appliances: [Appliance]) {
   claim appliances.filter(it => it.status != :off).sum(it => it.daily_energy())
     == range_list(0, 24).sum(hour => used_at(appliances, hour))
@@ -48,9 +49,6 @@ proof fn adds_up_either_way(appliances: [Appliance]) {
     prove own == if last.status == :off { 0 } else { last.daily_energy() }
     prove range_list(0, 24).sum(hour => used_at(appliances, hour))
       == range_list(0, 24).sum(hour => used_at(others, hour)) + own
-    prove appliances == others + [last]
-    prove appliances.filter(it => it.status != :off).sum(it => it.daily_energy())
-      == others.filter(it => it.status != :off).sum(it => it.daily_energy()) + own
   }
 }
 
