@@ -1,6 +1,7 @@
 import test_tabs { css }
+import ../rules/equipment { Equipment, Inverter }
 import ../rules/samples { fridge, one_day }
-import ../visits { headline, open_house }
+import ../visits { headline, open_house, saved_plan }
 
 with test_tabs
 
@@ -31,6 +32,39 @@ test "each drag of a slider is one step to undo" {
   expect tab.value(slider) == stops[0]
   tab.click("Undo")
   expect tab.value(slider) == "100"
+}
+
+test "a slider's last move is what's saved" {
+  tab = open_house(one_day(2000), [fridge])
+  slider = "Kept in reserve"
+  tab.point_at(slider, 100.0, 8.0)
+  tab.pointer_down()
+  tab.point_at(slider, tab.bounding_box(slider).width - 1.0, 8.0)
+  tab.pointer_up()
+  expect saved_plan(tab).supply.equipment.reserve_percent == 100
+  expect tab.is_visible("That leaves 0 Wh to use, before any sun.")
+}
+
+test "the form saves each figure as it's typed, and keeps the charge and the reserve" {
+  var supply = one_day(9000)
+  supply.equipment.charge_percent = 70
+  supply.equipment.reserve_percent = 30
+  tab = open_house(supply, [fridge])
+  tab.click("Change your system")
+  tab.type(css("[name=capacity]"), "5.12")
+  tab.type(css("[name=panels]"), "0.8")
+  tab.type(css("[name=running_limit]"), "3000")
+  tab.type(css("[name=surge_limit]"), "4500")
+  tab.type(css("[name=standby]"), "40")
+  tab.type(css("[name=loss_percent]"), "17")
+  tab.click("Save")
+  expect saved_plan(tab).supply.equipment == Equipment {
+    panels: 800,
+    capacity: 5120,
+    reserve_percent: 30,
+    charge_percent: 70,
+    inverter: Inverter { running_limit: 3000, surge_limit: 4500, standby: 40, loss_percent: 17 },
+  }
 }
 
 test "a preset overwrites what was typed, and can then be corrected" {
