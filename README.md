@@ -25,34 +25,66 @@ It opens on an example house. Undo takes back any change.
 
 ## The rules, and what's proved
 
-These are proved of the calculations in site/src/rules, for every plan on which they return.
+These are proved of the calculations in site/src/rules, for every plan on which they return. Each
+proof stops at the value that's worked out, since no claim can say what a view draws.
 
 - **The battery never holds more than its capacity, and never supplies energy from below its
   reserve.** No energy appears or vanishes, and the house never goes short while the battery is above
-  its reserve. The power is said to run out in the first hour that goes short, and to last only if
-  none does. (battery.stet, forecast.stet)
+  its reserve. The sun serves the house first, and is spilled only once the battery is full. No hour
+  both charges the battery and draws on it. (battery.stet, forecast.stet)
+- **An hour's demand is exactly its appliances' energy, the losses and the standby.** Its sun goes by
+  its hour on the clock and its own date's sky. The itemized total has all that's on, and equals a
+  day of that demand. (appliance.stet, forecast.stet, outage.stet, tally.stet)
+- **The power is said to run out in the first hour that goes short,** after just the whole minutes
+  that the battery covers, and to last only if no hour does. Using more never makes it last longer.
+  (forecast.stet)
 - **An hour is flagged exactly when what's on in it passes the running limit or the surge limit,**
   however much energy remains. In an hour that isn't flagged, any appliance can start while any other
   runs. (power.stet)
-- **An essential is never on the list to switch off,** and following the advice leaves it as it
-  was. Once the advice is followed, the house goes no shorter than it would with only the essentials
-  on, and only essentials run in any hour that's still overloaded. (advice.stet)
+- **Each overload is listed once, with just the appliances that are on in its hours.** Its watts add
+  up from their figures, with the motor or motors that it says are starting. They pass the limit that
+  it names, by the amount that it gives. (power.stet)
+- **An essential is never on the list to switch off,** and following the advice leaves it as it was.
+  (advice.stet)
+- **The advice follows the ranking, and switches nothing off needlessly.** Anything else that's on
+  stays on exactly if it fits beside the essentials and what's kept above it. That means that the
+  house goes no shorter than with only the essentials on, and that only essentials run in an
+  overloaded hour. A plan that lasts and doesn't overload gets an empty list. (advice.stet,
+  advice_promises.stet)
+- **The list is just what following the advice switches off,** least important first. Each step's
+  time is the forecast with it and the earlier steps done. It "eases an overload" exactly if putting
+  it back would leave something unstarred in one. (advice.stet)
+- **"At best" is the best.** Once the advice is followed, the power runs out at the same minute as
+  with only the essentials on, and just the same hours are overloaded. No other choice of unstarred
+  appliances to switch off lasts longer, or goes less short. (advice_promises.stet)
 - **What's picked to move out of an overload is never an essential.** Of the others, it's just
   those that are on in an overloaded hour. (remedies.stet)
 - **More charge is a remedy exactly when the battery doesn't start full, and a lower reserve exactly
   when it has one.** A larger battery and another source of power always are. (remedies.stet)
+
+These are proved of the page's handlers. They rest on Stet's experimental model of a page.
+
+- **No edit switches an essential off,** whichever handler makes it. An edit may remove a star, or
+  the appliance. Appliances are told apart by id, and a new one never gets an id that's in use. Undo
+  and Redo are the only other ways to save, and are left out: undoing a star puts back what was there
+  before, even if that was off. (app.stet, plan.stet)
+- **"Switch these off" and a row's switch leave every essential just as it was.** Each can save only
+  through its own function in home.stet, and it's the edit in that function that's proved. (home.stet,
+  appliance_list.stet, switch_off.stet)
 
 These are only tested.
 
 - No sentence on the page or the printout suggests switching off an essential, shortening or moving
   its hours, or finding charge or reserve that isn't there. suggestions.tests reads both for 60
   houses, and knows advice by a list of words.
-- The advice follows the ranking and switches off no more than it has to, and its steps are just
-  the appliances that following it switches off.
-- The sun's figures, the inverter's losses, and the minute within the hour when the power runs out.
-- The itemized total equals the sum of the hours.
-- All that the page shows and does, including the chart, the forms, saving, Undo and the printout,
-  and that nothing panics.
+- The page gives the calculations the right plan, and shows and prints their answers whole.
+- An edit starts from the newest saved plan, and Undo and Redo don't erase another tab's change, even
+  in a tab that didn't hear of it.
+- The figures in the sun's tables.
+- All else that the page shows and does, including the chart, the forms, saving and Undo, and that
+  nothing panics.
+
+The range of each figure is checked at run time, as a form is saved or a saved plan is read.
 
 ## What it assumes
 
@@ -77,12 +109,13 @@ The brief leaves these open, so they're this page's choices. The result is an es
   switch off. If the essentials alone overload, it offers a larger inverter or another source of
   power, as the list and the printout do. A house with both troubles gets both suggestions.
 - An essential can't be switched off until its star is removed. Medical equipment from the catalog
-  starts with a star.
+  starts with a star. If another tab has starred something, a switch that's out of date does nothing.
 
 ## The code
 
 site/src/rules has the calculations, with no vars or views. site/src/home.stet has the state, and
 site/src/views has a file for each part of the page. Styles and tests are beside their files.
+`stet prove` keeps its slowest proofs in proofs/found.
 
 From Stet's parts it uses the look, icons, data_table, sortable, undo, dialog, menus, tabs, tooltips,
 combobox and list_keys. It leaves two that might have fitted:
