@@ -1,9 +1,13 @@
 // What one tab's controls do to a plan that another tab has changed.
-import test_tabs { css, open_tab }
+import random
+import test_tabs { BrowserTab, css, open_tab }
 import ./rules/appliance { Appliance }
-import ./rules/samples { fridge, heater, one_day }
-import ./rules/schedule { during }
-import ./visits { open_house, saved_plan, set_house_unheard }
+import ./rules/equipment { Equipment, Inverter }
+import ./rules/outage { Outage }
+import ./rules/plan { Plan, Supply }
+import ./rules/samples { fridge, heater, one_day, pump }
+import ./rules/schedule { Schedule, during }
+import ./visits { open_house, saved_plan, set_house, set_house_unheard }
 
 with test_tabs
 
@@ -35,4 +39,150 @@ test "the equipment form keeps a battery and a reserve that this tab hasn't hear
   tab.click("Save")
   supply.equipment.inverter.standby = 40
   expect saved_plan(tab).supply == supply
+}
+
+test "a control changes just what it's for, whatever another tab has saved" {
+  set_time_limit(120s)
+  is_heard = each(false, true)
+  var rng = random.new(1), wrong = List<Control>()
+  tab = open_house(one_day(9000), [])
+  for control in Control.all {
+    set_house(tab, one_day(9000), [pump, fridge])
+    begin(tab, control)
+    var plan = changed_throughout(edit rng)
+    if is_heard {
+      set_house(tab, plan.supply, plan.appliances)
+    } else {
+      set_house_unheard(tab, plan.supply, plan.appliances)
+    }
+
+    finish(tab, control)
+    apply(edit plan, control)
+    if saved_plan(tab) != plan { wrong.push(control) }
+  }
+
+  expect wrong == []
+}
+
+// The same two appliances, with every figure drawn afresh. The pump is still off at 3 AM.
+fn changed_throughout(edit rng: random.Rng) -> Plan {
+  var appliances: List<Appliance> = [pump, fridge]
+  for edit appliance in appliances {
+    appliance.name = "{appliance.name} {rng.below(100)}"
+    appliance.watts = 200 + rng.below(500)
+    appliance.starting_watts = 1300 + rng.below(500)
+    appliance.minutes = 21 + rng.below(30)
+    appliance.schedule = Schedule.of(hour => hour != 3 and rng.below(2) == 0)
+  }
+
+  equipment = Equipment {
+    panels: 1 + rng.below(5000),
+    capacity: 1000 + rng.below(5000),
+    reserve_percent: 11 + rng.below(30),
+    charge_percent: 60 + rng.below(30),
+    inverter: Inverter {
+      running_limit: 2100 + rng.below(500),
+      surge_limit: 3600 + rng.below(500),
+      standby: 1 + rng.below(30),
+      loss_percent: 1 + rng.below(15),
+    },
+  }
+
+  outage = Outage {
+    weekday: :friday,
+    start: 1 + rng.below(8),
+    days: 2 + rng.below(3),
+    season: :spring_or_fall,
+    skies: [:stormy, :sunny, :stormy, :overcast, :stormy, :overcast, :stormy, :overcast],
+  }
+
+  Plan { supply: Supply { equipment, outage }, appliances }
+}
+
+// A form is filled in before the other tab saves. The rest are used afterward.
+table Control    | form: Str?           | typed: Str? {
+  name           | "Edit Pump"          | "Well"
+  watts          | "Edit Pump"          | "900"
+  starting_watts | "Edit Pump"          | ""
+  minutes        | "Edit Pump"          | "7"
+  tick           | "Edit Pump"          | none
+  remove         | "Edit Pump"          | none
+  capacity       | "Change your system" | "7"
+  panels         | "Change your system" | "8"
+  running_limit  | "Change your system" | "3000"
+  surge_limit    | "Change your system" | "5000"
+  standby        | "Change your system" | "40"
+  loss_percent   | "Change your system" | "17"
+  paint          | none                 | none
+  star           | none                 | none
+  switch         | none                 | none
+  rank           | none                 | none
+  charge         | none                 | none
+  reserve        | none                 | none
+  together       | none                 | none
+  weekday        | none                 | none
+  start          | none                 | none
+  days           | none                 | none
+  season         | none                 | none
+  sky            | none                 | none
+}
+
+fn begin(tab: BrowserTab, control: Control) {
+  if control.form is some(button) { tab.click(button) }
+  if control.typed is some(text) { tab.type(css("[name={control.name}]"), text) }
+  if control == :tick { tab.click(css(".hour-choices label", text: "3 AM")) }
+}
+
+fn finish(tab: BrowserTab, control: Control) {
+  match control {
+    :remove => tab.click("Remove")
+    :paint => tab.click(css("#hours-{pump.id}-3"))
+    :star => tab.click(css(".ranking > li:first-child .star"))
+    :switch => tab.click(css(".ranking > li:first-child [role=switch]"))
+    :rank => {
+      tab.press_in(css(".ranking > li:last-child > button"), "space")
+      tab.press("up")
+      tab.press("space")
+    }
+    :charge => tab.type("Charge at the start", "50")
+    :reserve => tab.type("Kept in reserve", "5")
+    :together => tab.click("Start every motor together")
+    :weekday => tab.type("The grid goes down on", "Monday")
+    :start => tab.type("Starting at", "9 PM")
+    :days => tab.type("Lasting for", "6 days")
+    :season => tab.type("In the season", "summer")
+    :sky => {
+      tab.click("Weather on Saturday: Sunny")
+      tab.click("Overcast (25% sun)")
+    }
+    else => tab.click("Save")
+  }
+}
+
+fn apply(edit plan: Plan, control: Control) {
+  match control {
+    :name => plan.appliances[0].name = "Well"
+    :watts => plan.appliances[0].watts = 900
+    :starting_watts => plan.appliances[0].starting_watts = none
+    :minutes => plan.appliances[0].minutes = 7
+    :tick | :paint => plan.appliances[0].schedule.is_on[3] = true
+    :remove => _ = plan.appliances.remove(0)
+    :star => plan.appliances[0].status = :essential
+    :switch => plan.appliances[0].status = :off
+    :rank => plan.appliances.swap(0, 1)
+    :capacity => plan.supply.equipment.capacity = 7000
+    :panels => plan.supply.equipment.panels = 8000
+    :running_limit => plan.supply.equipment.inverter.running_limit = 3000
+    :surge_limit => plan.supply.equipment.inverter.surge_limit = 5000
+    :standby => plan.supply.equipment.inverter.standby = 40
+    :loss_percent => plan.supply.equipment.inverter.loss_percent = 17
+    :charge => plan.supply.equipment.charge_percent = 50
+    :reserve => plan.supply.equipment.reserve_percent = 5
+    :together => plan.supply.starts = :together
+    :weekday => plan.supply.outage.weekday = :monday
+    :start => plan.supply.outage.start = 21
+    :days => plan.supply.outage.days = 6
+    :season => plan.supply.outage.season = :summer
+    :sky => plan.supply.outage.skies[1] = :overcast
+  }
 }
