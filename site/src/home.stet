@@ -3,8 +3,10 @@ import storage
 import extra/undo
 import ./rules/advice { Advice }
 import ./rules/appliance { Appliance }
+import ./rules/equipment { Equipment }
 import ./rules/example { example_plan }
 import ./rules/forecast { Forecast }
+import ./rules/merging
 import ./rules/plan { Plan, leaves_essentials_alone }
 import ./rules/power
 
@@ -56,7 +58,13 @@ pub fn slide(make_change: pure fn(edit Plan)) {
 
 pub fn end_slide() { @is_sliding = false }
 
-pub fn update(appliance: Appliance) { change(plan => plan.update(appliance)) }
+pub fn update(shown: Appliance, entered: Appliance) { change(plan => plan.update(shown, entered)) }
+
+pub fn update_equipment(shown: Equipment, entered: Equipment) {
+  change(
+    plan => plan.supply.equipment = merging.of_equipment(plan.supply.equipment, shown, entered)
+  )
+}
 
 pub fn switch(id: Int, is_on: Bool) {
   change(plan => {

@@ -2,6 +2,7 @@
 import json { Json }
 import ./appliance { Appliance, Status }
 import ./equipment { Equipment }
+import ./merging
 import ./outage { Outage }
 import ./power { MotorStarts }
 
@@ -42,12 +43,17 @@ pub fn Plan.add(edit self, appliance: Appliance) {
   @appliances.push(Appliance { ..appliance, id, name })
 }
 
-// Replaces the appliance that has the same id, unless another tab has removed it. The status stays,
-// since another tab may have starred it after this copy was drawn.
-pub fn Plan.update(edit self, appliance: Appliance) {
-  at = @appliances.find_where(it => it.id == appliance.id) else return
-  name = @unused_name(appliance.name, appliance.id)
-  @appliances[at] = Appliance { ..appliance, name, status: @appliances[at].status }
+// Saves what she changed in the appliance that was shown, unless another tab has removed it.
+pub fn Plan.update(edit self, shown: Appliance, entered: Appliance) {
+  // It changes no other appliance, and no star or switch.
+  claim @supply == old @supply and @appliances.size == old @appliances.size
+  claim every at, was in old @appliances {
+    @appliances[at].status == was.status and (was.id == shown.id or @appliances[at] == was)
+  }
+
+  at = @appliances.find_where(it => it.id == shown.id) else return
+  merged = merging.of_appliance(@appliances[at], shown, entered)
+  @appliances[at] = Appliance { ..merged, name: @unused_name(merged.name, shown.id) }
 }
 
 // A row's switch does nothing to an essential.

@@ -13,10 +13,10 @@ test "a second of the same thing gets its own id and name" {
 test "an update keeps the rank, and doesn't bring back what's been removed" {
   var plan = Plan { supply: one_day(1000), appliances: [lamp, fridge] }
   brighter = Appliance { ..lamp, watts: 20 }
-  plan.update(brighter)
+  plan.update(lamp, brighter)
   expect plan.appliances == [brighter, fridge]
   plan.remove(lamp.id)
-  plan.update(lamp)
+  plan.update(brighter, lamp)
   expect plan.appliances == [fridge]
 }
 

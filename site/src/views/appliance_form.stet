@@ -19,12 +19,9 @@ pub view ApplianceForm(
   on.close,
   children: view(),
 ) {
-  var ticked: Schedule? = none
-  live schedule = @ticked else appliance.schedule
-
-  fn tick(hour: Hour, is_on: Bool) {
-    @ticked = Schedule.of(it => if it == hour { is_on } else { @schedule.has(it) })
-  }
+  // A box that she hasn't touched follows another tab's changes, as the other fields do.
+  var ticked = Map<Hour, Bool>()
+  live schedule = Schedule.of(hour => @ticked.get(hour) else appliance.schedule.has(hour))
 
   fn save(entry: Entry) {
     Entry { name, watts, starting_watts, minutes } = entry
@@ -43,7 +40,7 @@ pub view ApplianceForm(
   }
 
   <dialog.AlertDialog class="wide-dialog" aria-label={title} on.close={on.close()}>
-    // allow(unchecked-edit): A field that hasn't been touched follows another tab's changes.
+    // allow(unchecked-edit): Only the figures that she has changed are saved.
     <form on.submit={save(form)}>
       <h2>{title}</h2>
       <label>
@@ -80,7 +77,7 @@ pub view ApplianceForm(
               <input
                 type="checkbox"
                 checked={@schedule.has(hour)}
-                on.change={tick(hour, checked)}
+                on.change={@ticked[hour] = checked}
               /> {words.clock(hour)}
             </label>
           }

@@ -62,7 +62,7 @@ view Editor(appliance: Appliance, on.close) {
     title="Edit appliance"
     appliance={appliance}
     on.save={
-      home.update(value)
+      home.update(appliance, value)
       on.close()
     }
     on.close={on.close()}
@@ -95,7 +95,7 @@ view Row(appliance: Appliance, on.open) {
         label={appliance.name}
         schedule={appliance.schedule}
         flagged={if @is_off { Schedule {} } else { home.overloaded_hours }}
-        on.change={home.update(Appliance { ..appliance, schedule: value })}
+        on.change={home.update(appliance, Appliance { ..appliance, schedule: value })}
       />
     </div>
     <p class="daily">

@@ -45,12 +45,12 @@ pub view EquipmentForm(on.close) {
       inverter,
     }
 
-    home.change(plan => plan.supply.equipment = entered)
+    home.update_equipment(home.equipment, entered)
     on.close()
   }
 
   <dialog.AlertDialog class="wide-dialog" aria-label="Your equipment" on.close={on.close()}>
-    // allow(unchecked-edit): A field that hasn't been touched follows another tab's changes.
+    // allow(unchecked-edit): Only the figures that she has changed are saved.
     <form on.submit={save(form)}>
       <hgroup>
         <h2>"Your equipment"</h2>
