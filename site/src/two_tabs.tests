@@ -41,6 +41,33 @@ test "the equipment form keeps a battery and a reserve that this tab hasn't hear
   expect saved_plan(tab).supply == supply
 }
 
+test "a row that's out of date can't remove the oxygen concentrator that came after it" {
+  first = open_house(one_day(9000), [fridge, Appliance { ..heater, id: 2 }])
+  first.click("Edit Heater")
+  first.click("Remove")
+  first.click("Add appliances")
+  first.click(css(".kind", text: "Oxygen concentrator"))
+  newest = saved_plan(first)
+
+  // This one froze while it still had the heater.
+  second = open_house(one_day(9000), [fridge, Appliance { ..heater, id: 2 }])
+  set_house_unheard(second, newest.supply, newest.appliances)
+  second.click("Edit Heater")
+  second.click("Remove")
+  expect saved_plan(second).appliances.map(it => it.name) == ["Fridge", "Oxygen concentrator"]
+}
+
+test "a form doesn't pass to another appliance when another tab goes back to the example" {
+  first = open_house(one_day(9000), [fridge])
+  second = open_tab("/")
+  first.click("Edit Fridge")
+  first.type(css("[name=watts]"), "20")
+  expect first.is_visible(css("dialog"))
+  second.click("Start over")
+  second.click("Go back to the example house")
+  expect not first.is_visible(css("dialog"))
+}
+
 test "a control changes just what it's for, whatever another tab has saved" {
   set_time_limit(120s)
   is_heard = each(false, true)
