@@ -2,6 +2,7 @@
 import random
 import test_tabs { BrowserTab, css, open_tab }
 import ./rules/appliance { Appliance }
+import ./rules/catalog { Kind }
 import ./rules/equipment { Equipment, Inverter }
 import ./rules/outage { Outage }
 import ./rules/plan { Plan, Supply }
@@ -66,6 +67,39 @@ test "a form doesn't pass to another appliance when another tab goes back to the
   second.click("Start over")
   second.click("Go back to the example house")
   expect not first.is_visible(css("dialog"))
+}
+
+// Another tab may have a row or a form from any earlier moment, and it goes by the id.
+test "an id never comes to mean another appliance, whatever is done to the list" {
+  set_time_limit(120s)
+  var rng = random.new(each(1, 2)), kinds = Map<Int, Kind>()
+  tab = open_house(one_day(9000), [fridge, pump])
+  for _ in 0..30 {
+    for appliance in saved_plan(tab).appliances {
+      expect kinds.get_or_insert(appliance.id, appliance.kind) == appliance.kind
+    }
+
+    match rng.below(8) {
+      0 | 1 | 2 => add(tab, Kind.all[rng.below(Kind.all.size)])
+      3 if tab.is_enabled("Undo") => tab.click("Undo")
+      4 if tab.count(css(".identity")) > 0 => {
+        tab.click(css(".ranking > li:last-child .identity"))
+        tab.click("Remove")
+      }
+      5 | 6 => {
+        tab.click("Start over")
+        tab.click(["Remove every appliance", "Go back to the example house"][rng.below(2)])
+      }
+      else => tab.reload()
+    }
+  }
+}
+
+fn add(tab: BrowserTab, kind: Kind) {
+  tab.click("Add appliances")
+  tab.click(css(".kind", text: kind.label))
+  if kind == :other { tab.type("Name", "Aquarium") }
+  tab.click(if kind == :other { "Save" } else { "Done" })
 }
 
 test "a control changes just what it's for, whatever another tab has saved" {
