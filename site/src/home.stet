@@ -4,7 +4,7 @@ import extra/undo
 import ./rules/advice { Advice }
 import ./rules/appliance { Appliance }
 import ./rules/equipment { Equipment }
-import ./rules/example { example_plan }
+import ./rules/example { example_plan, is_example_list }
 import ./rules/forecast { Forecast }
 import ./rules/merging
 import ./rules/plan { Plan, leaves_essentials_alone }
@@ -17,7 +17,7 @@ var is_sliding = false
 live saved = storage.slot("plan", example_plan(), on.outside_change: @history.clear())
 
 pub live is_unreadable = @saved.is_unreadable
-pub live is_example = @appliances == example_plan().appliances
+pub live is_example = is_example_list(@appliances)
 pub live appliances = @saved.value.appliances
 pub live equipment = @saved.value.supply.equipment
 pub live outage = @saved.value.supply.outage
@@ -57,6 +57,23 @@ pub fn slide(make_change: pure fn(edit Plan)) {
 }
 
 pub fn end_slide() { @is_sliding = false }
+
+// Another tab may still have a row or a form for something that has gone, so no id may come back.
+// A counter in the plan wouldn't do, since Undo would wind it back.
+fn fresh_id() -> Int { Random.below(1 << 50) }
+
+pub fn add(appliance: Appliance) {
+  id = fresh_id()
+  change(plan => plan.add(appliance, id))
+}
+
+pub fn go_back_to_example() {
+  example = example_plan(from_id: fresh_id())
+  change(plan => {
+    plan.supply = example.supply
+    if not is_example_list(plan.appliances) { plan.appliances = example.appliances }
+  })
+}
 
 pub fn update(shown: Appliance, entered: Appliance) { change(plan => plan.update(shown, entered)) }
 

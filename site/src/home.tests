@@ -1,5 +1,6 @@
-import test_tabs { open_blank_tab, open_tab, role }
+import test_tabs { css, open_blank_tab, open_tab, role }
 import ./rules/appliance { Appliance }
+import ./rules/plan { Plan }
 import ./rules/samples { fridge, heater, one_day }
 import ./visits { headline, open_house, saved_plan, set_house_unheard }
 
@@ -25,6 +26,21 @@ test "starting over can be undone, and done again" {
   tab.click("Start over")
   tab.click("Go back to the example house")
   expect tab.is_visible("Overload")
+}
+
+test "going back to the example is known as that, and a second time changes nothing" {
+  tab = open_house(one_day(2000), [fridge])
+  for _ in 0..2 {
+    tab.click("Start over")
+    tab.click("Go back to the example house")
+  }
+
+  tab.click("Undo")
+  expect saved_plan(tab) == Plan { supply: one_day(2000), appliances: [fridge] }
+  tab.click("Redo")
+  tab.reload()
+  expect tab.has_text(css(".introduction"), "example house")
+  expect headline(tab) == "The power runs out Saturday at 9:55 PM"
 }
 
 test "two tabs share the plan, and Undo can't erase the other's work" {

@@ -5,7 +5,7 @@ import ./equipment { Equipment, Inverter }
 import ./outage { Outage }
 import ./plan { Plan, Supply }
 
-pub fn example_plan() -> Plan {
+pub fn example_plan(from_id: Int = 1) -> Plan {
   inverter = Inverter { running_limit: 7000, surge_limit: 8500, standby: 25, loss_percent: 10 }
   equipment = Equipment {
     panels: 6000,
@@ -25,7 +25,7 @@ pub fn example_plan() -> Plan {
 
   var plan = Plan { supply: Supply { equipment, outage }, appliances: [] }
   for kind in [Kind.sump_pump, :refrigerator, :furnace] {
-    plan.add(Appliance { ..kind.typical(), status: :essential })
+    plan.add(Appliance { ..kind.typical(), status: :essential }, from_id)
   }
 
   for kind in [
@@ -38,8 +38,16 @@ pub fn example_plan() -> Plan {
     :television,
     :space_heater,
   ] {
-    plan.add(kind.typical())
+    plan.add(kind.typical(), from_id)
   }
 
   plan
+}
+
+pub fn is_example_list(appliances: [Appliance]) -> Bool {
+  without_ids(appliances) == without_ids(example_plan().appliances)
+}
+
+fn without_ids(appliances: [Appliance]) -> List<Appliance> {
+  appliances.map(it => Appliance { ..it, id: 0 })
 }

@@ -30,15 +30,17 @@ pub spec fn switches_no_essential_off(before: Plan, after: Plan) -> Bool {
   }
 }
 
-// Ranks it last, under a new id. A second "Fan" becomes "Fan 2", so a list can tell them apart.
-pub fn Plan.add(edit self, appliance: Appliance) {
+// Ranks it last, under the first free id from `from_id` up. A second "Fan" becomes "Fan 2", so a
+// list can tell them apart.
+pub fn Plan.add(edit self, appliance: Appliance, from_id: Int) {
   // A row's controls find their appliance by its id, so they'd also change one that shared it.
   spec count = old @appliances.size
   claim @appliances.size == count + 1 and @appliances[..count] == old @appliances
   claim every other in old @appliances { other.id != @appliances[count].id }
   claim @appliances[count].status == appliance.status
 
-  id = (@appliances.map(it => it.id).max() else 0) + 1
+  var id = from_id
+  while @appliances.any(it => it.id == id) { id += 1 }
   name = @unused_name(appliance.name, id)
   @appliances.push(Appliance { ..appliance, id, name })
 }

@@ -4,8 +4,8 @@ import ./samples { fridge, lamp, one_day }
 
 test "a second of the same thing gets its own id and name" {
   var plan = Plan { supply: one_day(1000), appliances: [lamp, fridge] }
-  plan.add(fridge)
-  plan.add(fridge)
+  plan.add(fridge, 5)
+  plan.add(fridge, 5)
   expect plan.appliances.map(it => it.id) == [5, 1, 6, 7]
   expect plan.appliances.map(it => it.name) == ["Lamp", "Fridge", "Fridge 2", "Fridge 3"]
 }

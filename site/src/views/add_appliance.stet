@@ -16,7 +16,7 @@ pub view AddAppliance() {
   var stage = Stage.closed
 
   fn add_own(appliance: Appliance) {
-    home.change(plan => plan.add(appliance))
+    home.add(appliance)
     @stage = :closed
   }
 
@@ -47,7 +47,7 @@ view Catalog(on.describe: Text, on.close) {
 
   fn pick(kind: Kind) {
     if kind == :other { return on.describe(@search.trim()) }
-    home.change(plan => plan.add(kind.typical()))
+    home.add(kind.typical())
     @news = "{kind.label} is now last in your list."
   }
 

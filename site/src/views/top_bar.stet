@@ -3,7 +3,6 @@ import icons { Icon }
 import widgets/menus
 import ../home
 import ../words
-import ../rules/example { example_plan }
 
 pub view TopBar() {
   <header class="dark">
@@ -34,7 +33,7 @@ pub view TopBar() {
           <menus.MenuItem on.click={home.change(plan => plan.appliances.clear())}>
             "Remove every appliance"
           </menus.MenuItem>
-          <menus.MenuItem on.click={home.change(plan => plan = example_plan())}>
+          <menus.MenuItem on.click={home.go_back_to_example()}>
             "Go back to the example house"
           </menus.MenuItem>
         </menus.Menu>
