@@ -69,6 +69,13 @@ test "a saved plan that can't be read isn't passed off as the example" {
   expect headline(tab) == "The power runs out Saturday at 9:55 PM"
 }
 
+test "two appliances that were saved under one id are still told apart" {
+  tab = open_house(one_day(2000), [fridge, Appliance { ..heater, id: fridge.id }])
+  tab.click("Edit Heater")
+  tab.click("Remove")
+  expect saved_plan(tab).appliances == [fridge]
+}
+
 test "a tab that hasn't heard of a star leaves that essential on" {
   (before, after) = each(
     ("Fridge at 3 AM", "Heater is on"),
