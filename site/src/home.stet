@@ -14,7 +14,12 @@ pub var history = undo.History<Plan>.new()
 var is_sliding = false
 
 // Undo would erase what another tab has done, so a change from there ends the history.
-live saved = storage.slot("plan", example_plan(), on.outside_change: @history.clear())
+live saved = storage.slot(
+  "plan",
+  example_plan(),
+  from_text: Plan.from_saved,
+  on.outside_change: @history.clear(),
+)
 
 pub live is_unreadable = @saved.is_unreadable
 pub live is_example = is_example_list(@appliances)

@@ -14,6 +14,19 @@ pub data Plan { supply: Supply, appliances: List<Appliance> }
 
 pub Plan is Json
 
+// A row's controls find their appliance by its id, so they'd also change one that shared it.
+spec fn have_own_ids(appliances: [Appliance]) -> Bool {
+  every later in 0..appliances.size {
+    every earlier in 0..later { appliances[earlier].id != appliances[later].id }
+  }
+}
+
+pub fn Plan.from_saved(text: Str) -> Plan? {
+  claim if result is some(plan) { have_own_ids(plan.appliances) }
+
+  json.try_decode<Plan>(text)
+}
+
 // Every essential is still at its rank, with its star, its hours and its figures.
 pub spec fn leaves_essentials_alone(before: Plan, after: Plan) -> Bool {
   every at, appliance in before.appliances {
@@ -33,7 +46,6 @@ pub spec fn switches_no_essential_off(before: Plan, after: Plan) -> Bool {
 // Ranks it last, under the first free id from `from_id` up. A second "Fan" becomes "Fan 2", so a
 // list can tell them apart.
 pub fn Plan.add(edit self, appliance: Appliance, from_id: Int) {
-  // A row's controls find their appliance by its id, so they'd also change one that shared it.
   spec count = old @appliances.size
   claim @appliances.size == count + 1 and @appliances[..count] == old @appliances
   claim every other in old @appliances { other.id != @appliances[count].id }
