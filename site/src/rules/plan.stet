@@ -24,7 +24,29 @@ spec fn have_own_ids(appliances: [Appliance]) -> Bool {
 pub fn Plan.from_saved(text: Str) -> Plan? {
   claim if result is some(plan) { have_own_ids(plan.appliances) }
 
-  json.try_decode<Plan>(text)
+  saved = try json.try_decode<Plan>(text)
+  Plan { ..saved, appliances: with_own_ids(saved.appliances) }
+}
+
+// A plan that was edited by hand may repeat an id. That's no reason for her to lose any of it.
+fn with_own_ids(saved: [Appliance]) -> List<Appliance> {
+  claim have_own_ids(result) and result.size == saved.size
+  claim every at, appliance in saved { result[at] == Appliance { ..appliance, id: result[at].id } }
+  claim if have_own_ids(saved) { result == saved }
+
+  var appliances = List<Appliance>()
+  for appliance in saved {
+    appliances.push(Appliance { ..appliance, id: unused_id(appliances, appliance.id) })
+  }
+
+  appliances
+}
+
+fn unused_id(appliances: [Appliance], from_id: Int) -> Int {
+  var id = from_id
+  while appliances.any(it => it.id == id) { id += 1 }
+
+  id
 }
 
 // Every essential is still at its rank, with its star, its hours and its figures.
@@ -51,8 +73,7 @@ pub fn Plan.add(edit self, appliance: Appliance, from_id: Int) {
   claim every other in old @appliances { other.id != @appliances[count].id }
   claim @appliances[count].status == appliance.status
 
-  var id = from_id
-  while @appliances.any(it => it.id == id) { id += 1 }
+  id = unused_id(@appliances, from_id)
   name = @unused_name(appliance.name, id)
   @appliances.push(Appliance { ..appliance, id, name })
 }

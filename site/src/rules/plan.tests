@@ -28,5 +28,5 @@ test "everything in the catalog has hours, and its motors surge" {
 }
 
 test "a saved plan reads back the same" {
-  expect json.try_decode<Plan>(json.encode(example_plan())) == example_plan()
+  expect Plan.from_saved(json.encode(example_plan())) == example_plan()
 }
