@@ -26,6 +26,17 @@ pub fn set_house_unheard(tab: BrowserTab, supply: Supply, appliances: List<Appli
   tab.store(:local, "plan", json.encode(Plan { supply, appliances }), is_heard: false)
 }
 
+// A finger goes from the slider's thumb to about each of these percentages, and lifts. Unlike a
+// mouse, it doesn't give the slider the focus.
+pub fn slide_by_touch(tab: BrowserTab, slider: Str, stops: [Int]) {
+  start = tab.value(slider).to_int() else panic("a slider has a number")
+  travel = tab.bounding_box(slider).width - 16.0
+  tab.finger_down(slider, 8.0 + travel * F64(start) / 100.0, 8.0)
+  for stop in stops { tab.finger_move(slider, 8.0 + travel * F64(stop) / 100.0, 8.0) }
+
+  tab.finger_up()
+}
+
 pub fn saved_plan(tab: BrowserTab) -> Plan {
   json.try_decode<Plan>(tab.stored(:local, "plan") else "") else panic("no plan is saved")
 }

@@ -1,7 +1,7 @@
 import test_tabs { css }
 import ../rules/equipment { Equipment, Inverter }
 import ../rules/samples { fridge, one_day }
-import ../visits { headline, open_house, saved_plan }
+import ../visits { headline, open_house, saved_plan, slide_by_touch }
 
 with test_tabs
 
@@ -31,6 +31,18 @@ test "each drag of a slider is one step to undo" {
   tab.click("Undo")
   expect tab.value(slider) == stops[0]
   tab.click("Undo")
+  expect tab.value(slider) == "100"
+}
+
+test "a drag can be undone, even after one that came back to where it began" {
+  tab = open_house(one_day(2000), [fridge], has_touch_screen: true)
+  slider = "Charge at the start"
+  tab.type("Lasting for", "2 days")
+  slide_by_touch(tab, slider, [60, 100])
+  tab.tap("Undo")
+  slide_by_touch(tab, slider, [80, 40])
+  expect tab.value(slider) != "100" and tab.is_disabled("Redo")
+  tab.tap("Undo")
   expect tab.value(slider) == "100"
 }
 
