@@ -11,6 +11,9 @@ import ./rules/plan { Plan, leaves_essentials_alone }
 import ./rules/power
 
 pub var history = undo.History<Plan>.new()
+
+// Whether the newest step is a drag that may still be going on. A drag that ends where it began
+// sends no event, so everything else that changes the history has to end it too.
 var is_sliding = false
 
 // Undo would erase what another tab has done, so a change from there ends the history.
@@ -18,8 +21,13 @@ live saved = storage.slot(
   "plan",
   example_plan(),
   from_text: Plan.from_saved,
-  on.outside_change: @history.clear(),
+  on.outside_change: forget_history(),
 )
+
+fn forget_history() {
+  end_slide()
+  @history.clear()
+}
 
 pub live is_unreadable = @saved.is_unreadable
 pub live is_example = is_example_list(@appliances)
@@ -40,7 +48,7 @@ pub live advised_overloaded_hours =
 
 // Every edit comes through here, and is one step for Undo unless it changes nothing.
 pub fn change(make_change: pure fn(edit Plan)) {
-  @is_sliding = false
+  end_slide()
   edit_newest(plan => @history.change(edit plan, make_change))
 }
 
@@ -57,8 +65,11 @@ fn save_edit(_before: Plan, plan: Plan) { @saved.set(plan) }
 
 // A slider changes the plan as it moves, but only its first move begins a step for Undo.
 pub fn slide(make_change: pure fn(edit Plan)) {
-  if @is_sliding { edit_newest(make_change) } else { change(make_change) }
-  @is_sliding = true
+  edit_newest(plan => {
+    if @is_sliding { make_change(edit plan) } else { @history.change(edit plan, make_change) }
+  })
+
+  @is_sliding = @history.can_undo()
 }
 
 pub fn end_slide() { @is_sliding = false }
@@ -110,12 +121,14 @@ pub fn follow_advice() {
 
 // A tab that was frozen may have missed another's change, so these look for one first.
 pub fn undo_change() {
+  end_slide()
   @saved.read_again()
   var plan = copy @saved.value
   if @history.undo(edit plan) { @saved.set(plan) }
 }
 
 pub fn redo_change() {
+  end_slide()
   @saved.read_again()
   var plan = copy @saved.value
   if @history.redo(edit plan) { @saved.set(plan) }
