@@ -6,7 +6,7 @@ import ./rules/catalog { Kind }
 import ./rules/equipment { Equipment, Inverter }
 import ./rules/outage { Outage }
 import ./rules/plan { Plan, Supply }
-import ./rules/samples { fridge, heater, one_day, pump }
+import ./rules/samples { fridge, heater, lamp, one_day, pump }
 import ./rules/schedule { Schedule, during }
 import ./visits { open_house, saved_plan, set_house, set_house_unheard }
 
@@ -40,6 +40,16 @@ test "the equipment form keeps a battery and a reserve that this tab hasn't hear
   tab.click("Save")
   supply.equipment.inverter.standby = 40
   expect saved_plan(tab).supply == supply
+}
+
+test "“Switch these off” leaves on what wasn't on the list that she saw" {
+  tab = open_house(one_day(2000), [fridge, lamp, heater])
+  expect tab.texts(css(".steps b")) == ["Heater"]
+  newest: List<Appliance> = [fridge, lamp, Appliance { ..heater, status: :essential }]
+  set_house_unheard(tab, one_day(2000), newest)
+  tab.click("Switch these off")
+  expect saved_plan(tab).appliances == newest
+  expect tab.texts(css(".steps b")) == ["Lamp"]
 }
 
 test "a row that's out of date can't remove the oxygen concentrator that came after it" {
