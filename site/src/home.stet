@@ -111,11 +111,11 @@ pub fn star(id: Int, is_essential: Bool) { change(plan => plan.star(id, is_essen
 
 pub fn remove(id: Int) { change(plan => plan.remove(id)) }
 
-pub fn follow_advice() {
+pub fn follow_advice(listed: [Int]) {
   change(plan => {
     claim leaves_essentials_alone(old plan, plan)
 
-    plan.appliances = Advice(plan).followed
+    plan.switch_off(listed)
   })
 }
 

@@ -32,7 +32,9 @@ pub fn slide_by_touch(tab: BrowserTab, slider: Str, stops: [Int]) {
   start = tab.value(slider).to_int() else panic("a slider has a number")
   travel = tab.bounding_box(slider).width - 16.0
   tab.finger_down(slider, 8.0 + travel * F64(start) / 100.0, 8.0)
-  for stop in stops { tab.finger_move(slider, 8.0 + travel * F64(stop) / 100.0, 8.0) }
+  for stop in stops {
+    tab.finger_move(slider, 8.0 + travel * F64(stop) / 100.0, 8.0)
+  }
 
   tab.finger_up()
 }

@@ -1,5 +1,6 @@
 // Everything that the homeowner has entered, and the ways in which she changes her list.
 import json { Json }
+import ./advice { Advice }
 import ./appliance { Appliance, Status }
 import ./equipment { Equipment }
 import ./merging
@@ -108,6 +109,17 @@ pub fn Plan.switch(edit self, id: Int, is_on: Bool) {
     if appliance.id != id or appliance.status == :essential { continue }
     appliance.status = if is_on { :on } else { :off }
   }
+}
+
+pub fn Plan.switch_off(edit self, listed: [Int]) {
+  // What's listed goes off, unless it's essential, and nothing else changes.
+  claim @supply == old @supply and @appliances.size == old @appliances.size
+  claim every at, was in old @appliances {
+    goes_off = listed.has(was.id) and was.status != :essential
+    @appliances[at] == if goes_off { Appliance { ..was, status: :off } } else { was }
+  }
+
+  @appliances = Advice(self).followed
 }
 
 // Starring something switches it on, and removing its star leaves it on.

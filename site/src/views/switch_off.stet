@@ -25,17 +25,17 @@ pub view SwitchOffList() {
       <p class="muted">"Already off: {words.list(@already_off)}."</p>
     }
     <footer class="row">
-      if not @steps.is_empty() { <FollowButton/> }
+      if not @steps.is_empty() { <FollowButton steps={@steps}/> }
       <button on.click={Window.print()}><Icon name={icons.printer}/> "Print the list"</button>
     </footer>
   </section>
 }
 
-view FollowButton() {
+view FollowButton(steps: [Step]) {
   // It saves only by this edit, which leaves every essential alone.
   claim never uses Storage.set except [home.follow_advice]
 
-  <button class="primary" on.click={home.follow_advice()}>
+  <button class="primary" on.click={home.follow_advice(steps.map(step => step.appliance.id))}>
     <Icon name={icons.power}/> "Switch these off"
   </button>
 }
