@@ -1,6 +1,5 @@
 // Everything that the homeowner has entered, and the ways in which she changes her list.
 import json { Json }
-import ./advice { Advice }
 import ./appliance { Appliance, Status }
 import ./equipment { Equipment }
 import ./merging
@@ -119,7 +118,9 @@ pub fn Plan.switch_off(edit self, listed: [Int]) {
     @appliances[at] == if goes_off { Appliance { ..was, status: :off } } else { was }
   }
 
-  @appliances = Advice(self).followed
+  for edit appliance in @appliances {
+    if listed.has(appliance.id) and appliance.status == :on { appliance.status = :off }
+  }
 }
 
 // Starring something switches it on, and removing its star leaves it on.
