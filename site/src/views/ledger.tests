@@ -1,5 +1,5 @@
 import test_tabs { css }
-import ../rules/samples { fridge, heater, lamp, one_day }
+import ../rules/samples { fridge, heater, lamp, one_day, pump }
 import ../visits { open_house }
 
 with test_tabs
@@ -42,4 +42,11 @@ test "an hour has its own sun, and says if it's overloaded" {
   lines = tab.texts(css(".ledger td")).chunks(5).map(cells => cells[..2].join(" | "))
   expect lines[..3]
     == ["Friday at 4 PM | 20 Wh", "Friday at 5 PM | 0 Wh", "Friday at 6 PM Overload | 0 Wh"]
+}
+
+test "the keys can reach the watts of an hour that isn't overloaded" {
+  tab = open_house(one_day(9000), [fridge, pump])
+  tab.press_in("By appliance", "right")
+  expect tab.is_visible("Saturday at 7 AM")
+  expect tab.is_visible("1,150 W") and tab.is_visible("3,150 W")
 }
