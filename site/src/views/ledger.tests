@@ -1,6 +1,8 @@
 import test_tabs { css }
-import ../rules/samples { fridge, heater, lamp, one_day, pump }
+import ../rules/power { MotorStarts }
+import ../rules/samples { fridge, heater, kettle, lamp, one_day, pump }
 import ../visits { open_house }
+import ../words
 
 with test_tabs
 
@@ -49,4 +51,38 @@ test "the keys can reach the watts of an hour that isn't overloaded" {
   tab.press_in("By appliance", "right")
   expect tab.is_visible("Saturday at 7 AM")
   expect tab.is_visible("1,150 W") and tab.is_visible("3,150 W")
+}
+
+test "every figure that only pointing shows is in its hour's line of the table" {
+  set_time_limit(120s)
+  var supply = one_day(3000, panels: 2000)
+  supply.starts = MotorStarts.all[each(0, 1)]
+  tab = open_house(supply, [fridge, pump, kettle, heater])
+  tab.click("Hour by hour")
+  cells = tab.texts(css(".ledger td"))
+  lines = cells.chunks(cells.size / 24).map(line => line.join(" "))
+
+  // The keys can bring up a button's tip. The only others are the bars', one for each hour.
+  tips = css("[data-tip]:not(button)")
+  expect tab.count(tips) == 24
+  width = tab.bounding_box(css(".plots")).width
+  for elapsed, line in lines {
+    hour = words.clock(supply.outage.hour_at(elapsed))
+    tip = tab.attribute(css(`[data-tip^="` + hour + `:"]`), "data-tip") else ""
+    tab.point_at(css(".plots"), width * (F64(elapsed) + 0.5) / 24.0, 20.0)
+    pointed = figures("{tip} {tab.texts(css("figcaption span")).join(" ")}")
+    expect pointed.size >= 4
+    expect pointed.filter(figure => not figures(line).has(figure)) == []
+  }
+}
+
+// Each number of watts or watt-hours in the text, with its unit.
+fn figures(text: Str) -> List<Text> {
+  parts = text.words().list()
+  var found = List<Text>()
+  for at, part in parts {
+    if part is "W" | "Wh" { found.push("{parts[at - 1]} {part}") }
+  }
+
+  found
 }
