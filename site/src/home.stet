@@ -37,6 +37,7 @@ pub live outage = @saved.value.supply.outage
 pub live starts = @saved.value.supply.starts
 
 pub live forecast = Forecast(@saved.value.supply, @appliances)
+pub live draws = List.filled_by(24, hour => power.draw_at(@appliances, hour, @starts))
 pub live overloads = power.overloads(@appliances, @equipment.inverter, @starts)
 pub live overloaded_hours = power.overloaded_hours(@appliances, @equipment.inverter, @starts)
 

@@ -1,25 +1,29 @@
-// The chart's figures, with a line for each hour of the outage.
+// The figures of the chart and the power bars, with a line for each hour of the outage.
 import fields
 import extra/data_table { column }
 import ../home
 import ../words
 import ../rules/forecast { Flow }
+import ../rules/power { Draw }
 
-data Line { elapsed: Int, flow: Flow }
+data Line { elapsed: Int, flow: Flow, draw: Draw }
 Line is fields.Fields
 
 pub view HourTable() {
   live lines = List.filled_by(home.forecast.hours.size, elapsed => Line {
     elapsed,
     flow: home.forecast.hours[elapsed],
+    draw: home.draws[home.outage.hour_at(elapsed)],
   })
 
   live columns = [
     column("when", "Hour", width: 280, has_data: false),
-    column("flow.solar", "Solar"),
-    column("flow.demand", "House"),
+    column("flow.solar", "Solar", width: 105),
+    column("flow.demand", "House", width: 105),
     column("flow.stored", "Battery afterward", width: 190),
-    column("flow.unmet", "Short by"),
+    column("flow.unmet", "Short by", width: 105),
+    column("draw.running", "Running", width: 105),
+    column("draw.starting", "Starting", width: 105),
   ]
   live table = data_table.table(@lines, line => "{line.elapsed}", @columns, is_paged: false)
 
@@ -31,6 +35,8 @@ pub view HourTable() {
         "flow.solar" => "{words.watt_hours(flow.solar)}"
         "flow.demand" => "{words.watt_hours(flow.demand)}"
         "flow.stored" => "{words.watt_hours(flow.stored)} ({home.forecast.percent(flow.stored)}%)"
+        "draw.running" => "{words.watts(line.draw.running)}"
+        "draw.starting" => "{words.watts(line.draw.starting)}"
         else => if flow.unmet > 0 {
           <b class="danger">{words.watt_hours(flow.unmet)}</b>
         } else {

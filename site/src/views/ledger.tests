@@ -30,9 +30,9 @@ test "the total is split between the sun, the battery and what's not covered" {
 test "the hours are listed from the start of the outage" {
   tab = open_house(one_day(2000), [fridge, heater])
   tab.click("Hour by hour")
-  lines = tab.texts(css(".ledger td")).chunks(5).map(cells => cells.join(" | "))
-  expect lines[0] == "Friday at 6 PM | 0 Wh | 550 Wh | 1,450 Wh (72%) | –"
-  expect lines[3] == "Friday at 9 PM | 0 Wh | 550 Wh | 200 Wh (10%) | 400 Wh"
+  lines = tab.texts(css(".ledger td")).chunks(7).map(cells => cells.join(" | "))
+  expect lines[0] == "Friday at 6 PM | 0 Wh | 550 Wh | 1,450 Wh (72%) | – | 650 W | 1,700 W"
+  expect lines[3] == "Friday at 9 PM | 0 Wh | 550 Wh | 200 Wh (10%) | 400 Wh | 650 W | 1,700 W"
 }
 
 test "an hour has its own sun, and says if it's overloaded" {
@@ -41,7 +41,7 @@ test "an hour has its own sun, and says if it's overloaded" {
   supply.equipment.inverter.running_limit = 600
   tab = open_house(supply, [fridge, heater])
   tab.click("Hour by hour")
-  lines = tab.texts(css(".ledger td")).chunks(5).map(cells => cells[..2].join(" | "))
+  lines = tab.texts(css(".ledger td")).chunks(7).map(cells => cells[..2].join(" | "))
   expect lines[..3]
     == ["Friday at 4 PM | 20 Wh", "Friday at 5 PM | 0 Wh", "Friday at 6 PM Overload | 0 Wh"]
 }

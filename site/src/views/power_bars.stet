@@ -1,12 +1,10 @@
 // The most power that each hour of the day can draw, against the inverter's two limits.
 import ../home
 import ../words
-import ../rules/power
 
 pub view PowerBars() {
   live inverter = home.equipment.inverter
-  live draws = List.filled_by(24, hour => power.draw_at(home.appliances, hour, home.starts))
-  live most = max(@draws.map(it => it.starting).max() else 0, max(@inverter.surge_limit, 1))
+  live most = max(home.draws.map(it => it.starting).max() else 0, max(@inverter.surge_limit, 1))
 
   fn percent(watts: Int) -> F64 { F64(watts) * 100.0 / F64(@most) }
 
@@ -20,7 +18,8 @@ pub view PowerBars() {
       </span>
     </div>
     <div class="power-bars" role="group" aria-label="The most power drawn in each hour">
-      for hour, draw in @draws key hour {
+      // For the keyboard, the same figures are in the table of hours.
+      for hour, draw in home.draws key hour {
         figures = "{words.clock(hour)}: {words.watts(draw.running)} running, {words.watts(draw.starting)} starting"
         <div
           class="hour"
