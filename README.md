@@ -11,9 +11,23 @@ It's written in Stet, whose pages are experimental. It has only been tried in Ch
     stet prove          # proves the claims
     stet release        # writes the site to site/dist
 
+## Questions for the owner
+
+1. **Should a short burst count at its full power?** Energy is spread evenly over each hour. With the
+   battery at its reserve and 140 W of sun, a 1,000 W pump that runs for 5 minutes is said to last,
+   though only the reserve could run it. The page could warn of such an hour.
+2. **Should a remedy be offered only if it would help?** "More charge at the start" is offered even
+   when the sun fills the battery before it runs out, so that it gains nothing. The page could try
+   each remedy first.
+3. **Should starting over ask first?** It replaces her plan at one click, and the plan is gone for
+   good after a reload or another tab's save. The page could ask, or keep the last plan.
+4. **Should the printout state the reserve?** It gives the battery's size and charge. If the plan
+   only lasts because she lowered the reserve, the sheet doesn't remind her to set that.
+
 ## Using it
 
-It opens on an example house. Undo takes back any change.
+It opens on an example house. Undo takes back any change, until the page is reloaded or another tab
+saves one.
 
 1. Under **Your system**, enter your panels, battery and inverter, and set the charge and reserve.
 2. Say when the grid goes down and for how long, and pick each day's weather above the chart.
@@ -39,8 +53,8 @@ proof stops at the value that's worked out, since no claim can say what a view d
   that the battery covers, and to last only if no hour does. Using more never makes it last longer.
   (forecast.stet)
 - **An hour is flagged exactly when what's on in it passes the running limit or the surge limit,**
-  however much energy remains. In an hour that isn't flagged, any appliance can start while any other
-  runs. (power.stet)
+  however much energy remains. In an hour that isn't flagged, anything that's on can start while the
+  rest run. (power.stet)
 - **Each overload is listed once, with just the appliances that are on in its hours.** Its watts add
   up from their figures, with the motor or motors that it says are starting. They pass the limit that
   it names, by the amount that it gives. (power.stet)
@@ -59,18 +73,21 @@ proof stops at the value that's worked out, since no claim can say what a view d
   appliances to switch off lasts longer, or goes less short. (advice_promises.stet)
 - **What's picked to move out of an overload is never an essential.** Of the others, it's just
   those that are on in an overloaded hour. (remedies.stet)
-- **More charge is a remedy exactly when the battery doesn't start full, and a lower reserve exactly
-  when it has one.** A larger battery and another source of power always are. (remedies.stet)
+- **More charge is offered exactly when the battery doesn't start full, and a lower reserve exactly
+  when it has one.** A larger battery and another source of power always are. That doesn't mean that
+  each would help. (remedies.stet)
+- **Editing an appliance changes no other, and no star or switch.** They're told apart by id. Each has
+  its own in a plan that's read, and a new one never gets an id that's in use. (plan.stet)
 
 These are proved of the page's handlers. They rest on Stet's experimental model of a page.
 
-- **No edit switches an essential off,** whichever handler makes it. An edit may remove a star, or
-  the appliance. Appliances are told apart by id, and a new one never gets an id that's in use. Undo
-  and Redo are the only other ways to save, and are left out: undoing a star puts back what was there
-  before, even if that was off. (app.stet, plan.stet)
+- **No edit switches an essential off,** whichever handler makes it. An edit may still remove its
+  star, its hours or the appliance itself. Undo and Redo are the only other ways to save, and are left
+  out: undoing a star puts back what was there before, even if that was off. (app.stet, plan.stet)
 - **"Switch these off" and a row's switch leave every essential just as it was.** Each can save only
-  through its own function in home.stet, and it's the edit in that function that's proved. (home.stet,
-  appliance_list.stet, switch_off.stet)
+  through its own function in home.stet, and it's the edit in that function that's proved. The
+  button's edit switches off the rest of the list that it's given, and nothing else. (home.stet,
+  plan.stet, appliance_list.stet, switch_off.stet)
 
 These are only tested.
 
@@ -78,8 +95,10 @@ These are only tested.
   its hours, or finding charge or reserve that isn't there. suggestions.tests reads both for 60
   houses, and knows advice by a list of words.
 - The page gives the calculations the right plan, and shows and prints their answers whole.
-- An edit starts from the newest saved plan, and Undo and Redo don't erase another tab's change, even
-  in a tab that didn't hear of it.
+- An edit saves only what she changed, onto the newest saved plan. Neither it nor Undo and Redo erase
+  another tab's change to something else, even in a tab that didn't hear of it.
+- An id never comes to mean another appliance. New ones are drawn at random.
+- Every figure that pointing at a chart shows is also in the table of hours, for the keyboard.
 - The figures in the sun's tables.
 - All else that the page shows and does, including the chart, the forms, saving and Undo, and that
   nothing panics.
@@ -110,6 +129,8 @@ The brief leaves these open, so they're this page's choices. The result is an es
   power, as the list and the printout do. A house with both troubles gets both suggestions.
 - An essential can't be switched off until its star is removed. Medical equipment from the catalog
   starts with a star. If another tab has starred something, a switch that's out of date does nothing.
+- If two tabs change the same figure or hour, the later save wins. If one removes an appliance, its
+  form in the other closes, and what was typed there is dropped.
 
 ## The code
 

@@ -70,6 +70,7 @@ pub fn slide(make_change: pure fn(edit Plan)) {
     if @is_sliding { make_change(edit plan) } else { @history.change(edit plan, make_change) }
   })
 
+  // A first move that only matched another tab's save has begun no step.
   @is_sliding = @history.can_undo()
 }
 
