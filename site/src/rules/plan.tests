@@ -30,3 +30,11 @@ test "everything in the catalog has hours, and its motors surge" {
 test "a saved plan reads back the same" {
   expect Plan.from_saved(json.encode(example_plan())) == example_plan()
 }
+
+test "a saved plan can repeat even the largest id" {
+  appliances = [fridge, lamp].map(it => Appliance { ..it, id: Int.max_value() })
+  text = json.encode(Plan { supply: one_day(1000), appliances })
+  plan = Plan.from_saved(text) else panic("it's a plan")
+  expect plan.appliances.map(it => it.name) == ["Fridge", "Lamp"]
+  expect plan.appliances[0].id != plan.appliances[1].id
+}
