@@ -42,9 +42,10 @@ fn with_own_ids(saved: [Appliance]) -> List<Appliance> {
   appliances
 }
 
+// Any free id will do, so the search wraps around past the largest.
 fn unused_id(appliances: [Appliance], from_id: Int) -> Int {
   var id = from_id
-  while appliances.any(it => it.id == id) { id += 1 }
+  while appliances.any(it => it.id == id) { id = id +% 1 }
 
   id
 }
