@@ -1,0 +1,67 @@
+// The warning that a short burst could cut the power, in each of the three places that give it.
+import test_tabs { BrowserTab, css, open_tab }
+import ./rules/appliance { Appliance }
+import ./rules/catalog { Kind }
+import ./rules/presets { Preset }
+import ./rules/samples { one_day }
+import ./visits { headline, open_house }
+
+with test_tabs
+
+// The headline and the outcome each warn of just this hour, if any. The printout has the outcome's.
+fn expect_close_calls(tab: BrowserTab, as_it_stands: Str?, once_followed: Str?) {
+  expect warnings(tab, ".verdict") == due(as_it_stands)
+  expect warnings(tab, "#switch-off") == due(once_followed)
+  tab.set_printing(true)
+  expect warnings(tab, ".printout") == due(once_followed)
+  tab.set_printing(false)
+}
+
+fn warnings(tab: BrowserTab, part: Str) -> List<Text> {
+  tab.texts(css("{part} .warning")).filter(text => text.contains("close call"))
+}
+
+fn due(hour: Str?) -> List<Text> {
+  named = hour else return []
+  [
+    "It’s a close call {named}: a short burst of use in that hour could take the battery down to its reserve and cut the power.",
+  ]
+}
+
+test "a pump that only the reserve could run is a close call" {
+  var supply = one_day(2000)
+  supply.equipment = Preset.portable.apply_to(supply.equipment)
+  supply.equipment.inverter.loss_percent = 10
+  supply.equipment.charge_percent = 10
+  supply.outage.start = 10
+  supply.outage.season = :summer
+  tab = open_house(supply, [Appliance { ..Kind.sump_pump.typical(), status: :essential }])
+  expect headline(tab) == "The power lasts the whole outage"
+
+  // Three minutes of 895 W against 280 W of sun need 30.75 Wh, and each percent is 20 Wh.
+  expect_close_calls(tab, "Friday at 10 AM", "Friday at 10 AM")
+  tab.type("Charge at the start", "11")
+  expect_close_calls(tab, "Friday at 10 AM", "Friday at 10 AM")
+  tab.type("Charge at the start", "12")
+  expect_close_calls(tab, none, none)
+}
+
+test "the list warns of a close call that following it leads into" {
+  tab = open_tab("/")
+  tab.type("Charge at the start", "50")
+  expect headline(tab) == "The power runs out Friday at 9:05 PM"
+  expect tab.texts(css(".steps b"))
+    == ["Space heater", "Television", "Induction cooktop", "Microwave"]
+  expect tab.is_visible("With these off, the power lasts until the grid is back on Monday at 4 PM.")
+  expect_close_calls(tab, none, "Sunday at 7 AM")
+  tab.click("Switch these off")
+  expect_close_calls(tab, "Sunday at 7 AM", "Sunday at 7 AM")
+}
+
+test "the headline warns of a close call before the power runs out" {
+  tab = open_tab("/")
+  expect_close_calls(tab, none, none)
+  tab.type("Charge at the start", "82")
+  expect headline(tab) == "The power runs out Saturday at 8:21 PM"
+  expect_close_calls(tab, "Saturday at 7 AM", none)
+}
