@@ -1,10 +1,15 @@
 // The warning that a short burst could cut the power, in each of the three places that give it.
+import random
 import test_tabs { BrowserTab, css, open_tab }
+import ./rules/advice { Advice }
 import ./rules/appliance { Appliance }
+import ./rules/bursts { draw_house, slow_close_call }
 import ./rules/catalog { Kind }
+import ./rules/plan { Supply }
 import ./rules/presets { Preset }
 import ./rules/samples { one_day }
-import ./visits { headline, open_house }
+import ./visits { headline, open_house, set_house }
+import ./words
 
 with test_tabs
 
@@ -64,4 +69,30 @@ test "the headline warns of a close call before the power runs out" {
   tab.type("Charge at the start", "82")
   expect headline(tab) == "The power runs out Saturday at 8:21 PM"
   expect_close_calls(tab, "Saturday at 7 AM", none)
+}
+
+test "whatever the headline and the outcome say, each warns of just its own first close call" {
+  set_time_limit(120s)
+  var rng = random.new(4), warned_beside = Set<Text>()
+  tab = open_house(one_day(1000), [])
+  for _ in 0..40 {
+    plan = draw_house(edit rng)
+    set_house(tab, plan.supply, plan.appliances)
+    as_it_stands = first_close_call(plan.supply, plan.appliances)
+    once_followed = first_close_call(plan.supply, Advice(plan).followed)
+    expect_close_calls(tab, as_it_stands, once_followed)
+    if as_it_stands is not none { warned_beside.add(headline(tab)) }
+    if once_followed is not none { warned_beside.add(tab.texts(css("#switch-off .outcome"))[0]) }
+  }
+
+  // The houses have to reach every form of the headline and of the outcome.
+  openings: List<Text> = [
+    "The power lasts", "The power runs out", "There’s enough energy",
+    "Nothing more has to go", "With these off", "At best", "The essentials alone",
+  ]
+  expect openings.filter(opening => not warned_beside.any(it => it.starts_with(opening))) == []
+}
+
+fn first_close_call(supply: Supply, appliances: [Appliance]) -> Text? {
+  slow_close_call(supply, appliances).map(elapsed => words.moment(supply.outage, elapsed * 60))
 }
