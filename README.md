@@ -13,15 +13,12 @@ It's written in Stet, whose pages are experimental. It has only been tried in Ch
 
 ## Questions for the owner
 
-1. **Should a short burst count at its full power?** Energy is spread evenly over each hour. With the
-   battery at its reserve and 140 W of sun, a 1,000 W pump that runs for 5 minutes is said to last,
-   though only the reserve could run it. The page could warn of such an hour.
-2. **Should a remedy be offered only if it would help?** "More charge at the start" is offered even
+1. **Should a remedy be offered only if it would help?** "More charge at the start" is offered even
    when the sun fills the battery before it runs out, so that it gains nothing. The page could try
    each remedy first.
-3. **Should starting over ask first?** It replaces her plan at one click, and the plan is gone for
+2. **Should starting over ask first?** It replaces her plan at one click, and the plan is gone for
    good after a reload or another tab's save. The page could ask, or keep the last plan.
-4. **Should the printout state the reserve?** It gives the battery's size and charge. If the plan
+3. **Should the printout state the reserve?** It gives the battery's size and charge. If the plan
    only lasts because she lowered the reserve, the sheet doesn't remind her to set that.
 
 ## Using it
@@ -52,6 +49,11 @@ proof stops at the value that's worked out, since no claim can say what a view d
 - **The power is said to run out in the first hour that goes short,** after just the whole minutes
   that the battery covers, and to last only if no hour does. Using more never makes it last longer.
   (forecast.stet)
+- **The close call that's found is the first, and none is missed.** It comes before the hour in which
+  the power runs out, and its burst needs more than the battery has above its reserve. At no moment
+  of an earlier hour does a burst need that much. If none is found, that holds of every hour before
+  the power runs out, or of them all if it lasts. See "Close calls" below. (close_call.stet,
+  close_call_promises.stet)
 - **An hour is flagged exactly when what's on in it passes the running limit or the surge limit,**
   however much energy remains. In an hour that isn't flagged, anything that's on can start while the
   rest run. (power.stet)
@@ -94,6 +96,8 @@ These are only tested.
 - No sentence on the page or the printout suggests switching off an essential, shortening or moving
   its hours, or finding charge or reserve that isn't there. suggestions.tests reads both for 60
   houses, and knows advice by a list of words.
+- The headline and the outcome never keep quiet about a close call before the hour that they name.
+  close_calls.tests compares both, and the printout, with a slow model for 40 houses.
 - The page gives the calculations the right plan, and shows and prints their answers whole.
 - An edit saves only what she changed, onto the newest saved plan. Neither it nor Undo and Redo erase
   another tab's change to something else, even in a tab that didn't hear of it.
@@ -105,6 +109,27 @@ These are only tested.
 
 The range of each figure is checked at run time, as a form is saved or a saved plan is read.
 
+## Close calls
+
+The forecast spreads each hour's energy evenly, so a short burst gets a check of its own. Suppose that
+all that's on in an hour begins at its first minute, and runs at its running watts for its minutes.
+Losses go on top, and the standby and the sun are steady. The hour is a close call if, at any moment,
+the energy used so far, less the sun so far, is more than the battery held above its reserve as the
+hour began. Exactly as much is fine. That charge is the forecast's, in whole watt-hours. Nothing else
+is rounded, not even the sun.
+
+Only the first close call is named. It's under the headline for the plan as it stands, and with the
+outcome, on the page and the printout, for the plan with the list followed. It changes no headline,
+time, total or list.
+
+**The rule's limit** is that the plan can't say when in its hour something really runs.
+
+- An hour that's a close call may go well, if things run later or take turns.
+- One that isn't may still cut the power. A cloud can pass, and a burst late in one hour can leave less
+  for the next than the forecast says, if a full battery has already spilled that hour's sun.
+- The hour in which the power runs out isn't looked at, so a burst may cut it earlier in that hour than
+  the minute that's given.
+
 ## What it assumes
 
 The brief leaves these open, so they're this page's choices. The result is an estimate.
@@ -112,8 +137,8 @@ The brief leaves these open, so they're this page's choices. The result is an es
 - The catalog's watts, the system presets and the sun's curves are round, typical figures, and not
   measurements. The sun is for an unshaded roof in the middle latitudes.
 - An outage lasts from 1 to 7 whole days, and an appliance has the same hours on each.
-- Energy is spread evenly over an hour, and each appliance's hour is rounded up to a watt-hour.
-  Losses are one percentage on top of what the appliances use. Charging has no speed limit.
+- The forecast spreads energy evenly over an hour, and rounds each appliance's hour up to a
+  watt-hour. Losses are one percentage on top of what the appliances use. Charging has no speed limit.
 - For power, all that shares an hour runs at once while the largest motor starts. A checkbox starts
   every motor together instead. The sun doesn't raise the limits, and a draw may equal one.
 - An overload is flagged, but doesn't stop the battery's line. After the power runs out, it comes

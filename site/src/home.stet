@@ -3,6 +3,7 @@ import storage
 import extra/undo
 import ./rules/advice { Advice }
 import ./rules/appliance { Appliance }
+import ./rules/close_call
 import ./rules/equipment { Equipment }
 import ./rules/example { example_plan, is_example_list }
 import ./rules/forecast { Forecast }
@@ -37,12 +38,14 @@ pub live outage = @saved.value.supply.outage
 pub live starts = @saved.value.supply.starts
 
 pub live forecast = Forecast(@saved.value.supply, @appliances)
+pub live first_close_call = close_call.first(@saved.value.supply, @appliances)
 pub live draws = List.filled_by(24, hour => power.draw_at(@appliances, hour, @starts))
 pub live overloads = power.overloads(@appliances, @equipment.inverter, @starts)
 pub live overloaded_hours = power.overloaded_hours(@appliances, @equipment.inverter, @starts)
 
 pub live advised = Advice(@saved.value)
 pub live advised_forecast = Forecast(@saved.value.supply, @advised.followed)
+pub live advised_close_call = close_call.first(@saved.value.supply, @advised.followed)
 
 pub live advised_overloaded_hours =
   power.overloaded_hours(@advised.followed, @equipment.inverter, @starts)

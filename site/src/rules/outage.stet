@@ -100,3 +100,10 @@ pub fn Outage.solar_at(self, elapsed: Size, panels: Watts) -> Int {
   sky = @skies[@date_at(elapsed)]
   panels * clear_output(@season, @hour_at(elapsed)) * sky.percent / 10_000
 }
+
+// The panels' exact output in this hour, in ten-thousandths of their rating.
+pub fn Outage.sun_share(self, elapsed: Size) -> Int {
+  claim result == clear_output(@season, @hour_at(elapsed)) * @skies[@date_at(elapsed)].percent
+
+  @solar_at(elapsed, 10_000)
+}

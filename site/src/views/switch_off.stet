@@ -1,6 +1,7 @@
 // The list of what to switch off, and what would come of following it.
 import icons { Icon }
 import ./overloads { EssentialsOverload }
+import ./verdict { CloseCall }
 import ../home
 import ../words
 import ../rules/advice { Step }
@@ -81,5 +82,8 @@ pub view Outcome() {
       }
       " power lasts until the grid is back on {words.moment(home.outage, home.outage.hour_count() * 60)}."
     </p>
+  }
+  if home.advised_close_call is some(elapsed) {
+    <p class="alert warning outcome"><CloseCall elapsed={elapsed}/></p>
   }
 }

@@ -10,8 +10,16 @@ pub view Verdict() {
     } else {
       <Lasts/>
     }
+    if home.first_close_call is some(elapsed) {
+      <p class="alert warning"><CloseCall elapsed={elapsed}/></p>
+    }
     <PowerCheck/>
   </div>
+}
+
+pub view CloseCall(elapsed: Size) {
+  "It’s a close call {words.moment(home.outage, elapsed * 60)}: "
+  "a short burst of use in that hour could take the battery down to its reserve and cut the power."
 }
 
 pub view AdviceLink() {
