@@ -1,7 +1,9 @@
 import test_tabs { BrowserTab, css, open_tab }
 import ../rules/appliance { Appliance }
+import ../rules/example { example_plan }
+import ../rules/outage { Sky }
 import ../rules/samples { fridge, heater, kettle, lamp, one_day, pump }
-import ../visits { headline, open_house }
+import ../visits { headline, open_house, set_house }
 
 with test_tabs
 
@@ -98,6 +100,32 @@ test "more charge and a lower reserve are offered only when there's some to be h
   tab.type("Charge at the start", "50")
   expect outcome(tab)
     == [runs_out("Friday at 6:31 PM", "25,049 Wh", "more charge at the start, {always_offered}")]
+}
+
+test "more charge isn't offered when the sun fills the battery anyway" {
+  var plan = example_plan()
+  plan.supply.equipment.charge_percent = 80
+  plan.supply.outage.start = 8
+  plan.supply.outage.days = 4
+  plan.supply.outage.skies = [Sky.snowed_over; 8]
+  tab = open_house(plan.supply, plan.appliances)
+  expect outcome(tab)
+    == [runs_out("Saturday at 10:34 PM", "14,070 Wh", "more charge at the start, {all_but_charge}")]
+  plan.supply.outage.skies[0] = :sunny
+  set_house(tab, plan.supply, plan.appliances)
+  expect outcome(tab) == [runs_out("Sunday at 7:19 PM", "8,985 Wh", all_but_charge)]
+}
+
+test "a larger battery isn't offered when it too would start below its reserve" {
+  (charge, reserve, needs) = each(
+    ("50", "100", "a lower reserve or another source of power"),
+    ("5", "10", "more charge at the start, a lower reserve or another source of power"),
+  )
+  tab = open_tab("/")
+  tab.type("Charge at the start", charge)
+  tab.type("Kept in reserve", reserve)
+  expect outcome(tab).map(text => text.cut_text("To last longer, ").1)
+    == [some("it needs {needs}.")]
 }
 
 test "the shortfall is what's left once the list is followed" {
