@@ -10,6 +10,7 @@ import ./rules/forecast { Forecast }
 import ./rules/merging
 import ./rules/plan { Plan, leaves_essentials_alone }
 import ./rules/power
+import ./rules/remedies
 
 pub var history = undo.History<Plan>.new()
 
@@ -46,6 +47,7 @@ pub live overloaded_hours = power.overloaded_hours(@appliances, @equipment.inver
 pub live advised = Advice(@saved.value)
 pub live advised_forecast = Forecast(@saved.value.supply, @advised.followed)
 pub live advised_close_call = close_call.first(@saved.value.supply, @advised.followed)
+pub live advised_remedies = remedies.for_shortfall(@saved.value)
 
 pub live advised_overloaded_hours =
   power.overloaded_hours(@advised.followed, @equipment.inverter, @starts)

@@ -42,11 +42,28 @@ test "the page and the printout suggest just what's safe and to be had, in any h
 fn due_for_energy(supply: Supply, essentials: [Appliance]) -> List<Text> {
   short = Forecast(supply, essentials).shortfall()
   if short == 0 { return [] }
-  charge = if supply.equipment.charge_percent == 100 { "" } else { "more charge at the start, " }
-  reserve = if supply.equipment.reserve_percent == 0 { "" } else { "a lower reserve, " }
+  var charged = copy supply, unreserved = copy supply, doubled = copy supply
+  charged.equipment.charge_percent = 100
+  unreserved.equipment.reserve_percent = 0
+  doubled.equipment.capacity *= 2
+  runs_out = Forecast(supply, essentials).runs_out_after() else panic("it goes short")
+  var needs = List<Text>()
+  for (trial, remedy) in [
+    (charged, "more charge at the start"),
+    (unreserved, "a lower reserve"),
+    (doubled, "a larger battery"),
+  ] {
+    if Forecast(trial, essentials).runs_out_after() is some(minutes) and minutes <= runs_out {
+      continue
+    }
+
+    needs.push(remedy)
+  }
+
+  helpful = if needs.is_empty() { "" } else { "{needs.join(", ")} or " }
   [
     "Over the whole outage, the house is still {short.with_commas()} Wh short.",
-    "To last longer, it needs {charge}{reserve}a larger battery or another source of power.",
+    "To last longer, it needs {helpful}another source of power.",
   ]
 }
 

@@ -115,7 +115,7 @@ spec fn only_essentials_overload(supply: Supply, appliances: [Appliance]) -> Boo
   }
 }
 
-fn essentials_only(appliances: [Appliance]) -> List<Appliance> {
+pub fn essentials_only(appliances: [Appliance]) -> List<Appliance> {
   claim only_switches_off(appliances, result) and result.all(it => it.status != :on)
 
   appliances.map(it => if it.status == :on { Appliance { ..it, status: :off } } else { it })

@@ -1,9 +1,11 @@
 // The panels, the battery, and the inverter that turns their energy into household power.
 import ./battery { Battery }
 
+pub const max_capacity = 1_000_000
+
 // These limits are far above any home's, and keep a slip of the finger out of the sums.
 pub type Watts = Int where 0 <= it <= 1_000_000
-pub type Capacity = Int where 1 <= it <= 1_000_000
+pub type Capacity = Int where 1 <= it <= max_capacity
 pub type Percent = Int where 0 <= it <= 100, "Enter a whole number from 0 to 100."
 
 pub data Inverter {

@@ -1,6 +1,9 @@
 // What the page may suggest besides its list. None of it takes anything from an essential.
+import ./advice { Advice, essentials_only }
 import ./appliance { Appliance }
-import ./equipment { Equipment }
+import ./equipment { Equipment, max_capacity }
+import ./forecast { Forecast }
+import ./plan { Plan, Supply }
 import ./schedule { Schedule }
 
 pub table Remedy | label: Str {
@@ -11,17 +14,26 @@ pub table Remedy | label: Str {
 }
 
 // The ways to find more energy, when switching things off isn't enough.
-pub fn for_shortfall(equipment: Equipment) -> List<Remedy> {
-  // The battery has to have room for more charge, or energy that it holds back.
-  spec battery = equipment.battery()
-  claim result.has(:more_charge) == (battery.stored < battery.capacity)
-  claim result.has(:lower_reserve) == (battery.reserve > 0)
-  claim result.has(:larger_battery) and result.has(:another_source)
+pub fn for_shortfall(plan: Plan) -> List<Remedy> {
+  spec hers = plan.supply.equipment
+  spec doubled = min(2 * hers.capacity, max_capacity)
+  claim result.has(:more_charge) == gains_time(plan, Equipment { ..hers, charge_percent: 100 })
+  claim result.has(:lower_reserve) == gains_time(plan, Equipment { ..hers, reserve_percent: 0 })
+  claim result.has(:larger_battery) == gains_time(plan, Equipment { ..hers, capacity: doubled })
+  claim result.has(:another_source)
 
+  equipment = plan.supply.equipment
   var offered = List<Remedy>()
   if equipment.charge_percent < 100 { offered.push(:more_charge) }
   if equipment.reserve_percent > 0 { offered.push(:lower_reserve) }
   offered + [Remedy.larger_battery, :another_source]
+}
+
+// Whether the essentials would last at least a minute longer on this equipment than on her own.
+spec fn gains_time(plan: Plan, equipment: Equipment) -> Bool {
+  bare = essentials_only(plan.appliances)
+  Forecast(Supply { ..plan.supply, equipment }, bare).lasts_for()
+    > Forecast(plan.supply, bare).lasts_for()
 }
 
 // What could be moved or switched off to ease an overload.

@@ -5,7 +5,6 @@ import ./verdict { CloseCall }
 import ../home
 import ../words
 import ../rules/advice { Step }
-import ../rules/remedies
 
 pub view SwitchOffList() {
   live steps = home.advised.steps
@@ -62,7 +61,7 @@ pub fn benefit(step: Step) -> Text {
 pub view Outcome() {
   live runs_out = home.advised_forecast.runs_out_after()
   live shortfall = home.advised_forecast.shortfall()
-  live needs: List<Text> = remedies.for_shortfall(home.equipment).map(it => "{it.label}")
+  live needs: List<Text> = home.advised_remedies.map(it => "{it.label}")
   live is_overloaded = home.advised_overloaded_hours.hour_count() > 0
 
   if @runs_out is some(minutes) {
