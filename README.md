@@ -13,12 +13,9 @@ It's written in Stet, whose pages are experimental. It has only been tried in Ch
 
 ## Questions for the owner
 
-1. **Should a remedy be offered only if it would help?** "More charge at the start" is offered even
-   when the sun fills the battery before it runs out, so that it gains nothing. The page could try
-   each remedy first.
-2. **Should starting over ask first?** It replaces her plan at one click, and the plan is gone for
+1. **Should starting over ask first?** It replaces her plan at one click, and the plan is gone for
    good after a reload or another tab's save. The page could ask, or keep the last plan.
-3. **Should the printout state the reserve?** It gives the battery's size and charge. If the plan
+2. **Should the printout state the reserve?** It gives the battery's size and charge. If the plan
    only lasts because she lowered the reserve, the sheet doesn't remind her to set that.
 
 ## Using it
@@ -75,9 +72,11 @@ proof stops at the value that's worked out, since no claim can say what a view d
   appliances to switch off lasts longer, or goes less short. (advice_promises.stet)
 - **What's picked to move out of an overload is never an essential.** Of the others, it's just
   those that are on in an overloaded hour. (remedies.stet)
-- **More charge is offered exactly when the battery doesn't start full, and a lower reserve exactly
-  when it has one.** A larger battery and another source of power always are. That doesn't mean that
-  each would help. (remedies.stet)
+- **More charge, a lower reserve or a larger battery is offered exactly when it makes the power last
+  longer.** Each is tried alone, with only the essentials on: a 100% charge, a 0% reserve, or twice the
+  battery, up to 1,000 kWh, at the same percentages. The power then has to last, or run out in a later
+  minute. So with any that's offered, and the list followed, it outlasts the present "At best".
+  Another source of power is always offered. (remedies.stet)
 - **Editing an appliance changes no other, and no star or switch.** They're told apart by id. Each has
   its own in a plan that's read, and a new one never gets an id that's in use. (plan.stet)
 
@@ -94,7 +93,7 @@ These are proved of the page's handlers. They rest on Stet's experimental model 
 These are only tested.
 
 - No sentence on the page or the printout suggests switching off an essential, shortening or moving
-  its hours, or finding charge or reserve that isn't there. suggestions.tests reads both for 60
+  its hours, or a change to the battery that gains nothing. suggestions.tests reads both for 60
   houses, and knows advice by a list of words.
 - The headline and the outcome never keep quiet about a close call before the hour that they name.
   close_calls.tests compares both, and the printout, with a slow model for 40 houses.
@@ -147,8 +146,9 @@ The brief leaves these open, so they're this page's choices. The result is an es
   rank. It switches off whole appliances, and doesn't move hours. Something small may stay on when
   something larger and more important can't.
 - If the power still runs out once the list is followed, the page says when, and how many watt-hours
-  the house goes short over the whole outage. It offers only the four remedies above, and doesn't
-  work out whether one would be enough.
+  the house goes short over the whole outage. It offers only the four remedies above. It doesn't say
+  whether one would be enough, or try two together. Their trials go by the forecast's whole minutes,
+  and take no notice of close calls.
 - "Too much at once" names the unstarred appliances that are on in an overloaded hour, to move or
   switch off. If the essentials alone overload, it offers a larger inverter or another source of
   power, as the list and the printout do. A house with both troubles gets both suggestions.

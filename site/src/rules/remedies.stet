@@ -22,11 +22,29 @@ pub fn for_shortfall(plan: Plan) -> List<Remedy> {
   claim result.has(:larger_battery) == gains_time(plan, Equipment { ..hers, capacity: doubled })
   claim result.has(:another_source)
 
-  equipment = plan.supply.equipment
+  bare = essentials_only(plan.appliances)
+  outage_minutes = plan.supply.outage.hour_count() * 60
+  as_it_is = Forecast(plan.supply, bare).runs_out_after() else outage_minutes
   var offered = List<Remedy>()
-  if equipment.charge_percent < 100 { offered.push(:more_charge) }
-  if equipment.reserve_percent > 0 { offered.push(:lower_reserve) }
-  offered + [Remedy.larger_battery, :another_source]
+  for remedy in [Remedy.more_charge, :lower_reserve, :larger_battery] {
+    trial = Forecast(remedy.tried_on(plan.supply), bare).runs_out_after()
+    if (trial else outage_minutes) > as_it_is { offered.push(remedy) }
+  }
+
+  offered + [Remedy.another_source]
+}
+
+// Another source of power can't be tried, since it's no part of the equipment.
+fn Remedy.tried_on(self, supply: Supply) -> Supply {
+  var equipment = copy supply.equipment
+  match self {
+    :more_charge => equipment.charge_percent = 100
+    :lower_reserve => equipment.reserve_percent = 0
+    :larger_battery => equipment.capacity = min(2 * equipment.capacity, max_capacity)
+    :another_source => {}
+  }
+
+  Supply { ..supply, equipment }
 }
 
 // Whether the essentials would last at least a minute longer on this equipment than on her own.
@@ -34,6 +52,39 @@ spec fn gains_time(plan: Plan, equipment: Equipment) -> Bool {
   bare = essentials_only(plan.appliances)
   Forecast(Supply { ..plan.supply, equipment }, bare).lasts_for()
     > Forecast(plan.supply, bare).lasts_for()
+}
+
+// She never takes a remedy for nothing. With it, and the list that she's then given, the power
+// lasts longer than the page now says that it does "at best".
+pub proof fn what_is_offered_helps(plan: Plan, remedy: Remedy) {
+  spec remedied = Plan { ..plan, supply: remedy.tried_on(plan.supply) }
+  spec now = Forecast(plan.supply, Advice(plan).followed)
+  spec then = Forecast(remedied.supply, Advice(remedied).followed)
+
+  require remedy != :another_source and for_shortfall(plan).has(remedy)
+  require now.shortfall() returns _ and then.shortfall() returns _
+
+  claim then.lasts_for() > now.lasts_for()
+
+  bare = essentials_only(plan.appliances)
+  lasts_as_the_essentials_do(plan)
+  lasts_as_the_essentials_do(remedied)
+  prove gains_time(plan, remedied.supply.equipment) by { cases remedy }
+  prove remedied.supply == Supply { ..plan.supply, equipment: remedied.supply.equipment }
+  prove Forecast(remedied.supply, bare).lasts_for() > Forecast(plan.supply, bare).lasts_for()
+}
+
+proof fn lasts_as_the_essentials_do(plan: Plan) {
+  spec advised = Forecast(plan.supply, Advice(plan).followed)
+  spec best = Forecast(plan.supply, essentials_only(plan.appliances))
+
+  require advised.shortfall() returns _
+
+  claim advised.lasts_for() == best.lasts_for()
+
+  advice.no_choice_lasts_longer(plan, essentials_only(plan.appliances))
+  prove advised.runs_out_after() == best.runs_out_after()
+  prove advised.hours.size == best.hours.size
 }
 
 // What could be moved or switched off to ease an overload.

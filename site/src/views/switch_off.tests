@@ -128,6 +128,15 @@ test "a larger battery isn't offered when it too would start below its reserve" 
     == [some("it needs {needs}.")]
 }
 
+test "another source of power is offered when nothing else would help" {
+  var supply = one_day(1_000_000)
+  supply.equipment.reserve_percent = 0
+  supply.equipment.inverter.running_limit = 500_000
+  supply.equipment.inverter.surge_limit = 500_000
+  tab = open_house(supply, [Appliance { ..heater, watts: 500_000, status: :essential }])
+  expect outcome(tab) == [runs_out("Friday at 8 PM", "1,000,000 Wh", "another source of power")]
+}
+
 test "the shortfall is what's left once the list is followed" {
   tab = open_portable_station(["Oxygen concentrator", "Television"])
   expect tab.texts(css(".steps b")) == ["Television"]
@@ -137,8 +146,8 @@ test "the shortfall is what's left once the list is followed" {
 test "an empty house that runs out hears nothing of essentials" {
   tab = open_portable_station([])
   tab.type("Charge at the start", "10")
-  expect outcome(tab)
-    == [runs_out("Friday at 4 PM", "215 Wh", "more charge at the start, {all_but_charge}")]
+  needs = "more charge at the start, a lower reserve or another source of power"
+  expect outcome(tab) == [runs_out("Friday at 4 PM", "215 Wh", needs)]
 }
 
 test "essentials that overload the inverter aren't moved or switched off" {
