@@ -13,15 +13,13 @@ It's written in Stet, whose pages are experimental. It has only been tried in Ch
 
 ## Questions for the owner
 
-1. **Should starting over ask first?** It replaces her plan at one click, and the plan is gone for
-   good after a reload or another tab's save. The page could ask, or keep the last plan.
-2. **Should the printout state the reserve?** It gives the battery's size and charge. If the plan
+1. **Should the printout state the reserve?** It gives the battery's size and charge. If the plan
    only lasts because she lowered the reserve, the sheet doesn't remind her to set that.
 
 ## Using it
 
 It opens on an example house. Undo takes back any change, until the page is reloaded or another tab
-saves one.
+saves one. Both ways of starting over always ask first, and say what will be lost.
 
 1. Under **Your system**, enter your panels, battery and inverter, and set the charge and reserve.
 2. Say when the grid goes down and for how long, and pick each day's weather above the chart.
@@ -89,6 +87,8 @@ These are proved of the page's handlers. They rest on Stet's experimental model 
   through its own function in home.stet, and it's the edit in that function that's proved. The
   button's edit switches off the rest of the list that it's given, and nothing else. (home.stet,
   plan.stet, appliance_list.stet, switch_off.stet)
+- **Neither way of starting over happens unless she has just agreed in a dialog.** The claims cover
+  the two functions in home.stet that start over, whoever calls them. (app.stet)
 
 These are only tested.
 
@@ -100,6 +100,8 @@ These are only tested.
 - The page gives the calculations the right plan, and shows and prints their answers whole.
 - An edit saves only what she changed, onto the newest saved plan. Neither it nor Undo and Redo erase
   another tab's change to something else, even in a tab that didn't hear of it.
+- Both items under "Start over" open a dialog that says what will be lost, with the focus on Cancel.
+  Cancel or Escape changes nothing and adds no step to Undo, and one Undo takes back agreeing.
 - An id never comes to mean another appliance. New ones are drawn at random.
 - Every figure that pointing at a chart shows is also in the table of hours, for the keyboard.
 - The figures in the sun's tables.

@@ -1,4 +1,5 @@
 // A planner for a power outage: what a home's solar panels and battery can keep running.
+import widgets/dialog
 import widgets/tooltips
 import ./home
 import ./rules/plan
@@ -20,6 +21,10 @@ claim before home.save_edit(was, now) { plan.switches_no_essential_off(was, now)
 // The only other way to save is by Undo or Redo, which bring back a whole plan that she had.
 claim never uses Storage.set except [home.save_edit, home.undo_change, home.redo_change]
 
+// Neither way of starting over happens until she has agreed to it.
+claim before home.remove_every_appliance() { dialog.confirm returned true }
+claim before home.go_back_to_example() { dialog.confirm returned true }
+
 view Page() {
   <div class="planner">
     <TopBar/>
@@ -34,6 +39,7 @@ view Page() {
     </main>
   </div>
   <Printout/>
+  <dialog.ConfirmDialog/>
   <tooltips.Tooltips/>
 }
 

@@ -90,6 +90,8 @@ pub fn add(appliance: Appliance) {
   change(plan => plan.add(appliance, id))
 }
 
+pub fn remove_every_appliance() { change(plan => plan.appliances.clear()) }
+
 pub fn go_back_to_example() {
   example = example_plan(from_id: fresh_id())
   change(plan => {

@@ -2,7 +2,9 @@ import test_tabs { css, open_blank_tab, open_tab, role }
 import ./rules/appliance { Appliance }
 import ./rules/plan { Plan }
 import ./rules/samples { fridge, heater, one_day }
-import ./visits { headline, open_house, saved_plan, set_house, set_house_unheard, slide_by_touch }
+import ./visits {
+  headline, open_house, saved_plan, set_house, set_house_unheard, slide_by_touch, start_over,
+}
 
 with test_tabs
 
@@ -15,25 +17,20 @@ test "a change is kept through a reload" {
 
 test "starting over can be undone, and done again" {
   tab = open_tab("/")
-  tab.click("Start over")
-  tab.click("Remove every appliance")
+  start_over(tab, "Remove every appliance")
   expect tab.is_visible("Energy lasts") and tab.is_visible("No overload")
   tab.click("Undo")
   expect tab.is_visible("Runs out after 29 h 55 min") and tab.is_visible("Overload")
   expect tab.is_disabled("Undo")
   tab.click("Redo")
   expect tab.is_visible("Energy lasts")
-  tab.click("Start over")
-  tab.click("Go back to the example house")
+  start_over(tab, "Go back to the example house")
   expect tab.is_visible("Overload")
 }
 
 test "going back to the example is known as that, and a second time changes nothing" {
   tab = open_house(one_day(2000), [fridge])
-  for _ in 0..2 {
-    tab.click("Start over")
-    tab.click("Go back to the example house")
-  }
+  for _ in 0..2 { start_over(tab, "Go back to the example house") }
 
   tab.click("Undo")
   expect saved_plan(tab) == Plan { supply: one_day(2000), appliances: [fridge] }

@@ -8,7 +8,7 @@ import ./rules/outage { Outage }
 import ./rules/plan { Plan, Supply }
 import ./rules/samples { fridge, heater, lamp, one_day, pump }
 import ./rules/schedule { Schedule, during }
-import ./visits { open_house, saved_plan, set_house, set_house_unheard }
+import ./visits { open_house, saved_plan, set_house, set_house_unheard, start_over }
 
 with test_tabs
 
@@ -74,8 +74,7 @@ test "a form doesn't pass to another appliance when another tab goes back to the
   first.click("Edit Fridge")
   first.type(css("[name=watts]"), "20")
   expect first.is_visible(css("dialog"))
-  second.click("Start over")
-  second.click("Go back to the example house")
+  start_over(second, "Go back to the example house")
   expect not first.is_visible(css("dialog"))
 }
 
@@ -97,8 +96,7 @@ test "an id never comes to mean another appliance, whatever is done to the list"
         tab.click("Remove")
       }
       5 | 6 => {
-        tab.click("Start over")
-        tab.click(["Remove every appliance", "Go back to the example house"][rng.below(2)])
+        start_over(tab, ["Remove every appliance", "Go back to the example house"][rng.below(2)])
       }
       else => tab.reload()
     }

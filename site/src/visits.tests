@@ -39,6 +39,13 @@ pub fn slide_by_touch(tab: BrowserTab, slider: Str, stops: [Int]) {
   tab.finger_up()
 }
 
+// Chooses this item from the menu, and agrees to it.
+pub fn start_over(tab: BrowserTab, item: Str) {
+  tab.click("Start over")
+  tab.click(item)
+  tab.click(if item == "Remove every appliance" { "Remove them all" } else { "Replace my plan" })
+}
+
 pub fn saved_plan(tab: BrowserTab) -> Plan {
   json.try_decode<Plan>(tab.stored(:local, "plan") else "") else panic("no plan is saved")
 }

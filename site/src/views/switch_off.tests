@@ -3,7 +3,7 @@ import ../rules/appliance { Appliance }
 import ../rules/example { example_plan }
 import ../rules/outage { Sky }
 import ../rules/samples { fridge, heater, kettle, lamp, one_day, pump }
-import ../visits { headline, open_house, set_house }
+import ../visits { headline, open_house, set_house, start_over }
 
 with test_tabs
 
@@ -60,8 +60,7 @@ test "an overload is on the list, until only essentials cause it" {
 // The example's outage on a portable station, with only these appliances from the catalog.
 fn open_portable_station(names: [Str]) -> BrowserTab {
   tab = open_tab("/")
-  tab.click("Start over")
-  tab.click("Remove every appliance")
+  start_over(tab, "Remove every appliance")
   tab.click("Change your system")
   tab.click("Portable station")
   tab.click("Save")

@@ -1,8 +1,36 @@
 // The bar that stays in view, so that a change made far down the page shows its effect at once.
 import icons { Icon }
+import widgets/dialog
 import widgets/menus
 import ../home
 import ../words
+
+const undo_limit =
+  "Undo can take this back, until the page is reloaded or another tab saves a change."
+
+action ask_to_remove_every_appliance() {
+  skip if running
+
+  is_agreed = await dialog.confirm(
+    "Remove every appliance?",
+    detail: "You’ll lose your whole list, with each appliance’s watts, hours, star and rank. {undo_limit}",
+    accept: "Remove them all",
+    is_destructive: true,
+  )
+  if is_agreed { home.remove_every_appliance() }
+}
+
+action ask_to_go_back_to_example() {
+  skip if running
+
+  is_agreed = await dialog.confirm(
+    "Go back to the example house?",
+    detail: "You’ll lose your system, your outage and its weather, and your whole list of appliances. {undo_limit}",
+    accept: "Replace my plan",
+    is_destructive: true,
+  )
+  if is_agreed { home.go_back_to_example() }
+}
 
 pub view TopBar() {
   <header class="dark">
@@ -30,10 +58,10 @@ pub view TopBar() {
         </button>
         <menus.Menu class="ghost icon" aria-label="Start over" data-tip="Start over">
           view label() { <Icon name={icons.ellipsis}/> }
-          <menus.MenuItem on.click={home.change(plan => plan.appliances.clear())}>
+          <menus.MenuItem on.click={ask_to_remove_every_appliance()}>
             "Remove every appliance"
           </menus.MenuItem>
-          <menus.MenuItem on.click={home.go_back_to_example()}>
+          <menus.MenuItem on.click={ask_to_go_back_to_example()}>
             "Go back to the example house"
           </menus.MenuItem>
         </menus.Menu>
