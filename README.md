@@ -11,11 +11,6 @@ It's written in Stet, whose pages are experimental. It has only been tried in Ch
     stet prove          # proves the claims
     stet release        # writes the site to site/dist
 
-## Questions for the owner
-
-1. **Should the printout state the reserve?** It gives the battery's size and charge. If the plan
-   only lasts because she lowered the reserve, the sheet doesn't remind her to set that.
-
 ## Using it
 
 It opens on an example house. Undo takes back any change, until the page is reloaded or another tab
@@ -25,9 +20,9 @@ saves one. Both ways of starting over always ask first, and say what will be los
 2. Say when the grid goes down and for how long, and pick each day's weather above the chart.
 3. **Add appliances**, paint their hours, drag the most important to the top, and star the
    essentials. Click a name to correct its watts or remove it.
-4. Read **What to switch off**, and print it. The printout also has what you've already switched off
-   in the plan, and the hours for all that stays on. Those hours are no limit on an essential, though
-   the estimate counts no others.
+4. Read **What to switch off**, and print it. The printout also has the reserve to set on the battery,
+   what you've already switched off in the plan, and the hours for all that stays on. Those hours are
+   no limit on an essential, though the estimate counts no others.
 
 ## The rules, and what's proved
 

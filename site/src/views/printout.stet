@@ -30,7 +30,8 @@ view Conditions() {
   <p class="conditions">
     "{outage.days.with_noun("day", "days")} from {words.moment(outage, 0)}, "
     "with a {words.kilo(equipment.capacity)} kWh battery at {equipment.charge_percent}% "
-    "and {words.kilo(equipment.panels)} kW of panels. Weather: {skies.join(", ")}."
+    "and {words.kilo(equipment.panels)} kW of panels. Weather: {skies.join(", ")}. "
+    "This plan counts on the battery’s reserve being set to {equipment.reserve_percent}%."
   </p>
 }
 

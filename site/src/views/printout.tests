@@ -1,4 +1,4 @@
-import test_tabs { css }
+import test_tabs { css, open_tab }
 import ../rules/catalog { Kind }
 import ../rules/samples { fridge, heater, lamp, one_day }
 import ../visits { open_house }
@@ -12,11 +12,24 @@ test "the printout has the list, and nothing of the planner" {
   tab.set_printing(true)
   expect tab.is_visible("Power outage plan") and not tab.is_visible("Print the list")
   expect tab.texts(css(".conditions")) == [
-    "1 day from Friday at 6 PM, with a 2 kWh battery at 100% and 0 kW of panels. Weather: Fri sunny, Sat sunny.",
+    "1 day from Friday at 6 PM, with a 2 kWh battery at 100% and 0 kW of panels. Weather: Fri sunny, Sat sunny. This plan counts on the battery’s reserve being set to 10%.",
   ]
   expect tab.texts(css(".to-switch-off li > *")) == ["Heater", "Saves 2,000 Wh a day"]
   expect tab.texts(css(".to-keep li > *"))
     == ["Fridge (essential)", "all day, about 20 min an hour", "Lamp", "8 PM to 10 PM"]
+}
+
+test "the printout states the plan's own reserve, even if there's none" {
+  tab = open_tab("/")
+  for reserve in [10, 0, 35] {
+    tab.type("Kept in reserve", "{reserve}")
+    tab.set_printing(true)
+    expect tab.has_text(
+      css(".conditions"),
+      "Mon sunny. This plan counts on the battery’s reserve being set to {reserve}%.",
+    )
+    tab.set_printing(false)
+  }
 }
 
 test "what's been switched off in the plan is still printed, with what's still wrong" {
