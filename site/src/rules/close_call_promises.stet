@@ -40,6 +40,7 @@ pub proof fn no_moment_is_missed(
   )
 }
 
+// A straight line that's under a limit at both ends of a minute is under it in between.
 proof fn stays_under(
   start: Int,
   end: Int,
@@ -54,9 +55,6 @@ proof fn stays_under(
 
   claim start * (per_minute - past) + end * past - sun * (minute * per_minute + past)
     <= usable * per_minute
-
-  prove (start - sun * minute) * (per_minute - past) <= usable * (per_minute - past)
-  prove (end - sun * (minute + 1)) * past <= usable * past
 }
 
 // Nothing stops partway through a minute.
@@ -74,6 +72,11 @@ proof fn is_steady_within_a_minute(
       + used_by(appliances, hour, minute + 1, 1) * past
 
   if appliances.size > 0 {
+    // The first appliance runs for all of this minute, or for none of it.
+    minutes = appliances[0].minutes
+    prove min(minute * per_minute + past, minutes * per_minute)
+      == min(minute, minutes) * (per_minute - past) + min(minute + 1, minutes) * past
+
     is_steady_within_a_minute(appliances[1..], hour, minute, past, per_minute)
   }
 }

@@ -54,6 +54,18 @@ spec fn gains_time(plan: Plan, equipment: Equipment) -> Bool {
     > Forecast(plan.supply, bare).lasts_for()
 }
 
+// What could be moved or switched off to ease an overload.
+pub fn movable(appliances: [Appliance], overloaded: Schedule) -> List<Appliance> {
+  claim every appliance in result { appliance.status != :essential and appliances.has(appliance) }
+  claim every appliance in appliances {
+    appliance.status == :essential
+      or result.has(appliance)
+        == any hour in 0..24 { overloaded.has(hour) and appliance.runs_at(hour) }
+  }
+
+  appliances.filter(it => it.status == :on and it.schedule.overlaps(overloaded))
+}
+
 // She never takes a remedy for nothing. With it, and the list that she's then given, the power
 // lasts longer than the page now says that it does "at best".
 pub proof fn what_is_offered_helps(plan: Plan, remedy: Remedy) {
@@ -83,18 +95,4 @@ proof fn lasts_as_the_essentials_do(plan: Plan) {
   claim advised.lasts_for() == best.lasts_for()
 
   advice.no_choice_lasts_longer(plan, essentials_only(plan.appliances))
-  prove advised.runs_out_after() == best.runs_out_after()
-  prove advised.hours.size == best.hours.size
-}
-
-// What could be moved or switched off to ease an overload.
-pub fn movable(appliances: [Appliance], overloaded: Schedule) -> List<Appliance> {
-  claim every appliance in result { appliance.status != :essential and appliances.has(appliance) }
-  claim every appliance in appliances {
-    appliance.status == :essential
-      or result.has(appliance)
-        == any hour in 0..24 { overloaded.has(hour) and appliance.runs_at(hour) }
-  }
-
-  appliances.filter(it => it.status == :on and it.schedule.overlaps(overloaded))
 }
