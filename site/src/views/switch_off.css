@@ -24,3 +24,7 @@ b { font-size: 1rem; }
 small { color: var(--muted-foreground); }
 .outcome { display: block; }
 footer button { flex: 1 1 auto; }
+
+@media print {
+  .outcome + .outcome { margin-top: 0.5em; }
+}
