@@ -23,6 +23,8 @@ saves one. Both ways of starting over always ask first, and say what will be los
 4. Read **What to switch off**, and print it. The printout also has the reserve to set on the battery,
    what you've already switched off in the plan, and the hours for all that stays on. Those hours are
    no limit on an essential, though the estimate counts no others.
+5. Under it, **Extra hours** says when something that's off can still run, and what the battery's gauge
+   must show first. They're on the printout too.
 
 ## The rules, and what's proved
 
@@ -125,6 +127,28 @@ time, total or list.
   for the next than the forecast says, if a full battery has already spilled that hour's sun.
 - The hour in which the power runs out isn't looked at, so a burst may cut it earlier in that hour than
   the minute that's given.
+
+## Extra hours
+
+They start from the plan with the list followed. Each appliance that's then off takes its turn, most
+important first, and its painted hours are tried from the outage's last back to its first. One is given
+exactly if, with all that's been given so far:
+
+- that hour isn't overloaded, and
+- from then to the end, no hour goes short or is a close call, and each ends with the battery at or
+  above its reserve plus the margin. Those two percents are added, and nothing is rounded.
+
+Earlier trouble doesn't count, and a close call counts even after the power has once run out. Only an
+overload moves a painted hour: to the hour before, or failing that the hour after. It never moves out of
+the outage, or to where that appliance is painted or already has an extra hour.
+
+**The margin** is from 0 to 50% of the battery's size. It's 10% in the example, and in a plan that was
+saved before there was one. Its slider is in the section, which is left out if nothing's off.
+
+An appliance's consecutive hours make one **run**. Its **gauge figure** is the lowest whole percent, not
+below the reserve, from which no hour goes short or is a close call, counting all the extra hours from
+then on. The margin plays no part in it. Runs are in order of start, and then of rank. They change
+nothing else on the page.
 
 ## What it assumes
 
