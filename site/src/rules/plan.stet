@@ -6,8 +6,18 @@ import ./merging
 import ./outage { Outage }
 import ./power { MotorStarts }
 
+pub const max_margin = 50
+
+// How much of the battery's size the extra hours have to leave above its reserve.
+pub type Margin = Int where 0 <= it <= max_margin
+
 // What the appliances have to get by on.
-pub data Supply { equipment: Equipment, outage: Outage, starts: MotorStarts = :one_at_a_time }
+pub data Supply {
+  equipment: Equipment,
+  outage: Outage,
+  starts: MotorStarts = :one_at_a_time,
+  margin_percent: Margin = 10,
+}
 
 // The most important appliance comes first.
 pub data Plan { supply: Supply, appliances: List<Appliance> }

@@ -38,3 +38,31 @@ test "a saved plan can repeat even the largest id" {
   expect plan.appliances.map(it => it.name) == ["Fridge", "Lamp"]
   expect plan.appliances[0].id != plan.appliances[1].id
 }
+
+// The page wrote this before there was a margin.
+const saved_without_margin = """
+  \{"supply":\{"equipment":\{"panels":0,"capacity":1000,"reserve_percent":10,"charge_percent":100,
+  "inverter":\{"running_limit":2000,"surge_limit":3500,"standby":0,"loss_percent":0}},
+  "outage":\{"weekday":"friday","start":18,"days":1,"season":"winter","skies":["sunny","sunny",
+  "sunny","sunny","sunny","sunny","sunny","sunny"]},"starts":"one_at_a_time"},
+  "appliances":[\{"id":1,"name":"Fridge","kind":"other","watts":150,"starting_watts":1200,
+  "minutes":20,"schedule":\{"is_on":[true,true,true,true,true,true,true,true,true,true,true,true,
+  true,true,true,true,true,true,true,true,true,true,true,true]},"status":"essential"},\{"id":5,
+  "name":"Lamp","kind":"other","watts":10,"minutes":60,"schedule":\{"is_on":[false,false,false,
+  false,false,false,false,false,false,false,false,false,false,false,false,false,false,false,false,
+  false,true,true,false,false]},"status":"on"}]}
+  """
+
+test "a plan that was saved without a margin opens as it was, with 10%" {
+  plan = Plan.from_saved(saved_without_margin) else panic("it's a plan")
+  expect plan == Plan { supply: one_day(1000), appliances: [fridge, lamp] }
+  expect plan.supply.margin_percent == 10
+}
+
+test "a saved margin is kept, up to 50%" {
+  var plan = example_plan()
+  plan.supply.margin_percent = 50
+  text = json.encode(plan)
+  expect Plan.from_saved(text) == plan
+  expect Plan.from_saved(text.replace(`"margin_percent":50`, `"margin_percent":51`)) is none
+}
