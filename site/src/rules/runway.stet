@@ -1,0 +1,67 @@
+// Whether the battery would get through the rest of the outage, if one of its hours took more. A
+// week of 100 appliances asks that 16,800 times, which is too many to work out a forecast for each.
+import ./battery { Battery }
+
+// What an hour does to the battery. `gain` is its sun less its demand. `headroom` is what it has to
+// begin with above the reserve, so as neither to go short nor to be a close call.
+pub data Toll { gain: Int, headroom: Int } where headroom >= 0 and headroom >= -gain
+
+// What the battery holds at the end of an hour that it began with `stored`.
+fn stored_after(battery: Battery, toll: Toll, stored: Int) -> Int {
+  (stored + toll.gain).clamp(min(stored, battery.reserve), battery.capacity)
+}
+
+// The least that's enough to get through an hour and end it with `wanted`. If no charge is enough,
+// that's more than the capacity.
+fn least_before(battery: Battery, toll: Toll, wanted: Int) -> Int {
+  if wanted > battery.capacity { return wanted }
+  to_get_through = if toll.headroom == 0 { 0 } else { battery.reserve + toll.headroom }
+  max(to_get_through, wanted - toll.gain)
+}
+
+// Each hour has to end with at least `floor`. The last two lists are worked out only as far as
+// they're needed, and a change to an hour cuts each back to the part that it leaves true.
+pub type Runway {
+  pub readonly battery: Battery,
+  pub readonly floor: Int,
+  pub readonly tolls: List<Toll>,
+  // What the battery holds, by the number of hours that have passed.
+  stored: List<Int>,
+  // The least that gets it through, by the number of hours that are left.
+  least: List<Int>,
+}
+
+pub fn Runway.new(battery: Battery, floor: Int, take tolls: List<Toll>) -> Runway {
+  Runway { battery, floor, tolls, stored: [battery.stored], least: [0] }
+}
+
+// What the battery holds as this hour begins.
+fn Runway.stored_at(edit self, at: Size) -> Int {
+  while @stored.size <= at {
+    passed = @stored.size - 1
+    @stored.push(stored_after(@battery, @tolls[passed], @stored[passed]))
+  }
+
+  @stored[at]
+}
+
+// The least that the battery could hold as this hour begins, and still get through to the end.
+pub fn Runway.least_at(edit self, at: Size) -> Int {
+  while @least.size <= @tolls.size - at {
+    wanted = max(@floor, @least[@least.size - 1])
+    @least.push(least_before(@battery, @tolls[@tolls.size - @least.size], wanted))
+  }
+
+  @least[@tolls.size - at]
+}
+
+// Gives an hour a new toll if the battery then gets through from there, and returns whether it did.
+pub fn Runway.try_toll(edit self, at: Size, toll: Toll) -> Bool {
+  wanted = max(@floor, @least_at(at + 1))
+  if @stored_at(at) < least_before(@battery, toll, wanted) { return false }
+
+  @tolls[at] = toll
+  @stored.truncate(at + 1)
+  @least.truncate(@tolls.size - at)
+  true
+}
