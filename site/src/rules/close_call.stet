@@ -35,7 +35,7 @@ pub fn first(supply: Supply, appliances: [Appliance]) -> Size? {
 }
 
 // What the house has drawn after each of 0 to 60 minutes.
-fn drawn_by_minute(appliances: [Appliance], hour: Hour, inverter: Inverter) -> List<Int> {
+pub fn drawn_by_minute(appliances: [Appliance], hour: Hour, inverter: Inverter) -> List<Int> {
   claim result.size == 61
   claim every minute in 0..=60 {
     result[minute] == drawn_by(appliances, hour, inverter, minute, 1)

@@ -1,0 +1,59 @@
+// All that's on in an hour, added up so that one more appliance can be tried on top of it.
+import ./appliance { Appliance }
+import ./close_call
+import ./plan { Supply }
+import ./power { Draw }
+import ./runway { Toll }
+import ./schedule { Hour }
+
+// A close call is worked out in ten-thousandths of a watt-minute.
+const per_watt_hour = 60 * 10_000
+
+// `energy` is the appliances' watt-hours. `drawn` is what a burst has taken after 0 to 60 minutes.
+pub data Load { draw: Draw, energy: Int, drawn: List<Int> }
+
+pub fn Load.new(supply: Supply, appliances: [Appliance], hour: Hour) -> Load {
+  Load {
+    draw: power.draw_at(appliances, hour, supply.starts),
+    energy: appliances.sum(it => it.energy_at(hour)),
+    drawn: close_call.drawn_by_minute(appliances, hour, supply.equipment.inverter),
+  }
+}
+
+// The load with this running too, whatever its switch and its hours say.
+pub fn Load.plus(self, supply: Supply, appliance: Appliance) -> Load {
+  running = @draw.running + appliance.watts
+  surge = match supply.starts {
+    :one_at_a_time => max(@draw.starting - @draw.running, appliance.surge())
+    :together => @draw.starting - @draw.running + appliance.surge()
+  }
+
+  per_minute = appliance.watts * (100 + supply.equipment.inverter.loss_percent) * 100
+  Load {
+    draw: Draw { running, starting: running + surge },
+    energy: @energy + appliance.hourly_energy(),
+    drawn: List.filled_by(61, minute => @drawn[minute] + per_minute * min(minute, appliance.minutes)),
+  }
+}
+
+pub fn Load.overloads(self, supply: Supply) -> Bool {
+  inverter = supply.equipment.inverter
+  @draw.running > inverter.running_limit or @draw.starting > inverter.surge_limit
+}
+
+// What it does to the battery in this hour of the outage.
+pub fn Load.toll(self, supply: Supply, at: Size) -> Toll {
+  (equipment, outage) = (supply.equipment, supply.outage)
+  demand = @energy + equipment.inverter.overhead(@energy)
+  gain = outage.solar_at(at, equipment.panels) - demand
+  burst = deepest_dip(@drawn, equipment.panels * outage.sun_share(at))
+  Toll { gain, headroom: max(-gain, burst.ceil_div(per_watt_hour)) }
+}
+
+// The furthest that a burst gets ahead of the sun.
+fn deepest_dip(drawn: [Int], sun: Int) -> Int {
+  var deepest = 0
+  for minute, energy in drawn { deepest = max(deepest, energy - sun * minute) }
+
+  deepest
+}
