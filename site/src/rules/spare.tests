@@ -130,3 +130,14 @@ pub fn draw_spare_house(edit rng: random.Rng) -> Plan {
 
   Plan { supply, appliances }
 }
+
+// The lowest percent that's enough once `from` hours have passed, found by trying each in turn.
+pub fn slow_gauge(supply: Supply, appliances: [Appliance], extras: [List<Int>], from: Int) -> Int? {
+  for percent in supply.equipment.reserve_percent..=100 {
+    start = supply.equipment.capacity * percent / 100
+    hours = slow_hours(supply, appliances, extras, from, start)
+    if hours.all(it => it.short == 0 and not it.is_close) { return percent }
+  }
+
+  none
+}
