@@ -6,6 +6,7 @@ import ./rules/plan
 import ./views/appliance_list { ApplianceList }
 import ./views/assumptions { Assumptions }
 import ./views/chart { Chart }
+import ./views/extra_runs { ExtraHours }
 import ./views/ledger { Ledger }
 import ./views/overloads { Overloads }
 import ./views/printout { Printout }
@@ -32,7 +33,7 @@ view Page() {
       <Outlook/>
       <div class="page-columns workings">
         <ApplianceList/>
-        <aside><SwitchOffList/><Overloads/></aside>
+        <aside><SwitchOffList/><Overloads/><ExtraHours/></aside>
         <Ledger/>
         <Assumptions/>
       </div>

@@ -6,6 +6,7 @@ import ./rules/appliance { Appliance }
 import ./rules/close_call
 import ./rules/equipment { Equipment }
 import ./rules/example { example_plan, is_example_list }
+import ./rules/extra_hours
 import ./rules/forecast { Forecast }
 import ./rules/merging
 import ./rules/plan { Plan, leaves_essentials_alone }
@@ -37,6 +38,7 @@ pub live appliances = @saved.value.appliances
 pub live equipment = @saved.value.supply.equipment
 pub live outage = @saved.value.supply.outage
 pub live starts = @saved.value.supply.starts
+pub live margin_percent = @saved.value.supply.margin_percent
 
 pub live forecast = Forecast(@saved.value.supply, @appliances)
 pub live first_close_call = close_call.first(@saved.value.supply, @appliances)
@@ -51,6 +53,9 @@ pub live advised_remedies = remedies.for_shortfall(@saved.value)
 
 pub live advised_overloaded_hours =
   power.overloaded_hours(@advised.followed, @equipment.inverter, @starts)
+
+pub live is_anything_off = @advised.followed.any(it => it.status == :off)
+pub live extra_runs = extra_hours.runs(@saved.value.supply, @advised.followed)
 
 // Every edit comes through here, and is one step for Undo unless it changes nothing.
 pub fn change(make_change: pure fn(edit Plan)) {

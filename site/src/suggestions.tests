@@ -105,6 +105,7 @@ const harmless_phrases: List<Text> = [
   "Switch off",
   "Nothing more has to go",
   "Run what isn’t essential in these hours only.",
+  "Skip one if the battery’s gauge is lower as it begins.",
 ]
 
 // This part of the page has each sentence that's due, and no other advice.

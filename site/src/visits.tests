@@ -30,10 +30,11 @@ pub fn set_house_unheard(tab: BrowserTab, supply: Supply, appliances: List<Appli
 // mouse, it doesn't give the slider the focus.
 pub fn slide_by_touch(tab: BrowserTab, slider: Str, stops: [Int]) {
   start = tab.value(slider).to_int() else panic("a slider has a number")
+  highest = (tab.attribute(slider, "max") else "").to_float() else panic("a slider has an end")
   travel = tab.bounding_box(slider).width - 16.0
-  tab.finger_down(slider, 8.0 + travel * F64(start) / 100.0, 8.0)
+  tab.finger_down(slider, 8.0 + travel * F64(start) / highest, 8.0)
   for stop in stops {
-    tab.finger_move(slider, 8.0 + travel * F64(stop) / 100.0, 8.0)
+    tab.finger_move(slider, 8.0 + travel * F64(stop) / highest, 8.0)
   }
 
   tab.finger_up()

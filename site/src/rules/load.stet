@@ -32,7 +32,10 @@ pub fn Load.plus(self, supply: Supply, appliance: Appliance) -> Load {
   Load {
     draw: Draw { running, starting: running + surge },
     energy: @energy + appliance.hourly_energy(),
-    drawn: List.filled_by(61, minute => @drawn[minute] + per_minute * min(minute, appliance.minutes)),
+    drawn: List.filled_by(
+      61,
+      minute => @drawn[minute] + per_minute * min(minute, appliance.minutes),
+    ),
   }
 }
 

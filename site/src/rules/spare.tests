@@ -17,8 +17,9 @@ pub fn slow_extra_hours(supply: Supply, appliances: [Appliance]) -> List<List<In
       if appliance.status != :off or not painted[wanted] { continue }
       var choices: List<Int> = [wanted]
       if is_overloaded(supply, on_in(supply, appliances, extras, wanted) + [appliance]) {
-        choices = [wanted - 1, wanted + 1]
-          .filter(at => 0 <= at < count and not painted[at] and not extras[at].has(rank))
+        choices = [wanted - 1, wanted + 1].filter(
+          at => 0 <= at < count and not painted[at] and not extras[at].has(rank)
+        )
       }
 
       for at in choices {
@@ -44,12 +45,7 @@ fn passes(supply: Supply, appliances: [Appliance], extras: [List<Int>], at: Int)
     .all(it => it.short == 0 and not it.is_close and it.stored * 100 >= least)
 }
 
-fn on_in(
-  supply: Supply,
-  appliances: [Appliance],
-  extras: [List<Int>],
-  at: Int,
-) -> List<Appliance> {
+fn on_in(supply: Supply, appliances: [Appliance], extras: [List<Int>], at: Int) -> List<Appliance> {
   hour = (supply.outage.start + at) % 24
   appliances.filter(it => it.status != :off and it.schedule.is_on[hour])
     + extras[at].map(rank => appliances[rank])

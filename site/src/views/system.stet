@@ -39,13 +39,13 @@ pub view SystemCard() {
   if @is_editing { <EquipmentForm on.close={@is_editing = false}/> }
 }
 
-view PercentSlider(label: Str, percent: Int, on.slide: Int) {
+pub view PercentSlider(label: Str, percent: Int, highest: Int = 100, on.slide: Int) {
   <label>
     <span>{label} <b>"{percent}%"</b></span>
     <input
       type="range"
       min="0"
-      max="100"
+      max={highest}
       aria-label={label}
       value={percent}
       on.input={on.slide(value)}

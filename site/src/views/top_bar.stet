@@ -25,7 +25,7 @@ action ask_to_go_back_to_example() {
 
   is_agreed = await dialog.confirm(
     "Go back to the example house?",
-    detail: "You’ll lose your system, your outage and its weather, and your whole list of appliances. {undo_limit}",
+    detail: "You’ll lose your system, your outage and its weather, and your whole list of appliances. The margin for extra hours is reset too. {undo_limit}",
     accept: "Replace my plan",
     is_destructive: true,
   )

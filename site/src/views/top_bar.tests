@@ -17,7 +17,7 @@ test "starting over says what will be lost, and Cancel has the focus" {
     ),
     (
       "Go back to the example house",
-      "You’ll lose your system, your outage and its weather, and your whole list of appliances.",
+      "You’ll lose your system, your outage and its weather, and your whole list of appliances. The margin for extra hours is reset too.",
     ),
   )
 

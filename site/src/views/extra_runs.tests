@@ -1,0 +1,141 @@
+import json
+import test_tabs { BrowserTab, css, open_blank_tab, open_tab }
+import ../rules/appliance { Appliance }
+import ../rules/example { example_plan }
+import ../rules/outage { Sky }
+import ../rules/plan { Plan }
+import ../rules/samples { fridge, heater, lamp, one_day }
+import ../rules/schedule { between, during }
+import ../visits { open_house, saved_plan, set_house_unheard, slide_by_touch, start_over }
+
+with test_tabs
+
+const margin = "Margin for extra hours"
+
+fn expect_shown(tab: BrowserTab, sentences: [Text]) {
+  expect tab.texts(css("#extra-hours :is(.run, .no-runs)")) == sentences
+}
+
+fn cooktop(day: Str, gauge: Int) -> Text {
+  "Induction cooktop: {day} at 5 PM for 1 hour, about 30 min an hour, if the battery shows at least {gauge}%."
+}
+
+fn example_runs() -> List<Text> {
+  [cooktop("Friday", 87), cooktop("Saturday", 71), cooktop("Sunday", 55)]
+}
+
+test "the example's three runs are the same after “Switch these off”" {
+  tab = open_tab("/")
+  expect tab.texts(css(".steps b")) == ["Space heater", "Induction cooktop"]
+  expect_shown(tab, example_runs())
+  tab.click("Switch these off")
+  expect_shown(tab, example_runs())
+}
+
+test "the margin changes the runs, and nothing else on the page" {
+  tab = open_tab("/")
+  rest = css(".summary, .outlook, .ranking, #switch-off, .overloads, .ledger")
+  before = tab.texts(rest)
+  expect before.size == 6
+  expect (tab.attribute(margin, "min"), tab.attribute(margin, "max")) == ("0", "50")
+  tab.type(margin, "20")
+  expect_shown(tab, [cooktop("Saturday", 71), cooktop("Sunday", 55)])
+  tab.type(margin, "50")
+  expect_shown(tab, ["No extra hours fit."])
+  expect tab.texts(rest) == before
+  tab.type(margin, "0")
+  expect_shown(tab, [
+    cooktop("Friday", 95),
+    cooktop("Saturday", 79),
+    cooktop("Sunday", 63),
+    "Space heater: Sunday at 9 PM for 1 hour, about 40 min an hour, if the battery shows at least 42%.",
+  ])
+  expect tab.texts(rest) == before
+  expect saved_plan(tab).appliances == example_plan().appliances
+}
+
+test "one Undo takes back a drag of the margin" {
+  tab = open_house(one_day(2000), [fridge, heater], has_touch_screen: true)
+  slide_by_touch(tab, margin, [25, 40])
+  expect tab.value(margin) == "40"
+  tab.tap("Undo")
+  expect tab.value(margin) == "10" and tab.is_disabled("Undo")
+}
+
+test "the margin is kept and shared, until she goes back to the example" {
+  set_time_limit(120s)
+  (first, second) = (open_tab("/"), open_tab("/"))
+  first.type(margin, "20")
+  first.reload()
+  expect (first.value(margin), second.value(margin)) == ("20", "20")
+  start_over(second, "Go back to the example house")
+  expect (first.value(margin), second.value(margin)) == ("10", "10")
+}
+
+test "the margin and the reserve each keep the other, if this tab hasn't heard of it" {
+  tab = open_house(one_day(2000), [fridge, heater])
+  var supply = one_day(2000)
+  supply.equipment.reserve_percent = 5
+  set_house_unheard(tab, supply, [fridge, heater])
+  tab.type(margin, "30")
+  supply.margin_percent = 30
+  expect saved_plan(tab).supply == supply
+
+  supply.margin_percent = 45
+  set_house_unheard(tab, supply, [fridge, heater])
+  tab.type("Kept in reserve", "7")
+  supply.equipment.reserve_percent = 7
+  expect saved_plan(tab).supply == supply
+}
+
+test "a plan from before the margin opens with all its appliances, and 10%" {
+  older = json.encode(example_plan(from_id: 7)).replace(`,"margin_percent":10`, "")
+  expect not older.contains("margin")
+  tab = open_blank_tab()
+  tab.store(:local, "plan", older)
+  tab.visit("/")
+  expect tab.count(css("[role=alert]")) == 0 and tab.count(css(".identity")) == 11
+  expect tab.value(margin) == "10"
+}
+
+test "there's no section while nothing is off" {
+  television = Appliance { ..lamp, name: "Television", watts: 100, schedule: between(0, 0) }
+  var supply = one_day(2000)
+  supply.outage.start = 16
+  tab = open_house(supply, [television])
+  expect_shown(tab, [
+    "Television: Saturday at 12 AM for 16 hours, if the battery shows at least 90%.",
+  ])
+  tab.click("Television is essential")
+  expect not tab.is_visible("Extra hours") and not tab.is_visible(margin)
+}
+
+fn after_one_bad_night() -> Plan {
+  var plan = example_plan()
+  plan.supply.equipment.charge_percent = 20
+  plan.supply.outage.skies = [Sky.sunny; 8]
+  plan.supply.outage.skies[0] = :stormy
+  plan
+}
+
+test "twenty-one runs go under their days, with their figures in line on a phone" {
+  plan = after_one_bad_night()
+  tab = open_house(plan.supply, plan.appliances)
+  tab.resize(360, 740)
+  expect tab.count(css(".steps li")) == 7
+  expect tab.has_text(css("#switch-off"), "At best, the power runs out Friday at 9:58 PM.")
+  expect tab.texts(css("#extra-hours h3")) == ["Saturday", "Sunday", "Monday"]
+  figures = tab.bounding_boxes(css("#extra-hours .gauge b"))
+  expect figures.size == 21 and figures.all(it => it.x == figures[0].x)
+  expect not tab.overflows_horizontally(css("html"))
+}
+
+test "a week's two Fridays are told apart" {
+  var supply = one_day(100_000)
+  supply.outage.days = 7
+  tab = open_house(supply, [Appliance { ..lamp, schedule: during([9, 20]), status: :off }])
+  starts = tab.texts(css("#extra-hours .when"))
+  expect starts.size == 14
+  expect (starts[0], starts[13])
+    == ("Friday at 8 PM for 1 hour,", "the next Friday at 9 AM for 1 hour,")
+}
