@@ -106,6 +106,7 @@ const harmless_phrases: List<Text> = [
   "Nothing more has to go",
   "Run what isn’t essential in these hours only.",
   "Skip one if the battery’s gauge is lower as it begins.",
+  "Check the battery’s gauge as each begins, and skip it if the gauge is lower than its figure.",
 ]
 
 // This part of the page has each sentence that's due, and no other advice.

@@ -8,3 +8,18 @@ ul { margin: 0; padding: 0; list-style: none; }
   .minutes, .gauge { color: var(--muted-foreground); }
   .gauge b { color: var(--battery); font-size: 1rem; }
 }
+
+@media print {
+  h3 { margin-top: 0.5em; border-bottom-width: 1px; break-after: avoid; }
+
+  .run {
+    grid-template-columns: 10em minmax(0, 1fr) 15.5em;
+    column-gap: 0.7em;
+    padding-block: 0.3em;
+    border-color: #bbb;
+    font-size: 10pt;
+    break-inside: avoid;
+  }
+
+  .no-runs { margin-top: 0.4em; }
+}

@@ -12,8 +12,12 @@ with test_tabs
 
 const margin = "Margin for extra hours"
 
+// The page and the printout each have just these.
 fn expect_shown(tab: BrowserTab, sentences: [Text]) {
   expect tab.texts(css("#extra-hours :is(.run, .no-runs)")) == sentences
+  tab.set_printing(true)
+  expect tab.texts(css(".printout :is(.run, .no-runs)")) == sentences
+  tab.set_printing(false)
 }
 
 fn cooktop(day: Str, gauge: Int) -> Text {
@@ -25,6 +29,7 @@ fn example_runs() -> List<Text> {
 }
 
 test "the example's three runs are the same after “Switch these off”" {
+  set_time_limit(120s)
   tab = open_tab("/")
   expect tab.texts(css(".steps b")) == ["Space heater", "Induction cooktop"]
   expect_shown(tab, example_runs())
@@ -33,6 +38,7 @@ test "the example's three runs are the same after “Switch these off”" {
 }
 
 test "the margin changes the runs, and nothing else on the page" {
+  set_time_limit(120s)
   tab = open_tab("/")
   rest = css(".summary, .outlook, .ranking, #switch-off, .overloads, .ledger")
   before = tab.texts(rest)
@@ -108,6 +114,8 @@ test "there's no section while nothing is off" {
   ])
   tab.click("Television is essential")
   expect not tab.is_visible("Extra hours") and not tab.is_visible(margin)
+  tab.set_printing(true)
+  expect tab.texts(css(".printout h2")) == ["Switch off", "Keep running"]
 }
 
 fn after_one_bad_night() -> Plan {
@@ -118,7 +126,7 @@ fn after_one_bad_night() -> Plan {
   plan
 }
 
-test "twenty-one runs go under their days, with their figures in line on a phone" {
+test "twenty-one runs go under their days, with their figures in line on a phone and on paper" {
   plan = after_one_bad_night()
   tab = open_house(plan.supply, plan.appliances)
   tab.resize(360, 740)
@@ -128,6 +136,13 @@ test "twenty-one runs go under their days, with their figures in line on a phone
   figures = tab.bounding_boxes(css("#extra-hours .gauge b"))
   expect figures.size == 21 and figures.all(it => it.x == figures[0].x)
   expect not tab.overflows_horizontally(css("html"))
+
+  // On paper, each takes one line.
+  tab.resize(700, 900)
+  tab.set_printing(true)
+  printed = tab.bounding_boxes(css(".printout .gauge b"))
+  expect printed.size == 21 and printed.all(it => it.x == printed[0].x)
+  expect tab.bounding_boxes(css(".printout .run")).all(it => it.height < 2.0 * printed[0].height)
 }
 
 test "a week's two Fridays are told apart" {

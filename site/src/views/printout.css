@@ -5,6 +5,8 @@
   h1 { margin-bottom: 0.3em; font-size: 22pt; }
   h2 { margin-top: 1.3em; padding-bottom: 0.2em; border-bottom: 2px solid; font-size: 14pt; }
   h2 + p { margin-block: 0.4em; }
+  h2, h2 + p { break-after: avoid; }
+  .exceptions { margin-bottom: 1em; }
   ul { margin: 0 0 1em; padding: 0; }
 
   li {

@@ -1,4 +1,5 @@
 // The sheet that's printed in place of the page, for when there's no power to look at a screen.
+import ./extra_runs { Runs }
 import ./switch_off { Outcome }
 import ../home
 import ../words
@@ -13,6 +14,7 @@ pub view Printout() {
     <h2>"Keep running"</h2>
     <p>"Run what isn’t essential in these hours only."</p>
     <ToKeep/>
+    if home.is_anything_off { <Exceptions/> }
     <p>
       "This is an estimate, so watch the battery’s own gauge. "
       "Have a second plan for anything that someone’s health depends on."
@@ -65,4 +67,17 @@ view ToKeep() {
       </li>
     }
   </ul>
+}
+
+view Exceptions() {
+  <section class="exceptions">
+    <h2>"Extra hours"</h2>
+    if not home.extra_runs.is_empty() {
+      <p>
+        "These are exceptions to the “Switch off” list. Check the battery’s gauge as each begins, "
+        "and skip it if the gauge is lower than its figure. Switch off again when its time is up."
+      </p>
+    }
+    <Runs/>
+  </section>
 }

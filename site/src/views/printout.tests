@@ -48,3 +48,13 @@ test "a CPAP machine isn't held to its planned hours" {
   expect tab.texts(css(".to-keep li > *"))
     == ["CPAP machine (essential)", "10 PM to 6 AM", "Lamp", "8 PM to 10 PM"]
 }
+
+test "extra hours come last, as exceptions to be skipped if the gauge is lower" {
+  tab = open_tab("/")
+  tab.set_printing(true)
+  expect tab.texts(css(".printout h2")) == ["Switch off", "Keep running", "Extra hours"]
+  expect tab.texts(css(".exceptions > p")) == [
+    "These are exceptions to the “Switch off” list. Check the battery’s gauge as each begins, and skip it if the gauge is lower than its figure. Switch off again when its time is up.",
+  ]
+  expect tab.texts(css(".to-switch-off b")) == ["Space heater", "Induction cooktop"]
+}
