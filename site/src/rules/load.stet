@@ -20,28 +20,28 @@ pub fn Load.new(supply: Supply, appliances: [Appliance], hour: Hour) -> Load {
   }
 }
 
-// The load with this running too, whatever its switch and its hours say.
-pub fn Load.plus(self, supply: Supply, appliance: Appliance) -> Load {
+// The next three suppose that the appliance runs too, whatever its switch and its hours say.
+fn Load.draw_with(self, supply: Supply, appliance: Appliance) -> Draw {
   running = @draw.running + appliance.watts
   surge = match supply.starts {
     :one_at_a_time => max(@draw.starting - @draw.running, appliance.surge())
     :together => @draw.starting - @draw.running + appliance.surge()
   }
 
-  per_minute = appliance.watts * (100 + supply.equipment.inverter.loss_percent) * 100
-  Load {
-    draw: Draw { running, starting: running + surge },
-    energy: @energy + appliance.hourly_energy(),
-    drawn: List.filled_by(
-      61,
-      minute => @drawn[minute] + per_minute * min(minute, appliance.minutes),
-    ),
-  }
+  Draw { running, starting: running + surge }
 }
 
-pub fn Load.overloads(self, supply: Supply) -> Bool {
-  inverter = supply.equipment.inverter
-  @draw.running > inverter.running_limit or @draw.starting > inverter.surge_limit
+pub fn Load.overloads_with(self, supply: Supply, appliance: Appliance) -> Bool {
+  (draw, inverter) = (@draw_with(supply, appliance), supply.equipment.inverter)
+  draw.running > inverter.running_limit or draw.starting > inverter.surge_limit
+}
+
+pub fn Load.plus(self, supply: Supply, appliance: Appliance) -> Load {
+  per_minute = appliance.watts * (100 + supply.equipment.inverter.loss_percent) * 100
+  var drawn = copy @drawn
+  for minute in 0..drawn.size { drawn[minute] += per_minute * min(minute, appliance.minutes) }
+
+  Load { draw: @draw_with(supply, appliance), energy: @energy + appliance.hourly_energy(), drawn }
 }
 
 // What it does to the battery in this hour of the outage.

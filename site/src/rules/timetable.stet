@@ -59,8 +59,8 @@ fn Timetable.move_to(edit self, rank: Size, at: Int) -> Bool {
 }
 
 fn Timetable.offer(edit self, rank: Size, at: Size) -> Answer {
+  if @loads[at].overloads_with(@supply, @appliances[rank]) { return :overloaded }
   load = @loads[at].plus(@supply, @appliances[rank])
-  if load.overloads(@supply) { return :overloaded }
   if not @runway.try_toll(at, load.toll(@supply, at)) { return :too_little_energy }
 
   @loads[at] = load

@@ -5,6 +5,9 @@ ul { margin: 0; padding: 0; list-style: none; }
 .minutes { display: inline-block; }
 
 @media screen {
+  .day + .day { margin-top: 0.9rem; }
+  .long { max-height: 70vh; overflow-y: auto; }
+  .long h3 { position: sticky; top: 0; background: var(--card); }
   .minutes, .gauge { color: var(--muted-foreground); }
   .gauge b { color: var(--battery); font-size: 1rem; }
 }

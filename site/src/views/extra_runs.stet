@@ -5,6 +5,11 @@ import ../words
 import ../rules/extra_hours { Run }
 import ../rules/plan { max_margin }
 
+// A week of 100 appliances can have 8,400 runs, and drawing them all would slow every edit. So past
+// this many, the page's list scrolls in a box, and only the rows in view are drawn. The printout's
+// can't do that, since it's hidden until it's printed, and would come out blank.
+const most_drawn_at_once = 50
+
 pub view ExtraHours() {
   if not home.is_anything_off { return }
   <section class="panel" id="extra-hours" aria-labelledby="extra-hours-title">
@@ -24,23 +29,38 @@ pub view ExtraHours() {
       />
       <small class="muted">"How much of the battery they leave above its reserve."</small>
     </div>
-    <Runs/>
+    <Runs scrolls={home.extra_runs.size > most_drawn_at_once}/>
   </section>
 }
 
-pub view Runs() {
-  if home.extra_runs.is_empty() { <p class="no-runs">"No extra hours fit."</p> }
-  for date in 0..home.outage.date_count() { <Day date={date}/> }
+pub view Runs(scrolls: Bool = false) {
+  if home.extra_runs.is_empty() {
+    <p class="no-runs">"No extra hours fit."</p>
+  } else {
+    <div
+      class="runs"
+      class.long={scrolls}
+      role="group"
+      aria-label="Runs"
+      tabindex={if scrolls { 0 } else { none }}
+    >
+      for date in 0..home.outage.date_count() { <Day date={date} scrolls={scrolls}/> }
+    </div>
+  }
 }
 
-view Day(date: Size) {
+view Day(date: Size, scrolls: Bool) {
   live runs = home.extra_runs.filter(it => home.outage.date_at(it.start) == date)
 
   if @runs.is_empty() { return }
   <div class="day">
     <h3>{words.day(home.outage, date)}</h3>
     <ul>
-      for run in @runs key (run.start, run.appliance.id) { <RunRow run={run}/> }
+      if scrolls {
+        for run in @runs key (run.start, run.appliance.id) row_height 90 { <RunRow run={run}/> }
+      } else {
+        for run in @runs key (run.start, run.appliance.id) { <RunRow run={run}/> }
+      }
     </ul>
   </div>
 }

@@ -1,5 +1,5 @@
 import json
-import test_tabs { BrowserTab, css, open_blank_tab, open_tab }
+import test_tabs { BrowserTab, becomes_true, css, open_blank_tab, open_tab }
 import ../rules/appliance { Appliance }
 import ../rules/example { example_plan }
 import ../rules/outage { Sky }
@@ -153,4 +153,27 @@ test "a week's two Fridays are told apart" {
   expect starts.size == 14
   expect (starts[0], starts[13])
     == ("Friday at 8 PM for 1 hour,", "the next Friday at 9 AM for 1 hour,")
+}
+
+test "with 100 appliances over a week, the page draws few runs at once, and paper gets them all" {
+  set_time_limit(120s)
+  var supply = one_day(1_000_000)
+  supply.outage.days = 7
+  tab = open_house(supply, List.filled_by(100, id => Appliance {
+    ..lamp,
+    id,
+    name: "Lamp {id}",
+    schedule: during([9, 20]),
+    status: :off,
+  }))
+
+  // The last hour takes 1,000 Wh, which is a tenth of a percent more than the reserve.
+  last = "Lamp 99: the next Friday at 9 AM for 1 hour, if the battery shows at least 11%."
+  tab.focus(css("#extra-hours .runs"))
+  expect 0 < tab.count(css("#extra-hours .run")) < 100
+  tab.scroll_by(css("#extra-hours .runs"), 0.0, 1_000_000.0)
+  expect becomes_true(5s, () => tab.texts(css("#extra-hours .run")).has(last))
+  tab.set_printing(true)
+  printed = tab.texts(css(".printout .run"))
+  expect printed.size == 1400 and printed.last() == last
 }
