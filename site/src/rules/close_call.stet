@@ -57,7 +57,12 @@ fn outruns(drawn: [Int], sun: Int, usable: Int) -> Bool {
   false
 }
 
-spec fn is_close(supply: Supply, appliances: [Appliance], forecast: Forecast, at: Size) -> Bool {
+pub spec fn is_close(
+  supply: Supply,
+  appliances: [Appliance],
+  forecast: Forecast,
+  at: Size,
+) -> Bool {
   any minute in 0..=60 { is_overdrawn(supply, appliances, forecast, at, minute, 1) }
 }
 
@@ -77,7 +82,7 @@ spec fn is_overdrawn(
   drawn - sun * ticks > held * 60 * 10_000 * per_minute
 }
 
-spec fn drawn_by(
+pub spec fn drawn_by(
   appliances: [Appliance],
   hour: Hour,
   inverter: Inverter,

@@ -1,18 +1,23 @@
 // All that's on in an hour, added up so that one more appliance can be tried on top of it.
 import ./appliance { Appliance }
 import ./close_call
+import ./forecast
 import ./plan { Supply }
 import ./power { Draw }
 import ./runway { Toll }
-import ./schedule { Hour }
+import ./schedule { Hour, Schedule }
+
+part load_proofs
 
 // A close call is worked out in ten-thousandths of a watt-minute.
 const per_watt_hour = 60 * 10_000
 
 // `energy` is the appliances' watt-hours. `drawn` is what a burst has taken after 0 to 60 minutes.
-pub data Load { draw: Draw, energy: Int, drawn: List<Int> }
+pub data Load { draw: Draw, energy: Size, drawn: List<Int> }
 
 pub fn Load.new(supply: Supply, appliances: [Appliance], hour: Hour) -> Load {
+  claim is_load_of(result, supply, appliances, hour)
+
   Load {
     draw: power.draw_at(appliances, hour, supply.starts),
     energy: appliances.sum(it => it.energy_at(hour)),
@@ -22,6 +27,8 @@ pub fn Load.new(supply: Supply, appliances: [Appliance], hour: Hour) -> Load {
 
 // The next three suppose that the appliance runs too, whatever its switch and its hours say.
 fn Load.draw_with(self, supply: Supply, appliance: Appliance) -> Draw {
+  claim adds_to_draw(@draw, result, supply, appliance)
+
   running = @draw.running + appliance.watts
   surge = match supply.starts {
     :one_at_a_time => max(@draw.starting - @draw.running, appliance.surge())
@@ -37,6 +44,8 @@ pub fn Load.overloads_with(self, supply: Supply, appliance: Appliance) -> Bool {
 }
 
 pub fn Load.plus(self, supply: Supply, appliance: Appliance) -> Load {
+  claim adds_to_load(self, result, supply, appliance)
+
   per_minute = appliance.watts * (100 + supply.equipment.inverter.loss_percent) * 100
   var drawn = copy @drawn
   for minute in 0..drawn.size { drawn[minute] += per_minute * min(minute, appliance.minutes) }
@@ -46,6 +55,8 @@ pub fn Load.plus(self, supply: Supply, appliance: Appliance) -> Load {
 
 // What it does to the battery in this hour of the outage.
 pub fn Load.toll(self, supply: Supply, at: Size) -> Toll {
+  claim is_toll_for(result, self, supply, at)
+
   (equipment, outage) = (supply.equipment, supply.outage)
   demand = @energy + equipment.inverter.overhead(@energy)
   gain = outage.solar_at(at, equipment.panels) - demand
@@ -55,6 +66,9 @@ pub fn Load.toll(self, supply: Supply, at: Size) -> Toll {
 
 // The furthest that a burst gets ahead of the sun.
 fn deepest_dip(drawn: [Int], sun: Int) -> Int {
+  claim result >= 0 and every minute in 0..drawn.size { drawn[minute] - sun * minute <= result }
+  claim result == 0 or any minute in 0..drawn.size { drawn[minute] - sun * minute == result }
+
   var deepest = 0
   for minute, energy in drawn { deepest = max(deepest, energy - sun * minute) }
 

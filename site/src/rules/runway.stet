@@ -2,18 +2,25 @@
 // week of 100 appliances asks that 16,800 times, which is too many to work out a forecast for each.
 import ./battery { Battery }
 
+part runway_proofs
+
 // What an hour does to the battery. `gain` is its sun less its demand. `headroom` is what it has to
 // begin with above the reserve, so as neither to go short nor to be a close call.
 pub data Toll { gain: Int, headroom: Int } where headroom >= 0 and headroom >= -gain
 
 // What the battery holds at the end of an hour that it began with `stored`.
 fn stored_after(battery: Battery, toll: Toll, stored: Int) -> Int {
+  proved require 0 <= stored <= battery.capacity
+  claim result == left_after(battery, toll.gain, stored)
+
   (stored + toll.gain).clamp(min(stored, battery.reserve), battery.capacity)
 }
 
 // The least that's enough to get through an hour and end it with `wanted`. If no charge is enough,
 // that's more than the capacity.
 fn least_before(battery: Battery, toll: Toll, wanted: Int) -> Int {
+  claim result == least_to_end_with(battery, toll, wanted)
+
   if wanted > battery.capacity { return wanted }
   to_get_through = if toll.headroom == 0 { 0 } else { battery.reserve + toll.headroom }
   max(to_get_through, wanted - toll.gain)
@@ -30,6 +37,11 @@ pub type Runway {
   // The least that gets it through, by the number of hours that are left.
   least: List<Int>,
 }
+  claim 1 <= @stored.size <= @tolls.size + 1 and 1 <= @least.size <= @tolls.size + 1
+  claim every passed, stored in @stored { stored == left_after_all(@battery, @tolls[..passed]) }
+  claim every left, least in @least {
+    least == least_for(@battery, @floor, @tolls[@tolls.size - left..])
+  }
 
 pub fn Runway.new(battery: Battery, floor: Int, take tolls: List<Toll>) -> Runway {
   Runway { battery, floor, tolls, stored: [battery.stored], least: [0] }
@@ -37,6 +49,10 @@ pub fn Runway.new(battery: Battery, floor: Int, take tolls: List<Toll>) -> Runwa
 
 // What the battery holds as this hour begins.
 fn Runway.stored_at(edit self, at: Size) -> Int {
+  proved require at <= @tolls.size
+  claim result == left_after_all(@battery, @tolls[..at]) and @stored.size > at
+  claim @battery == old @battery and @floor == old @floor and @tolls == old @tolls
+
   while @stored.size <= at {
     passed = @stored.size - 1
     @stored.push(stored_after(@battery, @tolls[passed], @stored[passed]))
@@ -47,6 +63,10 @@ fn Runway.stored_at(edit self, at: Size) -> Int {
 
 // The least that the battery could hold as this hour begins, and still get through to the end.
 pub fn Runway.least_at(edit self, at: Size) -> Int {
+  proved require at <= @tolls.size
+  claim result == least_for(@battery, @floor, @tolls[at..])
+  claim @battery == old @battery and @floor == old @floor and @tolls == old @tolls
+
   while @least.size <= @tolls.size - at {
     wanted = max(@floor, @least[@least.size - 1])
     @least.push(least_before(@battery, @tolls[@tolls.size - @least.size], wanted))
@@ -57,6 +77,21 @@ pub fn Runway.least_at(edit self, at: Size) -> Int {
 
 // Gives an hour a new toll if the battery then gets through from there, and returns whether it did.
 pub fn Runway.try_toll(edit self, at: Size, toll: Toll) -> Bool {
+  proved require at < @tolls.size
+  spec trial = (old @tolls).with_item_at(at, toll)
+  claim result == gets_through(@battery, @floor, trial, at)
+  claim @tolls == if result { trial } else { old @tolls }
+  claim @battery == old @battery and @floor == old @floor
+
+  // It spoils nothing that an earlier answer promised.
+  claim every from in 0..@tolls.size {
+    if gets_through(@battery, @floor, old @tolls, from) {
+      gets_through(@battery, @floor, @tolls, from)
+    }
+  }
+
+  proof least_is_just_enough(@battery, @floor, trial, at)
+  prove trial[..at] == @tolls[..at] and trial[at + 1..] == @tolls[at + 1..]
   wanted = max(@floor, @least_at(at + 1))
   if @stored_at(at) < least_before(@battery, toll, wanted) { return false }
 

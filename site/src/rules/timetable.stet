@@ -2,7 +2,9 @@
 import ./appliance { Appliance }
 import ./load { Load }
 import ./plan { Supply }
-import ./runway { Runway }
+import ./runway { Runway, Toll }
+
+part timetable_proofs
 
 pub type Timetable {
   pub readonly supply: Supply,
@@ -12,12 +14,37 @@ pub type Timetable {
   loads: List<Load>,
   pub readonly runway: Runway,
 }
+  claim @is_extra.size == @loads.size == @runway.tolls.size == @supply.outage.hour_count()
+  claim every row in @is_extra { row.size == @appliances.size }
 
-type Answer = given | overloaded | too_little_energy
+  // The sums that it keeps are those of the house with its extra hours.
+  claim @runway.battery == @supply.equipment.battery() and @runway.floor == floor_of(@supply)
+  claim every at, row in @is_extra {
+    load.is_load_of(@loads[at], @supply, house(@appliances, row), @supply.outage.hour_at(at))
+  }
+  claim every at, row in @is_extra {
+    load.is_toll_of(@runway.tolls[at], @supply, house(@appliances, row), at)
+  }
+
+  // Every extra hour is for something that's off, and passes both tests with all the others
+  // counted.
+  claim every row in @is_extra {
+    every rank, is_extra in row { not is_extra or @appliances[rank].status == :off }
+  }
+  claim every at, row in @is_extra {
+    not row.has(true) or load.is_carried(@supply, house(@appliances, row), at)
+  }
+  claim every at, row in @is_extra {
+    not row.has(true) or runway.gets_through(@runway.battery, @runway.floor, @runway.tolls, at)
+  }
+
+type Answer = given | overloaded | refused
 
 // The most important appliance chooses first, and from the last hour back, so that spare energy is
 // spent late.
 pub fn Timetable.new(supply: Supply, appliances: [Appliance]) -> Timetable {
+  claim result.supply == supply and result.appliances == appliances
+
   var timetable = without_extras(supply, appliances)
   for rank, appliance in appliances {
     if appliance.status != :off { continue }
@@ -32,17 +59,22 @@ pub fn Timetable.new(supply: Supply, appliances: [Appliance]) -> Timetable {
 }
 
 fn without_extras(supply: Supply, appliances: [Appliance]) -> Timetable {
+  claim result.supply == supply and result.appliances == appliances
+  claim every row in result.is_extra { not row.has(true) }
+
   (equipment, outage) = (supply.equipment, supply.outage)
   usual = List.filled_by(24, hour => Load(supply, appliances, hour))
   loads = List.filled_by(outage.hour_count(), at => usual[outage.hour_at(at)])
   tolls = List.filled_by(outage.hour_count(), at => loads[at].toll(supply, at))
+  no_extras = List.filled(appliances.size, false)
+  prove house(appliances, no_extras) == appliances
 
   // A charge is in whole watt-hours, so it reaches the exact figure just when it reaches this one.
   floor = (equipment.capacity * (equipment.reserve_percent + supply.margin_percent)).ceil_div(100)
   Timetable {
     supply,
     appliances,
-    is_extra: List.filled(outage.hour_count(), List.filled(appliances.size, false)),
+    is_extra: List.filled(outage.hour_count(), no_extras),
     loads,
     runway: Runway(equipment.battery(), floor, tolls),
   }
@@ -54,16 +86,47 @@ fn Timetable.is_painted(self, rank: Size, at: Size) -> Bool {
 
 // Tries this hour in place of one that's overloaded, and returns whether it was given.
 fn Timetable.move_to(edit self, rank: Size, at: Int) -> Bool {
-  if at < 0 or at >= @is_extra.size or @is_painted(rank, at) or @is_extra[at][rank] { return false }
-  @offer(rank, at) == :given
+  proved require rank < @appliances.size and @appliances[rank].status == :off
+  claim @supply == old @supply and @appliances == old @appliances
+
+  0 <= at < @is_extra.size and not @is_painted(rank, at) and @offer(rank, at) == :given
 }
 
 fn Timetable.offer(edit self, rank: Size, at: Size) -> Answer {
-  if @loads[at].overloads_with(@supply, @appliances[rank]) { return :overloaded }
-  load = @loads[at].plus(@supply, @appliances[rank])
-  if not @runway.try_toll(at, load.toll(@supply, at)) { return :too_little_energy }
+  proved require rank < @appliances.size and @appliances[rank].status == :off
+  proved require at < @is_extra.size
 
-  @loads[at] = load
+  spec is_new = not old @is_extra[at][rank]
+  spec row = (old @is_extra[at]).with_item_at(rank, true)
+  spec trial = house(old @appliances, row)
+  claim @supply == old @supply and @appliances == old @appliances
+  claim @is_extra
+    == if result == :given { (old @is_extra).with_item_at(at, row) } else { old @is_extra }
+
+  // An hour that it doesn't have yet is given exactly if it passes both tests.
+  claim (result == :overloaded) == (is_new and not load.is_carried(@supply, trial, at))
+  claim every due: Toll {
+    if is_new and result != :overloaded and load.is_toll_of(due, @supply, trial, at) {
+      tolls = (old @runway.tolls).with_item_at(at, due)
+      (result == :given) == runway.gets_through(@runway.battery, @runway.floor, tolls, at)
+    }
+  }
+
+  if @is_extra[at][rank] { return :refused }
+  spec so_far = house(@appliances, @is_extra[at])
+  prove so_far[rank] == @appliances[rank]
+  prove trial == so_far.with_item_at(rank, load.running(so_far[rank]))
+  is_overloaded = @loads[at].overloads_with(@supply, @appliances[rank])
+  proof load.overload_is_right(@loads[at], @supply, so_far, at, rank)
+  if is_overloaded { return :overloaded }
+
+  heavier = @loads[at].plus(@supply, @appliances[rank])
+  toll = heavier.toll(@supply, at)
+  proof load.plus_is_right(@loads[at], heavier, @supply, so_far, @supply.outage.hour_at(at), rank)
+  proof load.toll_is_right(toll, heavier, @supply, trial, at)
+  if not @runway.try_toll(at, toll) { return :refused }
+
+  @loads[at] = heavier
   @is_extra[at][rank] = true
   :given
 }

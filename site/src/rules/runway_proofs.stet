@@ -1,0 +1,65 @@
+// What a runway's answers mean, and why working back from the end gives them.
+part of runway
+
+// The battery takes what's over until it's full, and makes up what's short down to its reserve.
+pub spec fn left_after(battery: Battery, gain: Int, stored: Int) -> Int {
+  if gain >= 0 { return min(battery.capacity, stored + gain) }
+  stored - min(-gain, max(0, stored - battery.reserve))
+}
+
+pub spec fn left_after_all(battery: Battery, tolls: [Toll]) -> Int {
+  claim 0 <= result <= battery.capacity
+
+  last = tolls.last() else return battery.stored
+  left_after(battery, last.gain, left_after_all(battery, tolls[..tolls.size - 1]))
+}
+
+pub spec fn passes(battery: Battery, floor: Int, toll: Toll, stored: Int) -> Bool {
+  max(0, stored - battery.reserve) >= toll.headroom
+    and left_after(battery, toll.gain, stored) >= floor
+}
+
+// From this hour to the last, each begins with its headroom and ends at or above the floor.
+pub spec fn gets_through(battery: Battery, floor: Int, tolls: [Toll], from: Int) -> Bool {
+  require from >= 0
+
+  every at in from..tolls.size {
+    passes(battery, floor, tolls[at], left_after_all(battery, tolls[..at]))
+  }
+}
+
+spec fn least_to_end_with(battery: Battery, toll: Toll, wanted: Int) -> Int {
+  if wanted > battery.capacity { return wanted }
+  max(if toll.headroom == 0 { 0 } else { battery.reserve + toll.headroom }, wanted - toll.gain)
+}
+
+pub spec fn least_for(battery: Battery, floor: Int, tolls: [Toll]) -> Int {
+  claim result >= 0
+
+  first = tolls.first() else return 0
+  least_to_end_with(battery, first, max(floor, least_for(battery, floor, tolls[1..])))
+}
+
+// A charge is enough just if it passes the next hour, and leaves enough for the rest.
+pub proof fn one_hour_back(battery: Battery, floor: Int, tolls: [Toll], at: Int, stored: Int) {
+  require 0 <= at < tolls.size and 0 <= stored <= battery.capacity
+
+  spec left = left_after(battery, tolls[at].gain, stored)
+  claim (stored >= least_for(battery, floor, tolls[at..]))
+    == (passes(battery, floor, tolls[at], stored)
+      and left >= least_for(battery, floor, tolls[at + 1..]))
+}
+
+pub proof fn least_is_just_enough(battery: Battery, floor: Int, tolls: [Toll], from: Int) {
+  require 0 <= from <= tolls.size
+  decreases tolls.size - from
+
+  spec stored = left_after_all(battery, tolls[..from])
+  claim gets_through(battery, floor, tolls, from)
+    == (stored >= least_for(battery, floor, tolls[from..]))
+
+  if from < tolls.size {
+    one_hour_back(battery, floor, tolls, from, stored)
+    least_is_just_enough(battery, floor, tolls, from + 1)
+  }
+}
