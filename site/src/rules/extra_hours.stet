@@ -1,26 +1,59 @@
 // Joins the extra hours into runs, each with the figure that the battery's gauge must show first.
+import ./advice { Advice }
 import ./appliance { Appliance }
 import ./equipment { Equipment, Percent }
-import ./plan { Supply }
+import ./forecast { Forecast }
+import ./load
+import ./plan { Plan, Supply }
 import ./runway { Runway }
-import ./timetable { Timetable }
+import ./timetable { Timetable, house }
+
+part extra_hours_promises
 
 // It begins once `start` hours of the outage have passed.
 pub data Run { appliance: Appliance, rank: Size, start: Size, hours: Size, gauge: Percent }
 
 // `appliances` is the list once the advice is followed. The runs go by start, and then by rank.
 pub fn runs(supply: Supply, appliances: [Appliance]) -> List<Run> {
-  timetable = Timetable(supply, appliances)
-  var without_margin = Runway(timetable.runway.battery, 0, timetable.runway.tolls)
+  spec chosen = Timetable(supply, appliances)
+  claim every run in result { is_run_of(run, chosen) }
+  claim every at, row in chosen.is_extra {
+    every rank, is_extra in row { not is_extra or result.any(run => covers(run, rank, at)) }
+  }
+
+  claim every later in 1..result.size {
+    comes_before(result[later - 1], result[later].start, result[later].rank)
+  }
+
+  planned = Timetable(supply, appliances)
+  var without_margin = Runway(planned.runway.battery, 0, copy planned.runway.tolls)
   var found = List<Run>()
-  for start, row in timetable.is_extra {
+  for start, row in planned.is_extra {
+    invariant every run in found { is_run_of(run, planned) and run.start < start }
+    invariant every at in 0..start {
+      every rank, is_extra in planned.is_extra[at] {
+        not is_extra or found.any(run => covers(run, rank, at))
+      }
+    }
+
     for rank, is_extra in row {
-      if not is_extra or (start > 0 and timetable.is_extra[start - 1][rank]) { continue }
+      invariant every run in found { is_run_of(run, planned) and comes_before(run, start, rank) }
+      invariant every at in 0..start {
+        every other, was_extra in planned.is_extra[at] {
+          not was_extra or found.any(run => covers(run, other, at))
+        }
+      }
+
+      invariant every above in 0..rank {
+        not row[above] or found.any(run => covers(run, above, start))
+      }
+
+      if not is_extra or (start > 0 and planned.is_extra[start - 1][rank]) { continue }
       found.push(Run {
         appliance: appliances[rank],
         rank,
         start,
-        hours: hours_from(timetable.is_extra, rank, start),
+        hours: hours_from(planned.is_extra, rank, start),
         gauge: lowest_percent(supply.equipment, without_margin.least_at(start)),
       })
     }
@@ -30,6 +63,9 @@ pub fn runs(supply: Supply, appliances: [Appliance]) -> List<Run> {
 }
 
 fn hours_from(is_extra: [List<Bool>], rank: Size, start: Size) -> Size {
+  claim every at in start..start + result { at < is_extra.size and is_extra[at][rank] }
+  claim start + result >= is_extra.size or not is_extra[start + result][rank]
+
   var end = start
   while end < is_extra.size and is_extra[end][rank] { end += 1 }
 
@@ -38,5 +74,36 @@ fn hours_from(is_extra: [List<Bool>], rank: Size, start: Size) -> Size {
 
 // The lowest whole percent, not below the reserve, at which the battery holds this much.
 fn lowest_percent(equipment: Equipment, least: Int) -> Percent {
+  claim is_lowest_percent(result, equipment, least)
+
   max(equipment.reserve_percent, (least * 100).ceil_div(equipment.capacity))
+}
+
+spec fn covers(run: Run, rank: Int, at: Int) -> Bool {
+  run.rank == rank and run.start <= at < run.start + run.hours
+}
+
+spec fn comes_before(run: Run, start: Int, rank: Int) -> Bool {
+  run.start < start or (run.start == start and run.rank < rank)
+}
+
+// It's a whole stretch of one appliance's extra hours, and its figure is for its first.
+spec fn is_run_of(run: Run, chosen: Timetable) -> Bool {
+  (is_extra, end) = (chosen.is_extra, run.start + run.hours)
+  chosen.appliances.get(run.rank) == run.appliance
+    and run.start < end <= is_extra.size
+    and every at in run.start..end { is_extra[at][run.rank] }
+    and (run.start == 0 or not is_extra[run.start - 1][run.rank])
+    and (end == is_extra.size or not is_extra[end][run.rank])
+    and is_lowest_percent(
+      run.gauge,
+      chosen.supply.equipment,
+      runway.least_for(chosen.runway.battery, 0, chosen.runway.tolls[run.start..]),
+    )
+}
+
+spec fn is_lowest_percent(percent: Int, equipment: Equipment, least: Int) -> Bool {
+  percent >= equipment.reserve_percent
+    and equipment.capacity * percent / 100 >= least
+    and (percent == equipment.reserve_percent or equipment.capacity * (percent - 1) / 100 < least)
 }

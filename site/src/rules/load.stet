@@ -1,7 +1,7 @@
 // All that's on in an hour, added up so that one more appliance can be tried on top of it.
 import ./appliance { Appliance }
 import ./close_call
-import ./forecast
+import ./forecast { Forecast }
 import ./plan { Supply }
 import ./power { Draw }
 import ./runway { Toll }

@@ -122,3 +122,11 @@ pub proof fn overload_is_right(
   claim load.overloads_with(supply, house[rank])
     != is_carried(supply, house.with_item_at(rank, running(house[rank])), at)
 }
+
+// It's the same close call as the one that the headline warns of.
+pub proof fn is_close_as_forecast(supply: Supply, house: [Appliance], planned: Forecast, at: Size) {
+  require at < planned.hours.size and supply.outage.sun_share(at) returns _
+
+  spec usable = max(0, planned.stored_before(at) - planned.start.reserve)
+  claim is_close(supply, house, at, usable) == close_call.is_close(supply, house, planned, at)
+}
