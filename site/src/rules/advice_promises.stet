@@ -55,14 +55,11 @@ pub proof fn a_plan_that_works_is_left_alone(plan: Plan) {
 // Once the list is followed, there's nothing more to switch off.
 pub proof fn following_settles_it(plan: Plan) {
   spec followed = Advice(plan).followed
-  spec after = Plan { ..plan, appliances: followed }
-  spec again = Advice(after).followed
+  spec again = Advice(Plan { ..plan, appliances: followed }).followed
   claim again == followed
 
   prove essentials_only(followed) == essentials_only(plan.appliances)
-  prove every at in 0..followed.size { again[at] == followed[at] } by {
-    if followed[at].status == :on { nothing_goes_needlessly(after, followed, at) }
-  }
+  prove every at in 0..followed.size { again[at] == followed[at] }
 }
 
 // "The essentials alone could overload the inverter" is said of just the hours in which they could.

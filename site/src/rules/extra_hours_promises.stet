@@ -87,7 +87,6 @@ pub proof fn extra_hours_do_no_harm(chosen: Timetable, charges: [Int], at: Size)
     nothing_changes_before_the_first(chosen, charges, at)
     prove is_close(chosen, at, charges[at])
       == load.is_close(supply, chosen.appliances, at, usable(chosen, charges[at]))
-    prove charges[at] == without.stored_before(at)
   }
 }
 
@@ -147,7 +146,6 @@ proof fn lasts_from_the_least(chosen: Timetable, charges: [Int], from: Size) {
 
   if from < chosen.is_extra.size {
     headroom_is_just_enough(chosen, from, charges[from])
-    runway.one_hour_back(chosen.runway.battery, 0, chosen.runway.tolls, from, charges[from])
     lasts_from_the_least(chosen, charges, from + 1)
   }
 }

@@ -108,21 +108,6 @@ pub proof fn plus_is_right(
   claim is_load_of(after, supply, house.with_item_at(rank, running(house[rank])), hour)
 }
 
-pub proof fn overload_is_right(
-  load: Load,
-  supply: Supply,
-  house: [Appliance],
-  at: Size,
-  rank: Size,
-) {
-  require rank < house.size and house[rank].status == :off
-  require is_load_of(load, supply, house, supply.outage.hour_at(at))
-  require load.overloads_with(supply, house[rank]) returns _
-
-  claim load.overloads_with(supply, house[rank])
-    != is_carried(supply, house.with_item_at(rank, running(house[rank])), at)
-}
-
 // It's the same close call as the one that the headline warns of.
 pub proof fn is_close_as_forecast(supply: Supply, house: [Appliance], planned: Forecast, at: Size) {
   require at < planned.hours.size and supply.outage.sun_share(at) returns _

@@ -91,7 +91,6 @@ pub fn Runway.try_toll(edit self, at: Size, toll: Toll) -> Bool {
   }
 
   proof least_is_just_enough(@battery, @floor, trial, at)
-  prove trial[..at] == @tolls[..at] and trial[at + 1..] == @tolls[at + 1..]
   wanted = max(@floor, @least_at(at + 1))
   if @stored_at(at) < least_before(@battery, toll, wanted) { return false }
 

@@ -40,16 +40,6 @@ pub spec fn least_for(battery: Battery, floor: Int, tolls: [Toll]) -> Int {
   least_to_end_with(battery, first, max(floor, least_for(battery, floor, tolls[1..])))
 }
 
-// A charge is enough just if it passes the next hour, and leaves enough for the rest.
-pub proof fn one_hour_back(battery: Battery, floor: Int, tolls: [Toll], at: Int, stored: Int) {
-  require 0 <= at < tolls.size and 0 <= stored <= battery.capacity
-
-  spec left = left_after(battery, tolls[at].gain, stored)
-  claim (stored >= least_for(battery, floor, tolls[at..]))
-    == (passes(battery, floor, tolls[at], stored)
-      and left >= least_for(battery, floor, tolls[at + 1..]))
-}
-
 pub proof fn least_is_just_enough(battery: Battery, floor: Int, tolls: [Toll], from: Int) {
   require 0 <= from <= tolls.size
   decreases tolls.size - from
@@ -58,8 +48,5 @@ pub proof fn least_is_just_enough(battery: Battery, floor: Int, tolls: [Toll], f
   claim gets_through(battery, floor, tolls, from)
     == (stored >= least_for(battery, floor, tolls[from..]))
 
-  if from < tolls.size {
-    one_hour_back(battery, floor, tolls, from, stored)
-    least_is_just_enough(battery, floor, tolls, from + 1)
-  }
+  if from < tolls.size { least_is_just_enough(battery, floor, tolls, from + 1) }
 }

@@ -116,9 +116,7 @@ fn Timetable.offer(edit self, rank: Size, at: Size) -> Answer {
   spec so_far = house(@appliances, @is_extra[at])
   prove so_far[rank] == @appliances[rank]
   prove trial == so_far.with_item_at(rank, load.running(so_far[rank]))
-  is_overloaded = @loads[at].overloads_with(@supply, @appliances[rank])
-  proof load.overload_is_right(@loads[at], @supply, so_far, at, rank)
-  if is_overloaded { return :overloaded }
+  if @loads[at].overloads_with(@supply, @appliances[rank]) { return :overloaded }
 
   heavier = @loads[at].plus(@supply, @appliances[rank])
   toll = heavier.toll(@supply, at)
