@@ -1,7 +1,15 @@
 h3 { padding-block: 0.3em; border-bottom: 2px solid; font-size: 1em; }
 h3::first-letter { text-transform: uppercase; }
 ul { margin: 0; padding: 0; list-style: none; }
-.run { display: grid; margin: 0; padding-block: 0.45em; border-bottom: 1px solid var(--border); }
+
+.run {
+  display: grid;
+  grid-template-columns: minmax(0, 1fr);
+  margin: 0;
+  padding-block: 0.45em;
+  border-bottom: 1px solid var(--border);
+}
+
 .minutes { display: inline-block; }
 
 @media screen {

@@ -145,6 +145,13 @@ test "twenty-one runs go under their days, with their figures in line on a phone
   expect tab.bounding_boxes(css(".printout .run")).all(it => it.height < 2.0 * printed[0].height)
 }
 
+test "a run with a long name fits a phone" {
+  tab = open_house(one_day(2000), [Appliance { ..lamp, name: "W".repeat(60), status: :off }])
+  tab.resize(360, 740)
+  expect tab.count(css("#extra-hours .run")) == 1
+  expect not tab.overflows_horizontally(css("#extra-hours"))
+}
+
 test "a week's two Fridays are told apart" {
   var supply = one_day(100_000)
   supply.outage.days = 7
