@@ -23,7 +23,7 @@ saves one. Both ways of starting over always ask first, and say what will be los
 4. Read **What to switch off**, and print it. The printout also has the reserve to set on the battery,
    what you've already switched off in the plan, and the hours for all that stays on. Those hours are
    no limit on an essential, though the estimate counts no others.
-5. Under it, **Extra hours** says when something that's off can still run, and what the battery's gauge
+5. Further down, **Extra hours** says when something that's off can still run, and what the battery's gauge
    must show first. They're on the printout too.
 
 ## The rules, and what's proved
@@ -72,6 +72,17 @@ proof stops at the value that's worked out, since no claim can say what a view d
   battery, up to 1,000 kWh, at the same percentages. The power then has to last, or run out in a later
   minute. So with any that's offered, and the list followed, it outlasts the present "At best".
   Another source of power is always offered. (remedies.stet)
+- **Running the extra hours never overloads the inverter, makes an hour go shorter or adds a close
+  call.** They're only for what's off. From the first of them on, no hour goes short, is a close call
+  or ends inside the margin. (timetable.stet, extra_hours_promises.stet)
+- **An hour that's tried is given exactly if it passes both tests** under "Extra hours" below. Which
+  hours are tried, in what order, and where an overload moves one are only tested. (timetable.stet)
+- **If the battery holds at least a run's figure as it begins, and all then goes as planned, no hour
+  goes short or is a close call.** At any lower percent that isn't below the reserve, one does. The
+  runs are just the extra hours, joined, in order of start and then of rank. (extra_hours.stet,
+  extra_hours_promises.stet)
+- **Following the list leaves the extra hours just as they were.** That the button gives them that
+  same list is only tested. (advice_promises.stet, extra_hours_promises.stet)
 - **Editing an appliance changes no other, and no star or switch.** They're told apart by id. Each has
   its own in a plan that's read, and a new one never gets an id that's in use. (plan.stet)
 
@@ -94,6 +105,10 @@ These are only tested.
   houses, and knows advice by a list of words.
 - The headline and the outcome never keep quiet about a close call before the hour that they name.
   close_calls.tests compares both, and the printout, with a slow model for 40 houses.
+- The extra hours are just those that the rules below give. timetable.tests compares them with a slow
+  model for 300 houses, and extra_hours.tests does the same for the runs and their figures.
+- The margin changes nothing but the extra hours. It's saved, undone, shared and reset, and an older
+  plan opens with 10%.
 - The page gives the calculations the right plan, and shows and prints their answers whole.
 - An edit saves only what she changed, onto the newest saved plan. Neither it nor Undo and Redo erase
   another tab's change to something else, even in a tab that didn't hear of it.
@@ -148,7 +163,16 @@ saved before there was one. Its slider is in the section, which is left out if n
 An appliance's consecutive hours make one **run**. Its **gauge figure** is the lowest whole percent, not
 below the reserve, from which no hour goes short or is a close call, counting all the extra hours from
 then on. The margin plays no part in it. Runs are in order of start, and then of rank. They change
-nothing else on the page.
+nothing else on the page, and are listed under their days. Past 50 runs, the page's list scrolls in a
+box, and draws only the rows in view. The printout always has them all.
+
+**The figure's limits**
+
+- It's about energy. If the essentials alone overload an hour, they still do, and the outcome says so.
+- It counts on the planned weather from then on, and keeps nothing in hand. It takes 87% on the gauge
+  to mean at least 87%, though a real gauge may round up.
+- It's rounded up to a whole percent. So with little or no margin, it can be just above what the plan
+  expects the battery to hold, and she may skip a run that would have fitted.
 
 ## What it assumes
 
@@ -185,8 +209,9 @@ site/src/views has a file for each part of the page. Styles and tests are beside
 `stet prove` keeps its slowest proofs in proofs/found.
 
 From Stet's parts it uses the look, icons, data_table, sortable, undo, dialog, menus, tabs, tooltips,
-combobox and list_keys. It leaves two that might have fitted:
+combobox and list_keys. It leaves these, where they might have fitted:
 
+- data_table isn't used for the extra hours, since each is one sentence, in a fixed order.
 - range_slider has one range, and an appliance may run in several stretches, or across midnight.
 - toasts would repeat the top bar, which always has Undo and the plan's state in view.
 
