@@ -16,7 +16,8 @@ It's written in Stet, whose pages are experimental. It has only been tried in Ch
 It opens on an example house. Undo takes back any change, until the page is reloaded or another tab
 saves one. Both ways of starting over always ask first, and say what will be lost.
 
-1. Under **Your system**, enter your panels, battery and inverter, and set the charge and reserve.
+1. Under **Your system**, enter your panels, battery and inverter, and set the charge and reserve. If
+   a generator or a car can charge the battery each day, add a **Daily top-up**.
 2. Say when the grid goes down and for how long, and pick each day's weather above the chart.
 3. **Add appliances**, paint their hours, drag the most important to the top, and star the
    essentials. Click a name to correct its watts or remove it.
@@ -122,14 +123,33 @@ These are only tested.
 
 The range of each figure is checked at run time, as a form is saved or a saved plan is read.
 
+## The daily top-up
+
+There's one at most, of 0.1 to 100 kWh, at an hour on the clock. It's kept to the nearest watt-hour.
+Each time that hour begins during the outage, even as its first, the top-up charges the battery at once,
+with no losses, before that hour's sun and use. Everything that the page works out counts it.
+
+- **What a full battery has no room for is lost.** It doesn't run the house, and isn't kept for later.
+  The chart still marks that top-up, and the table of hours gives what the battery took.
+- It raises neither of the inverter's limits. In the totals, what the house uses of it is "From the
+  battery".
+- The battery's lowest point may be just before a top-up, even one in the outage's first hour. The
+  margin for extra hours has to be left then too.
+- A run that begins at its hour has a gauge figure for just after it, and says so.
+- It's saved, undone and shared between tabs as the reserve is, and the presets leave it alone. The
+  example has none, and nor has a plan that was saved before there could be one.
+
+With no top-up, every answer is as it was before there could be one. Adding one, or raising its amount,
+never makes the power run out sooner, in the headline or "At best".
+
 ## Close calls
 
 The forecast spreads each hour's energy evenly, so a short burst gets a check of its own. Suppose that
 all that's on in an hour begins at its first minute, and runs at its running watts for its minutes.
 Losses go on top, and the standby and the sun are steady. The hour is a close call if, at any moment,
 the energy used so far, less the sun so far, is more than the battery held above its reserve as the
-hour began. Exactly as much is fine. That charge is the forecast's, in whole watt-hours. Nothing else
-is rounded, not even the sun.
+hour began, just after any top-up. Exactly as much is fine. That charge is the forecast's, in whole
+watt-hours. Nothing else is rounded, not even the sun.
 
 Only the first close call is named. It's under the headline for the plan as it stands, and with the
 outcome, on the page and the printout, for the plan with the list followed. It changes no headline,
@@ -161,16 +181,17 @@ the outage, or to where that appliance is painted or already has an extra hour.
 saved before there was one. Its slider is in the section, which is left out if nothing's off.
 
 An appliance's consecutive hours make one **run**. Its **gauge figure** is the lowest whole percent, not
-below the reserve, from which no hour goes short or is a close call, counting all the extra hours from
-then on. The margin plays no part in it. Runs are in order of start, and then of rank. They change
-nothing else on the page, and are listed under their days. Past 50 runs, the page's list scrolls in a
-box, and draws only the rows in view. The printout always has them all.
+below the reserve, from which no hour goes short or is a close call, counting all the extra hours and
+top-ups from then on. The margin plays no part in it. Runs are in order of start, and then of rank. They
+change nothing else on the page, and are listed under their days. On a wide screen they take the page's
+whole width, with a line for each. Past 50 runs, the page's list scrolls in a box, and draws only the
+rows in view. The printout always has them all.
 
 **The figure's limits**
 
 - It's about energy. If the essentials alone overload an hour, they still do, and the outcome says so.
-- It counts on the planned weather from then on, and keeps nothing in hand. It takes 87% on the gauge
-  to mean at least 87%, though a real gauge may round up.
+- It counts on the planned weather and top-ups from then on, and keeps nothing in hand. It takes 87% on
+  the gauge to mean at least 87%, though a real gauge may round up.
 - It's rounded up to a whole percent. So with little or no margin, it can be just above what the plan
   expects the battery to hold, and she may skip a run that would have fitted.
 
@@ -186,7 +207,8 @@ The brief leaves these open, so they're this page's choices. The result is an es
 - For power, all that shares an hour runs at once while the largest motor starts. A checkbox starts
   every motor together instead. The sun doesn't raise the limits, and a draw may equal one.
 - An overload is flagged, but doesn't stop the battery's line. After the power runs out, it comes
-  back with the sun. A battery that starts below its reserve supplies nothing until it's past it.
+  back with the sun or a top-up. A battery that starts below its reserve supplies nothing until it's
+  past it.
 - The advice starts from the essentials and keeps each other appliance that still fits, in order of
   rank. It switches off whole appliances, and doesn't move hours. Something small may stay on when
   something larger and more important can't.
