@@ -5,6 +5,7 @@ import ./equipment { Equipment }
 import ./merging
 import ./outage { Outage }
 import ./power { MotorStarts }
+import ./top_up { TopUp }
 
 pub const max_margin = 50
 
@@ -17,6 +18,7 @@ pub data Supply {
   outage: Outage,
   starts: MotorStarts = :one_at_a_time,
   margin_percent: Margin = 10,
+  top_up: TopUp? = none,
 }
 
 // The most important appliance comes first.

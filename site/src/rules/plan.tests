@@ -66,3 +66,21 @@ test "a saved margin is kept, up to 50%" {
   expect Plan.from_saved(text) == plan
   expect Plan.from_saved(text.replace(`"margin_percent":50`, `"margin_percent":51`)) is none
 }
+
+test "a plan that was saved before there were top-ups has none" {
+  with_margin =
+    saved_without_margin.replace(`"one_at_a_time"`, `"one_at_a_time","margin_percent":25`)
+  supply = Supply { ..one_day(1000), margin_percent: 25, top_up: none }
+  expect Plan.from_saved(with_margin) == Plan { supply, appliances: [fridge, lamp] }
+  expect example_plan().supply.top_up is none
+}
+
+test "a saved top-up is kept, from 0.1 to 100 kWh" {
+  (amount, beyond) = each((100, 99), (100_000, 100_001))
+  var plan = example_plan()
+  plan.supply.top_up = TopUp { amount, hour: 23 }
+  text = json.encode(plan)
+  expect Plan.from_saved(text) == plan
+  expect Plan.from_saved(text.replace(`"amount":` + "{amount}", `"amount":` + "{beyond}")) is none
+  expect Plan.from_saved(text.replace(`"hour":23`, `"hour":24`)) is none
+}
