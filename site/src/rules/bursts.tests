@@ -18,6 +18,9 @@ pub fn slow_close_call(supply: Supply, appliances: [Appliance]) -> Int? {
     if flow.unmet > 0 { return none }
     hour = (outage.start + elapsed) % 24
     running = appliances.filter(it => it.status != :off and it.schedule.is_on[hour])
+    if supply.top_up is some(top_up) and top_up.hour == hour {
+      stored = min(equipment.capacity, stored + top_up.amount)
+    }
 
     // At 10,000 W of panels, the sun's figure has nothing to round.
     sun = equipment.panels * outage.solar_at(elapsed, 10_000)

@@ -27,7 +27,7 @@ pub fn first(supply: Supply, appliances: [Appliance]) -> Size? {
 
     if flow.unmet > 0 { return none }
     sun = equipment.panels * outage.sun_share(elapsed)
-    usable = max(0, forecast.stored_before(elapsed) - forecast.start.reserve)
+    usable = max(0, forecast.stored_once_topped_up(elapsed) - forecast.start.reserve)
     if outruns(drawn[outage.hour_at(elapsed)], sun, usable * 60 * 10_000) { return elapsed }
   }
 
@@ -78,7 +78,7 @@ spec fn is_overdrawn(
   (equipment, outage) = (supply.equipment, supply.outage)
   drawn = drawn_by(appliances, outage.hour_at(at), equipment.inverter, ticks, per_minute)
   sun = equipment.panels * outage.sun_share(at)
-  held = max(0, forecast.stored_before(at) - forecast.start.reserve)
+  held = max(0, forecast.stored_once_topped_up(at) - forecast.start.reserve)
   drawn - sun * ticks > held * 60 * 10_000 * per_minute
 }
 

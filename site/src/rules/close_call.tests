@@ -3,6 +3,7 @@ import ./bursts { draw_house, slow_close_call }
 import ./plan { Plan }
 import ./samples { heater, one_day, pump }
 import ./schedule { during }
+import ./top_up { TopUp }
 
 // From 11 AM in winter, the panels make 56% of their rating. There are `usable` Wh to draw on.
 fn at_midday(panels: Int, usable: Int) -> Supply {
@@ -65,6 +66,19 @@ test "it agrees with the slow model, in houses that are near their reserves" {
     Plan { supply, appliances } = draw_house(edit rng)
     expect first(supply, appliances) == slow_close_call(supply, appliances)
   }
+}
+
+test "it agrees with the slow model, when a small top-up comes early in the outage" {
+  var rng = random.new(2), changed = 0
+  for _ in 0..300 {
+    Plan { supply, appliances } = draw_house(edit rng)
+    top_up = TopUp { amount: 100 + rng.below(20), hour: supply.outage.hour_at(rng.below(3)) }
+    topped_up = Supply { ..supply, top_up }
+    expect first(topped_up, appliances) == slow_close_call(topped_up, appliances)
+    if first(topped_up, appliances) != first(supply, appliances) { changed += 1 }
+  }
+
+  expect changed > 10
 }
 
 test "it agrees with the slow model, in any house" (supply: Supply, appliances: List<Appliance>) {

@@ -33,7 +33,7 @@ pub proof fn no_moment_is_missed(
     start,
     end,
     supply.equipment.panels * supply.outage.sun_share(at),
-    max(0, forecast.stored_before(at) - forecast.start.reserve) * 60 * 10_000,
+    max(0, forecast.stored_once_topped_up(at) - forecast.start.reserve) * 60 * 10_000,
     minute,
     past,
     per_minute,

@@ -5,8 +5,7 @@ import ./example { example_plan }
 import ./outage { Sky }
 import ./plan { Plan }
 import ./presets { Preset }
-import ./samples { one_day }
-import ./schedule { all_day }
+import ./samples { one_day, television_house }
 import ./spare { draw_spare_house, slow_extra_hours, slow_gauge, slow_hours }
 import ../words
 
@@ -65,14 +64,6 @@ test "one bad night doesn't cost the sunny days after it" {
     "Television, Saturday at 7 PM, 3 h, 64%",
     "Space heater, Saturday at 7 PM, 3 h, 64%",
   ]
-}
-
-fn television_house() -> Plan {
-  var supply = one_day(2000)
-  supply.equipment.inverter.running_limit = Preset.portable.running
-  supply.equipment.inverter.surge_limit = Preset.portable.surge
-  supply.outage.start = 16
-  Plan { supply, appliances: [Appliance { ..Kind.television.typical(), schedule: all_day }] }
 }
 
 test "a run may end with exactly the margin left, and may cross midnight" {

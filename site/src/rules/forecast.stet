@@ -9,7 +9,9 @@ type Energy = Int where it >= 0
 
 // Where one hour's watt-hours came from and went, and what the battery holds at the end of it.
 // `spilled` is sun that a full battery had no room for, and `unmet` is demand that went without.
+// `topped_up` is what the battery took of a top-up, and `charged` is what it took of the sun.
 pub data Flow {
+  topped_up: Energy,
   solar: Int,
   demand: Int,
   charged: Energy,
@@ -40,12 +42,15 @@ fn demand_at(appliances: [Appliance], hour: Hour, inverter: Inverter) -> Int {
   load + inverter.overhead(load)
 }
 
-// The sun serves the house first. The battery takes what's over, or makes up what's short.
-fn pass_hour(edit battery: Battery, solar: Int, demand: Int) -> Flow {
+// A top-up comes before all else. Then the sun serves the house first, and the battery takes what's
+// over, or makes up what's short.
+fn pass_hour(edit battery: Battery, top_up: Size, solar: Int, demand: Int) -> Flow {
+  topped_up = battery.charge(top_up)
   (over, short) = (max(0, solar - demand), max(0, demand - solar))
   charged = battery.charge(over)
   supplied = battery.supply(short)
   Flow {
+    topped_up,
     solar,
     demand,
     charged,
@@ -73,7 +78,13 @@ pub fn Forecast.new(supply: Supply, appliances: [Appliance]) -> Forecast {
     flow.demand == needed_at(appliances, supply.outage.hour_at(at), supply.equipment.inverter)
   }
 
+  // Each time that its hour begins, the battery takes all of the top-up that it has room for.
+  claim every at, flow in result.hours {
+    flow.topped_up == min(supply.top_up_at(at), capacity - result.stored_before(at))
+  }
+
   // The battery never holds more than its capacity, or supplies energy from below its reserve.
+  claim every at in 0..result.hours.size { 0 <= result.stored_once_topped_up(at) <= capacity }
   claim every flow in result.hours { 0 <= flow.stored <= capacity }
   claim every flow in result.hours {
     flow.supplied == 0 or flow.stored * 100 >= capacity * reserve_percent
@@ -85,8 +96,8 @@ pub fn Forecast.new(supply: Supply, appliances: [Appliance]) -> Forecast {
   // Sun is spilled only once the battery is full.
   claim every flow in result.hours { flow.spilled == 0 or flow.stored == capacity }
 
-  // The sun serves the house first. So an hour that charges or spills neither draws on the battery
-  // nor goes short.
+  // The sun serves the house first. So an hour that stores or spills any of it neither draws on the
+  // battery nor goes short.
   claim every flow in result.hours {
     flow.charged + flow.spilled == 0 or flow.supplied + flow.unmet == 0
   }
@@ -97,7 +108,7 @@ pub fn Forecast.new(supply: Supply, appliances: [Appliance]) -> Forecast {
   }
 
   claim every at, flow in result.hours {
-    flow.stored == result.stored_before(at) + flow.charged - flow.supplied
+    flow.stored == result.stored_before(at) + flow.topped_up + flow.charged - flow.supplied
   }
 
   (equipment, outage) = (supply.equipment, supply.outage)
@@ -105,16 +116,21 @@ pub fn Forecast.new(supply: Supply, appliances: [Appliance]) -> Forecast {
   start = equipment.battery()
   var battery = copy start, hours = List<Flow>()
   for elapsed in 0..outage.hour_count() {
-    solar = outage.solar_at(elapsed, equipment.panels)
-    hours.push(pass_hour(edit battery, solar, demands[outage.hour_at(elapsed)]))
+    (top_up, solar) = (supply.top_up_at(elapsed), outage.solar_at(elapsed, equipment.panels))
+    hours.push(pass_hour(edit battery, top_up, solar, demands[outage.hour_at(elapsed)]))
   }
 
   Forecast { start, hours }
 }
 
-// What the battery holds once this many hours have passed.
+// What the battery holds once this many hours have passed, before any top-up that's then due.
 pub fn Forecast.stored_before(self, elapsed: Size) -> Int {
   if elapsed == 0 { @start.stored } else { @hours[elapsed - 1].stored }
+}
+
+// What that hour's sun and use begin from.
+pub fn Forecast.stored_once_topped_up(self, elapsed: Size) -> Int {
+  @stored_before(elapsed) + @hours[elapsed].topped_up
 }
 
 spec fn covers(flow: Flow, minutes: Int) -> Bool {

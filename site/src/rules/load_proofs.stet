@@ -112,6 +112,6 @@ pub proof fn plus_is_right(
 pub proof fn is_close_as_forecast(supply: Supply, house: [Appliance], planned: Forecast, at: Size) {
   require at < planned.hours.size and supply.outage.sun_share(at) returns _
 
-  spec usable = max(0, planned.stored_before(at) - planned.start.reserve)
+  spec usable = max(0, planned.stored_once_topped_up(at) - planned.start.reserve)
   claim is_close(supply, house, at, usable) == close_call.is_close(supply, house, planned, at)
 }

@@ -21,6 +21,17 @@ pub data Supply {
   top_up: TopUp? = none,
 }
 
+// The watt-hours that the battery is offered as soon as this many hours of the outage have passed.
+pub fn Supply.top_up_at(self, elapsed: Size) -> Size {
+  claim result == match @top_up {
+    some(daily) if (@outage.start + elapsed) % 24 == daily.hour => daily.amount
+    else => 0
+  }
+
+  daily = @top_up else return 0
+  if @outage.hour_at(elapsed) == daily.hour { daily.amount } else { 0 }
+}
+
 // The most important appliance comes first.
 pub data Plan { supply: Supply, appliances: List<Appliance> }
 

@@ -1,9 +1,12 @@
 // A small house for the rules' tests, with figures that are easy to work out by hand.
 import ./appliance { Appliance }
+import ./catalog { Kind }
 import ./equipment { Equipment, Inverter }
 import ./outage { Outage, Sky }
-import ./plan { Supply }
-import ./schedule { all_day, between, during }
+import ./plan { Plan, Supply }
+import ./presets { Preset }
+import ./schedule { Hour, all_day, between, during }
+import ./top_up { TopUp }
 
 pub const ideal_inverter = Inverter {
   running_limit: 2000,
@@ -60,4 +63,17 @@ pub fn one_day(capacity: Int, panels: Int = 0) -> Supply {
     },
     outage: Outage { weekday: :friday, start: 18, days: 1, season: :winter, skies: [Sky.sunny; 8] },
   }
+}
+
+// It has 1,800 Wh to use from Friday at 4 PM, and a television that takes 100 in every hour.
+pub fn television_house() -> Plan {
+  var supply = one_day(2000)
+  supply.equipment.inverter.running_limit = Preset.portable.running
+  supply.equipment.inverter.surge_limit = Preset.portable.surge
+  supply.outage.start = 16
+  Plan { supply, appliances: [Appliance { ..Kind.television.typical(), schedule: all_day }] }
+}
+
+pub fn with_top_up(plan: Plan, amount: Int, hour: Hour) -> Plan {
+  Plan { ..plan, supply: Supply { ..plan.supply, top_up: TopUp { amount, hour } } }
 }
