@@ -10,8 +10,16 @@ import ./timetable { Timetable, house }
 
 part extra_hours_promises
 
-// It begins once `start` hours of the outage have passed.
-pub data Run { appliance: Appliance, rank: Size, start: Size, hours: Size, gauge: Percent }
+// It begins once `start` hours of the outage have passed. If a top-up comes then, `gauge` is for
+// just after it.
+pub data Run {
+  appliance: Appliance,
+  rank: Size,
+  start: Size,
+  hours: Size,
+  gauge: Percent,
+  is_after_top_up: Bool,
+}
 
 // `appliances` is the list once the advice is followed. The runs go by start, and then by rank.
 pub fn runs(supply: Supply, appliances: [Appliance]) -> List<Run> {
@@ -54,7 +62,8 @@ pub fn runs(supply: Supply, appliances: [Appliance]) -> List<Run> {
         rank,
         start,
         hours: hours_from(planned.is_extra, rank, start),
-        gauge: lowest_percent(supply.equipment, without_margin.least_at(start)),
+        gauge: lowest_percent(supply.equipment, without_margin.least_once_topped_up(start)),
+        is_after_top_up: supply.top_up_at(start) > 0,
       })
     }
   }
@@ -95,10 +104,11 @@ spec fn is_run_of(run: Run, chosen: Timetable) -> Bool {
     and every at in run.start..end { is_extra[at][run.rank] }
     and (run.start == 0 or not is_extra[run.start - 1][run.rank])
     and (end == is_extra.size or not is_extra[end][run.rank])
+    and run.is_after_top_up == (chosen.supply.top_up_at(run.start) > 0)
     and is_lowest_percent(
       run.gauge,
       chosen.supply.equipment,
-      runway.least_for(chosen.runway.battery, 0, chosen.runway.tolls[run.start..]),
+      runway.least_after_first_top_up(chosen.runway.battery, 0, chosen.runway.tolls[run.start..]),
     )
 }
 

@@ -5,14 +5,15 @@ import ./example { example_plan }
 import ./outage { Sky }
 import ./plan { Plan }
 import ./presets { Preset }
-import ./samples { one_day, television_house }
-import ./spare { draw_spare_house, slow_extra_hours, slow_gauge, slow_hours }
+import ./samples { one_day, television_house, with_top_up }
+import ./spare { draw_spare_house, draw_topped_up_house, slow_extra_hours, slow_gauge, slow_outage }
 import ../words
 
 fn listed(plan: Plan) -> List<Text> {
   runs(plan.supply, Advice(plan).followed).map(run => {
     start = words.moment(plan.supply.outage, run.start * 60)
-    "{run.appliance.name}, {start}, {run.hours} h, {run.gauge}%"
+    note = if run.is_after_top_up { " after the top-up" } else { "" }
+    "{run.appliance.name}, {start}, {run.hours} h, {run.gauge}%{note}"
   })
 }
 
@@ -105,10 +106,47 @@ test "nothing fits before a shortage, even on a sunny day" {
   expect listed(plan) == []
 }
 
+test "a top-up lowers the figures before it, and makes room for more" {
+  expect listed(with_top_up(example_plan(), 1000, 6)) == [
+    "Induction cooktop, Friday at 5 PM, 1 h, 85%",
+    "Induction cooktop, Saturday at 5 PM, 1 h, 76%",
+    "Induction cooktop, Sunday at 5 PM, 1 h, 67%",
+    "Space heater, Sunday at 8 PM, 2 h, 49%",
+  ]
+}
+
+test "a run that begins with a top-up has a figure for just after it" {
+  var snowed_in = with_top_up(example_plan(), 6000, 8)
+  snowed_in.supply.equipment.charge_percent = 50
+  snowed_in.supply.outage.skies = [Sky.snowed_over; 8]
+  expect listed(snowed_in) == [
+    "Wi-Fi router, Monday at 8 AM, 8 h, 29% after the top-up",
+    "Well pump, Monday at 12 PM, 1 h, 21%",
+    "Microwave, Monday at 12 PM, 1 h, 21%",
+  ]
+
+  var plan = with_top_up(television_house(), 1300, 4)
+  plan.supply.equipment.charge_percent = 15
+  expect listed(plan) == ["Television, Saturday at 4 AM, 12 h, 70% after the top-up"]
+}
+
+test "the margin has to be left just before a top-up, and what won't fit is no help" {
+  // The battery is full again at 8 PM, which leaves 16 of the next 20 hours for the television.
+  expect listed(with_top_up(television_house(), 100_000, 20))
+    == ["Television, Friday at 4 PM, 4 h, 30%", "Television, Saturday at 12 AM, 16 h, 90%"]
+  expect listed(with_top_up(television_house(), 100_000, 12))
+    == ["Television, Friday at 8 PM, 20 h, 90%"]
+}
+
+// Each seed gives one house without a top-up, and the same with one.
+fn draw_house(seed: u8, has_top_up: Bool = false) -> Plan {
+  var rng = random.new(seed)
+  if has_top_up { draw_topped_up_house(edit rng) } else { draw_spare_house(edit rng) }
+}
+
 test "the runs are the slow model's hours, joined and in order, with its figures" (seed: u8) {
   set_time_limit(120s)
-  var rng = random.new(seed)
-  Plan { supply, appliances } = draw_spare_house(edit rng)
+  Plan { supply, appliances } = draw_house(seed, has_top_up: each(false, true))
   extras = slow_extra_hours(supply, appliances)
   found = runs(supply, appliances)
   expect found == found.sorted_by(it => (it.start, it.rank))
@@ -121,13 +159,13 @@ test "the runs are the slow model's hours, joined and in order, with its figures
     expect run.appliance == appliances[run.rank] and run.hours > 0
     expect not found.any(it => it.rank == run.rank and it.start == run.start + run.hours)
     expect slow_gauge(supply, appliances, extras, run.start) == Int(run.gauge)
+    expect run.is_after_top_up == (supply.top_up?.hour == supply.outage.hour_at(run.start))
   }
 }
 
 test "running them does no harm, and following the list leaves them as they were" (seed: u8) {
   set_time_limit(120s)
-  var rng = random.new(seed)
-  var plan = draw_spare_house(edit rng)
+  var plan = draw_house(seed, has_top_up: each(false, true))
   (supply, advice) = (copy plan.supply, Advice(plan))
   found = runs(supply, advice.followed)
   without = List.filled(supply.outage.hour_count(), List<Int>())
@@ -136,9 +174,8 @@ test "running them does no harm, and following the list leaves them as they were
     for at in run.start..run.start + run.hours { extras[at].push(run.rank) }
   }
 
-  charge = supply.equipment.battery().stored
-  before = slow_hours(supply, advice.followed, without, 0, charge)
-  for at, hour in slow_hours(supply, advice.followed, extras, 0, charge) {
+  before = slow_outage(supply, advice.followed, without)
+  for at, hour in slow_outage(supply, advice.followed, extras) {
     expect extras[at].is_empty() or not hour.is_overloaded
     expect hour.short == before[at].short and hour.is_close == before[at].is_close
   }

@@ -1,5 +1,5 @@
 // What the page promises of extra hours. In each, `charges` is what the battery holds as each hour
-// begins, and at the end, with all the extra hours run.
+// begins, just after any top-up, with all the extra hours run.
 part of extra_hours
 
 spec fn house_at(chosen: Timetable, at: Size) -> [Appliance] {
@@ -8,15 +8,30 @@ spec fn house_at(chosen: Timetable, at: Size) -> [Appliance] {
   house(chosen.appliances, chosen.is_extra[at])
 }
 
-// From this hour on, the charges are those that the planned weather and use lead to.
+spec fn topped_up(chosen: Timetable, at: Size, stored: Int) -> Int {
+  runway.topped_up(chosen.supply.equipment.battery(), chosen.supply.top_up_at(at), stored)
+}
+
+// What this hour's sun and use leave in the battery.
+spec fn left_after(chosen: Timetable, at: Size, stored: Int) -> Int {
+  require at < chosen.is_extra.size
+
+  gain = load.gain_in(chosen.supply, house_at(chosen, at), at)
+  runway.left_after(chosen.supply.equipment.battery(), gain, stored)
+}
+
+// From this hour on, the charges are those that the planned weather, use and top-ups lead to.
 spec fn goes_as_planned(chosen: Timetable, charges: [Int], from: Size) -> Bool {
-  battery = chosen.supply.equipment.battery()
-  from < charges.size == chosen.is_extra.size + 1
-    and 0 <= charges[from] <= battery.capacity
-    and every at in from..chosen.is_extra.size {
-      gain = load.gain_in(chosen.supply, house_at(chosen, at), at)
-      charges[at + 1] == runway.left_after(battery, gain, charges[at])
+  from < charges.size == chosen.is_extra.size
+    and 0 <= charges[from] <= chosen.supply.equipment.capacity
+    and every at in from + 1..charges.size {
+      charges[at] == topped_up(chosen, at, left_after(chosen, at - 1, charges[at - 1]))
     }
+}
+
+spec fn all_goes_as_planned(chosen: Timetable, charges: [Int]) -> Bool {
+  goes_as_planned(chosen, charges, 0)
+    and charges[0] == topped_up(chosen, 0, chosen.supply.equipment.battery().stored)
 }
 
 spec fn usable(chosen: Timetable, stored: Int) -> Int {
@@ -46,18 +61,22 @@ spec fn is_safe(chosen: Timetable, at: Size, stored: Int) -> Bool {
 pub proof fn extra_hours_leave_the_margin(chosen: Timetable, charges: [Int], from: Size) {
   spec equipment = chosen.supply.equipment
 
-  require goes_as_planned(chosen, charges, 0) and charges[0] == equipment.battery().stored
+  require all_goes_as_planned(chosen, charges)
   require from < chosen.is_extra.size and chosen.is_extra[from].has(true)
 
   claim load.is_carried(chosen.supply, house_at(chosen, from), from)
   claim every at in from..chosen.is_extra.size {
     is_safe(chosen, at, charges[at])
-      and charges[at + 1] * 100
+      and left_after(chosen, at, charges[at]) * 100
         >= equipment.capacity * (equipment.reserve_percent + chosen.supply.margin_percent)
   }
 
-  prove every at in 0..=chosen.is_extra.size {
-    charges[at] == runway.left_after_all(chosen.runway.battery, chosen.runway.tolls[..at])
+  prove every at in 0..chosen.is_extra.size {
+    charges[at] == topped_up(
+      chosen,
+      at,
+      runway.left_after_all(chosen.runway.battery, chosen.runway.tolls[..at]),
+    )
   }
 
   prove every at in from..chosen.is_extra.size { is_safe(chosen, at, charges[at]) } by {
@@ -70,7 +89,7 @@ pub proof fn extra_hours_do_no_harm(chosen: Timetable, charges: [Int], at: Size)
   spec supply = chosen.supply
   spec without = Forecast(supply, chosen.appliances)
 
-  require goes_as_planned(chosen, charges, 0) and charges[0] == supply.equipment.battery().stored
+  require all_goes_as_planned(chosen, charges)
   require at < chosen.is_extra.size
   require Forecast(supply, chosen.appliances) returns _ and supply.outage.sun_share(at) returns _
 
@@ -78,7 +97,12 @@ pub proof fn extra_hours_do_no_harm(chosen: Timetable, charges: [Int], at: Size)
     or not load.is_carried(supply, chosen.appliances, at)
   claim shortfall(chosen, at, charges[at]) <= without.hours[at].unmet
   claim not is_close(chosen, at, charges[at])
-    or load.is_close(supply, chosen.appliances, at, usable(chosen, without.stored_before(at)))
+    or load.is_close(
+      supply,
+      chosen.appliances,
+      at,
+      usable(chosen, without.stored_once_topped_up(at)),
+    )
 
   if chosen.is_extra[..at + 1].find_where(row => row.has(true)) is some(first) {
     extra_hours_leave_the_margin(chosen, charges, first)
@@ -90,8 +114,9 @@ pub proof fn extra_hours_do_no_harm(chosen: Timetable, charges: [Int], at: Size)
   }
 }
 
-// With at least a run's figure as it begins, the power lasts, whatever happened before. With any
-// lower percent that isn't below the reserve, some hour goes short or is a close call.
+// With at least a run's figure as it begins, just after any top-up, the power lasts, whatever
+// happened before. With any lower percent that isn't below the reserve, some hour goes short or is
+// a close call.
 pub proof fn the_figure_is_just_enough(
   supply: Supply,
   appliances: [Appliance],
@@ -125,15 +150,15 @@ pub proof fn following_the_list_keeps_the_runs(plan: Plan) {
 }
 
 proof fn nothing_changes_before_the_first(chosen: Timetable, charges: [Int], at: Size) {
-  require goes_as_planned(chosen, charges, 0) and charges[0] == chosen.runway.battery.stored
+  require all_goes_as_planned(chosen, charges)
   require at < chosen.is_extra.size and chosen.is_extra[..at + 1].all(row => not row.has(true))
 
   spec without = Forecast(chosen.supply, chosen.appliances)
   claim identical(house_at(chosen, at), chosen.appliances)
-  claim charges[at] == without.stored_before(at)
+  claim charges[at] == without.stored_once_topped_up(at)
 
   prove every earlier in 0..=at { house_at(chosen, earlier) == chosen.appliances }
-  prove every earlier in 0..=at { charges[earlier] == without.stored_before(earlier) }
+  prove every earlier in 0..=at { charges[earlier] == without.stored_once_topped_up(earlier) }
 }
 
 proof fn lasts_from_the_least(chosen: Timetable, charges: [Int], from: Size) {
@@ -142,12 +167,11 @@ proof fn lasts_from_the_least(chosen: Timetable, charges: [Int], from: Size) {
 
   spec lasts = every at in from..chosen.is_extra.size { is_safe(chosen, at, charges[at]) }
   claim lasts
-    == (charges[from] >= runway.least_for(chosen.runway.battery, 0, chosen.runway.tolls[from..]))
+    == (charges[from]
+      >= runway.least_after_first_top_up(chosen.runway.battery, 0, chosen.runway.tolls[from..]))
 
-  if from < chosen.is_extra.size {
-    headroom_is_just_enough(chosen, from, charges[from])
-    lasts_from_the_least(chosen, charges, from + 1)
-  }
+  headroom_is_just_enough(chosen, from, charges[from])
+  if from + 1 < chosen.is_extra.size { lasts_from_the_least(chosen, charges, from + 1) }
 }
 
 proof fn headroom_is_just_enough(chosen: Timetable, at: Size, stored: Int) {

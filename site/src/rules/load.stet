@@ -61,7 +61,7 @@ pub fn Load.toll(self, supply: Supply, at: Size) -> Toll {
   demand = @energy + equipment.inverter.overhead(@energy)
   gain = outage.solar_at(at, equipment.panels) - demand
   burst = deepest_dip(@drawn, equipment.panels * outage.sun_share(at))
-  Toll { gain, headroom: max(-gain, burst.ceil_div(per_watt_hour)) }
+  Toll { top_up: supply.top_up_at(at), gain, headroom: max(-gain, burst.ceil_div(per_watt_hour)) }
 }
 
 // The furthest that a burst gets ahead of the sun.

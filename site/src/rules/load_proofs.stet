@@ -16,7 +16,7 @@ pub spec fn gain_in(supply: Supply, house: [Appliance], at: Size) -> Int {
     - forecast.needed_at(house, supply.outage.hour_at(at), supply.equipment.inverter)
 }
 
-// Whether it's a close call, if the battery begins it with `usable` above the reserve.
+// Whether it's a close call, if the battery has `usable` above the reserve once it's topped up.
 pub spec fn is_close(supply: Supply, house: [Appliance], at: Size, usable: Int) -> Bool {
   (equipment, outage) = (supply.equipment, supply.outage)
   sun = equipment.panels * outage.sun_share(at)
@@ -28,7 +28,8 @@ pub spec fn is_close(supply: Supply, house: [Appliance], at: Size, usable: Int) 
 
 // The headroom is just enough for the hour neither to go short nor to be a close call.
 pub spec fn is_toll_of(toll: Toll, supply: Supply, house: [Appliance], at: Size) -> Bool {
-  toll.gain == gain_in(supply, house, at)
+  toll.top_up == supply.top_up_at(at)
+    and toll.gain == gain_in(supply, house, at)
     and not is_close(supply, house, at, toll.headroom)
     and (toll.headroom == max(0, -toll.gain) or is_close(supply, house, at, toll.headroom - 1))
 }
@@ -77,7 +78,8 @@ pub spec fn is_toll_for(toll: Toll, load: Load, supply: Supply, at: Size) -> Boo
   demand =
     (load.energy * (100 + equipment.inverter.loss_percent) + 99) / 100 + equipment.inverter.standby
   sun = equipment.panels * outage.sun_share(at)
-  toll.gain == outage.solar_at(at, equipment.panels) - demand
+  toll.top_up == supply.top_up_at(at)
+    and toll.gain == outage.solar_at(at, equipment.panels) - demand
     and every minute in 0..load.drawn.size {
       load.drawn[minute] - sun * minute <= toll.headroom * 60 * 10_000
     }

@@ -4,21 +4,32 @@ import ./battery { Battery }
 
 part runway_proofs
 
-// What an hour does to the battery. `gain` is its sun less its demand. `headroom` is what it has to
-// begin with above the reserve, so as neither to go short nor to be a close call.
-pub data Toll { gain: Int, headroom: Int } where headroom >= 0 and headroom >= -gain
+// What an hour does to the battery. Its `top_up` comes first, and `gain` is its sun less its
+// demand. `headroom` is what it needs above the reserve once it's topped up, so as neither to go
+// short nor to be a close call.
+pub data Toll { top_up: Size = 0, gain: Int, headroom: Int }
+  where headroom >= 0 and headroom >= -gain
 
 // What the battery holds at the end of an hour that it began with `stored`.
 fn stored_after(battery: Battery, toll: Toll, stored: Int) -> Int {
   proved require 0 <= stored <= battery.capacity
-  claim result == left_after(battery, toll.gain, stored)
+  claim result == left_after(battery, toll.gain, topped_up(battery, toll.top_up, stored))
 
-  (stored + toll.gain).clamp(min(stored, battery.reserve), battery.capacity)
+  filled = min(stored + toll.top_up, battery.capacity)
+  (filled + toll.gain).clamp(min(filled, battery.reserve), battery.capacity)
 }
 
 // The least that's enough to get through an hour and end it with `wanted`. If no charge is enough,
 // that's more than the capacity.
 fn least_before(battery: Battery, toll: Toll, wanted: Int) -> Int {
+  claim result == before_top_up(battery, toll, least_to_end_with(battery, toll, wanted))
+
+  least = least_after_top_up(battery, toll, wanted)
+  if least > battery.capacity { least } else { max(0, least - toll.top_up) }
+}
+
+// The same, for just after the hour's top-up.
+fn least_after_top_up(battery: Battery, toll: Toll, wanted: Int) -> Int {
   claim result == least_to_end_with(battery, toll, wanted)
 
   if wanted > battery.capacity { return wanted }
@@ -26,8 +37,9 @@ fn least_before(battery: Battery, toll: Toll, wanted: Int) -> Int {
   max(to_get_through, wanted - toll.gain)
 }
 
-// Each hour has to end with at least `floor`. The last two lists are worked out only as far as
-// they're needed, and a change to an hour cuts each back to the part that it leaves true.
+// Each hour has to end with at least `floor`. The last two lists are for the moments between hours,
+// before any top-up. They're worked out only as far as they're needed, and a change to an hour cuts
+// each back to the part that it leaves true.
 pub type Runway {
   pub readonly battery: Battery,
   pub readonly floor: Int,
@@ -62,7 +74,7 @@ fn Runway.stored_at(edit self, at: Size) -> Int {
 }
 
 // The least that the battery could hold as this hour begins, and still get through to the end.
-pub fn Runway.least_at(edit self, at: Size) -> Int {
+fn Runway.least_at(edit self, at: Size) -> Int {
   proved require at <= @tolls.size
   claim result == least_for(@battery, @floor, @tolls[at..])
   claim @battery == old @battery and @floor == old @floor and @tolls == old @tolls
@@ -73,6 +85,16 @@ pub fn Runway.least_at(edit self, at: Size) -> Int {
   }
 
   @least[@tolls.size - at]
+}
+
+// The same, for just after this hour's top-up, if it has one.
+pub fn Runway.least_once_topped_up(edit self, at: Size) -> Int {
+  proved require at < @tolls.size
+  claim result == least_after_first_top_up(@battery, @floor, @tolls[at..])
+  claim @battery == old @battery and @floor == old @floor and @tolls == old @tolls
+
+  wanted = max(@floor, @least_at(at + 1))
+  least_after_top_up(@battery, @tolls[at], wanted)
 }
 
 // Gives an hour a new toll if the battery then gets through from there, and returns whether it did.

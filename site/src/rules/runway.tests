@@ -27,17 +27,25 @@ test "going short earlier doesn't count, but a burst in a sunny hour does" {
   expect runway.try_toll(2, charging(30, headroom: 40))
 }
 
+test "a top-up counts only as far as the battery has room" {
+  var runway = Runway(Battery(100, 10, 100), 0, [idle, Toll { ..using(40), top_up: 30 }])
+  expect (runway.least_at(1), runway.least_once_topped_up(1)) == (20, 50)
+  expect not runway.try_toll(1, Toll { ..using(91), top_up: 30 })
+  expect runway.try_toll(1, Toll { ..using(90), top_up: 30 })
+}
+
 test "it agrees with following a battery through, whatever order the hours are tried in" (
   seed: u8,
 ) {
   var rng = random.new(seed)
+  top_ups = each([0; 6], [5, 0, 0, 40, 0, 200])
   (battery, floor) = (Battery(100, rng.below(30), rng.below(101)), rng.below(40))
-  var tolls = List.filled_by(6, _ => draw_toll(edit rng))
+  var tolls = List.filled_by(6, at => Toll { ..draw_toll(edit rng), top_up: top_ups[at] })
   var runway = Runway(battery, floor, tolls)
   for _ in 0..30 {
     at = rng.below(6)
     var trial = copy tolls
-    trial[at] = draw_toll(edit rng)
+    trial[at] = Toll { ..draw_toll(edit rng), top_up: top_ups[at] }
     fits = follows_through(battery, floor, trial, at)
     expect runway.try_toll(at, trial[at]) == fits
     if fits { tolls = trial }
@@ -51,6 +59,7 @@ fn draw_toll(edit rng: random.Rng) -> Toll {
 fn follows_through(start: Battery, floor: Int, tolls: [Toll], from: Int) -> Bool {
   var battery = copy start
   for at, toll in tolls {
+    _ = battery.charge(toll.top_up)
     has_headroom = battery.usable() >= toll.headroom
     _ = battery.charge(max(0, toll.gain))
     _ = battery.supply(max(0, -toll.gain))

@@ -6,6 +6,7 @@ import ./plan { Plan, Supply }
 import ./power { MotorStarts }
 import ./samples { fridge, heater, kettle, lamp, one_day, pump }
 import ./schedule { Schedule, between }
+import ./top_up { TopUp }
 
 // For each hour of the outage, the ranks of the appliances that have it as an extra hour.
 pub fn slow_extra_hours(supply: Supply, appliances: [Appliance]) -> List<List<Int>> {
@@ -39,9 +40,8 @@ pub fn slow_extra_hours(supply: Supply, appliances: [Appliance]) -> List<List<In
 fn passes(supply: Supply, appliances: [Appliance], extras: [List<Int>], at: Int) -> Bool {
   equipment = supply.equipment
   if is_overloaded(supply, on_in(supply, appliances, extras, at)) { return false }
-  start = equipment.capacity * equipment.charge_percent / 100
   least = equipment.capacity * (equipment.reserve_percent + supply.margin_percent)
-  slow_hours(supply, appliances, extras, 0, start)[at..]
+  slow_outage(supply, appliances, extras)[at..]
     .all(it => it.short == 0 and not it.is_close and it.stored * 100 >= least)
 }
 
@@ -61,8 +61,20 @@ fn is_overloaded(supply: Supply, running: [Appliance]) -> Bool {
 
 pub data SlowHour { short: Int, is_close: Bool, is_overloaded: Bool, stored: Int }
 
-// The rest of the outage, for a battery that holds `start` when `from` hours have passed.
-pub fn slow_hours(
+fn after_any_top_up(supply: Supply, at: Int, stored: Int) -> Int {
+  top_up = supply.top_up else return stored
+  if (supply.outage.start + at) % 24 != top_up.hour { return stored }
+  min(supply.equipment.capacity, stored + top_up.amount)
+}
+
+pub fn slow_outage(supply: Supply, appliances: [Appliance], extras: [List<Int>]) -> List<SlowHour> {
+  start = supply.equipment.capacity * supply.equipment.charge_percent / 100
+  slow_hours(supply, appliances, extras, 0, after_any_top_up(supply, 0, start))
+}
+
+// The rest of the outage, for a battery that holds `start` when `from` hours have passed, just
+// after any top-up.
+fn slow_hours(
   supply: Supply,
   appliances: [Appliance],
   extras: [List<Int>],
@@ -73,6 +85,7 @@ pub fn slow_hours(
   reserve = (equipment.capacity * equipment.reserve_percent + 99) / 100
   var stored = start, hours = List<SlowHour>()
   for at in from..extras.size {
+    if at > from { stored = after_any_top_up(supply, at, stored) }
     running = on_in(supply, appliances, extras, at)
     usable = max(0, stored - reserve)
 
@@ -125,6 +138,15 @@ pub fn draw_spare_house(edit rng: random.Rng) -> Plan {
   }
 
   Plan { supply, appliances }
+}
+
+// The top-up is from a little to more than the battery holds, and often in the outage's first hour.
+pub fn draw_topped_up_house(edit rng: random.Rng) -> Plan {
+  var plan = draw_spare_house(edit rng)
+  amount = 100 + rng.below([100, 1000, 8000][rng.below(3)])
+  elapsed = if rng.below(4) == 0 { 0 } else { rng.below(24) }
+  plan.supply.top_up = TopUp { amount, hour: plan.supply.outage.hour_at(elapsed) }
+  plan
 }
 
 // The lowest percent that's enough once `from` hours have passed, found by trying each in turn.
