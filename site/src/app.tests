@@ -42,7 +42,7 @@ test "in every form, each message is beneath its field, and no field leaves its 
   tab = open_house(one_day(9000), [pump])
   tab.resize(each(390, 1280), 900)
   tab.set_reduced_motion(true)
-  tab.click(each("Change your system", "Edit Pump"))
+  tab.click(each("Change your system", "Edit Pump", "Add daily top-up"))
   labels = css("dialog label:has(input[name])")
   columns = tab.bounding_boxes(labels).map(it => (it.x, it.width))
 

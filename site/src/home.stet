@@ -12,6 +12,7 @@ import ./rules/merging
 import ./rules/plan { Plan, leaves_essentials_alone }
 import ./rules/power
 import ./rules/remedies
+import ./rules/top_up { TopUp }
 
 pub var history = undo.History<Plan>.new()
 
@@ -39,6 +40,7 @@ pub live equipment = @saved.value.supply.equipment
 pub live outage = @saved.value.supply.outage
 pub live starts = @saved.value.supply.starts
 pub live margin_percent = @saved.value.supply.margin_percent
+pub live daily_top_up = @saved.value.supply.top_up
 
 pub live forecast = Forecast(@saved.value.supply, @appliances)
 pub live first_close_call = close_call.first(@saved.value.supply, @appliances)
@@ -112,6 +114,12 @@ pub fn update_equipment(shown: Equipment, entered: Equipment) {
     plan => plan.supply.equipment = merging.of_equipment(plan.supply.equipment, shown, entered)
   )
 }
+
+pub fn update_top_up(shown: TopUp?, entered: TopUp) {
+  change(plan => plan.supply.top_up = merging.of_top_up(plan.supply.top_up, shown, entered))
+}
+
+pub fn remove_top_up() { change(plan => plan.supply.top_up = none) }
 
 pub fn switch(id: Int, is_on: Bool) {
   change(plan => {

@@ -8,6 +8,7 @@ import ./rules/outage { Outage }
 import ./rules/plan { Plan, Supply }
 import ./rules/samples { fridge, heater, lamp, one_day, pump }
 import ./rules/schedule { Schedule, during }
+import ./rules/top_up { TopUp }
 import ./visits { open_house, saved_plan, set_house, set_house_unheard, start_over }
 
 with test_tabs
@@ -165,7 +166,8 @@ fn changed_throughout(edit rng: random.Rng) -> Plan {
     skies: [:stormy, :sunny, :stormy, :overcast, :stormy, :overcast, :stormy, :overcast],
   }
 
-  Plan { supply: Supply { equipment, outage }, appliances }
+  top_up = TopUp { amount: 100 + rng.below(5000), hour: rng.below(24) }
+  Plan { supply: Supply { equipment, outage, top_up }, appliances }
 }
 
 // A form is filled in before the other tab saves. The rest are used afterward.

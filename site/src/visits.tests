@@ -47,6 +47,14 @@ pub fn start_over(tab: BrowserTab, item: Str) {
   tab.click(if item == "Remove every appliance" { "Remove them all" } else { "Replace my plan" })
 }
 
+// Adds the daily top-up, or changes it.
+pub fn enter_top_up(tab: BrowserTab, kilowatt_hours: Str, hour: Str) {
+  tab.click(css(".top-up button"))
+  tab.type(css("[name=amount]"), kilowatt_hours)
+  tab.type(css("[name=hour]"), hour)
+  tab.click("Save")
+}
+
 pub fn saved_plan(tab: BrowserTab) -> Plan {
   json.try_decode<Plan>(tab.stored(:local, "plan") else "") else panic("no plan is saved")
 }

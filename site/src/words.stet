@@ -1,6 +1,7 @@
 // How the page writes times, energy and lists.
 import ./rules/outage { Outage }
 import ./rules/schedule { Hour, Schedule }
+import ./rules/top_up { TopUp }
 
 fn on_the_dial(hour: Hour) -> Int { (hour + 11) % 12 + 1 }
 
@@ -47,6 +48,8 @@ pub fn kilo(amount: Size) -> Text {
   while text.ends_with("0") { text.truncate(text.size - 1) }
   text.strip_suffix(".") else text
 }
+
+pub fn each_day(top_up: TopUp) -> Text { "{kilo(top_up.amount)} kWh at {clock(top_up.hour)} each day" }
 
 pub fn list(items: [Text], joined_by: Str = "and") -> Text {
   if items.size < 2 { return items.join("") }

@@ -3,6 +3,7 @@
 import ./appliance { Appliance }
 import ./equipment { Equipment, Inverter }
 import ./schedule { Schedule }
+import ./top_up { TopUp }
 
 fn merge<T: Equal + Copy>(newest: T, shown: T, entered: T) -> T {
   if entered == shown { newest } else { entered }
@@ -27,6 +28,15 @@ pub fn of_equipment(newest: Equipment, shown: Equipment, entered: Equipment) -> 
     panels: merge(newest.panels, shown.panels, entered.panels),
     capacity: merge(newest.capacity, shown.capacity, entered.capacity),
     inverter: of_inverter(newest.inverter, shown.inverter, entered.inverter),
+  }
+}
+
+// If another tab has added or removed it meanwhile, what she changed is saved as she saw it, whole.
+pub fn of_top_up(newest: TopUp?, shown: TopUp?, entered: TopUp) -> TopUp? {
+  (some(saved), some(seen)) = (newest, shown) else return merge(newest, shown, some(entered))
+  TopUp {
+    amount: merge(saved.amount, seen.amount, entered.amount),
+    hour: merge(saved.hour, seen.hour, entered.hour),
   }
 }
 

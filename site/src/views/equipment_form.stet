@@ -20,7 +20,7 @@ data Entry {
   loss_percent: Percent,
 }
 
-fn from_kilo(amount: F64) -> Int {
+pub fn from_kilo(amount: F64) -> Int {
   (amount * 1000.0).round().to_int() else panic("the form limits it")
 }
 

@@ -1,5 +1,6 @@
 // The card that shows the home's system, with sliders for its charge and its reserve.
 import icons { Icon }
+import ./daily_top_up { DailyTopUp }
 import ./equipment_form { EquipmentForm }
 import ../home
 import ../words
@@ -7,6 +8,7 @@ import ../words
 pub view SystemCard() {
   var is_editing = false
   live equipment = home.equipment
+  live refills = if home.daily_top_up is none { "sun" } else { "sun or top-up" }
 
   <section class="panel system" aria-labelledby="system-title">
     <header>
@@ -33,8 +35,9 @@ pub view SystemCard() {
       on.slide={home.slide(plan => plan.supply.equipment.reserve_percent = value)}
     />
     <p class="muted">
-      "That leaves {words.watt_hours(home.forecast.start.usable())} to use, before any sun."
+      "That leaves {words.watt_hours(home.forecast.start.usable())} to use, before any {@refills}."
     </p>
+    <DailyTopUp/>
   </section>
   if @is_editing { <EquipmentForm on.close={@is_editing = false}/> }
 }
