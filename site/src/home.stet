@@ -42,6 +42,7 @@ pub live starts = @saved.value.supply.starts
 pub live margin_percent = @saved.value.supply.margin_percent
 pub live daily_top_up = @saved.value.supply.top_up
 
+pub live top_ups = List.filled_by(@outage.hour_count(), at => @saved.value.supply.top_up_at(at))
 pub live forecast = Forecast(@saved.value.supply, @appliances)
 pub live first_close_call = close_call.first(@saved.value.supply, @appliances)
 pub live draws = List.filled_by(24, hour => power.draw_at(@appliances, hour, @starts))

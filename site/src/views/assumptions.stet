@@ -13,7 +13,7 @@ pub view Assumptions() {
       <h2>"The power check"</h2>
       <p>
         "Everything that shares an hour is counted as running at once, while a motor starts. "
-        "The battery’s line assumes that the inverter keeps going, and restarts when the sun comes back."
+        "The battery’s line assumes that the inverter keeps going, and restarts with the sun or a top-up."
       </p>
     </div>
     <div>

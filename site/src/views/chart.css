@@ -64,6 +64,14 @@ path { fill: none; stroke-linejoin: round; vector-effect: non-scaling-stroke; }
   clip-path: polygon(0 0, 100% 0, 50% 100%);
 }
 
+.top-up-mark { position: absolute; bottom: 0; translate: -50%; }
+.top-up-mark, .key.top-up-key::before {
+  width: 0.8rem;
+  height: 0.7rem;
+  background: #d5b3ff;
+  clip-path: polygon(50% 0, 100% 100%, 0 100%);
+}
+
 figcaption {
   display: flex;
   flex-wrap: wrap;

@@ -65,6 +65,15 @@ view ChargePlot() {
       }
       <path class="charge" d={@line}/>
     </svg>
+    for elapsed, amount in home.top_ups key elapsed {
+      if amount == 0 { continue }
+      <i
+        class="top-up-mark"
+        role="img"
+        aria-label="Top-up {words.moment(home.outage, elapsed * 60)}"
+        style.left="{percent_across(elapsed * 60)}%"
+      ></i>
+    }
     if home.forecast.runs_out_after() is some(minutes) {
       <div
         class="runs-out"
@@ -138,6 +147,7 @@ view Legend() {
     <span class="key advised-key">"After switching off"</span>
   }
   <span class="key reserve-key">"Reserve"</span>
+  if home.daily_top_up is not none { <span class="key top-up-key">"Top-up"</span> }
   <span class="key solar-key">"Solar"</span>
   <span class="key demand-key">"House"</span>
   if not @blackouts.is_empty() { <span class="key blackout-key">"No power"</span> }
@@ -150,6 +160,9 @@ view Readout(elapsed: Int) {
 
   <strong>{words.moment(home.outage, elapsed * 60)}</strong>
   <span class="key charge-key">"Battery {before}% → {home.forecast.percent(flow.stored)}%"</span>
+  if home.top_ups[elapsed] > 0 {
+    <span class="key top-up-key">"Top-up {words.watt_hours(flow.topped_up)}"</span>
+  }
   <span class="key solar-key">"Solar {words.watt_hours(flow.solar)}"</span>
   <span class="key demand-key">"House {words.watt_hours(flow.demand)}"</span>
   if flow.unmet > 0 {

@@ -1,6 +1,6 @@
-import test_tabs { css }
-import ../rules/samples { fridge, heater, kettle, one_day, pump }
-import ../visits { open_house }
+import test_tabs { css, open_tab, role }
+import ../rules/samples { fridge, heater, kettle, one_day, pump, television_house, with_top_up }
+import ../visits { enter_top_up, open_house }
 
 with test_tabs
 
@@ -42,4 +42,33 @@ test "a winter's night is shaded from 5 PM to 7 AM" {
   tab = open_house(one_day(2000), [fridge])
   expect tab.attribute(css(".charge-plot .night rect:first-child"), "width") == "780"
   expect tab.attribute(css(".charge-plot .night rect:last-child"), "x") == "1380"
+}
+
+test "each top-up is marked as its hour begins, and has a key" {
+  tab = open_tab("/")
+  expect tab.count(css(".top-up-mark, .top-up-key")) == 0
+  enter_top_up(tab, "1", "6 AM")
+  expect tab.count(css(".top-up-mark")) == 3 and tab.texts(css(".top-up-key")) == ["Top-up"]
+  for (day, across) in [("Saturday", "19.44"), ("Sunday", "52.77"), ("Monday", "86.11")] {
+    expect (tab.attribute(role(:img, "Top-up {day} at 6 AM"), "style") else "").contains(across)
+  }
+}
+
+test "the charge rises at once at a top-up, even in the outage's first hour" {
+  var plan = with_top_up(television_house(), 500, 16)
+  plan.supply.equipment.charge_percent = 50
+  tab = open_house(plan.supply, plan.appliances)
+  expect (tab.attribute(css("path.charge"), "d") else "").starts_with(
+    "M0 500 V250 L60 300 L120 350 "
+  )
+  expect (tab.attribute(css("path.advised"), "d") else "").starts_with("M0 500 V250 L60 250 ")
+  expect tab.count(css(".top-up-mark")) == 1
+  tab.point_at(css(".plots"), 5.0, 40.0)
+  expect tab.texts(css(".chart figcaption > *"))
+    == ["Friday at 4 PM", "Battery 50% → 70%", "Top-up 500 Wh", "Solar 0 Wh", "House 100 Wh"]
+
+  // A full battery takes none of it.
+  tab.type("Charge at the start", "100")
+  tab.point_at(css(".plots"), 6.0, 40.0)
+  expect tab.count(css(".top-up-mark")) == 1 and tab.is_visible("Top-up 0 Wh")
 }

@@ -18,6 +18,7 @@ pub view HourTable() {
 
   live columns = [
     column("when", "Hour", width: 280, has_data: false),
+    column("flow.topped_up", "Top-up", hidden: home.daily_top_up is none, width: 105),
     column("flow.solar", "Solar", width: 105),
     column("flow.demand", "House", width: 105),
     column("flow.stored", "Battery afterward", width: 190),
@@ -32,6 +33,11 @@ pub view HourTable() {
       flow = line.flow
       match field {
         "when" => <When elapsed={line.elapsed}/>
+        "flow.topped_up" => if home.top_ups[line.elapsed] > 0 {
+          "{words.watt_hours(flow.topped_up)}"
+        } else {
+          "–"
+        }
         "flow.solar" => "{words.watt_hours(flow.solar)}"
         "flow.demand" => "{words.watt_hours(flow.demand)}"
         "flow.stored" => "{words.watt_hours(flow.stored)} ({home.forecast.percent(flow.stored)}%)"

@@ -1,7 +1,8 @@
-import test_tabs { css }
+import test_tabs { css, open_tab }
 import ../rules/power { MotorStarts }
 import ../rules/samples { fridge, heater, kettle, lamp, one_day, pump }
-import ../visits { open_house }
+import ../rules/top_up { TopUp }
+import ../visits { enter_top_up, open_house }
 import ../words
 
 with test_tabs
@@ -46,6 +47,33 @@ test "an hour has its own sun, and says if it's overloaded" {
     == ["Friday at 4 PM | 20 Wh", "Friday at 5 PM | 0 Wh", "Friday at 6 PM Overload | 0 Wh"]
 }
 
+test "the hours have a column for the top-up, just while there is one" {
+  set_time_limit(120s)
+  tab = open_tab("/")
+  tab.click("Hour by hour")
+  without = tab.texts(css(".ledger th"))
+  enter_top_up(tab, "1", "6 AM")
+  expect tab.texts(css(".ledger th")) == without[..1] + ["Top-up"] + without[1..]
+  lines = tab.texts(css(".ledger td")).chunks(8).map(cells => cells[..5].join(" | "))
+  expect lines[13..15] == [
+    "Saturday at 5 AM | – | 0 Wh | 262 Wh | 4,545 Wh (33%)",
+    "Saturday at 6 AM | 1,000 Wh | 45 Wh | 262 Wh | 5,328 Wh (39%)",
+  ]
+  tab.click("Undo")
+  expect tab.texts(css(".ledger th")) == without
+}
+
+test "a shorter outage leaves no line for a top-up that's no longer in it" {
+  set_time_limit(120s)
+  tab = open_tab("/")
+  enter_top_up(tab, "1", "6 AM")
+  tab.click("Hour by hour")
+  tab.point_at(css(".plots"), tab.bounding_box(css(".plots")).width - 2.0, 20.0)
+  tab.type("Lasting for", "1 day")
+  expect tab.texts(css(".ledger td")).chunks(8).map(cells => cells[1]).filter(it => it != "–")
+    == ["1,000 Wh"]
+}
+
 test "the keys can reach the watts of an hour that isn't overloaded" {
   tab = open_house(one_day(9000), [fridge, pump])
   tab.press_in("By appliance", "right")
@@ -57,6 +85,7 @@ test "every figure that only pointing shows is in its hour's line of the table" 
   set_time_limit(120s)
   var supply = one_day(3000, panels: 2000)
   supply.starts = MotorStarts.all[each(0, 1)]
+  if each(false, true) { supply.top_up = TopUp { amount: 777, hour: 21 } }
   tab = open_house(supply, [fridge, pump, kettle, heater])
   tab.click("Hour by hour")
   cells = tab.texts(css(".ledger td"))
