@@ -8,7 +8,7 @@ import ./rules/catalog { Kind }
 import ./rules/plan { Supply }
 import ./rules/presets { Preset }
 import ./rules/samples { one_day }
-import ./visits { headline, open_house, set_house }
+import ./visits { enter_top_up, headline, open_house, set_house }
 import ./words
 
 with test_tabs
@@ -49,6 +49,21 @@ test "a pump that only the reserve could run is a close call" {
   expect_close_calls(tab, "Friday at 10 AM", "Friday at 10 AM")
   tab.type("Charge at the start", "12")
   expect_close_calls(tab, none, none)
+}
+
+test "a top-up takes away the warning for its own hour, and not for the one before" {
+  var supply = one_day(2000)
+  supply.equipment = Preset.portable.apply_to(supply.equipment)
+  supply.equipment.inverter.loss_percent = 10
+  supply.equipment.charge_percent = 14
+  supply.outage.start = 5
+  supply.outage.season = :summer
+  tab = open_house(supply, [Appliance { ..Kind.sump_pump.typical(), status: :essential }])
+  expect_close_calls(tab, "Friday at 6 AM", "Friday at 6 AM")
+  enter_top_up(tab, "0.1", "6 AM")
+  expect_close_calls(tab, none, none)
+  enter_top_up(tab, "0.1", "7 AM")
+  expect_close_calls(tab, "Friday at 6 AM", "Friday at 6 AM")
 }
 
 test "the list warns of a close call that following it leads into" {

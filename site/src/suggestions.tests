@@ -6,6 +6,7 @@ import ./rules/forecast { Forecast }
 import ./rules/plan { Supply }
 import ./rules/power
 import ./rules/samples { fridge, heater, kettle, lamp, one_day, pump }
+import ./rules/top_up { TopUp }
 import ./visits { open_house, set_house }
 import ./words
 
@@ -13,13 +14,21 @@ with test_tabs
 
 test "the page and the printout suggest just what's safe and to be had, in any house" {
   set_time_limit(120s)
-  var rng = random.new(each(1, 2, 3))
+  (seed, has_top_up) = each((1, false), (2, false), (3, false), (4, true))
+  var rng = random.new(seed)
   tab = open_house(one_day(1000), [])
   for _ in 0..20 {
     var supply = one_day([1000, 1000, 100_000][rng.below(3)])
     supply.equipment.charge_percent = [0, 99, 100, 100][rng.below(4)]
     supply.equipment.reserve_percent = [0, 0, 1, 100][rng.below(4)]
     supply.starts = power.MotorStarts.all[rng.below(2)]
+    if has_top_up {
+      supply.top_up = TopUp {
+        amount: 100 + rng.below(1500),
+        hour: [18, rng.below(24)][rng.below(2)],
+      }
+    }
+
     appliances = [fridge, pump, kettle, heater, lamp].map(it => Appliance {
       ..it,
       status: [Status.essential, :essential, :on, :on, :off][rng.below(5)],

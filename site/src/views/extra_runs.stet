@@ -77,6 +77,9 @@ view RunRow(run: Run) {
       }
     </span>
     " "
-    <span class="gauge">"if the battery shows at least " <b>"{run.gauge}%"</b> "."</span>
+    <span class="gauge">
+      "if the battery shows at least " <b>"{run.gauge}%"</b>
+      {if run.is_after_top_up { " after the top-up." } else { "." }}
+    </span>
   </li>
 }

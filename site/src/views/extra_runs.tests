@@ -4,9 +4,11 @@ import ../rules/appliance { Appliance }
 import ../rules/example { example_plan }
 import ../rules/outage { Sky }
 import ../rules/plan { Plan }
-import ../rules/samples { fridge, heater, lamp, one_day }
+import ../rules/samples { fridge, heater, lamp, one_day, television_house, with_top_up }
 import ../rules/schedule { between, during }
-import ../visits { open_house, saved_plan, set_house_unheard, slide_by_touch, start_over }
+import ../visits {
+  enter_top_up, headline, open_house, saved_plan, set_house_unheard, slide_by_touch, start_over,
+}
 
 with test_tabs
 
@@ -116,6 +118,48 @@ test "there's no section while nothing is off" {
   expect not tab.is_visible("Extra hours") and not tab.is_visible(margin)
   tab.set_printing(true)
   expect tab.texts(css(".printout h2")) == ["Switch off", "Keep running"]
+}
+
+test "a top-up changes the example's figures, and none of its runs begins with one" {
+  set_time_limit(120s)
+  tab = open_tab("/")
+  enter_top_up(tab, "1", "6 AM")
+  expect_shown(tab, [
+    cooktop("Friday", 85),
+    cooktop("Saturday", 76),
+    cooktop("Sunday", 67),
+    "Space heater: Sunday at 8 PM for 2 hours, about 40 min an hour, if the battery shows at least 49%.",
+  ])
+}
+
+test "only a run that begins with a top-up says that its figure is for after it" {
+  set_time_limit(120s)
+  var plan = example_plan()
+  plan.supply.equipment.charge_percent = 50
+  plan.supply.outage.skies = [Sky.snowed_over; 8]
+  tab = open_house(plan.supply, plan.appliances)
+  expect tab.has_text(css("#switch-off"), "At best, the power runs out Saturday at 2:02 PM.")
+  enter_top_up(tab, "6", "8 AM")
+  expect headline(tab) == "The power runs out Friday at 9:01 PM"
+  expect tab.count(css(".steps b")) == 7 and not tab.texts(css(".steps b")).has("Lights")
+  expect tab.is_visible("With these off, the power lasts until the grid is back on Monday at 4 PM.")
+  expect_shown(tab, [
+    "Wi-Fi router: Monday at 8 AM for 8 hours, if the battery shows at least 29% after the top-up.",
+    "Well pump: Monday at 12 PM for 1 hour, about 12 min an hour, if the battery shows at least 21%.",
+    "Microwave: Monday at 12 PM for 1 hour, about 6 min an hour, if the battery shows at least 21%.",
+  ])
+  tab.set_printing(true)
+  expect tab.has_text(css(".conditions"), "counts on a top-up of 6 kWh at 8 AM each day.")
+}
+
+test "a television that has to wait for the top-up is on the list, with one run" {
+  var plan = with_top_up(television_house(), 1300, 4)
+  plan.supply.equipment.charge_percent = 15
+  tab = open_house(plan.supply, plan.appliances)
+  expect tab.texts(css(".steps b")) == ["Television"]
+  expect_shown(tab, [
+    "Television: Saturday at 4 AM for 12 hours, if the battery shows at least 70% after the top-up.",
+  ])
 }
 
 fn after_one_bad_night() -> Plan {

@@ -34,6 +34,9 @@ view Conditions() {
     "with a {words.kilo(equipment.capacity)} kWh battery at {equipment.charge_percent}% "
     "and {words.kilo(equipment.panels)} kW of panels. Weather: {skies.join(", ")}. "
     "This plan counts on the battery’s reserve being set to {equipment.reserve_percent}%."
+    if home.daily_top_up is some(top_up) {
+      " " <b>"It also counts on a top-up of {words.each_day(top_up)}."</b>
+    }
   </p>
 }
 

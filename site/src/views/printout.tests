@@ -1,7 +1,7 @@
 import test_tabs { css, open_tab }
 import ../rules/catalog { Kind }
 import ../rules/samples { fridge, heater, lamp, one_day }
-import ../visits { open_house }
+import ../visits { enter_top_up, open_house }
 
 with test_tabs
 
@@ -30,6 +30,15 @@ test "the printout states the plan's own reserve, even if there's none" {
     )
     tab.set_printing(false)
   }
+}
+
+test "the printout says that it counts on the top-up, even with nothing to switch off" {
+  tab = open_house(one_day(2000), [fridge])
+  enter_top_up(tab, "0.55", "12 PM")
+  tab.set_printing(true)
+  expect tab.texts(css(".conditions")) == [
+    "1 day from Friday at 6 PM, with a 2 kWh battery at 100% and 0 kW of panels. Weather: Fri sunny, Sat sunny. This plan counts on the battery’s reserve being set to 10%. It also counts on a top-up of 0.55 kWh at 12 PM each day.",
+  ]
 }
 
 test "what's been switched off in the plan is still printed, with what's still wrong" {
