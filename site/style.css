@@ -57,7 +57,7 @@ h1, h2, h3, p { margin: 0; }
 
 .workings { padding-block: 1.5rem 2rem; }
 
-.workings > :is(.ledger, .assumptions) { grid-column: 1 / -1; }
+.workings > :is(#extra-hours, .ledger, .assumptions) { grid-column: 1 / -1; }
 
 .panel {
   display: grid;

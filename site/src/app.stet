@@ -33,7 +33,8 @@ view Page() {
       <Outlook/>
       <div class="page-columns workings">
         <ApplianceList/>
-        <aside><SwitchOffList/><Overloads/><ExtraHours/></aside>
+        <aside><SwitchOffList/><Overloads/></aside>
+        <ExtraHours/>
         <Ledger/>
         <Assumptions/>
       </div>

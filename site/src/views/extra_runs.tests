@@ -189,9 +189,25 @@ test "twenty-one runs go under their days, with their figures in line on a phone
   expect tab.bounding_boxes(css(".printout .run")).all(it => it.height < 2.0 * printed[0].height)
 }
 
-test "a run with a long name fits a phone" {
-  tab = open_house(one_day(2000), [Appliance { ..lamp, name: "W".repeat(60), status: :off }])
+test "on a wide screen, the same twenty-one runs take a line each, across the page" {
+  set_time_limit(120s)
+  plan = after_one_bad_night()
+  tab = open_house(plan.supply, plan.appliances)
   tab.resize(360, 740)
+  on_a_phone = tab.texts(css("#extra-hours .run"))
+  tab.resize(1280, 800)
+  expect on_a_phone.size == 21 and tab.texts(css("#extra-hours .run")) == on_a_phone
+  (section, ledger) = (tab.bounding_box(css("#extra-hours")), tab.bounding_box(css(".ledger")))
+  expect (section.x, section.width) == (ledger.x, ledger.width) and section.height < 1000.0
+  rows = tab.bounding_boxes(css("#extra-hours .run"))
+  figures = tab.bounding_boxes(css("#extra-hours .gauge b"))
+  expect rows.all(it => it.width > 1000.0 and it.height < 40.0)
+  expect rows == rows.sorted_by(it => it.y) and figures.all(it => it.x == figures[0].x)
+}
+
+test "a run with a long name fits a phone, and the narrowest wide screen" {
+  tab = open_house(one_day(2000), [Appliance { ..lamp, name: "W".repeat(60), status: :off }])
+  tab.resize(each(360, 1000), 740)
   expect tab.count(css("#extra-hours .run")) == 1
   expect not tab.overflows_horizontally(css("#extra-hours"))
 }
@@ -217,6 +233,8 @@ test "with 100 appliances over a week, the page draws few runs at once, and pape
     schedule: during([9, 20]),
     status: :off,
   }))
+
+  tab.resize(each(390, 1280), 800)
 
   // The last hour takes 1,000 Wh, which is a tenth of a percent more than the reserve.
   last = "Lamp 99: the next Friday at 9 AM for 1 hour, if the battery shows at least 11%."
