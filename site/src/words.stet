@@ -49,7 +49,9 @@ pub fn kilo(amount: Size) -> Text {
   text.strip_suffix(".") else text
 }
 
-pub fn each_day(top_up: TopUp) -> Text { "{kilo(top_up.amount)} kWh at {clock(top_up.hour)} each day" }
+pub fn each_day(top_up: TopUp) -> Text {
+  "{kilo(top_up.amount)} kWh at {clock(top_up.hour)} each day"
+}
 
 pub fn list(items: [Text], joined_by: Str = "and") -> Text {
   if items.size < 2 { return items.join("") }

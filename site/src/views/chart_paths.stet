@@ -10,7 +10,10 @@ pub fn charge_line(forecast: Forecast) -> Text {
   capacity = forecast.start.capacity
   var path = "M0 {y_of(forecast.start.stored, capacity)}"
   for elapsed, flow in forecast.hours {
-    if flow.topped_up > 0 { path.add(" V{y_of(forecast.stored_once_topped_up(elapsed), capacity)}") }
+    if flow.topped_up > 0 {
+      path.add(" V{y_of(forecast.stored_once_topped_up(elapsed), capacity)}")
+    }
+
     y = y_of(flow.stored, capacity)
 
     // A battery that runs out partway through an hour is level for the rest of it.
