@@ -26,6 +26,7 @@ pub fn first(supply: Supply, appliances: [Appliance]) -> Size? {
     invariant every at in 0..elapsed { not is_close(supply, appliances, forecast, at) }
 
     if flow.unmet > 0 { return none }
+    prove forecast.hours[..elapsed + 1].all(it => it.unmet == 0)
     sun = equipment.panels * outage.sun_share(elapsed)
     usable = max(0, forecast.stored_once_topped_up(elapsed) - forecast.start.reserve)
     if outruns(drawn[outage.hour_at(elapsed)], sun, usable * 60 * 10_000) { return elapsed }

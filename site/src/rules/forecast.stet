@@ -4,6 +4,7 @@ import ./battery { Battery }
 import ./equipment { Inverter }
 import ./plan { Supply }
 import ./schedule { Hour }
+import ./top_up { TopUp }
 
 type Energy = Int where it >= 0
 
@@ -207,6 +208,25 @@ pub proof fn using_more_never_helps(supply: Supply, fewer: [Appliance], more: [A
   // In the hour when the quieter house runs out, the busier one has no more to draw on.
   if light.runs_out_after() is some(minutes) {
     gives_out_no_later(light.hours[minutes / 60], heavy.hours[minutes / 60], minutes % 60 + 1)
+  }
+}
+
+// Adding a top-up, or raising its amount, never makes the power run out sooner, or leaves the house
+// shorter.
+pub proof fn topping_up_never_hurts(supply: Supply, more: TopUp, appliances: [Appliance]) {
+  require top_up.adds_or_raises(supply.top_up, more)
+
+  spec before = Forecast(supply, appliances)
+  spec after = Forecast(Supply { ..supply, top_up: more }, appliances)
+  claim after.lasts_for() >= before.lasts_for()
+  claim after.shortfall() <= before.shortfall()
+
+  // The battery is never the emptier for it, so no hour goes shorter.
+  spec hour_count = before.hours.size
+  prove every at in 0..=hour_count { before.stored_before(at) <= after.stored_before(at) }
+  prove every at in 0..hour_count { after.hours[at].unmet <= before.hours[at].unmet }
+  if after.runs_out_after() is some(minutes) {
+    gives_out_no_later(after.hours[minutes / 60], before.hours[minutes / 60], minutes % 60 + 1)
   }
 }
 

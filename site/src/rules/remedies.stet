@@ -5,6 +5,7 @@ import ./equipment { Equipment, max_capacity }
 import ./forecast { Forecast }
 import ./plan { Plan, Supply }
 import ./schedule { Schedule }
+import ./top_up { TopUp }
 
 pub table Remedy | label: Str {
   more_charge    | "more charge at the start"
@@ -84,6 +85,22 @@ pub proof fn what_is_offered_helps(plan: Plan, remedy: Remedy) {
   prove gains_time(plan, remedied.supply.equipment) by { cases remedy }
   prove remedied.supply == Supply { ..plan.supply, equipment: remedied.supply.equipment }
   prove Forecast(remedied.supply, bare).lasts_for() > Forecast(plan.supply, bare).lasts_for()
+}
+
+// Adding a top-up, or raising its amount, never makes "At best" sooner, though the list may change.
+pub proof fn topping_up_never_hurts_at_best(plan: Plan, more: TopUp) {
+  spec topped_up = Plan { ..plan, supply: Supply { ..plan.supply, top_up: more } }
+  spec now = Forecast(plan.supply, Advice(plan).followed)
+  spec then = Forecast(topped_up.supply, Advice(topped_up).followed)
+
+  require top_up.adds_or_raises(plan.supply.top_up, more)
+  require now.shortfall() returns _ and then.shortfall() returns _
+
+  claim then.lasts_for() >= now.lasts_for()
+
+  lasts_as_the_essentials_do(plan)
+  lasts_as_the_essentials_do(topped_up)
+  forecast.topping_up_never_hurts(plan.supply, more, essentials_only(plan.appliances))
 }
 
 proof fn lasts_as_the_essentials_do(plan: Plan) {

@@ -5,3 +5,8 @@ import ./schedule { Hour }
 pub type Amount = Int where 100 <= it <= 100_000
 
 pub data TopUp { amount: Amount, hour: Hour }
+
+pub spec fn adds_or_raises(before: TopUp?, after: TopUp) -> Bool {
+  was = before else return true
+  after.hour == was.hour and after.amount >= was.amount
+}
