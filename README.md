@@ -35,7 +35,12 @@ proof stops at the value that's worked out, since no claim can say what a view d
 - **The battery never holds more than its capacity, and never supplies energy from below its
   reserve.** No energy appears or vanishes, and the house never goes short while the battery is above
   its reserve. The sun serves the house first, and is spilled only once the battery is full. No hour
-  both charges the battery and draws on it. (battery.stet, forecast.stet)
+  both stores sun and draws on the battery. (battery.stet, forecast.stet)
+- **Each time that the top-up's hour begins, the battery takes all of it that there's room for,** before
+  that hour's sun and use, and with no losses. It takes none in any other hour, or if there's no top-up.
+  All the rules below count it. (plan.stet, forecast.stet)
+- **Adding a top-up, or raising its amount at the same hour, never makes the power run out sooner,** in
+  the headline or "At best". (forecast.stet, remedies.stet)
 - **An hour's demand is exactly its appliances' energy, the losses and the standby.** Its sun goes by
   its hour on the clock and its own date's sky. The itemized total has all that's on, and equals a
   day of that demand. (appliance.stet, forecast.stet, outage.stet, tally.stet)
@@ -72,16 +77,17 @@ proof stops at the value that's worked out, since no claim can say what a view d
   longer.** Each is tried alone, with only the essentials on: a 100% charge, a 0% reserve, or twice the
   battery, up to 1,000 kWh, at the same percentages. The power then has to last, or run out in a later
   minute. So with any that's offered, and the list followed, it outlasts the present "At best".
-  Another source of power is always offered. (remedies.stet)
+  Another source of power is always offered, even if she has a top-up. (remedies.stet)
 - **Running the extra hours never overloads the inverter, makes an hour go shorter or adds a close
   call.** They're only for what's off. From the first of them on, no hour goes short, is a close call
   or ends inside the margin. (timetable.stet, extra_hours_promises.stet)
 - **An hour that's tried is given exactly if it passes both tests** under "Extra hours" below. Which
   hours are tried, in what order, and where an overload moves one are only tested. (timetable.stet)
-- **If the battery holds at least a run's figure as it begins, and all then goes as planned, no hour
-  goes short or is a close call.** At any lower percent that isn't below the reserve, one does. The
-  runs are just the extra hours, joined, in order of start and then of rank. (extra_hours.stet,
-  extra_hours_promises.stet)
+- **If the battery holds at least a run's figure as it begins, just after any top-up, and the weather,
+  use and top-ups then go as planned, no hour goes short or is a close call.** At any lower percent that
+  isn't below the reserve, one does. The runs are just the extra hours, joined, in order of start and
+  then of rank, and each is marked as after the top-up exactly if it begins at that hour.
+  (extra_hours.stet, extra_hours_promises.stet)
 - **Following the list leaves the extra hours just as they were.** That the button gives them that
   same list is only tested. (advice_promises.stet, extra_hours_promises.stet)
 - **Editing an appliance changes no other, and no star or switch.** They're told apart by id. Each has
@@ -102,12 +108,17 @@ These are proved of the page's handlers. They rest on Stet's experimental model 
 These are only tested.
 
 - No sentence on the page or the printout suggests switching off an essential, shortening or moving
-  its hours, or a change to the battery that gains nothing. suggestions.tests reads both for 60
+  its hours, or a change to the battery that gains nothing. suggestions.tests reads both for 80
   houses, and knows advice by a list of words.
 - The headline and the outcome never keep quiet about a close call before the hour that they name.
   close_calls.tests compares both, and the printout, with a slow model for 40 houses.
 - The extra hours are just those that the rules below give. timetable.tests compares them with a slow
-  model for 300 houses, and extra_hours.tests does the same for the runs and their figures.
+  model for 300 houses with a top-up and 300 without, and extra_hours.tests does the same for the runs
+  and their figures.
+- With no top-up, every answer is as it was before there could be one. The tests from then still expect
+  the same figures.
+- The top-up's form takes just the amounts that are allowed. The top-up is saved, undone, shared and
+  reset, marked on the chart and stated on the printout.
 - The margin changes nothing but the extra hours. It's saved, undone, shared and reset, and an older
   plan opens with 10%.
 - The page gives the calculations the right plan, and shows and prints their answers whole.
@@ -125,22 +136,23 @@ The range of each figure is checked at run time, as a form is saved or a saved p
 
 ## The daily top-up
 
-There's one at most, of 0.1 to 100 kWh, at an hour on the clock. It's kept to the nearest watt-hour.
-Each time that hour begins during the outage, even as its first, the top-up charges the battery at once,
-with no losses, before that hour's sun and use. Everything that the page works out counts it.
+There's one at most, of 0.1 to 100 kWh, at an hour on the clock. Each time that hour begins during
+the outage, even as its first, the top-up charges the battery at once, with no losses, before that
+hour's sun and use. Everything that the page works out counts it.
 
+- The amount is kept to the nearest watt-hour. A comma may stand for its point, except in something
+  like "1,500", which could mean thousands.
 - **What a full battery has no room for is lost.** It doesn't run the house, and isn't kept for later.
   The chart still marks that top-up, and the table of hours gives what the battery took.
 - It raises neither of the inverter's limits. In the totals, what the house uses of it is "From the
   battery".
 - The battery's lowest point may be just before a top-up, even one in the outage's first hour. The
-  margin for extra hours has to be left then too.
+  margin for extra hours has to be left at the end of the hour before a top-up too.
 - A run that begins at its hour has a gauge figure for just after it, and says so.
 - It's saved, undone and shared between tabs as the reserve is, and the presets leave it alone. The
   example has none, and nor has a plan that was saved before there could be one.
-
-With no top-up, every answer is as it was before there could be one. Adding one, or raising its amount,
-never makes the power run out sooner, in the headline or "At best".
+- It never makes the power run out sooner, but the rest is worked out afresh. If it lets something large
+  stay on, something small may have to go, there may be fewer extra hours, or a close call may appear.
 
 ## Close calls
 
@@ -184,7 +196,7 @@ An appliance's consecutive hours make one **run**. Its **gauge figure** is the l
 below the reserve, from which no hour goes short or is a close call, counting all the extra hours and
 top-ups from then on. The margin plays no part in it. Runs are in order of start, and then of rank. They
 change nothing else on the page, and are listed under their days. On a wide screen they take the page's
-whole width, with a line for each. Past 50 runs, the page's list scrolls in a box, and draws only the
+whole width, with a row for each. Past 50 runs, the page's list scrolls in a box, and draws only the
 rows in view. The printout always has them all.
 
 **The figure's limits**
@@ -222,7 +234,8 @@ The brief leaves these open, so they're this page's choices. The result is an es
 - An essential can't be switched off until its star is removed. Medical equipment from the catalog
   starts with a star. If another tab has starred something, a switch that's out of date does nothing.
 - If two tabs change the same figure or hour, the later save wins. If one removes an appliance, its
-  form in the other closes, and what was typed there is dropped.
+  form in the other closes, and what was typed there is dropped. If one removes the top-up, its form in
+  the other stays open, and saving brings it back only if she has changed something there.
 
 ## The code
 
