@@ -29,8 +29,12 @@ saves one. Both ways of starting over always ask first, and say what will be los
 
 ## The rules, and what's proved
 
-These are proved of the calculations in site/src/rules, for every plan on which they return. Each
-proof stops at the value that's worked out, since no claim can say what a view draws.
+These are proved of the calculations in site/src/rules, whenever they give an answer. How the page
+shows and prints that answer is only tested.
+
+They're about the forecast, which spreads each hour's energy evenly and carries on through an overload.
+So a burst or an overload can still cut the power sooner than a time that's proved here. Each has a
+check of its own, but the list, "At best" and the remedies take no notice of bursts.
 
 - **The battery never holds more than its capacity, and never supplies energy from below its
   reserve.** No energy appears or vanishes, and the house never goes short while the battery is above
@@ -44,69 +48,68 @@ proof stops at the value that's worked out, since no claim can say what a view d
 - **An hour's demand is exactly its appliances' energy, the losses and the standby.** Its sun goes by
   its hour on the clock and its own date's sky. The itemized total has all that's on, and equals a
   day of that demand. (appliance.stet, forecast.stet, outage.stet, tally.stet)
-- **The power is said to run out in the first hour that goes short,** after just the whole minutes
-  that the battery covers, and to last only if no hour does. Using more never makes it last longer.
+- **The power is said to run out in the first hour that goes short,** after the whole minutes that the
+  battery covers. It's said to last only if no hour goes short. Using more never makes it last longer.
   (forecast.stet)
-- **The close call that's found is the first, and none is missed.** It comes before the hour in which
-  the power runs out, and its burst needs more than the battery has above its reserve. At no moment
-  of an earlier hour does a burst need that much. If none is found, that holds of every hour before
-  the power runs out, or of them all if it lasts. See "Close calls" below. (close_call.stet,
-  close_call_promises.stet)
+- **The first close call is always found, if it comes before the hour in which the power runs out.**
+  That hour and those after it aren't checked, even once the power is back. A close call is an hour in
+  which starting everything at its first minute would need more than the battery has above its reserve.
+  See "Close calls" below. (close_call.stet, close_call_promises.stet)
 - **An hour is flagged exactly when what's on in it passes the running limit or the surge limit,**
-  however much energy remains. In an hour that isn't flagged, anything that's on can start while the
-  rest run. (power.stet)
+  however much energy remains. In an hour that isn't flagged, any one motor can start while the rest
+  run. Several starting at once, as when the power comes back, are checked only if "Start every motor
+  together" is ticked. (power.stet)
 - **Each overload is listed once, with just the appliances that are on in its hours.** Its watts add
   up from their figures, with the motor or motors that it says are starting. They pass the limit that
   it names, by the amount that it gives. (power.stet)
 - **An essential is never on the list to switch off,** and following the advice leaves it as it was.
   (advice.stet)
-- **The advice follows the ranking, and switches nothing off needlessly.** Anything else that's on
-  stays on exactly if it fits beside the essentials and what's kept above it. That means that the
-  house goes no shorter than with only the essentials on, and that only essentials run in an
-  overloaded hour. A plan that lasts and doesn't overload gets an empty list. (advice.stet,
-  advice_promises.stet)
+- **The advice follows the ranking, and switches nothing off needlessly.** An unstarred appliance that's
+  on is kept exactly if it fits beside the essentials and what's kept above it. It fits if the house goes
+  no shorter than with only the essentials on, and nothing unstarred runs in an overloaded hour. A plan
+  that lasts and doesn't overload gets an empty list. (advice.stet, advice_promises.stet)
 - **The list is just what following the advice switches off,** least important first. Each step's
   time is the forecast with it and the earlier steps done. It "eases an overload" exactly if putting
   it back would leave something unstarred in one. (advice.stet)
 - **"At best" is the best.** Once the advice is followed, the power runs out at the same minute as
   with only the essentials on, and just the same hours are overloaded. No other choice of unstarred
   appliances to switch off lasts longer, or goes less short. (advice_promises.stet)
-- **What's picked to move out of an overload is never an essential.** Of the others, it's just
-  those that are on in an overloaded hour. (remedies.stet)
+- **An essential is never picked to move out of an overload.** What's picked is just the unstarred
+  appliances that are on in an overloaded hour. (remedies.stet)
 - **More charge, a lower reserve or a larger battery is offered exactly when it makes the power last
   longer.** Each is tried alone, with only the essentials on: a 100% charge, a 0% reserve, or twice the
-  battery, up to 1,000 kWh, at the same percentages. The power then has to last, or run out in a later
-  minute. So with any that's offered, and the list followed, it outlasts the present "At best".
+  battery, up to 1,000 kWh, at the same percentages. Any that's offered beats the present "At best" by
+  at least a minute, if she goes that far and follows the list. A smaller change may gain nothing.
   Another source of power is always offered, even if she has a top-up. (remedies.stet)
 - **Running the extra hours never overloads the inverter, makes an hour go shorter or adds a close
   call.** They're only for what's off. From the first of them on, no hour goes short, is a close call
-  or ends inside the margin. (timetable.stet, extra_hours_promises.stet)
+  or ends inside the margin. This and the gauge figure's rule suppose that the weather, use and top-ups
+  go as planned. (timetable.stet, extra_hours_promises.stet)
 - **An hour that's tried is given exactly if it passes both tests** under "Extra hours" below. Which
   hours are tried, in what order, and where an overload moves one are only tested. (timetable.stet)
-- **If the battery holds at least a run's figure as it begins, just after any top-up, and the weather,
-  use and top-ups then go as planned, no hour goes short or is a close call.** At any lower percent that
-  isn't below the reserve, one does. The runs are just the extra hours, joined, in order of start and
-  then of rank, and each is marked as after the top-up exactly if it begins at that hour.
-  (extra_hours.stet, extra_hours_promises.stet)
-- **Following the list leaves the extra hours just as they were.** That the button gives them that
-  same list is only tested. (advice_promises.stet, extra_hours_promises.stet)
-- **Editing an appliance changes no other, and no star or switch.** They're told apart by id. Each has
-  its own in a plan that's read, and a new one never gets an id that's in use. (plan.stet)
+- **A run's gauge figure is just enough.** If the battery holds that much as the run begins, just after
+  any top-up, then no hour from then on goes short or is a close call. At any lower percent, down to the
+  reserve, one does. (extra_hours_promises.stet)
+- **The runs are just the extra hours, joined,** in order of start and then of rank. A run is marked as
+  after the top-up exactly if it begins at that hour. (extra_hours.stet)
+- **Following the list leaves the extra hours just as they were.** (advice_promises.stet,
+  extra_hours_promises.stet)
+- **Editing an appliance changes no other, and no star or switch.** Appliances are told apart by id. No
+  two share one when a saved plan is opened, and a new one never gets an id that's in use. (plan.stet)
 
 These are proved of the page's handlers. They rest on Stet's experimental model of a page.
 
 - **No edit switches an essential off,** whichever handler makes it. An edit may still remove its
-  star, its hours or the appliance itself. Undo and Redo are the only other ways to save, and are left
-  out: undoing a star puts back what was there before, even if that was off. (app.stet, plan.stet)
-- **"Switch these off" and a row's switch leave every essential just as it was.** Each can save only
-  through its own function in home.stet, and it's the edit in that function that's proved. The
-  button's edit switches off the rest of the list that it's given, and nothing else. (home.stet,
-  plan.stet, appliance_list.stet, switch_off.stet)
-- **Neither way of starting over happens unless she has just agreed in a dialog.** The claims cover
-  the two functions in home.stet that start over, whoever calls them. (app.stet)
+  star, its hours or the appliance itself. Undo and Redo aren't covered: undoing a star puts back what
+  was there before, even if that was off. Nothing else saves the plan. (app.stet, plan.stet)
+- **The edits that "Switch these off" and a row's switch make leave every essential just as it was.**
+  (home.stet, plan.stet, appliance_list.stet, switch_off.stet)
+- **Neither way of starting over happens unless she has just agreed in a dialog.** That's proved of the
+  two functions that start over. That the menu uses them is only tested. (app.stet)
 
 These are only tested.
 
+- "Switch these off" switches off just the list that's shown, and changes nothing else.
 - No sentence on the page or the printout suggests switching off an essential, shortening or moving
   its hours, or a change to the battery that gains nothing. suggestions.tests reads both for 80
   houses, and knows advice by a list of words.
