@@ -1,5 +1,73 @@
 # Reviews
 
+## 2027-01-08, at 04775ea, a second look: touch, ranking and the browser
+
+**Four bugs were found.** In each, a gesture that means something else changes the saved plan, and the
+page doesn't say so. Undo takes it back, but only if she notices before a reload. All were seen on the
+built page in Chromium. "A phone" is its touch emulation at 390 by 800 pixels, and not a real one.
+
+### Bugs, worst first
+
+1. **Pinching to zoom on the hours erases them, even an essential's.**
+   - Input: on a phone, add the oxygen concentrator to the example. Put one finger on its 10 AM and then
+     another on its 2 PM, and spread each by 70 pixels. An hour is about 12 pixels wide, so this is just
+     where she'd want to zoom.
+   - Right: the plan stays as it was, as it does when the same gesture zooms the headline. At best the
+     power runs out Saturday at 10:39 PM, 13,146 Wh short.
+   - Seen: nothing zooms, and ten of its hours are erased. "At best" is now Sunday at 4:46 AM, six hours
+     too late, and 4,676 Wh short. After a reload, the printout has "Oxygen concentrator (essential)"
+     for "3 PM to 5 AM". One finger on the hours is enough, and fingers on two rows change both.
+2. **A touch that only stops the page scrolling switches an hour on or off.**
+   - Input: on a phone, flick the example's list upward. While it's still gliding, stop it with a finger
+     that lands on some row's hours.
+   - Right: the page stops and nothing else happens, as when the finger lands on a name.
+   - Seen: the hour under the finger changed in all 7 tries that landed on one. The well pump lost 12 PM,
+     or the lights gained it. In the 7 that landed on a name, nothing opened or changed.
+3. **Ranking by two taps also changes an hour of the row that's tapped.** A mouse does it too.
+   - Input: in the example, tap the handle of Lights, which lifts it. Then tap the Well pump's row, on
+     its 6 PM, to put Lights there. (`stet doc sortable` gives this as one of the three ways to move a row.)
+   - Right: only the order changes, as when that tap is on the row's name, star or switch. The 6 PM
+     overload stays, since the order has no part in it.
+   - Seen: Lights moves, and the well pump loses 6 PM. The page now says "The inverter can run and start
+     everything that’s on", and the cooktop leaves the list. One Undo puts the order back, but not the
+     hour. Dropping a row on the starred sump pump's 12 PM erases that hour too.
+4. **Scrolling from a slider changes its figure.**
+   - Input: on a phone, set the example's charge to 30%. Scroll down the page by a straight upward swipe
+     that begins on that slider's track, near its right end.
+   - Right: the page scrolls and the charge stays at 30%, as the hours do under the same swipe. The power
+     runs out Friday at 7:20 PM, and the list has eight appliances.
+   - Seen: the page scrolls, and 87% is saved. The list has two, and "With these off, the power lasts".
+     The reserve and the margin change in the same way. So does a bare slider in Chromium.
+
+### For the owner to decide
+
+1. **The weather doesn't stay with its weekday.** Take the example at 60% charge with the cooktop off, for
+   1 day from Friday at 11 PM, with Friday sunny and Saturday stormy. It runs out Saturday at 8:56 PM. Move
+   the start an hour later, to Saturday at 12 AM. Saturday turns sunny, and "The power lasts the whole
+   outage", though in her storm it runs out at 9:06 PM. Should a sky stay with the day that she gave it to?
+2. **A longer outage counts on sun that she never picked.** Follow the example's list, make Monday stormy,
+   and choose 7 days. Three of the four new dates are sunny, and the house goes short in 3 hours. If the
+   storm stays, it's 53. Should a new date begin with the sky of the one before?
+3. **The printout doesn't give the season.** The example's list has two appliances in spring or fall, and
+   three in winter, but both sheets state the very same conditions. Should it say which it counts on?
+
+### Small things
+
+- In high contrast (forced colors), the power bars and the chart's overload marks can't be seen.
+- With 7 days at 320 pixels wide, the last date's weather sticks out, and the page scrolls sideways.
+- A 1.024 kWh battery set to 33% reads "Battery 32%" at the start of the chart.
+- Searching the catalog for "fridge", "wifi" or "tv" finds only "Something else".
+
+### What else was tried, with no fault found
+
+- **Answers.** 400 random houses agreed with a separate model on what the last review didn't compare: the
+  totals, the watts of 790 overloads, the times of 804 steps, the remedies, and the printout's hours. For
+  50 of them, a page that had followed another tab's changes matched one that was freshly loaded.
+- **Controls.** Painting by mouse, keys and one finger, ranking by drag and keys, 21 searches of the
+  catalog, pointing at the chart, and sorting the table of hours while its rows and columns change.
+- **The browser.** Back after another tab's change, with and without its page cache, a slow script,
+  blocked storage, printing with a form open, and the forms on a small phone and on its side.
+
 ## 2027-01-08, at a370067, after the daily top-up
 
 **No bug was found.** Everything below was tried on the built page, in Chromium.
