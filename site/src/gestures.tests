@@ -1,8 +1,11 @@
 // Gestures that mean something else, such as zooming, mustn't edit the plan.
-import test_tabs { BrowserTab, css, open_blank_tab }
+import random
+import test_tabs { BrowserTab, css, open_blank_tab, wait }
+import ./rules/appliance { Appliance }
 import ./rules/catalog { Kind }
 import ./rules/example { example_plan }
 import ./rules/plan { Plan }
+import ./rules/samples { fridge, heater, one_day, pump }
 import ./visits { saved_plan, set_house }
 
 with test_tabs
@@ -24,6 +27,16 @@ fn spot_on(tab: BrowserTab, target: Str, across: F64 = 0.5) -> Spot {
   Spot { target, x: box.width * across, y: box.height / 2.0 }
 }
 
+// Brings it to the middle of the screen, and lets the page come to rest.
+fn scroll_to(tab: BrowserTab, spot: Spot) {
+  tab.scroll_by(
+    css("h1", showing: "Battery"),
+    0.0,
+    tab.bounding_box(spot.target).y + spot.y - 400.0,
+  )
+  wait(1s)
+}
+
 fn put_down(tab: BrowserTab, spot: Spot, finger: Int = 1) {
   tab.finger_down(spot.target, spot.x, spot.y, finger: finger)
 }
@@ -34,6 +47,7 @@ fn move_from(tab: BrowserTab, spot: Spot, right: F64, down: F64, finger: Int = 1
 
 // Moves each of two fingers 70 pixels away from the other, and returns whether the page zoomed.
 fn pinch(tab: BrowserTab, first: Spot, second: Spot) -> Bool {
+  scroll_to(tab, first)
   put_down(tab, first)
   put_down(tab, second, finger: 2)
   (one, other) = (tab.bounding_box(first.target), tab.bounding_box(second.target))
@@ -58,4 +72,66 @@ test "a pinch on the hours zooms the page, and erases none of them" {
   expect tab.name_of(css(".ranking > li:last-child .hour-strip")) == "Oxygen concentrator: all day"
   expect tab.has_text(css("#switch-off"), "At best, the power runs out Saturday at 10:39 PM.")
   expect tab.has_text(css("#switch-off"), "13,146 Wh short")
+}
+
+// It shows every part of the page, and has one step to undo and one to redo.
+fn open_with_history() -> BrowserTab {
+  tab = open_phone(Plan {
+    supply: one_day(2000),
+    appliances: [fridge, pump, Appliance { ..heater, status: :off }],
+  })
+
+  tab.type("Lasting for", "2 days")
+  tab.type("Lasting for", "3 days")
+  tab.click("Undo")
+  tab
+}
+
+fn expect_same_history(tab: BrowserTab) {
+  tab.click("Redo")
+  expect saved_plan(tab).supply.outage.days == 3 and tab.is_disabled("Redo")
+  for _ in 0..2 { tab.click("Undo") }
+
+  expect saved_plan(tab).supply == one_day(2000) and tab.is_disabled("Undo")
+}
+
+// They're found on the page, so a control that's added later is tried too. One row stands for all.
+const controls = "main :is(button, input, select, a, summary, .hour-strip, .plots)"
+const left_out = ".hour-strip *, .ranking > li:nth-child(odd) *, th *, [type=range]"
+
+// A spot somewhere along each control.
+fn draw_spots(tab: BrowserTab, edit rng: random.Rng) -> List<Spot> {
+  main = tab.bounding_box(css("main"))
+  tab.bounding_boxes(css("{controls}:not({left_out})")).map(box => Spot {
+    target: css("main"),
+    x: box.x - main.x + box.width * (0.1 + 0.8 * rng.float()),
+    y: box.y - main.y + box.height / 2.0,
+  })
+}
+
+test "two fingers never edit the plan, on whichever control and in whichever order they land" {
+  set_time_limit(180s)
+  var rng = random.new(1), not_zoomed = List<Spot>()
+  tab = open_with_history()
+  plan = saved_plan(tab)
+  for spot in draw_spots(tab, edit rng) {
+    beside = Spot { ..spot, y: spot.y + [-130.0, 130.0][rng.below(2)] }
+    has_zoomed = if rng.below(2) == 0 { pinch(tab, spot, beside) } else { pinch(tab, beside, spot) }
+    if not has_zoomed { not_zoomed.push(spot) }
+    expect saved_plan(tab) == plan
+
+    // The browser may not zoom if the first finger has begun a drag.
+    scroll_to(tab, spot)
+    put_down(tab, spot)
+    sideways = if spot.x < 170.0 { 30.0 } else { -30.0 }
+    for down in [0.0, 90.0] { move_from(tab, spot, sideways, down) }
+
+    put_down(tab, beside, finger: 2)
+    for finger in [[1, 2], [2, 1]][rng.below(2)] { tab.finger_up(finger: finger) }
+
+    expect saved_plan(tab) == plan
+  }
+
+  expect not_zoomed == []
+  expect_same_history(tab)
 }
