@@ -137,6 +137,11 @@ These are only tested.
 
 The range of each figure is checked at run time, as a form is saved or a saved plan is read.
 
+## Zooming, scrolling and ranking
+
+- **Two fingers never edit.** Once a second one lands, anywhere on the page, whatever the first had begun
+  is dropped.
+
 ## The daily top-up
 
 There's one at most, of 0.1 to 100 kWh, at an hour on the clock. Each time that hour begins during

@@ -25,7 +25,13 @@
   background: var(--card);
 }
 
-.ranking > :global(li > button) { flex: none; width: var(--handle); min-width: 0; margin: 0; }
+.ranking > :global(li > button) {
+  flex: none;
+  width: var(--handle);
+  min-width: 0;
+  margin: 0;
+  touch-action: pinch-zoom;
+}
 
 .appliance {
   display: grid;

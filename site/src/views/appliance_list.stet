@@ -7,6 +7,7 @@ import ./hour_strip { HourScale, HourStrip }
 import ./pictures
 import ./power_bars { PowerBars, PowerKey }
 import ../home
+import ../touches
 import ../words
 import ../rules/appliance { Appliance }
 import ../rules/schedule { Schedule }
@@ -43,7 +44,7 @@ pub view ApplianceList() {
         id={it => it.id}
         name={it => it.name}
         by_handle_only
-        on.move={home.change(plan => value.apply(edit plan.appliances, it => it.id))}
+        on.move={rank(value)}
       >
         view row(appliance) {
           <Row appliance={appliance} on.open={@edited_id = appliance.id}/>
@@ -54,6 +55,11 @@ pub view ApplianceList() {
   if @edited is some(appliance) {
     <Editor appliance={appliance} on.close={@edited_id = none}/>
   }
+}
+
+fn rank(move: sortable.Move<Int>) {
+  if touches.is_for_page { return }
+  home.change(plan => move.apply(edit plan.appliances, it => it.id))
 }
 
 view Editor(appliance: Appliance, on.close) {

@@ -5,7 +5,7 @@
   color: var(--muted-foreground);
 }
 
-.plots { position: relative; display: grid; gap: 1.1rem; touch-action: pan-y; }
+.plots { position: relative; display: grid; gap: 1.1rem; touch-action: pan-y pinch-zoom; }
 .plot { position: relative; background: #ffffff12; }
 .charge-plot { height: clamp(9rem, 26vh, 15rem); }
 .flow-plot { height: 4.75rem; }

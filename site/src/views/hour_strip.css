@@ -1,7 +1,7 @@
 .hour-strip {
   display: grid;
   grid-template-columns: repeat(24, 1fr);
-  touch-action: pan-y;
+  touch-action: pan-y pinch-zoom;
   user-select: none;
 }
 

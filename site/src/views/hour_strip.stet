@@ -1,10 +1,11 @@
 // A day's 24 hours in a row, to switch on and off by a click, a drag or the keys.
 import widgets/list_keys
+import ../touches
 import ../words
 import ../rules/schedule { Hour, Schedule }
 
 // A drag that's under way. It's only a preview until the pointer lifts, so a finger that turns out
-// to be scrolling changes nothing.
+// to be scrolling or zooming changes nothing.
 data Stroke { from: Hour, to: Hour, is_on: Bool }
 
 fn Stroke.over(self, schedule: Schedule) -> Schedule {
@@ -25,7 +26,7 @@ pub view HourStrip(
 ) {
   var stroke: Stroke? = none
   var tab_stop: Hour = 0
-  live shown = @stroke?.over(schedule) else schedule
+  live shown = if touches.is_for_page { schedule } else { @stroke?.over(schedule) else schedule }
 
   fn begin(hour: Hour) {
     @stroke = Stroke { from: hour, to: hour, is_on: not schedule.has(hour) }
@@ -49,7 +50,7 @@ pub view HourStrip(
     aria-label="{label}: {words.hours(schedule)}"
     on.pointerdown={if event.button == 0 { begin(hour_under(event)) }}
     on.pointermove={if edit @stroke is some(stroke) { stroke.to = hour_under(event) }}
-    on.pointerup={finish()}
+    on.pointerup={if touches.is_for_page { @stroke = none } else { finish() }}
     on.pointercancel={@stroke = none}
     on.keydown={move_focus(event)}
   >
