@@ -6,6 +6,7 @@ import ./rules/catalog { Kind }
 import ./rules/example { example_plan }
 import ./rules/plan { Plan }
 import ./rules/samples { fridge, heater, one_day, pump }
+import ./rules/schedule { during }
 import ./visits { saved_plan, set_house }
 
 with test_tabs
@@ -134,4 +135,30 @@ test "two fingers never edit the plan, on whichever control and in whichever ord
 
   expect not_zoomed == []
   expect_same_history(tab)
+}
+
+// A test's page doesn't glide on, so a finger that lands at once stands for one that stops it.
+fn flick(tab: BrowserTab, spot: Spot) {
+  scroll_to(tab, spot)
+  put_down(tab, spot)
+  move_from(tab, spot, 0.0, -100.0)
+  tab.finger_up()
+}
+
+test "a touch that stops a scroll switches no hour, but painting works once the page is still" {
+  tab = open_phone(example_plan())
+  flick(tab, spot_on(tab, "Edit Lights"))
+  tab.tap("Well pump at 11 AM")
+  expect saved_plan(tab) == example_plan() and tab.is_disabled("Undo")
+  wait(1s)
+  tab.tap("Well pump at 11 AM")
+  tapped = saved_plan(tab)
+  expect tapped.appliances[3].schedule == during([7, 11, 12, 18])
+
+  put_down(tab, spot_on(tab, "Lights at 6 AM"))
+  move_from(tab, spot_on(tab, "Lights at 9 AM"), 0.0, 0.0)
+  tab.finger_up()
+  expect tab.name_of(css("#hours-5")) == "Lights: 6 AM to 10 AM and 5 PM to 11 PM"
+  tab.tap("Undo")
+  expect saved_plan(tab) == tapped
 }
