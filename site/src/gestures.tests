@@ -138,16 +138,17 @@ test "two fingers never edit the plan, on whichever control and in whichever ord
 }
 
 // A test's page doesn't glide on, so a finger that lands at once stands for one that stops it.
-fn flick(tab: BrowserTab, spot: Spot) {
+fn flick_beside(tab: BrowserTab, spot: Spot) {
   scroll_to(tab, spot)
-  put_down(tab, spot)
-  move_from(tab, spot, 0.0, -100.0)
+  margin = Spot { target: css("main"), x: 3.0, y: 400.0 - tab.bounding_box(css("main")).y }
+  put_down(tab, margin)
+  move_from(tab, margin, 0.0, -100.0)
   tab.finger_up()
 }
 
 test "a touch that stops a scroll switches no hour, but painting works once the page is still" {
   tab = open_phone(example_plan())
-  flick(tab, spot_on(tab, "Edit Lights"))
+  flick_beside(tab, spot_on(tab, "Well pump at 11 AM"))
   tab.tap("Well pump at 11 AM")
   expect saved_plan(tab) == example_plan() and tab.is_disabled("Undo")
   wait(1s)
@@ -161,4 +162,26 @@ test "a touch that stops a scroll switches no hour, but painting works once the 
   expect tab.name_of(css("#hours-5")) == "Lights: 6 AM to 10 AM and 5 PM to 11 PM"
   tab.tap("Undo")
   expect saved_plan(tab) == tapped
+}
+
+// The browser itself sends a button no click for such a touch, so these are the other controls.
+test "a finger that stops a scroll never edits the plan, however it rests or slips" {
+  set_time_limit(120s)
+  var rng = random.new(2)
+  tab = open_with_history()
+  plan = saved_plan(tab)
+  for control in [css("#hours-2"), "Move Pump"] {
+    for (right, down) in [(0.0, 0.0), (20.0, 0.0), (0.0, 90.0), (0.0, -90.0)] {
+      spot = spot_on(tab, control, across: 0.1 + 0.7 * rng.float())
+      flick_beside(tab, spot)
+      wait(Duration.from_ms(rng.below(250)))
+      put_down(tab, spot)
+      wait(Duration.from_ms(rng.below(2000)))
+      move_from(tab, spot, right, down)
+      tab.finger_up()
+      expect saved_plan(tab) == plan
+    }
+  }
+
+  expect_same_history(tab)
 }
