@@ -141,6 +141,10 @@ The range of each figure is checked at run time, as a form is saved or a saved p
 
 - **Two fingers never edit.** Once a second one lands, anywhere on the page, whatever the first had begun
   is dropped.
+- **A finger that lands while the page is scrolling, or within 0.3 seconds after, only stops it.** It
+  paints and ranks nothing, however long it stays. The limit is that a real tap in that time is ignored
+  too, and that a finger that comes later counts as a tap, even if she meant to stop the page. Buttons and
+  switches go by the browser's own rule, which ignores the touch only if the page was still gliding.
 
 ## The daily top-up
 

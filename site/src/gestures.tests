@@ -185,3 +185,13 @@ test "a finger that stops a scroll never edits the plan, however it rests or sli
 
   expect_same_history(tab)
 }
+
+test "quick taps all count, though the first makes the page jump" {
+  tab = open_phone(example_plan())
+  scroll_to(tab, spot_on(tab, "Well pump at 6 PM"))
+  top = tab.bounding_box(css("main")).y
+  for hour in ["6 PM", "3 AM", "4 AM"] { tab.tap("Well pump at {hour}") }
+
+  expect tab.bounding_box(css("main")).y != top
+  expect saved_plan(tab).appliances[3].schedule == during([3, 4, 7, 12])
+}
