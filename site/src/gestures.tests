@@ -195,3 +195,22 @@ test "quick taps all count, though the first makes the page jump" {
   expect tab.bounding_box(css("main")).y != top
   expect saved_plan(tab).appliances[3].schedule == during([3, 4, 7, 12])
 }
+
+fn press(tab: BrowserTab, target: Str, by_finger: Bool) {
+  if by_finger { tab.tap(target) } else { tab.click(target) }
+}
+
+test "ranking by two taps or two clicks switches no hour" {
+  by_finger = each(true, false)
+  tab = open_phone(example_plan())
+  was = example_plan().appliances
+  for (hour, place) in [("Well pump at 6 PM", 3), ("Sump pump at 12 PM", 0)] {
+    scroll_to(tab, spot_on(tab, "Move Refrigerator"))
+    press(tab, "Move Lights", by_finger)
+    press(tab, hour, by_finger)
+    expect saved_plan(tab).appliances == was[..place] + [was[4]] + was[place..4] + was[5..]
+    expect tab.is_visible("The inverter could overload and cut out: 6 PM to 7 PM.")
+    press(tab, "Undo", by_finger)
+    expect saved_plan(tab) == example_plan() and tab.is_disabled("Undo")
+  }
+}
