@@ -214,3 +214,46 @@ test "ranking by two taps or two clicks switches no hour" {
     expect saved_plan(tab) == example_plan() and tab.is_disabled("Undo")
   }
 }
+
+type Lift = tapped | clicked | by_key | dragged
+
+// The press that puts it down slips sideways by this many pixels.
+fn move_heater_to(tab: BrowserTab, spot: Spot, lift: Lift, slip: F64) {
+  match lift {
+    :tapped => tab.tap("Move Heater")
+    :clicked => tab.click("Move Heater")
+    :by_key => tab.press_in("Move Heater", "space")
+    :dragged => put_down(tab, spot_on(tab, "Move Heater"))
+  }
+
+  if lift == :tapped { put_down(tab, spot) }
+  if lift is :tapped | :dragged {
+    move_from(tab, spot, slip, 0.0)
+    tab.finger_up()
+  } else {
+    tab.point_at(spot.target, spot.x, spot.y)
+    tab.pointer_down()
+    tab.point_at(spot.target, spot.x + slip, spot.y)
+    tab.pointer_up()
+  }
+}
+
+test "ranking changes only the order, however a row is lifted and wherever it's put down" {
+  set_time_limit(120s)
+  var rng = random.new(3)
+  plan = Plan { supply: one_day(2000), appliances: [pump, heater] }
+  tab = open_phone(plan)
+  scroll_to(tab, spot_on(tab, "Move Pump"))
+  list = tab.bounding_box(css(".ranking"))
+  parts = tab.bounding_boxes(css(".ranking > li:first-child .appliance > *"))
+  for lift in Lift.all {
+    for part in parts {
+      x = part.x - list.x + part.width * (0.2 + 0.6 * rng.float())
+      spot = Spot { target: css(".ranking"), x, y: part.y - list.y + part.height / 2.0 }
+      move_heater_to(tab, spot, lift, slip: [0.0, -8.0][rng.below(2)])
+      expect saved_plan(tab) == Plan { ..plan, appliances: [heater, pump] }
+      tab.click("Undo")
+      expect saved_plan(tab) == plan and tab.is_disabled("Undo")
+    }
+  }
+}
