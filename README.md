@@ -145,6 +145,7 @@ The range of each figure is checked at run time, as a form is saved or a saved p
   paints and ranks nothing, however long it stays. The limit is that a real tap in that time is ignored
   too, and that a finger that comes later counts as a tap, even if she meant to stop the page. Buttons and
   switches go by the browser's own rule, which ignores the touch only if the page was still gliding.
+- **While a row is lifted, a press on another only puts it down there.**
 
 ## The daily top-up
 

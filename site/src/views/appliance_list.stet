@@ -1,6 +1,6 @@
 // The appliances in order of importance, each with its hours.
 import icons { Icon }
-import extra/sortable { Sortable }
+import extra/sortable
 import ./add_appliance { AddAppliance }
 import ./appliance_form { ApplianceForm }
 import ./hour_strip { HourScale, HourStrip }
@@ -15,6 +15,7 @@ import ../rules/schedule { Schedule }
 pub view ApplianceList() {
   var edited_id: Int? = none
   live edited = home.appliances.first_where(it => it.id == @edited_id)
+  live ranking = sortable.board([home.appliances], it => it.id, it => it.name, on.move: rank(value))
 
   // If another tab removes the appliance, its form mustn't open again when the id comes back.
   task forget_removed {
@@ -37,19 +38,21 @@ pub view ApplianceList() {
       <p class="empty">"Nothing is plugged in yet. Add the things that you’d miss most first."</p>
     } else {
       <div class="over-hours"><PowerKey/><div><PowerBars/><HourScale/></div></div>
-      <Sortable
+      <sortable.Column
         class="ranking"
         label="Appliances, most important first"
-        items={home.appliances}
-        id={it => it.id}
-        name={it => it.name}
+        board={@ranking}
+        index={0}
         by_handle_only
-        on.move={rank(value)}
       >
         view row(appliance) {
-          <Row appliance={appliance} on.open={@edited_id = appliance.id}/>
+          <Row
+            appliance={appliance}
+            is_ranking={@ranking.holding is not none}
+            on.open={@edited_id = appliance.id}
+          />
         }
-      </Sortable>
+      </sortable.Column>
     }
   </section>
   if @edited is some(appliance) {
@@ -86,7 +89,8 @@ view Editor(appliance: Appliance, on.close) {
   </ApplianceForm>
 }
 
-view Row(appliance: Appliance, on.open) {
+// While any row is lifted, a press on this one only says where that goes.
+view Row(appliance: Appliance, is_ranking: Bool, on.open) {
   live is_off = appliance.status == :off
 
   <div class="appliance" class.off={@is_off}>
@@ -101,6 +105,7 @@ view Row(appliance: Appliance, on.open) {
         label={appliance.name}
         schedule={appliance.schedule}
         flagged={if @is_off { Schedule {} } else { home.overloaded_hours }}
+        can_paint={not is_ranking}
         on.change={home.update(appliance, Appliance { ..appliance, schedule: value })}
       />
     </div>

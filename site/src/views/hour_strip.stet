@@ -21,6 +21,7 @@ pub view HourStrip(
   id: HtmlName,
   label: Str,
   schedule: Schedule,
+  can_paint: Bool,
   flagged: Schedule = Schedule {},
   on.change: Schedule,
 ) {
@@ -48,7 +49,7 @@ pub view HourStrip(
     id={id}
     role="group"
     aria-label="{label}: {words.hours(schedule)}"
-    on.pointerdown={if event.button == 0 { begin(hour_under(event)) }}
+    on.pointerdown={if can_paint and event.button == 0 { begin(hour_under(event)) }}
     on.pointermove={if edit @stroke is some(stroke) { stroke.to = hour_under(event) }}
     on.pointerup={if touches.is_for_page { @stroke = none } else { finish() }}
     on.pointercancel={@stroke = none}
