@@ -7,7 +7,7 @@ import ./rules/example { example_plan }
 import ./rules/plan { Plan }
 import ./rules/samples { fridge, heater, one_day, pump }
 import ./rules/schedule { during }
-import ./visits { saved_plan, set_house }
+import ./visits { headline, saved_plan, set_house, slide_by_touch }
 
 with test_tabs
 
@@ -255,5 +255,34 @@ test "ranking changes only the order, however a row is lifted and wherever it's 
       tab.click("Undo")
       expect saved_plan(tab) == plan and tab.is_disabled("Undo")
     }
+  }
+}
+
+const sliders: List<Text> = ["Charge at the start", "Kept in reserve", "Margin for extra hours"]
+
+test "a swipe up from a slider only scrolls, and a sideways drag is one step" {
+  var plan = example_plan()
+  plan.supply.equipment.charge_percent = 30
+  tab = open_phone(plan)
+  for slider in sliders {
+    spot = spot_on(tab, slider, across: 0.87)
+    scroll_to(tab, spot)
+    put_down(tab, spot)
+    move_from(tab, spot, 0.0, -150.0)
+    tab.finger_up()
+    expect tab.bounding_box(slider).y < 300.0
+    expect sliders.map(it => tab.value(it)) == ["30", "10", "10"] and tab.is_disabled("Undo")
+  }
+
+  tab.reload()
+  expect sliders.map(it => tab.value(it)) == ["30", "10", "10"]
+  expect headline(tab) == "The power runs out Friday at 7:20 PM"
+  expect tab.count(css(".steps li")) == 8
+  for slider in sliders {
+    scroll_to(tab, spot_on(tab, slider))
+    slide_by_touch(tab, slider, [20, 40])
+    expect tab.value(slider) == "40" and saved_plan(tab) != plan
+    tab.tap("Undo")
+    expect saved_plan(tab) == plan and tab.is_disabled("Undo")
   }
 }
