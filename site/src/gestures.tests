@@ -98,12 +98,12 @@ fn expect_same_history(tab: BrowserTab) {
 
 // They're found on the page, so a control that's added later is tried too. One row stands for all.
 const controls = "main :is(button, input, select, a, summary, .hour-strip, .plots)"
-const left_out = ".hour-strip *, .ranking > li:nth-child(odd) *, th *, [type=range]"
+const left_out = ".hour-strip *, .ranking > li:nth-child(odd) *, th *"
 
-// A spot somewhere along each control.
-fn draw_spots(tab: BrowserTab, edit rng: random.Rng) -> List<Spot> {
+// A spot somewhere along each control that also matches this selector.
+fn draw_spots(tab: BrowserTab, selector: Str, edit rng: random.Rng) -> List<Spot> {
   main = tab.bounding_box(css("main"))
-  tab.bounding_boxes(css("{controls}:not({left_out})")).map(box => Spot {
+  tab.bounding_boxes(css("{controls}{selector}:not({left_out})")).map(box => Spot {
     target: css("main"),
     x: box.x - main.x + box.width * (0.1 + 0.8 * rng.float()),
     y: box.y - main.y + box.height / 2.0,
@@ -115,7 +115,8 @@ test "two fingers never edit the plan, on whichever control and in whichever ord
   var rng = random.new(1), not_zoomed = List<Spot>()
   tab = open_with_history()
   plan = saved_plan(tab)
-  for spot in draw_spots(tab, edit rng) {
+  on_sliders = draw_spots(tab, "[type=range]", edit rng)
+  for spot in on_sliders + draw_spots(tab, ":not([type=range])", edit rng) {
     beside = Spot { ..spot, y: spot.y + [-130.0, 130.0][rng.below(2)] }
     has_zoomed = if rng.below(2) == 0 { pinch(tab, spot, beside) } else { pinch(tab, beside, spot) }
     if not has_zoomed { not_zoomed.push(spot) }
@@ -133,7 +134,8 @@ test "two fingers never edit the plan, on whichever control and in whichever ord
     expect saved_plan(tab) == plan
   }
 
-  expect not_zoomed == []
+  // No style lets the browser zoom from its own slider.
+  expect not_zoomed.filter(spot => not on_sliders.has(spot)) == []
   expect_same_history(tab)
 }
 
@@ -170,7 +172,7 @@ test "a finger that stops a scroll never edits the plan, however it rests or sli
   var rng = random.new(2)
   tab = open_with_history()
   plan = saved_plan(tab)
-  for control in [css("#hours-2"), "Move Pump"] {
+  for control in [css("#hours-2"), "Move Pump", "Charge at the start"] {
     for (right, down) in [(0.0, 0.0), (20.0, 0.0), (0.0, 90.0), (0.0, -90.0)] {
       spot = spot_on(tab, control, across: 0.1 + 0.7 * rng.float())
       flick_beside(tab, spot)
@@ -285,4 +287,26 @@ test "a swipe up from a slider only scrolls, and a sideways drag is one step" {
     tab.tap("Undo")
     expect saved_plan(tab) == plan and tab.is_disabled("Undo")
   }
+}
+
+// A drag from a row's handle is the one exception, since that's ranking.
+test "a swipe up or down scrolls and never edits the plan, from whichever control" {
+  set_time_limit(120s)
+  var rng = random.new(4)
+  tab = open_with_history()
+  (plan, figures) = (saved_plan(tab), sliders.map(it => tab.value(it)))
+  for spot in draw_spots(tab, ":not(.ranking > li > button)", edit rng) {
+    scroll_to(tab, spot)
+    top = tab.bounding_box(css("main")).y
+    put_down(tab, spot)
+    wait(Duration.from_ms(rng.below(300)))
+    down = if spot.y > 600.0 and rng.below(2) == 0 { 120.0 } else { -120.0 }
+    move_from(tab, spot, 40.0 * rng.float() - 20.0, down)
+    expect saved_plan(tab) == plan
+    if rng.below(4) == 0 { tab.cancel_touch() } else { tab.finger_up() }
+    expect tab.bounding_box(css("main")).y != top
+    expect saved_plan(tab) == plan and sliders.map(it => tab.value(it)) == figures
+  }
+
+  expect_same_history(tab)
 }
