@@ -140,9 +140,12 @@ The range of each figure is checked at run time, as a form is saved or a saved p
 ## Zooming, scrolling and ranking
 
 - **Two fingers never edit.** Once a second one lands, anywhere on the page, whatever the first had begun
-  is dropped.
+  is dropped. They zoom from anywhere but a slider, where the browser doesn't allow it.
+- **A swipe up or down only scrolls.** The page follows a finger on a slider, but saves nothing until it
+  lifts. A drag that begins sideways on the hours or a slider paints or slides, even when the page is
+  zoomed in, and any drag from a row's handle ranks. So those don't scroll.
 - **A finger that lands while the page is scrolling, or within 0.3 seconds after, only stops it.** It
-  paints and ranks nothing, however long it stays. The limit is that a real tap in that time is ignored
+  paints, slides and ranks nothing, however long it stays. The limit is that a real tap in that time is ignored
   too, and that a finger that comes later counts as a tap, even if she meant to stop the page. Buttons and
   switches go by the browser's own rule, which ignores the touch only if the page was still gliding.
 - **While a row is lifted, a press on another only puts it down there.**

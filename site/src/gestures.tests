@@ -310,3 +310,46 @@ test "a swipe up or down scrolls and never edits the plan, from whichever contro
 
   expect_same_history(tab)
 }
+
+test "a finger that lands on a slider while another is scrolling changes nothing" {
+  tab = open_phone(example_plan())
+  spot = spot_on(tab, "Charge at the start")
+  beside = spot_on(tab, css(".system dl"))
+  scroll_to(tab, spot)
+  put_down(tab, beside)
+  move_from(tab, beside, 0.0, -50.0)
+  wait(1s)
+  put_down(tab, spot, finger: 2)
+  for finger in [1, 2] { tab.finger_up(finger: finger) }
+
+  expect saved_plan(tab) == example_plan() and tab.value(spot.target) == "100"
+}
+
+test "the page follows a finger on a slider, and saves once it lifts" {
+  tab = open_phone(Plan { supply: one_day(2000), appliances: [fridge] })
+  knob = spot_on(tab, "Kept in reserve", across: 0.12)
+  scroll_to(tab, knob)
+  put_down(tab, knob)
+  tab.finger_move(knob.target, tab.bounding_box(knob.target).width, knob.y)
+  expect headline(tab) == "The power runs out Friday at 6 PM"
+  expect saved_plan(tab).supply == one_day(2000)
+  tab.finger_up()
+  expect saved_plan(tab).supply.equipment.reserve_percent == 100
+
+  // A tap on the track works too, and so do the keys after a swipe.
+  tab.tap(knob.target)
+  expect saved_plan(tab).supply.equipment.reserve_percent == 50
+  flick_beside(tab, knob)
+  tab.press_in(knob.target, "right")
+  expect saved_plan(tab).supply.equipment.reserve_percent == 51
+}
+
+test "the keys paint and rank straight after a pinch" {
+  tab = open_phone(Plan { supply: one_day(2000), appliances: [pump, heater] })
+  expect pinch(tab, spot_on(tab, "Pump at 9 AM"), spot_on(tab, "Pump at 3 PM"))
+  tab.press_in("Move Heater", "space")
+  for key in ["up", "space"] { tab.press(key) }
+
+  tab.press_in("Pump at 12 AM", "space")
+  expect saved_plan(tab).appliances == [heater, Appliance { ..pump, schedule: during([0, 7, 18]) }]
+}

@@ -4,12 +4,13 @@ import extra/undo
 import ./rules/advice { Advice }
 import ./rules/appliance { Appliance }
 import ./rules/close_call
+import ./rules/dial { Dial }
 import ./rules/equipment { Equipment }
 import ./rules/example { example_plan, is_example_list }
 import ./rules/extra_hours
 import ./rules/forecast { Forecast }
 import ./rules/merging
-import ./rules/plan { Plan, leaves_essentials_alone }
+import ./rules/plan { Plan, Supply, leaves_essentials_alone }
 import ./rules/power
 import ./rules/remedies
 import ./rules/top_up { TopUp }
@@ -33,32 +34,36 @@ fn forget_history() {
   @history.clear()
 }
 
+// What a finger on a slider would save if it lifted now. The whole page follows it.
+var previewed: Supply? = none
+pub live supply = @previewed else @saved.value.supply
+live shown = Plan { ..@saved.value, supply: @supply }
+
 pub live is_unreadable = @saved.is_unreadable
 pub live is_example = is_example_list(@appliances)
 pub live appliances = @saved.value.appliances
-pub live equipment = @saved.value.supply.equipment
-pub live outage = @saved.value.supply.outage
-pub live starts = @saved.value.supply.starts
-pub live margin_percent = @saved.value.supply.margin_percent
-pub live daily_top_up = @saved.value.supply.top_up
+pub live equipment = @supply.equipment
+pub live outage = @supply.outage
+pub live starts = @supply.starts
+pub live daily_top_up = @supply.top_up
 
-pub live top_ups = List.filled_by(@outage.hour_count(), at => @saved.value.supply.top_up_at(at))
-pub live forecast = Forecast(@saved.value.supply, @appliances)
-pub live first_close_call = close_call.first(@saved.value.supply, @appliances)
+pub live top_ups = List.filled_by(@outage.hour_count(), at => @supply.top_up_at(at))
+pub live forecast = Forecast(@supply, @appliances)
+pub live first_close_call = close_call.first(@supply, @appliances)
 pub live draws = List.filled_by(24, hour => power.draw_at(@appliances, hour, @starts))
 pub live overloads = power.overloads(@appliances, @equipment.inverter, @starts)
 pub live overloaded_hours = power.overloaded_hours(@appliances, @equipment.inverter, @starts)
 
-pub live advised = Advice(@saved.value)
-pub live advised_forecast = Forecast(@saved.value.supply, @advised.followed)
-pub live advised_close_call = close_call.first(@saved.value.supply, @advised.followed)
-pub live advised_remedies = remedies.for_shortfall(@saved.value)
+pub live advised = Advice(@shown)
+pub live advised_forecast = Forecast(@supply, @advised.followed)
+pub live advised_close_call = close_call.first(@supply, @advised.followed)
+pub live advised_remedies = remedies.for_shortfall(@shown)
 
 pub live advised_overloaded_hours =
   power.overloaded_hours(@advised.followed, @equipment.inverter, @starts)
 
 pub live is_anything_off = @advised.followed.any(it => it.status == :off)
-pub live extra_runs = extra_hours.runs(@saved.value.supply, @advised.followed)
+pub live extra_runs = extra_hours.runs(@supply, @advised.followed)
 
 // Every edit comes through here, and is one step for Undo unless it changes nothing.
 pub fn change(make_change: pure fn(edit Plan)) {
@@ -78,16 +83,31 @@ fn edit_newest(make_change: fn(edit Plan)) {
 fn save_edit(_before: Plan, plan: Plan) { @saved.set(plan) }
 
 // A slider changes the plan as it moves, but only its first move begins a step for Undo.
-pub fn slide(make_change: pure fn(edit Plan)) {
+pub fn slide(dial: Dial, percent: Int) {
   edit_newest(plan => {
-    if @is_sliding { make_change(edit plan) } else { @history.change(edit plan, make_change) }
+    if @is_sliding {
+      dial.set(edit plan.supply, percent)
+    } else {
+      @history.change(edit plan, it => dial.set(edit it.supply, percent))
+    }
   })
 
   // A first move that only matched another tab's save has begun no step.
   @is_sliding = @history.can_undo()
 }
 
-pub fn end_slide() { @is_sliding = false }
+pub fn set_dial(dial: Dial, percent: Int) { change(plan => dial.set(edit plan.supply, percent)) }
+
+pub fn preview(dial: Dial, percent: Int) {
+  var trial = copy @saved.value.supply
+  dial.set(edit trial, percent)
+  @previewed = trial
+}
+
+pub fn end_slide() {
+  @is_sliding = false
+  @previewed = none
+}
 
 // Another tab may still have a row or a form for something that has gone, so no id may come back.
 // A counter in the plan wouldn't do, since Undo would wind it back.

@@ -1,9 +1,8 @@
 // When something that's switched off can still run, and the margin that this has to leave.
-import ./system { PercentSlider }
+import ./percent_slider { PercentSlider }
 import ../home
 import ../words
 import ../rules/extra_hours { Run }
-import ../rules/plan { max_margin }
 
 // A week of 100 appliances can have 8,400 runs, and drawing them all would slow every edit. So past
 // this many, the page's list scrolls in a box, and only the rows in view are drawn. The printout's
@@ -21,12 +20,7 @@ pub view ExtraHours() {
       </p>
     </hgroup>
     <div>
-      <PercentSlider
-        label="Margin for extra hours"
-        percent={home.margin_percent}
-        highest={max_margin}
-        on.slide={home.slide(plan => plan.supply.margin_percent = value)}
-      />
+      <PercentSlider dial={:margin}/>
       <small class="muted">"How much of the battery they leave above its reserve."</small>
     </div>
     <Runs scrolls={home.extra_runs.size > most_drawn_at_once}/>

@@ -13,9 +13,6 @@ dl > div { display: block; }
 dt { margin: 0; color: var(--muted-foreground); font-weight: 400; }
 dd { margin: 0; font-size: 1.35rem; font-weight: 600; }
 
-label span { display: flex; justify-content: space-between; }
-input { width: 100%; }
-
 svg {
   width: 100%;
   max-width: 20rem;

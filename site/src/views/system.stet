@@ -2,6 +2,7 @@
 import icons { Icon }
 import ./daily_top_up { DailyTopUp }
 import ./equipment_form { EquipmentForm }
+import ./percent_slider { PercentSlider }
 import ../home
 import ../words
 
@@ -24,38 +25,14 @@ pub view SystemCard() {
       <div><dt>"Running limit"</dt> <dd>{words.watts(@equipment.inverter.running_limit)}</dd></div>
       <div><dt>"Surge limit"</dt> <dd>{words.watts(@equipment.inverter.surge_limit)}</dd></div>
     </dl>
-    <PercentSlider
-      label="Charge at the start"
-      percent={@equipment.charge_percent}
-      on.slide={home.slide(plan => plan.supply.equipment.charge_percent = value)}
-    />
-    <PercentSlider
-      label="Kept in reserve"
-      percent={@equipment.reserve_percent}
-      on.slide={home.slide(plan => plan.supply.equipment.reserve_percent = value)}
-    />
+    <PercentSlider dial={:charge}/>
+    <PercentSlider dial={:reserve}/>
     <p class="muted">
       "That leaves {words.watt_hours(home.forecast.start.usable())} to use, before any {@refills}."
     </p>
     <DailyTopUp/>
   </section>
   if @is_editing { <EquipmentForm on.close={@is_editing = false}/> }
-}
-
-pub view PercentSlider(label: Str, percent: Int, highest: Int = 100, on.slide: Int) {
-  <label>
-    <span>{label} <b>"{percent}%"</b></span>
-    <input
-      type="range"
-      min="0"
-      max={highest}
-      aria-label={label}
-      value={percent}
-      on.input={on.slide(value)}
-      on.change={home.end_slide()}
-      on.blur={home.end_slide()}
-    />
-  </label>
 }
 
 // Its windows are lit if the plan works, and its battery is as full as the real one.

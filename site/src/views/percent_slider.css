@@ -1,0 +1,2 @@
+label span { display: flex; justify-content: space-between; }
+input { width: 100%; }
