@@ -2,6 +2,7 @@
 import ./appliance { Appliance }
 import ./catalog { Kind }
 import ./equipment { Equipment, Inverter }
+import ./example { example_plan }
 import ./outage { Outage, Sky }
 import ./plan { Plan, Supply }
 import ./presets { Preset }
@@ -72,6 +73,18 @@ pub fn television_house() -> Plan {
   supply.equipment.inverter.surge_limit = Preset.portable.surge
   supply.outage.start = 16
   Plan { supply, appliances: [Appliance { ..Kind.television.typical(), schedule: all_day }] }
+}
+
+// The example with a portable station. Any one of its motors can start, but together they draw
+// 3,400 W against a surge limit of 2,700.
+pub fn three_motors() -> Plan {
+  var plan = Plan { ..example_plan(), appliances: [] }
+  plan.supply.equipment = Preset.portable.apply_to(plan.supply.equipment)
+  for kind in [Kind.refrigerator, :freezer, :furnace] {
+    plan.add(Appliance { ..kind.typical(), status: :essential }, 1)
+  }
+
+  plan
 }
 
 pub fn with_top_up(plan: Plan, amount: Int, hour: Hour) -> Plan {
