@@ -1,7 +1,14 @@
 // The warning that the motors could trip the inverter when the power comes back.
+import random
 import test_tabs { BrowserTab, css }
-import ./rules/samples { three_motors, with_top_up }
-import ./visits { headline, open_house }
+import ./rules/advice { Advice }
+import ./rules/appliance { Appliance }
+import ./rules/blackouts { draw_house, slow_restart }
+import ./rules/plan { Supply }
+import ./rules/power
+import ./rules/samples { one_day, three_motors, with_top_up }
+import ./visits { headline, open_house, set_house }
+import ./words
 
 with test_tabs
 
@@ -46,4 +53,29 @@ fn set_surge_limit(tab: BrowserTab, watts: Str) {
   tab.click("Change your system")
   tab.type(css("[name=surge_limit]"), watts)
   tab.click("Save")
+}
+
+test "in any house, the headline and the outcome each warn of just their own first restart" {
+  set_time_limit(120s)
+  var rng = random.new(1), seen = Set<(Bool, Bool)>()
+  tab = open_house(one_day(1000), [])
+  for _ in 0..40 {
+    plan = draw_house(edit rng)
+    set_house(tab, plan.supply, plan.appliances)
+    as_it_stands = slow_warning(plan.supply, plan.appliances)
+    once_followed = slow_warning(plan.supply, Advice(plan).followed)
+    overloads = power.overloads(plan.appliances, plan.supply.equipment.inverter, plan.supply.starts)
+    expect tab.is_visible(all_is_well) == (as_it_stands is none and overloads.is_empty())
+    expect_restarts(tab, as_it_stands, once_followed)
+    seen.add((as_it_stands is none, once_followed is none))
+  }
+
+  // The houses have to give each warning with the other and without it, and also neither.
+  expect seen.size == 4
+}
+
+fn slow_warning(supply: Supply, appliances: [Appliance]) -> Text? {
+  (elapsed, watts) = try slow_restart(supply, appliances)
+  limit = supply.equipment.inverter.surge_limit
+  warning(words.moment(supply.outage, elapsed * 60), watts.with_commas(), limit.with_commas())
 }
