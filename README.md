@@ -57,8 +57,11 @@ check of its own, but the list, "At best" and the remedies take no notice of bur
   See "Close calls" below. (close_call.stet, close_call_promises.stet)
 - **An hour is flagged exactly when what's on in it passes the running limit or the surge limit,**
   however much energy remains. In an hour that isn't flagged, any one motor can start while the rest
-  run. Several starting at once, as when the power comes back, are checked only if "Start every motor
-  together" is ticked. (power.stet)
+  run. Several starting at once are flagged only if "Start every motor together" is ticked. (power.stet)
+- **The first restart that would pass the surge limit is always found,** with its hour and its watts, and
+  none is found if there's none. See "When the power comes back" below. If none is found, then in any
+  unflagged hour that has power after one that went short, from the battery or from sun that covers the
+  house, all the motors can start together. (restart.stet)
 - **Each overload is listed once, with just the appliances that are on in its hours.** Its watts add
   up from their figures, with the motor or motors that it says are starting. They pass the limit that
   it names, by the amount that it gives. (power.stet)
@@ -115,6 +118,11 @@ These are only tested.
   houses, and knows advice by a list of words.
 - The headline and the outcome never keep quiet about a close call before the hour that they name.
   close_calls.tests compares both, and the printout, with a slow model for 40 houses.
+- The page gives each restart's warning, and never says that the inverter can start everything while one
+  is under the headline. restarts.tests compares the page and the printout with a slow model for 40 houses.
+- Zooming and scrolling change neither the plan nor its Undo and Redo steps, and ranking changes only the
+  order. gestures.tests tries each kind of control, in Chromium's emulation of a phone. A test's page
+  doesn't glide, so a gliding one was tried only outside the tests, and a real phone not at all.
 - The extra hours are just those that the rules below give. timetable.tests compares them with a slow
   model for 300 houses with a top-up and 300 without, and extra_hours.tests does the same for the runs
   and their figures.
@@ -191,6 +199,29 @@ time, total or list.
 - The hour in which the power runs out isn't looked at, so a burst may cut it earlier in that hour than
   the minute that's given.
 
+## When the power comes back
+
+After a blackout, all the motors that are on start together. The power comes back in an hour if the hour
+before went short, and this one either doesn't go short or begins with the battery above its reserve, just
+after any top-up. The outage's first hour never counts. There's a warning if that hour isn't flagged as an
+overload already, and all that's on in it would pass the surge limit with every motor starting together.
+Exactly the limit is fine. Extra hours don't count, since she starts those by hand.
+
+Only the first such hour is named. It's under the headline for the plan as it stands, and with the outcome,
+on the page and the printout, for the plan with the list followed. While it's under the headline, the page
+doesn't say that the inverter can start everything. It changes no headline, time, total, list or extra
+hour, and the top bar may still say "No overload".
+
+**The rule's limit** is that the plan can't know just when the power returns.
+
+- It may return an hour or more sooner or later, with other motors on. A real inverter may try on weak sun,
+  or wait for some charge. Later restarts aren't named, though they may be larger.
+- A motor that's resting may not start at all, so a restart that's warned of may go well.
+- A restart isn't checked if it follows a close call, an overload, or the grid going down. Nor is the
+  grid's return.
+- Each plan is judged by itself. If only following the list brings a restart that's too large, just the
+  outcome warns, and the line under the headline may still say that the inverter can start everything.
+
 ## Extra hours
 
 They start from the plan with the list followed. Each appliance that's then off takes its turn, most
@@ -256,13 +287,15 @@ The brief leaves these open, so they're this page's choices. The result is an es
 ## The code
 
 site/src/rules has the calculations, with no vars or views. site/src/home.stet has the state, and
-site/src/views has a file for each part of the page. Styles and tests are beside their files.
+site/src/views has a file for each part of the page. Styles and tests are beside their files. A control
+that follows the pointer has to ask site/src/touches.stet before it edits.
 `stet prove` keeps its slowest proofs in proofs/found.
 
 From Stet's parts it uses the look, icons, data_table, sortable, undo, dialog, menus, tabs, tooltips,
 combobox and list_keys. It leaves these, where they might have fitted:
 
 - data_table isn't used for the extra hours, since each is one sentence, in a fixed order.
+- gestures zooms a picture of its own, and here the browser zooms the page.
 - range_slider has one range, and an appliance may run in several stretches, or across midnight.
 - toasts would repeat the top bar, which always has Undo and the plan's state in view.
 

@@ -13,6 +13,7 @@ import ./rules/merging
 import ./rules/plan { Plan, Supply, leaves_essentials_alone }
 import ./rules/power
 import ./rules/remedies
+import ./rules/restart
 import ./rules/top_up { TopUp }
 
 pub var history = undo.History<Plan>.new()
@@ -50,6 +51,7 @@ pub live daily_top_up = @supply.top_up
 pub live top_ups = List.filled_by(@outage.hour_count(), at => @supply.top_up_at(at))
 pub live forecast = Forecast(@supply, @appliances)
 pub live first_close_call = close_call.first(@supply, @appliances)
+pub live risky_restart = restart.first_too_large(@supply, @appliances)
 pub live draws = List.filled_by(24, hour => power.draw_at(@appliances, hour, @starts))
 pub live overloads = power.overloads(@appliances, @equipment.inverter, @starts)
 pub live overloaded_hours = power.overloaded_hours(@appliances, @equipment.inverter, @starts)
@@ -57,6 +59,7 @@ pub live overloaded_hours = power.overloaded_hours(@appliances, @equipment.inver
 pub live advised = Advice(@shown)
 pub live advised_forecast = Forecast(@supply, @advised.followed)
 pub live advised_close_call = close_call.first(@supply, @advised.followed)
+pub live advised_risky_restart = restart.first_too_large(@supply, @advised.followed)
 pub live advised_remedies = remedies.for_shortfall(@shown)
 
 pub live advised_overloaded_hours =

@@ -1,13 +1,14 @@
 // The warning that the motors could trip the inverter when the power comes back.
 import random
-import test_tabs { BrowserTab, css }
+import test_tabs { BrowserTab, css, open_tab }
 import ./rules/advice { Advice }
 import ./rules/appliance { Appliance }
 import ./rules/blackouts { draw_house, slow_restart }
+import ./rules/outage { Sky }
 import ./rules/plan { Supply }
 import ./rules/power
 import ./rules/samples { one_day, three_motors, with_top_up }
-import ./visits { headline, open_house, set_house }
+import ./visits { enter_top_up, headline, open_house, set_house }
 import ./words
 
 with test_tabs
@@ -53,6 +54,32 @@ fn set_surge_limit(tab: BrowserTab, watts: Str) {
   tab.click("Change your system")
   tab.type(css("[name=surge_limit]"), watts)
   tab.click("Save")
+}
+
+test "the power comes back with the sun, or with a top-up that doesn't last its hour" {
+  var plan = three_motors()
+  tab = open_house(plan.supply, plan.appliances)
+  expect_restarts(tab, warning("Monday at 10 AM"), warning("Monday at 10 AM"))
+  plan.supply.outage.skies = [Sky.snowed_over; 8]
+  set_house(tab, plan.supply, plan.appliances)
+  expect_restarts(tab, none, none)
+  enter_top_up(tab, "0.1", "8 AM")
+  expect_restarts(tab, warning("Saturday at 8 AM"), warning("Saturday at 8 AM"))
+}
+
+test "an hour that's flagged as an overload gets no second warning" {
+  plan = with_top_up(three_motors(), 2000, 8)
+  tab = open_house(plan.supply, plan.appliances)
+  tab.click("Start every motor together")
+  expect tab.is_visible("The inverter could overload and cut out: all day.")
+  expect_restarts(tab, none, none)
+}
+
+test "the example is warned as it stands, and not once its list is followed" {
+  tab = open_tab("/")
+  expect_restarts(tab, warning("Monday at 7 AM", "10,015", "8,500"), none)
+  expect tab.is_visible("The inverter could overload and cut out: 6 PM to 7 PM.")
+  expect tab.texts(css(".steps b")) == ["Space heater", "Induction cooktop"]
 }
 
 test "in any house, the headline and the outcome each warn of just their own first restart" {

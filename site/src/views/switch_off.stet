@@ -1,7 +1,7 @@
 // The list of what to switch off, and what would come of following it.
 import icons { Icon }
 import ./overloads { EssentialsOverload }
-import ./verdict { CloseCall }
+import ./verdict { CloseCall, RiskyRestart }
 import ../home
 import ../words
 import ../rules/advice { Step }
@@ -84,5 +84,8 @@ pub view Outcome() {
   }
   if home.advised_close_call is some(elapsed) {
     <p class="alert warning outcome"><CloseCall elapsed={elapsed}/></p>
+  }
+  if home.advised_risky_restart is some(restart) {
+    <p class="alert warning outcome"><RiskyRestart restart={restart}/></p>
   }
 }

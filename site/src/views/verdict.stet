@@ -2,6 +2,7 @@
 import icons { Icon }
 import ../home
 import ../words
+import ../rules/restart { Restart }
 
 pub view Verdict() {
   <div class="verdict" role="status">
@@ -13,6 +14,9 @@ pub view Verdict() {
     if home.first_close_call is some(elapsed) {
       <p class="alert warning"><CloseCall elapsed={elapsed}/></p>
     }
+    if home.risky_restart is some(restart) {
+      <p class="alert warning"><RiskyRestart restart={restart}/></p>
+    }
     <PowerCheck/>
   </div>
 }
@@ -20,6 +24,13 @@ pub view Verdict() {
 pub view CloseCall(elapsed: Size) {
   "It’s a close call {words.moment(home.outage, elapsed * 60)}: "
   "a short burst of use in that hour could take the battery down to its reserve and cut the power."
+}
+
+pub view RiskyRestart(restart: Restart) {
+  "When the power comes back {words.moment(home.outage, restart.elapsed * 60)}, "
+  "the motors starting together could draw {words.watts(restart.watts)}, "
+  "over the {words.watts(home.equipment.inverter.surge_limit)} surge limit. "
+  "Start them one at a time."
 }
 
 pub view AdviceLink() {
@@ -53,15 +64,15 @@ view Lasts() {
 }
 
 view PowerCheck() {
-  if home.overloads.is_empty() {
-    <p class="power-check good">
-      <Icon name={icons.circle_check}/>
-      "The inverter can run and start everything that’s on."
-    </p>
-  } else {
+  if not home.overloads.is_empty() {
     <p class="power-check bad">
       <Icon name={icons.triangle_alert}/>
       "The inverter could overload and cut out: {words.hours(home.overloaded_hours)}."
+    </p>
+  } else if home.risky_restart is none {
+    <p class="power-check good">
+      <Icon name={icons.circle_check}/>
+      "The inverter can run and start everything that’s on."
     </p>
   }
 }
