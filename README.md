@@ -153,9 +153,10 @@ The range of each figure is checked at run time, as a form is saved or a saved p
   lifts. A drag that begins sideways on the hours or a slider paints or slides, even when the page is
   zoomed in, and any drag from a row's handle ranks. So those don't scroll.
 - **A finger that lands while the page is scrolling, or within 0.3 seconds after, only stops it.** It
-  paints, slides and ranks nothing, however long it stays. The limit is that a real tap in that time is ignored
-  too, and that a finger that comes later counts as a tap, even if she meant to stop the page. Buttons and
-  switches go by the browser's own rule, which ignores the touch only if the page was still gliding.
+  paints, slides and drags nothing, however long it stays. The limit is that a real tap in that time is
+  ignored too, and that a later one counts, even if she meant to stop the page. A single jump, as to a
+  link's target, isn't scrolling. Buttons, switches and ranking by taps go by the browser's own rule,
+  which ignores the touch only if the page was still gliding.
 - **While a row is lifted, a press on another only puts it down there.**
 
 ## The daily top-up

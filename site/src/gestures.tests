@@ -353,3 +353,11 @@ test "the keys paint and rank straight after a pinch" {
   tab.press_in("Pump at 12 AM", "space")
   expect saved_plan(tab).appliances == [heater, Appliance { ..pump, schedule: during([0, 7, 18]) }]
 }
+
+test "a screen reader, which clicks with no press, ranks straight after a scroll" {
+  tab = open_phone(Plan { supply: one_day(2000), appliances: [pump, heater] })
+  flick_beside(tab, spot_on(tab, "Move Pump"))
+  for handle in ["Move Heater", "Move Pump"] { tab.fire_event(handle, "click") }
+
+  expect saved_plan(tab).appliances == [heater, pump]
+}

@@ -30,7 +30,10 @@ task listen {
     event => @is_for_page = @is_scrolling and event.pointer_type is "touch" | "pen",
     capture: true,
   )
+
+  // The keys and screen readers act with no press. The browser has judged any other click itself.
   window.on_keydown(_ => @is_for_page = false, capture: true)
+  window.on_click(_ => @is_for_page = false, capture: true)
 
   // A second finger gets no pointer events if the first is already scrolling.
   window.on_touchstart(
