@@ -285,6 +285,21 @@ The brief leaves these open, so they're this page's choices. The result is an es
   form in the other closes, and what was typed there is dropped. If one removes the top-up, its form in
   the other stays open, and saving brings it back only if she has changed something there.
 
+## Other limits
+
+- A sky goes by its place in the outage, and not by its weekday. So changing the first day moves the
+  weather with it. A longer outage takes the example's mostly sunny skies for its new dates.
+- The printout doesn't give the season, though the list depends on it.
+- A top-up has to be all in by the time that its hour begins. The printout doesn't say so, and says that
+  the plan counts on it even if a full battery would take none of it.
+- A top-up of "0,125" is refused as "1,500" is, though it can't mean thousands.
+- If another tab moves the top-up and then removes it, an open form goes back to the hour that it opened on.
+- The list doesn't try to avoid a close call, and one that comes after the power is back gets no warning.
+- The chart's percents are rounded down, so a small battery that's set to 33% may read 32%.
+- High contrast hides the power bars and the chart's overload marks.
+- At 320 pixels wide, a week's weather sticks out and the page scrolls sideways.
+- The catalog's search knows only its own names, so "fridge" doesn't find the refrigerator.
+
 ## The code
 
 site/src/rules has the calculations, with no vars or views. site/src/home.stet has the state, and
