@@ -1,6 +1,7 @@
 // The warning that a short burst could cut the power, in each of the three places that give it.
 import random
 import test_tabs { BrowserTab, css, open_tab }
+import ./helpers/visits { enter_top_up, headline, open_house, save_elsewhere }
 import ./rules/advice { Advice }
 import ./rules/appliance { Appliance }
 import ./rules/bursts { draw_house, slow_close_call }
@@ -8,7 +9,6 @@ import ./rules/catalog { Kind }
 import ./rules/plan { Supply }
 import ./rules/presets { Preset }
 import ./rules/samples { one_day }
-import ./visits { enter_top_up, headline, open_house, set_house }
 import ./words
 
 with test_tabs
@@ -92,7 +92,7 @@ test "whatever the headline and the outcome say, each warns of just its own firs
   tab = open_house(one_day(1000), [])
   for _ in 0..40 {
     plan = draw_house(edit rng)
-    set_house(tab, plan.supply, plan.appliances)
+    save_elsewhere(tab, plan)
     as_it_stands = first_close_call(plan.supply, plan.appliances)
     once_followed = first_close_call(plan.supply, Advice(plan).followed)
     expect_close_calls(tab, as_it_stands, once_followed)

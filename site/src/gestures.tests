@@ -1,24 +1,15 @@
 // Gestures that mean something else, such as zooming, mustn't edit the plan.
 import random
-import test_tabs { BrowserTab, css, open_blank_tab, wait }
+import test_tabs { BrowserTab, css, wait }
+import ./helpers/visits { headline, open_house, open_plan, saved_plan, slide_by_touch }
 import ./rules/appliance { Appliance }
 import ./rules/catalog { Kind }
 import ./rules/example { example_plan }
 import ./rules/plan { Plan }
 import ./rules/samples { fridge, heater, one_day, pump }
 import ./rules/schedule { during }
-import ./visits { headline, saved_plan, set_house, slide_by_touch }
 
 with test_tabs
-
-fn open_phone(plan: Plan) -> BrowserTab {
-  tab = open_blank_tab()
-  tab.add_touch_screen()
-  tab.resize(390, 800)
-  set_house(tab, plan.supply, plan.appliances)
-  tab.visit("/")
-  tab
-}
 
 // A point of an element, in pixels from its top left corner.
 data Spot { target: Text, x: F64, y: F64 }
@@ -66,7 +57,7 @@ test "a pinch on the hours zooms the page, and erases none of them" {
   second = each("Oxygen concentrator at 2 PM", "Space heater at 2 PM", "Edit Space heater")
   var plan = example_plan()
   plan.add(Kind.oxygen.typical(), 1)
-  tab = open_phone(plan)
+  tab = open_plan(plan, device: :phone)
   has_zoomed = pinch(tab, spot_on(tab, "Oxygen concentrator at 10 AM"), spot_on(tab, second))
   expect saved_plan(tab) == plan and tab.is_disabled("Undo")
   expect has_zoomed
@@ -77,11 +68,8 @@ test "a pinch on the hours zooms the page, and erases none of them" {
 
 // It shows every part of the page, and has one step to undo and one to redo.
 fn open_with_history() -> BrowserTab {
-  tab = open_phone(Plan {
-    supply: one_day(2000),
-    appliances: [fridge, pump, Appliance { ..heater, status: :off }],
-  })
-
+  appliances = [fridge, pump, Appliance { ..heater, status: :off }]
+  tab = open_house(one_day(2000), appliances, device: :phone)
   tab.type("Lasting for", "2 days")
   tab.type("Lasting for", "3 days")
   tab.click("Undo")
@@ -149,7 +137,7 @@ fn flick_beside(tab: BrowserTab, spot: Spot) {
 }
 
 test "a touch that stops a scroll switches no hour, but painting works once the page is still" {
-  tab = open_phone(example_plan())
+  tab = open_plan(example_plan(), device: :phone)
   flick_beside(tab, spot_on(tab, "Well pump at 11 AM"))
   tab.tap("Well pump at 11 AM")
   expect saved_plan(tab) == example_plan() and tab.is_disabled("Undo")
@@ -189,7 +177,7 @@ test "a finger that stops a scroll never edits the plan, however it rests or sli
 }
 
 test "quick taps all count, though the first makes the page jump" {
-  tab = open_phone(example_plan())
+  tab = open_plan(example_plan(), device: :phone)
   scroll_to(tab, spot_on(tab, "Well pump at 6 PM"))
   top = tab.bounding_box(css("main")).y
   for hour in ["6 PM", "3 AM", "4 AM"] { tab.tap("Well pump at {hour}") }
@@ -204,7 +192,7 @@ fn press(tab: BrowserTab, target: Str, by_finger: Bool) {
 
 test "ranking by two taps or two clicks switches no hour" {
   by_finger = each(true, false)
-  tab = open_phone(example_plan())
+  tab = open_plan(example_plan(), device: :phone)
   was = example_plan().appliances
   for (hour, place) in [("Well pump at 6 PM", 3), ("Sump pump at 12 PM", 0)] {
     scroll_to(tab, spot_on(tab, "Move Refrigerator"))
@@ -244,7 +232,7 @@ test "ranking changes only the order, however a row is lifted and wherever it's 
   set_time_limit(120s)
   var rng = random.new(3)
   plan = Plan { supply: one_day(2000), appliances: [pump, heater] }
-  tab = open_phone(plan)
+  tab = open_plan(plan, device: :phone)
   scroll_to(tab, spot_on(tab, "Move Pump"))
   list = tab.bounding_box(css(".ranking"))
   parts = tab.bounding_boxes(css(".ranking > li:first-child .appliance > *"))
@@ -265,7 +253,7 @@ const sliders: List<Text> = ["Charge at the start", "Kept in reserve", "Margin f
 test "a swipe up from a slider only scrolls, and a sideways drag is one step" {
   var plan = example_plan()
   plan.supply.equipment.charge_percent = 30
-  tab = open_phone(plan)
+  tab = open_plan(plan, device: :phone)
   for slider in sliders {
     spot = spot_on(tab, slider, across: 0.87)
     scroll_to(tab, spot)
@@ -312,7 +300,7 @@ test "a swipe up or down scrolls and never edits the plan, from whichever contro
 }
 
 test "a finger that lands on a slider while another is scrolling changes nothing" {
-  tab = open_phone(example_plan())
+  tab = open_plan(example_plan(), device: :phone)
   spot = spot_on(tab, "Charge at the start")
   beside = spot_on(tab, css(".system dl"))
   scroll_to(tab, spot)
@@ -326,7 +314,7 @@ test "a finger that lands on a slider while another is scrolling changes nothing
 }
 
 test "the page follows a finger on a slider, and saves once it lifts" {
-  tab = open_phone(Plan { supply: one_day(2000), appliances: [fridge] })
+  tab = open_house(one_day(2000), [fridge], device: :phone)
   knob = spot_on(tab, "Kept in reserve", across: 0.12)
   scroll_to(tab, knob)
   put_down(tab, knob)
@@ -345,7 +333,7 @@ test "the page follows a finger on a slider, and saves once it lifts" {
 }
 
 test "the keys paint and rank straight after a pinch" {
-  tab = open_phone(Plan { supply: one_day(2000), appliances: [pump, heater] })
+  tab = open_house(one_day(2000), [pump, heater], device: :phone)
   expect pinch(tab, spot_on(tab, "Pump at 9 AM"), spot_on(tab, "Pump at 3 PM"))
   tab.press_in("Move Heater", "space")
   for key in ["up", "space"] { tab.press(key) }
@@ -355,7 +343,7 @@ test "the keys paint and rank straight after a pinch" {
 }
 
 test "a screen reader, which clicks with no press, ranks straight after a scroll" {
-  tab = open_phone(Plan { supply: one_day(2000), appliances: [pump, heater] })
+  tab = open_house(one_day(2000), [pump, heater], device: :phone)
   flick_beside(tab, spot_on(tab, "Move Pump"))
   for handle in ["Move Heater", "Move Pump"] { tab.fire_event(handle, "click") }
 

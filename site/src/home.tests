@@ -1,10 +1,10 @@
 import test_tabs { css, open_blank_tab, open_tab, role }
+import ./helpers/visits {
+  headline, open_house, open_plan, save_elsewhere, saved_plan, slide_by_touch, start_over,
+}
 import ./rules/appliance { Appliance }
 import ./rules/plan { Plan }
 import ./rules/samples { fridge, heater, one_day }
-import ./visits {
-  headline, open_house, saved_plan, set_house, set_house_unheard, slide_by_touch, start_over,
-}
 
 with test_tabs
 
@@ -45,18 +45,20 @@ type Between = nothing | undo | undo_and_redo | edit_here | heard_save | unheard
 test "one Undo takes back just the last change, whatever came before it" {
   set_time_limit(120s)
   (first_drag, last_control) = (each([60, 50], [60, 100]), each("Kept in reserve", "Lasting for"))
-  tab = open_house(one_day(2000), [fridge], has_touch_screen: true)
+  hers = Plan { supply: one_day(2000), appliances: [fridge] }
+  theirs = Plan { supply: one_day(3000), appliances: [heater] }
+  tab = open_plan(hers, device: :touch_screen)
   var wrong = List<Between>()
   for between in Between.all {
-    set_house(tab, one_day(2000), [fridge])
+    save_elsewhere(tab, hers)
     tab.type("In the season", "summer")
     slide_by_touch(tab, "Charge at the start", first_drag)
     match between {
       :nothing => {}
       :undo | :undo_and_redo => tab.tap("Undo")
       :edit_here => tab.tap("Fridge is essential")
-      :heard_save => set_house(tab, one_day(3000), [heater])
-      :unheard_save => set_house_unheard(tab, one_day(3000), [heater])
+      :heard_save => save_elsewhere(tab, theirs)
+      :unheard_save => save_elsewhere(tab, theirs, is_heard: false)
     }
 
     if between == :undo_and_redo { tab.tap("Redo") }
@@ -109,6 +111,11 @@ test "two appliances that were saved under one id are still told apart" {
   expect saved_plan(tab).appliances == [fridge]
 }
 
+const with_starred_heater = Plan {
+  supply: one_day(2000),
+  appliances: [fridge, Appliance { ..heater, status: :essential }],
+}
+
 test "a tab that hasn't heard of a star leaves that essential on" {
   (before, after) = each(
     ("Fridge at 3 AM", "Heater is on"),
@@ -118,7 +125,7 @@ test "a tab that hasn't heard of a star leaves that essential on" {
   )
   tab = open_house(one_day(2000), [fridge, heater])
   tab.click(before)
-  set_house_unheard(tab, one_day(2000), [fridge, Appliance { ..heater, status: :essential }])
+  save_elsewhere(tab, with_starred_heater, is_heard: false)
   tab.click(after)
   expect saved_plan(tab).appliances[1].status == :essential
   expect tab.is_checked("Heater is on") and tab.is_disabled("Heater is on")
@@ -129,7 +136,7 @@ test "Undo and Redo can't erase a star that this tab hasn't heard of" {
   tab = open_house(one_day(2000), [fridge, Appliance { ..heater, status: :off }])
   tab.type("Lasting for", "5 days")
   if button == "Redo" { tab.click("Undo") }
-  set_house_unheard(tab, one_day(2000), [fridge, Appliance { ..heater, status: :essential }])
+  save_elsewhere(tab, with_starred_heater, is_heard: false)
   tab.click(button)
   expect saved_plan(tab).appliances[1].status == :essential
   expect tab.is_disabled("Undo") and tab.is_disabled("Redo")

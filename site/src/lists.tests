@@ -1,9 +1,9 @@
 // The rules' lists are proved, but no claim covers how they reach the page. So this reads them
 // back.
 import test_tabs { BrowserTab, css }
+import ./helpers/visits { open_house }
 import ./rules/appliance { Appliance }
 import ./rules/samples { fridge, heater, kettle, lamp, one_day, pump }
-import ./visits { open_house }
 
 with test_tabs
 

@@ -1,6 +1,7 @@
 // The warning that the motors could trip the inverter when the power comes back.
 import random
 import test_tabs { BrowserTab, css, open_tab }
+import ./helpers/visits { enter_top_up, headline, open_house, open_plan, save_elsewhere }
 import ./rules/advice { Advice }
 import ./rules/appliance { Appliance }
 import ./rules/blackouts { draw_house, slow_restart }
@@ -8,7 +9,6 @@ import ./rules/outage { Sky }
 import ./rules/plan { Supply }
 import ./rules/power
 import ./rules/samples { one_day, three_motors, with_top_up }
-import ./visits { enter_top_up, headline, open_house, set_house }
 import ./words
 
 with test_tabs
@@ -37,7 +37,7 @@ fn warning(moment: Str, watts: Str = "3,400", limit: Str = "2,700") -> Text {
 
 test "three motors that restart together get a warning, unless they just meet the surge limit" {
   plan = with_top_up(three_motors(), 2000, 8)
-  tab = open_house(plan.supply, plan.appliances)
+  tab = open_plan(plan)
   expect headline(tab) == "The power runs out Friday at 11:41 PM"
   expect tab.has_text(css("#switch-off"), "8,617 Wh short")
   expect_restarts(tab, warning("Saturday at 8 AM"), warning("Saturday at 8 AM"))
@@ -58,10 +58,10 @@ fn set_surge_limit(tab: BrowserTab, watts: Str) {
 
 test "the power comes back with the sun, or with a top-up that doesn't last its hour" {
   var plan = three_motors()
-  tab = open_house(plan.supply, plan.appliances)
+  tab = open_plan(plan)
   expect_restarts(tab, warning("Monday at 10 AM"), warning("Monday at 10 AM"))
   plan.supply.outage.skies = [Sky.snowed_over; 8]
-  set_house(tab, plan.supply, plan.appliances)
+  save_elsewhere(tab, plan)
   expect_restarts(tab, none, none)
   enter_top_up(tab, "0.1", "8 AM")
   expect_restarts(tab, warning("Saturday at 8 AM"), warning("Saturday at 8 AM"))
@@ -69,7 +69,7 @@ test "the power comes back with the sun, or with a top-up that doesn't last its 
 
 test "an hour that's flagged as an overload gets no second warning" {
   plan = with_top_up(three_motors(), 2000, 8)
-  tab = open_house(plan.supply, plan.appliances)
+  tab = open_plan(plan)
   tab.click("Start every motor together")
   expect tab.is_visible("The inverter could overload and cut out: all day.")
   expect_restarts(tab, none, none)
@@ -88,7 +88,7 @@ test "in any house, the headline and the outcome each warn of just their own fir
   tab = open_house(one_day(1000), [])
   for _ in 0..40 {
     plan = draw_house(edit rng)
-    set_house(tab, plan.supply, plan.appliances)
+    save_elsewhere(tab, plan)
     as_it_stands = slow_warning(plan.supply, plan.appliances)
     once_followed = slow_warning(plan.supply, Advice(plan).followed)
     overloads = power.overloads(plan.appliances, plan.supply.equipment.inverter, plan.supply.starts)

@@ -1,13 +1,13 @@
 // No claim covers what a view says, so this reads the whole page and printout of many houses.
 import random
 import test_tabs { BrowserTab, css }
+import ./helpers/visits { open_house, save_elsewhere }
 import ./rules/appliance { Appliance, Status }
 import ./rules/forecast { Forecast }
-import ./rules/plan { Supply }
+import ./rules/plan { Plan, Supply }
 import ./rules/power
 import ./rules/samples { fridge, heater, kettle, lamp, one_day, pump }
 import ./rules/top_up { TopUp }
-import ./visits { open_house, set_house }
 import ./words
 
 with test_tabs
@@ -34,7 +34,7 @@ test "the page and the printout suggest just what's safe and to be had, in any h
       status: [Status.essential, :essential, :on, :on, :off][rng.below(5)],
     })
 
-    set_house(tab, supply, appliances)
+    save_elsewhere(tab, Plan { supply, appliances })
     essentials = appliances.filter(it => it.status == :essential)
     for_power = due_for_power(supply, essentials)
     outcome = due_for_energy(supply, essentials) + for_power

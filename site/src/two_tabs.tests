@@ -1,6 +1,7 @@
 // What one tab's controls do to a plan that another tab has changed.
 import random
 import test_tabs { BrowserTab, css, open_tab }
+import ./helpers/visits { open_house, save_elsewhere, saved_plan, start_over }
 import ./rules/appliance { Appliance }
 import ./rules/catalog { Kind }
 import ./rules/equipment { Equipment, Inverter }
@@ -9,14 +10,13 @@ import ./rules/plan { Plan, Supply }
 import ./rules/samples { fridge, heater, lamp, one_day, pump }
 import ./rules/schedule { Schedule, during }
 import ./rules/top_up { TopUp }
-import ./visits { open_house, saved_plan, set_house, set_house_unheard, start_over }
 
 with test_tabs
 
 test "painting an hour keeps the watts and the hours that this tab hasn't heard of" {
   tab = open_house(one_day(2000), [heater])
   corrected = Appliance { ..heater, watts: 1500, schedule: during([1]) }
-  set_house_unheard(tab, one_day(2000), [corrected])
+  save_elsewhere(tab, Plan { supply: one_day(2000), appliances: [corrected] }, is_heard: false)
   tab.click("Heater at 3 AM")
   expect saved_plan(tab).appliances == [Appliance { ..corrected, schedule: during([1, 3]) }]
 }
@@ -36,7 +36,7 @@ test "the equipment form keeps a battery and a reserve that this tab hasn't hear
   tab.click("Change your system")
   var supply = one_day(2000)
   supply.equipment.reserve_percent = 50
-  set_house_unheard(tab, supply, [fridge])
+  save_elsewhere(tab, Plan { supply, appliances: [fridge] }, is_heard: false)
   tab.type(css("[name=standby]"), "40")
   tab.click("Save")
   supply.equipment.inverter.standby = 40
@@ -46,10 +46,11 @@ test "the equipment form keeps a battery and a reserve that this tab hasn't hear
 test "“Switch these off” leaves on what wasn't on the list that she saw" {
   tab = open_house(one_day(2000), [fridge, lamp, heater])
   expect tab.texts(css(".steps b")) == ["Heater"]
-  newest: List<Appliance> = [fridge, lamp, Appliance { ..heater, status: :essential }]
-  set_house_unheard(tab, one_day(2000), newest)
+  var newest = saved_plan(tab)
+  newest.appliances[2].status = :essential
+  save_elsewhere(tab, newest, is_heard: false)
   tab.click("Switch these off")
-  expect saved_plan(tab).appliances == newest
+  expect saved_plan(tab) == newest
   expect tab.texts(css(".steps b")) == ["Lamp"]
 }
 
@@ -63,7 +64,7 @@ test "a row that's out of date can't remove the oxygen concentrator that came af
 
   // This one froze while it still had the heater.
   second = open_house(one_day(9000), [fridge, Appliance { ..heater, id: 2 }])
-  set_house_unheard(second, newest.supply, newest.appliances)
+  save_elsewhere(second, newest, is_heard: false)
   second.click("Edit Heater")
   second.click("Remove")
   expect saved_plan(second).appliances.map(it => it.name) == ["Fridge", "Oxygen concentrator"]
@@ -117,15 +118,10 @@ test "a control changes just what it's for, whatever another tab has saved" {
   var rng = random.new(1), wrong = List<Control>()
   tab = open_house(one_day(9000), [])
   for control in Control.all {
-    set_house(tab, one_day(9000), [pump, fridge])
+    save_elsewhere(tab, Plan { supply: one_day(9000), appliances: [pump, fridge] })
     begin(tab, control)
     var plan = changed_throughout(edit rng)
-    if is_heard {
-      set_house(tab, plan.supply, plan.appliances)
-    } else {
-      set_house_unheard(tab, plan.supply, plan.appliances)
-    }
-
+    save_elsewhere(tab, plan, is_heard: is_heard)
     finish(tab, control)
     apply(edit plan, control)
     if saved_plan(tab) != plan { wrong.push(control) }

@@ -1,6 +1,6 @@
 import test_tabs { css }
+import ../helpers/visits { open_house }
 import ../rules/samples { one_day }
-import ../visits { open_house }
 
 with test_tabs
 

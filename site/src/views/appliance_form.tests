@@ -1,6 +1,6 @@
 import test_tabs { css, open_tab }
+import ../helpers/visits { open_house }
 import ../rules/samples { fridge, one_day, pump }
-import ../visits { open_house }
 
 with test_tabs
 

@@ -1,6 +1,6 @@
 import test_tabs { css }
+import ../helpers/visits { headline, open_house }
 import ../rules/samples { fridge, heater, lamp, one_day }
-import ../visits { headline, open_house }
 
 with test_tabs
 

@@ -1,6 +1,6 @@
 import test_tabs { css, open_tab, role }
+import ../helpers/visits { enter_top_up, open_house, open_plan }
 import ../rules/samples { fridge, heater, kettle, one_day, pump, television_house, with_top_up }
-import ../visits { enter_top_up, open_house }
 
 with test_tabs
 
@@ -57,7 +57,7 @@ test "each top-up is marked as its hour begins, and has a key" {
 test "the charge rises at once at a top-up, even in the outage's first hour" {
   var plan = with_top_up(television_house(), 500, 16)
   plan.supply.equipment.charge_percent = 50
-  tab = open_house(plan.supply, plan.appliances)
+  tab = open_plan(plan)
   expect (tab.attribute(css("path.charge"), "d") else "").starts_with(
     "M0 500 V250 L60 300 L120 350 "
   )

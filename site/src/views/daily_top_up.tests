@@ -1,9 +1,9 @@
 import test_tabs { BrowserTab, css, open_tab }
-import ../rules/plan { Supply }
-import ../rules/samples { fridge, one_day }
-import ../visits {
-  enter_top_up, headline, open_house, saved_plan, set_house, set_house_unheard, start_over,
+import ../helpers/visits {
+  enter_top_up, headline, open_house, save_elsewhere, saved_plan, start_over,
 }
+import ../rules/plan { Plan, Supply }
+import ../rules/samples { fridge, one_day }
 
 with test_tabs
 
@@ -97,7 +97,7 @@ fn saved_after(theirs: TopUp?, is_heard: Bool, amount: Str? = none, hour: Str? =
   if amount is some(typed) { tab.type(css("[name=amount]"), typed) }
   if hour is some(chosen) { tab.type(css("[name=hour]"), chosen) }
   newest = Supply { ..topped_up(theirs), margin_percent: 33 }
-  if is_heard { set_house(tab, newest, [fridge]) } else { set_house_unheard(tab, newest, [fridge]) }
+  save_elsewhere(tab, Plan { supply: newest, appliances: [fridge] }, is_heard: is_heard)
   tab.click("Save")
   saved = saved_plan(tab).supply
   expect saved.margin_percent == 33

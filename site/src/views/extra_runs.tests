@@ -1,14 +1,15 @@
 import json
 import test_tabs { BrowserTab, becomes_true, css, open_blank_tab, open_tab }
+import ../helpers/visits {
+  enter_top_up, headline, open_house, open_plan, save_elsewhere, saved_plan, slide_by_touch,
+  start_over,
+}
 import ../rules/appliance { Appliance }
 import ../rules/example { example_plan }
 import ../rules/outage { Sky }
 import ../rules/plan { Plan }
 import ../rules/samples { fridge, heater, lamp, one_day, television_house, with_top_up }
 import ../rules/schedule { between, during }
-import ../visits {
-  enter_top_up, headline, open_house, saved_plan, set_house_unheard, slide_by_touch, start_over,
-}
 
 with test_tabs
 
@@ -63,7 +64,7 @@ test "the margin changes the runs, and nothing else on the page" {
 }
 
 test "one Undo takes back a drag of the margin" {
-  tab = open_house(one_day(2000), [fridge, heater], has_touch_screen: true)
+  tab = open_house(one_day(2000), [fridge, heater], device: :touch_screen)
   slide_by_touch(tab, margin, [25, 40])
   expect tab.value(margin) == "40"
   tab.tap("Undo")
@@ -84,13 +85,13 @@ test "the margin and the reserve each keep the other, if this tab hasn't heard o
   tab = open_house(one_day(2000), [fridge, heater])
   var supply = one_day(2000)
   supply.equipment.reserve_percent = 5
-  set_house_unheard(tab, supply, [fridge, heater])
+  save_elsewhere(tab, Plan { supply, appliances: [fridge, heater] }, is_heard: false)
   tab.type(margin, "30")
   supply.margin_percent = 30
   expect saved_plan(tab).supply == supply
 
   supply.margin_percent = 45
-  set_house_unheard(tab, supply, [fridge, heater])
+  save_elsewhere(tab, Plan { supply, appliances: [fridge, heater] }, is_heard: false)
   tab.type("Kept in reserve", "7")
   supply.equipment.reserve_percent = 7
   expect saved_plan(tab).supply == supply
@@ -137,7 +138,7 @@ test "only a run that begins with a top-up says that its figure is for after it"
   var plan = example_plan()
   plan.supply.equipment.charge_percent = 50
   plan.supply.outage.skies = [Sky.snowed_over; 8]
-  tab = open_house(plan.supply, plan.appliances)
+  tab = open_plan(plan)
   expect tab.has_text(css("#switch-off"), "At best, the power runs out Saturday at 2:02 PM.")
   enter_top_up(tab, "6", "8 AM")
   expect headline(tab) == "The power runs out Friday at 9:01 PM"
@@ -155,7 +156,7 @@ test "only a run that begins with a top-up says that its figure is for after it"
 test "a television that has to wait for the top-up is on the list, with one run" {
   var plan = with_top_up(television_house(), 1300, 4)
   plan.supply.equipment.charge_percent = 15
-  tab = open_house(plan.supply, plan.appliances)
+  tab = open_plan(plan)
   expect tab.texts(css(".steps b")) == ["Television"]
   expect_shown(tab, [
     "Television: Saturday at 4 AM for 12 hours, if the battery shows at least 70% after the top-up.",
@@ -172,7 +173,7 @@ fn after_one_bad_night() -> Plan {
 
 test "twenty-one runs go under their days, with their figures in line on a phone and on paper" {
   plan = after_one_bad_night()
-  tab = open_house(plan.supply, plan.appliances)
+  tab = open_plan(plan)
   tab.resize(360, 740)
   expect tab.count(css(".steps li")) == 7
   expect tab.has_text(css("#switch-off"), "At best, the power runs out Friday at 9:58 PM.")
@@ -192,7 +193,7 @@ test "twenty-one runs go under their days, with their figures in line on a phone
 test "on a wide screen, the same twenty-one runs take a line each, across the page" {
   set_time_limit(120s)
   plan = after_one_bad_night()
-  tab = open_house(plan.supply, plan.appliances)
+  tab = open_plan(plan)
   tab.resize(360, 740)
   on_a_phone = tab.texts(css("#extra-hours .run"))
   tab.resize(1280, 800)

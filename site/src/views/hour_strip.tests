@@ -1,6 +1,6 @@
 import test_tabs { BrowserTab, css }
+import ../helpers/visits { open_house }
 import ../rules/samples { heater, one_day }
-import ../visits { open_house }
 
 with test_tabs
 
@@ -36,7 +36,7 @@ test "a drag paints or erases every hour that it crosses, as one step" {
 }
 
 test "a tap switches an hour, but a touch that's interrupted changes nothing" {
-  tab = open_house(one_day(9000), [heater], has_touch_screen: true)
+  tab = open_house(one_day(9000), [heater], device: :touch_screen)
   tab.tap("Heater at 5 PM")
   tab.finger_down(strip, middle_of(tab, 2), 10.0)
   tab.finger_move(strip, middle_of(tab, 5), 10.0)

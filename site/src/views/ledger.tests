@@ -1,8 +1,8 @@
 import test_tabs { css, open_tab }
+import ../helpers/visits { enter_top_up, open_house }
 import ../rules/power { MotorStarts }
 import ../rules/samples { fridge, heater, kettle, lamp, one_day, pump }
 import ../rules/top_up { TopUp }
-import ../visits { enter_top_up, open_house }
 import ../words
 
 with test_tabs

@@ -1,7 +1,7 @@
 import test_tabs { css }
+import ../helpers/visits { open_house }
 import ../rules/appliance { Appliance }
 import ../rules/samples { fridge, heater, kettle, one_day, pump }
-import ../visits { open_house }
 
 with test_tabs
 

@@ -1,7 +1,7 @@
 import test_tabs { css, open_tab }
+import ../helpers/visits { open_house }
 import ../rules/appliance { Appliance }
 import ../rules/samples { fridge, kettle, one_day, pump }
-import ../visits { open_house }
 
 test "the bars and the limits are drawn to one scale" with test_tabs {
   var supply = one_day(100_000)

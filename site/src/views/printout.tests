@@ -1,7 +1,7 @@
 import test_tabs { css, open_tab }
+import ../helpers/visits { enter_top_up, open_house }
 import ../rules/catalog { Kind }
 import ../rules/samples { fridge, heater, lamp, one_day }
-import ../visits { enter_top_up, open_house }
 
 with test_tabs
 

@@ -1,9 +1,9 @@
 import test_tabs { BrowserTab, css, open_tab }
+import ../helpers/visits { headline, open_house, open_plan, save_elsewhere, start_over }
 import ../rules/appliance { Appliance }
 import ../rules/example { example_plan }
 import ../rules/outage { Sky }
 import ../rules/samples { fridge, heater, kettle, lamp, one_day, pump }
-import ../visits { headline, open_house, set_house, start_over }
 
 with test_tabs
 
@@ -107,11 +107,11 @@ test "more charge isn't offered when the sun fills the battery anyway" {
   plan.supply.outage.start = 8
   plan.supply.outage.days = 4
   plan.supply.outage.skies = [Sky.snowed_over; 8]
-  tab = open_house(plan.supply, plan.appliances)
+  tab = open_plan(plan)
   expect outcome(tab)
     == [runs_out("Saturday at 10:34 PM", "14,070 Wh", "more charge at the start, {all_but_charge}")]
   plan.supply.outage.skies[0] = :sunny
-  set_house(tab, plan.supply, plan.appliances)
+  save_elsewhere(tab, plan)
   expect outcome(tab) == [runs_out("Sunday at 7:19 PM", "8,985 Wh", all_but_charge)]
 }
 

@@ -1,7 +1,7 @@
 import test_tabs { css }
+import ../helpers/visits { headline, open_house, saved_plan, slide_by_touch }
 import ../rules/equipment { Equipment, Inverter }
 import ../rules/samples { fridge, one_day }
-import ../visits { headline, open_house, saved_plan, slide_by_touch }
 
 with test_tabs
 
@@ -35,7 +35,7 @@ test "each drag of a slider is one step to undo" {
 }
 
 test "a drag can be undone, even after one that came back to where it began" {
-  tab = open_house(one_day(2000), [fridge], has_touch_screen: true)
+  tab = open_house(one_day(2000), [fridge], device: :touch_screen)
   slider = "Charge at the start"
   tab.type("Lasting for", "2 days")
   slide_by_touch(tab, slider, [60, 100])

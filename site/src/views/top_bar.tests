@@ -1,6 +1,7 @@
 import test_tabs { BrowserTab, css, open_tab }
+import ../helpers/visits { open_house, save_elsewhere, saved_plan, start_over }
+import ../rules/plan { Plan }
 import ../rules/samples { fridge, heater, one_day }
-import ../visits { open_house, saved_plan, set_house, start_over }
 
 with test_tabs
 
@@ -59,8 +60,8 @@ test "declining changes nothing, and one Undo takes back agreeing" {
 test "Undo brings back what another tab saved while the question was open" {
   tab = open_house(one_day(2000), [fridge])
   choose(tab, each("Remove every appliance", "Go back to the example house"))
-  set_house(tab, one_day(3000), [fridge, heater])
-  newest = saved_plan(tab)
+  newest = Plan { supply: one_day(3000), appliances: [fridge, heater] }
+  save_elsewhere(tab, newest)
   tab.click(css("dialog button.danger"))
   expect not saved_plan(tab).appliances.has(heater)
   tab.click("Undo")

@@ -1,29 +1,33 @@
-// Opens the page on a plan of a test's choosing.
+// Helpers for the page's tests, which open it on a plan, use its controls and read it back.
 import json
 import test_tabs { BrowserTab, css, open_blank_tab }
-import ./rules/appliance { Appliance }
-import ./rules/plan { Plan, Supply }
+import ../rules/appliance { Appliance }
+import ../rules/plan { Plan, Supply }
 
-pub fn open_house(
-  supply: Supply,
-  appliances: List<Appliance>,
-  has_touch_screen: Bool = false,
-) -> BrowserTab {
+pub type Device = desktop | touch_screen | phone
+
+pub fn open_plan(plan: Plan, device: Device = :desktop) -> BrowserTab {
   tab = open_blank_tab()
-  if has_touch_screen { tab.add_touch_screen() }
-  set_house(tab, supply, appliances)
+  if device != :desktop { tab.add_touch_screen() }
+  if device == :phone { tab.resize(390, 800) }
+  save_elsewhere(tab, plan)
   tab.visit("/")
   tab
 }
 
-// An open page hears this as a change from another tab, which is much quicker than a new visit.
-pub fn set_house(tab: BrowserTab, supply: Supply, appliances: List<Appliance>) {
-  tab.store(:local, "plan", json.encode(Plan { supply, appliances }))
+// This is for a test that has no use for the plan as a whole.
+pub fn open_house(
+  supply: Supply,
+  appliances: List<Appliance>,
+  device: Device = :desktop,
+) -> BrowserTab {
+  open_plan(Plan { supply, appliances }, device: device)
 }
 
-// A tab that's frozen in the background doesn't hear what another one saves.
-pub fn set_house_unheard(tab: BrowserTab, supply: Supply, appliances: List<Appliance>) {
-  tab.store(:local, "plan", json.encode(Plan { supply, appliances }), is_heard: false)
+// Saves a plan as another tab would, which is also much quicker than a new visit. A tab that's
+// frozen in the background doesn't hear of it.
+pub fn save_elsewhere(tab: BrowserTab, plan: Plan, is_heard: Bool = true) {
+  tab.store(:local, "plan", json.encode(plan), is_heard: is_heard)
 }
 
 // A finger goes from the slider's thumb to about each of these percentages, and lifts. Unlike a
