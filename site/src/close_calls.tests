@@ -1,14 +1,12 @@
 // The warning that a short burst could cut the power, in each of the three places that give it.
 import random
 import test_tabs { BrowserTab, css, open_tab }
-import ./helpers/visits { enter_top_up, headline, open_house, save_elsewhere }
+import ./helpers/visits { enter_top_up, headline, open_house, open_plan, save_elsewhere }
 import ./rules/advice { Advice }
 import ./rules/appliance { Appliance }
-import ./rules/bursts { draw_house, slow_close_call }
-import ./rules/catalog { Kind }
+import ./rules/close_call_model { draw_house_near_reserve, slow_close_call }
 import ./rules/plan { Supply }
-import ./rules/presets { Preset }
-import ./rules/samples { one_day }
+import ./rules/samples { one_day, sump_pump_house }
 import ./words
 
 with test_tabs
@@ -34,13 +32,7 @@ fn due(hour: Str?) -> List<Text> {
 }
 
 test "a pump that only the reserve could run is a close call" {
-  var supply = one_day(2000)
-  supply.equipment = Preset.portable.apply_to(supply.equipment)
-  supply.equipment.inverter.loss_percent = 10
-  supply.equipment.charge_percent = 10
-  supply.outage.start = 10
-  supply.outage.season = :summer
-  tab = open_house(supply, [Appliance { ..Kind.sump_pump.typical(), status: :essential }])
+  tab = open_plan(sump_pump_house(charge_percent: 10, start: 10))
   expect headline(tab) == "The power lasts the whole outage"
 
   // Three minutes of 895 W against 280 W of sun need 30.75 Wh, and each percent is 20 Wh.
@@ -52,13 +44,7 @@ test "a pump that only the reserve could run is a close call" {
 }
 
 test "a top-up takes away the warning for its own hour, and not for the one before" {
-  var supply = one_day(2000)
-  supply.equipment = Preset.portable.apply_to(supply.equipment)
-  supply.equipment.inverter.loss_percent = 10
-  supply.equipment.charge_percent = 14
-  supply.outage.start = 5
-  supply.outage.season = :summer
-  tab = open_house(supply, [Appliance { ..Kind.sump_pump.typical(), status: :essential }])
+  tab = open_plan(sump_pump_house(charge_percent: 14, start: 5))
   expect_close_calls(tab, "Friday at 6 AM", "Friday at 6 AM")
   enter_top_up(tab, "0.1", "6 AM")
   expect_close_calls(tab, none, none)
@@ -91,7 +77,7 @@ test "whatever the headline and the outcome say, each warns of just its own firs
   var rng = random.new(4), warned_beside = Set<Text>()
   tab = open_house(one_day(1000), [])
   for _ in 0..40 {
-    plan = draw_house(edit rng)
+    plan = draw_house_near_reserve(edit rng)
     save_elsewhere(tab, plan)
     as_it_stands = first_close_call(plan.supply, plan.appliances)
     once_followed = first_close_call(plan.supply, Advice(plan).followed)

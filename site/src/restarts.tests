@@ -4,10 +4,10 @@ import test_tabs { BrowserTab, css, open_tab }
 import ./helpers/visits { enter_top_up, headline, open_house, open_plan, save_elsewhere }
 import ./rules/advice { Advice }
 import ./rules/appliance { Appliance }
-import ./rules/blackouts { draw_house, slow_restart }
 import ./rules/outage { Sky }
 import ./rules/plan { Supply }
 import ./rules/power
+import ./rules/restart_model { draw_house_with_motors, slow_restart }
 import ./rules/samples { one_day, three_motors, with_top_up }
 import ./words
 
@@ -87,7 +87,7 @@ test "in any house, the headline and the outcome each warn of just their own fir
   var rng = random.new(1), seen = Set<(Bool, Bool)>()
   tab = open_house(one_day(1000), [])
   for _ in 0..40 {
-    plan = draw_house(edit rng)
+    plan = draw_house_with_motors(edit rng)
     save_elsewhere(tab, plan)
     as_it_stands = slow_warning(plan.supply, plan.appliances)
     once_followed = slow_warning(plan.supply, Advice(plan).followed)

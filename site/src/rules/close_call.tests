@@ -1,5 +1,5 @@
 import random
-import ./bursts { draw_house, slow_close_call }
+import ./close_call_model { draw_house_near_reserve, slow_close_call }
 import ./plan { Plan }
 import ./samples { heater, one_day, pump }
 import ./schedule { during }
@@ -63,7 +63,7 @@ test "the outage's last hour counts too" {
 test "it agrees with the slow model, in houses that are near their reserves" {
   var rng = random.new(1)
   for _ in 0..300 {
-    Plan { supply, appliances } = draw_house(edit rng)
+    Plan { supply, appliances } = draw_house_near_reserve(edit rng)
     expect first(supply, appliances) == slow_close_call(supply, appliances)
   }
 }
@@ -71,7 +71,7 @@ test "it agrees with the slow model, in houses that are near their reserves" {
 test "it agrees with the slow model, when a small top-up comes early in the outage" {
   var rng = random.new(2), changed = 0
   for _ in 0..300 {
-    Plan { supply, appliances } = draw_house(edit rng)
+    Plan { supply, appliances } = draw_house_near_reserve(edit rng)
     top_up = TopUp { amount: 100 + rng.below(20), hour: supply.outage.hour_at(rng.below(3)) }
     topped_up = Supply { ..supply, top_up }
     expect first(topped_up, appliances) == slow_close_call(topped_up, appliances)

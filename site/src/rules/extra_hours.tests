@@ -2,11 +2,10 @@ import random
 import ./advice { Advice }
 import ./catalog { Kind }
 import ./example { example_plan }
+import ./extra_hours_model { draw_house_with_spare, slow_extra_hours, slow_gauge, slow_outage }
 import ./outage { Sky }
 import ./plan { Plan }
-import ./presets { Preset }
-import ./samples { one_day, television_house, with_top_up }
-import ./spare { draw_spare_house, draw_topped_up_house, slow_extra_hours, slow_gauge, slow_outage }
+import ./samples { sump_pump_house, television_house, with_top_up }
 import ../words
 
 fn listed(plan: Plan) -> List<Text> {
@@ -84,13 +83,8 @@ test "what she switched off herself takes its turn by rank" {
 }
 
 test "an hour that would be a close call isn't given" {
-  var supply = Supply { ..one_day(2000), margin_percent: 0 }
-  supply.equipment = Preset.portable.apply_to(supply.equipment)
-  supply.equipment.inverter.loss_percent = 10
-  supply.equipment.charge_percent = 11
-  supply.outage.start = 10
-  supply.outage.season = :summer
-  var plan = Plan { supply, appliances: [Appliance { ..Kind.sump_pump.typical(), status: :off }] }
+  var plan = with_margin(sump_pump_house(charge_percent: 11, start: 10), 0)
+  plan.appliances[0].status = :off
   expect listed(plan) == ["Sump pump, Friday at 11 AM, 23 h, 12%"]
   plan.supply.equipment.charge_percent = 12
   expect listed(plan) == ["Sump pump, Friday at 10 AM, 24 h, 12%"]
@@ -138,15 +132,10 @@ test "the margin has to be left just before a top-up, and what won't fit is no h
     == ["Television, Friday at 8 PM, 20 h, 90%"]
 }
 
-// Each seed gives one house without a top-up, and the same with one.
-fn draw_house(seed: u8, has_top_up: Bool = false) -> Plan {
-  var rng = random.new(seed)
-  if has_top_up { draw_topped_up_house(edit rng) } else { draw_spare_house(edit rng) }
-}
-
 test "the runs are the slow model's hours, joined and in order, with its figures" (seed: u8) {
   set_time_limit(120s)
-  Plan { supply, appliances } = draw_house(seed, has_top_up: each(false, true))
+  var rng = random.new(seed)
+  Plan { supply, appliances } = draw_house_with_spare(edit rng, has_top_up: each(false, true))
   extras = slow_extra_hours(supply, appliances)
   found = runs(supply, appliances)
   expect found == found.sorted_by(it => (it.start, it.rank))
@@ -165,7 +154,8 @@ test "the runs are the slow model's hours, joined and in order, with its figures
 
 test "running them does no harm, and following the list leaves them as they were" (seed: u8) {
   set_time_limit(120s)
-  var plan = draw_house(seed, has_top_up: each(false, true))
+  var rng = random.new(seed)
+  var plan = draw_house_with_spare(edit rng, has_top_up: each(false, true))
   (supply, advice) = (copy plan.supply, Advice(plan))
   found = runs(supply, advice.followed)
   without = List.filled(supply.outage.hour_count(), List<Int>())

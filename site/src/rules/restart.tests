@@ -1,6 +1,6 @@
 import random
-import ./blackouts { draw_house, slow_restart }
 import ./plan { Plan }
+import ./restart_model { draw_house_with_motors, slow_restart }
 import ./samples { fridge, one_day, three_motors, with_top_up }
 import ./schedule { between, during }
 
@@ -43,7 +43,7 @@ test "a restart that's safe, or that's flagged already, doesn't hide a later one
 test "the first restart that's too large is the slow model's" {
   var rng = random.new(2), warned = 0
   for _ in 0..1000 {
-    plan = draw_house(edit rng)
+    plan = draw_house_with_motors(edit rng)
     found = first_too_large(plan.supply, plan.appliances).map(it => (it.elapsed, it.watts))
     expect found == slow_restart(plan.supply, plan.appliances)
     if found is not none { warned += 1 }

@@ -1,4 +1,4 @@
-// A small house for the rules' tests, with figures that are easy to work out by hand.
+// Sample appliances and houses for tests, most with figures that are easy to work out by hand.
 import ./appliance { Appliance }
 import ./catalog { Kind }
 import ./equipment { Equipment, Inverter }
@@ -85,6 +85,18 @@ pub fn three_motors() -> Plan {
   }
 
   plan
+}
+
+// A portable station for a clear summer's day, and a starred pump that draws 895 W with the losses
+// and the standby, for three minutes of every hour.
+pub fn sump_pump_house(charge_percent: Int, start: Hour) -> Plan {
+  var supply = one_day(2000)
+  supply.equipment = Preset.portable.apply_to(supply.equipment)
+  supply.equipment.inverter.loss_percent = 10
+  supply.equipment.charge_percent = charge_percent
+  supply.outage.start = start
+  supply.outage.season = :summer
+  Plan { supply, appliances: [Appliance { ..Kind.sump_pump.typical(), status: :essential }] }
 }
 
 pub fn with_top_up(plan: Plan, amount: Int, hour: Hour) -> Plan {

@@ -1,8 +1,8 @@
 import random
+import ./extra_hours_model { draw_house_with_spare, slow_extra_hours }
 import ./plan { Plan }
 import ./samples { heater, kettle, lamp, one_day, pump }
 import ./schedule { Hour, all_day, during }
-import ./spare { draw_spare_house, draw_topped_up_house, slow_extra_hours }
 
 fn ranks_by_hour(supply: Supply, appliances: [Appliance]) -> List<List<Int>> {
   ranks = List.filled_by(appliances.size, rank => Int(rank))
@@ -77,12 +77,7 @@ test "it agrees with the slow model, in houses with a little to spare" {
   has_top_up = each(false, true)
   var rng = random.new(1), with_extras = 0
   for _ in 0..300 {
-    Plan { supply, appliances } = if has_top_up {
-      draw_topped_up_house(edit rng)
-    } else {
-      draw_spare_house(edit rng)
-    }
-
+    Plan { supply, appliances } = draw_house_with_spare(edit rng, has_top_up)
     expected = slow_extra_hours(supply, appliances)
     expect ranks_by_hour(supply, appliances) == expected
     if expected.any(it => not it.is_empty()) { with_extras += 1 }

@@ -1,14 +1,12 @@
 import ./advice { Advice }
 import ./appliance { Appliance }
-import ./catalog { Kind }
 import ./close_call
 import ./example { example_plan }
 import ./forecast { Forecast }
 import ./outage { Sky }
 import ./plan { Plan, Supply }
-import ./presets { Preset }
 import ./remedies
-import ./samples { one_day, television_house, with_top_up }
+import ./samples { sump_pump_house, television_house, with_top_up }
 import ../words
 
 fn planned(plan: Plan) -> Forecast { Forecast(plan.supply, plan.appliances) }
@@ -84,19 +82,9 @@ test "a top-up has no losses, and fills the reserve first" {
 }
 
 test "a top-up prevents a close call in its own hour, but not in the one before" {
-  var supply = one_day(2000)
-  supply.equipment = Preset.portable.apply_to(supply.equipment)
-  supply.equipment.inverter.loss_percent = 10
-  supply.equipment.charge_percent = 14
-  supply.outage.start = 5
-  supply.outage.season = :summer
-  house = Plan {
-    supply,
-    appliances: [Appliance { ..Kind.sump_pump.typical(), status: :essential }],
-  }
-
+  house = sump_pump_house(charge_percent: 14, start: 5)
   expect runs_out(house, planned(house)) == "never"
-  expect close_call.first(supply, house.appliances) == 1
+  expect close_call.first(house.supply, house.appliances) == 1
   expect close_call.first(with_top_up(house, 100, 6).supply, house.appliances) is none
   expect close_call.first(with_top_up(house, 100, 7).supply, house.appliances) == 1
 }

@@ -39,7 +39,7 @@ pub fn slow_close_call(supply: Supply, appliances: [Appliance]) -> Int? {
 }
 
 // The outage begins by day, with the battery near its reserve.
-pub fn draw_house(edit rng: random.Rng) -> Plan {
+pub fn draw_house_near_reserve(edit rng: random.Rng) -> Plan {
   var supply = one_day([2000, 7777, 20_000][rng.below(3)], panels: 1000 + rng.below(2000))
   supply.equipment.charge_percent = 9 + rng.below(4)
   supply.equipment.inverter.running_limit = [1200, 3500][rng.below(2)]

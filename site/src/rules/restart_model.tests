@@ -45,7 +45,7 @@ pub fn slow_restart(supply: Supply, appliances: [Appliance]) -> (Int, Int)? {
 }
 
 // A small battery, and motors whose surges add up to about the limit.
-pub fn draw_house(edit rng: random.Rng) -> Plan {
+pub fn draw_house_with_motors(edit rng: random.Rng) -> Plan {
   var supply = one_day([500, 1001, 3000][rng.below(3)], panels: [0, 400, 2000][rng.below(3)])
   supply.equipment.charge_percent = [0, 10, 50, 100][rng.below(4)]
   supply.equipment.reserve_percent = [0, 10, 40][rng.below(3)]

@@ -1,7 +1,7 @@
 // A slow model of extra hours, written from the owner's words, and houses with a little to spare.
 import random
 import ./appliance { Appliance, Status }
-import ./outage { Season, Sky }
+import ./outage { Outage, Season, Sky }
 import ./plan { Plan, Supply }
 import ./power { MotorStarts }
 import ./samples { fridge, heater, kettle, lamp, one_day, pump }
@@ -112,7 +112,7 @@ fn slow_hours(
   hours
 }
 
-pub fn draw_spare_house(edit rng: random.Rng) -> Plan {
+pub fn draw_house_with_spare(edit rng: random.Rng, has_top_up: Bool) -> Plan {
   var supply = one_day([999, 3000, 7777][rng.below(3)], panels: rng.below(4000))
   supply.equipment.charge_percent = [9 + rng.below(6), rng.below(101), 100][rng.below(3)]
   supply.equipment.reserve_percent = [0, 10, 10, rng.below(60)][rng.below(4)]
@@ -137,16 +137,15 @@ pub fn draw_spare_house(edit rng: random.Rng) -> Plan {
     }
   }
 
+  if has_top_up { supply.top_up = draw_top_up(edit rng, supply.outage) }
   Plan { supply, appliances }
 }
 
-// The top-up is from a little to more than the battery holds, and often in the outage's first hour.
-pub fn draw_topped_up_house(edit rng: random.Rng) -> Plan {
-  var plan = draw_spare_house(edit rng)
+// It's from a little to more than the battery holds, and often in the outage's first hour.
+fn draw_top_up(edit rng: random.Rng, outage: Outage) -> TopUp {
   amount = 100 + rng.below([100, 1000, 8000][rng.below(3)])
   elapsed = if rng.below(4) == 0 { 0 } else { rng.below(24) }
-  plan.supply.top_up = TopUp { amount, hour: plan.supply.outage.hour_at(elapsed) }
-  plan
+  TopUp { amount, hour: outage.hour_at(elapsed) }
 }
 
 // The lowest percent that's enough once `from` hours have passed, found by trying each in turn.
