@@ -64,3 +64,15 @@ pub fn saved_plan(tab: BrowserTab) -> Plan {
 }
 
 pub fn headline(tab: BrowserTab) -> Text { tab.texts(css(".verdict h2")).join("") }
+
+// The texts of these elements on the page. The printout has to have just the same ones.
+pub fn shown_and_printed(tab: BrowserTab, part: Str, elements: Str) -> List<Text> {
+  shown = tab.texts(css("{part} {elements}"))
+  tab.set_printing(true)
+  expect tab.texts(css(".printout {elements}")) == shown
+  tab.set_printing(false)
+  shown
+}
+
+// What's said to be still wrong once the list is followed, a paragraph at a time.
+pub fn outcome(tab: BrowserTab) -> List<Text> { shown_and_printed(tab, "#switch-off", ".outcome") }

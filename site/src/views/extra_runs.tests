@@ -1,8 +1,8 @@
 import json
 import test_tabs { BrowserTab, becomes_true, css, open_blank_tab, open_tab }
 import ../helpers/visits {
-  enter_top_up, headline, open_house, open_plan, save_elsewhere, saved_plan, slide_by_touch,
-  start_over,
+  enter_top_up, headline, open_house, open_plan, save_elsewhere, saved_plan, shown_and_printed,
+  slide_by_touch, start_over,
 }
 import ../rules/appliance { Appliance }
 import ../rules/example { example_plan }
@@ -15,12 +15,8 @@ with test_tabs
 
 const margin = "Margin for extra hours"
 
-// The page and the printout each have just these.
-fn expect_shown(tab: BrowserTab, sentences: [Text]) {
-  expect tab.texts(css("#extra-hours :is(.run, .no-runs)")) == sentences
-  tab.set_printing(true)
-  expect tab.texts(css(".printout :is(.run, .no-runs)")) == sentences
-  tab.set_printing(false)
+fn expect_runs(tab: BrowserTab, sentences: [Text]) {
+  expect shown_and_printed(tab, "#extra-hours", ":is(.run, .no-runs)") == sentences
 }
 
 fn cooktop(day: Str, gauge: Int) -> Text {
@@ -35,9 +31,9 @@ test "the example's three runs are the same after “Switch these off”" {
   set_time_limit(120s)
   tab = open_tab("/")
   expect tab.texts(css(".steps b")) == ["Space heater", "Induction cooktop"]
-  expect_shown(tab, example_runs())
+  expect_runs(tab, example_runs())
   tab.click("Switch these off")
-  expect_shown(tab, example_runs())
+  expect_runs(tab, example_runs())
 }
 
 test "the margin changes the runs, and nothing else on the page" {
@@ -48,12 +44,12 @@ test "the margin changes the runs, and nothing else on the page" {
   expect before.size == 6
   expect (tab.attribute(margin, "min"), tab.attribute(margin, "max")) == ("0", "50")
   tab.type(margin, "20")
-  expect_shown(tab, [cooktop("Saturday", 71), cooktop("Sunday", 55)])
+  expect_runs(tab, [cooktop("Saturday", 71), cooktop("Sunday", 55)])
   tab.type(margin, "50")
-  expect_shown(tab, ["No extra hours fit."])
+  expect_runs(tab, ["No extra hours fit."])
   expect tab.texts(rest) == before
   tab.type(margin, "0")
-  expect_shown(tab, [
+  expect_runs(tab, [
     cooktop("Friday", 95),
     cooktop("Saturday", 79),
     cooktop("Sunday", 63),
@@ -112,7 +108,7 @@ test "there's no section while nothing is off" {
   var supply = one_day(2000)
   supply.outage.start = 16
   tab = open_house(supply, [television])
-  expect_shown(tab, [
+  expect_runs(tab, [
     "Television: Saturday at 12 AM for 16 hours, if the battery shows at least 90%.",
   ])
   tab.click("Television is essential")
@@ -125,7 +121,7 @@ test "a top-up changes the example's figures, and none of its runs begins with o
   set_time_limit(120s)
   tab = open_tab("/")
   enter_top_up(tab, "1", "6 AM")
-  expect_shown(tab, [
+  expect_runs(tab, [
     cooktop("Friday", 85),
     cooktop("Saturday", 76),
     cooktop("Sunday", 67),
@@ -144,7 +140,7 @@ test "only a run that begins with a top-up says that its figure is for after it"
   expect headline(tab) == "The power runs out Friday at 9:01 PM"
   expect tab.count(css(".steps b")) == 7 and not tab.texts(css(".steps b")).has("Lights")
   expect tab.is_visible("With these off, the power lasts until the grid is back on Monday at 4 PM.")
-  expect_shown(tab, [
+  expect_runs(tab, [
     "Wi-Fi router: Monday at 8 AM for 8 hours, if the battery shows at least 29% after the top-up.",
     "Well pump: Monday at 12 PM for 1 hour, about 12 min an hour, if the battery shows at least 21%.",
     "Microwave: Monday at 12 PM for 1 hour, about 6 min an hour, if the battery shows at least 21%.",
@@ -158,7 +154,7 @@ test "a television that has to wait for the top-up is on the list, with one run"
   plan.supply.equipment.charge_percent = 15
   tab = open_plan(plan)
   expect tab.texts(css(".steps b")) == ["Television"]
-  expect_shown(tab, [
+  expect_runs(tab, [
     "Television: Saturday at 4 AM for 12 hours, if the battery shows at least 70% after the top-up.",
   ])
 }

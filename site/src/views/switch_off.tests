@@ -1,5 +1,5 @@
 import test_tabs { BrowserTab, css, open_tab }
-import ../helpers/visits { headline, open_house, open_plan, save_elsewhere, start_over }
+import ../helpers/visits { headline, open_house, open_plan, outcome, save_elsewhere, start_over }
 import ../rules/appliance { Appliance }
 import ../rules/example { example_plan }
 import ../rules/outage { Sky }
@@ -69,15 +69,6 @@ fn open_portable_station(names: [Str]) -> BrowserTab {
 
   tab.click("Done")
   tab
-}
-
-// What the page says is still wrong, which the printout has to say too.
-fn outcome(tab: BrowserTab) -> List<Text> {
-  shown = tab.texts(css("#switch-off .outcome"))
-  tab.set_printing(true)
-  expect tab.texts(css(".printout .outcome")) == shown
-  tab.set_printing(false)
-  shown
 }
 
 fn runs_out(moment: Str, short: Str, needs: Str) -> Text {
