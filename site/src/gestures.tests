@@ -1,7 +1,8 @@
 // Gestures that mean something else, such as zooming, mustn't edit the plan.
 import random
 import test_tabs { BrowserTab, css, wait }
-import ./helpers/visits { headline, open_house, open_plan, saved_plan, slide_by_touch }
+import ./helpers/fingers { Spot, flick_beside, move_from, pinch, put_down, scroll_to, spot_on }
+import ./helpers/visits { open_house, open_plan, saved_plan, sliders }
 import ./rules/appliance { Appliance }
 import ./rules/catalog { Kind }
 import ./rules/example { example_plan }
@@ -10,48 +11,6 @@ import ./rules/samples { fridge, heater, one_day, pump }
 import ./rules/schedule { during }
 
 with test_tabs
-
-// A point of an element, in pixels from its top left corner.
-data Spot { target: Text, x: F64, y: F64 }
-
-fn spot_on(tab: BrowserTab, target: Str, across: F64 = 0.5) -> Spot {
-  box = tab.bounding_box(target)
-  Spot { target, x: box.width * across, y: box.height / 2.0 }
-}
-
-// Brings it to the middle of the screen, and lets the page come to rest.
-fn scroll_to(tab: BrowserTab, spot: Spot) {
-  tab.scroll_by(
-    css("h1", showing: "Battery"),
-    0.0,
-    tab.bounding_box(spot.target).y + spot.y - 400.0,
-  )
-  wait(1s)
-}
-
-fn put_down(tab: BrowserTab, spot: Spot, finger: Int = 1) {
-  tab.finger_down(spot.target, spot.x, spot.y, finger: finger)
-}
-
-fn move_from(tab: BrowserTab, spot: Spot, right: F64, down: F64, finger: Int = 1) {
-  tab.finger_move(spot.target, spot.x + right, spot.y + down, finger: finger)
-}
-
-// Moves each of two fingers 70 pixels away from the other, and returns whether the page zoomed.
-fn pinch(tab: BrowserTab, first: Spot, second: Spot) -> Bool {
-  scroll_to(tab, first)
-  put_down(tab, first)
-  put_down(tab, second, finger: 2)
-  (one, other) = (tab.bounding_box(first.target), tab.bounding_box(second.target))
-  (right, down) = (other.x + second.x - (one.x + first.x), other.y + second.y - (one.y + first.y))
-  share = 70.0 / (right * right + down * down).sqrt()
-  move_from(tab, first, -right * share, -down * share)
-  move_from(tab, second, right * share, down * share, finger: 2)
-  has_zoomed = tab.bounding_box(first.target).width > one.width * 1.1
-  tab.finger_up()
-  tab.finger_up(finger: 2)
-  has_zoomed
-}
 
 test "a pinch on the hours zooms the page, and erases none of them" {
   second = each("Oxygen concentrator at 2 PM", "Space heater at 2 PM", "Edit Space heater")
@@ -125,15 +84,6 @@ test "two fingers never edit the plan, on whichever control and in whichever ord
   // No style lets the browser zoom from its own slider.
   expect not_zoomed.filter(spot => not on_sliders.has(spot)) == []
   expect_same_history(tab)
-}
-
-// A test's page doesn't glide on, so a finger that lands at once stands for one that stops it.
-fn flick_beside(tab: BrowserTab, spot: Spot) {
-  scroll_to(tab, spot)
-  margin = Spot { target: css("main"), x: 3.0, y: 400.0 - tab.bounding_box(css("main")).y }
-  put_down(tab, margin)
-  move_from(tab, margin, 0.0, -100.0)
-  tab.finger_up()
 }
 
 test "a touch that stops a scroll switches no hour, but painting works once the page is still" {
@@ -248,35 +198,6 @@ test "ranking changes only the order, however a row is lifted and wherever it's 
   }
 }
 
-const sliders: List<Text> = ["Charge at the start", "Kept in reserve", "Margin for extra hours"]
-
-test "a swipe up from a slider only scrolls, and a sideways drag is one step" {
-  var plan = example_plan()
-  plan.supply.equipment.charge_percent = 30
-  tab = open_plan(plan, device: :phone)
-  for slider in sliders {
-    spot = spot_on(tab, slider, across: 0.87)
-    scroll_to(tab, spot)
-    put_down(tab, spot)
-    move_from(tab, spot, 0.0, -150.0)
-    tab.finger_up()
-    expect tab.bounding_box(slider).y < 300.0
-    expect sliders.map(it => tab.value(it)) == ["30", "10", "10"] and tab.is_disabled("Undo")
-  }
-
-  tab.reload()
-  expect sliders.map(it => tab.value(it)) == ["30", "10", "10"]
-  expect headline(tab) == "The power runs out Friday at 7:20 PM"
-  expect tab.count(css(".steps li")) == 8
-  for slider in sliders {
-    scroll_to(tab, spot_on(tab, slider))
-    slide_by_touch(tab, slider, [20, 40])
-    expect tab.value(slider) == "40" and saved_plan(tab) != plan
-    tab.tap("Undo")
-    expect saved_plan(tab) == plan and tab.is_disabled("Undo")
-  }
-}
-
 // A drag from a row's handle is the one exception, since that's ranking.
 test "a swipe up or down scrolls and never edits the plan, from whichever control" {
   set_time_limit(120s)
@@ -297,39 +218,6 @@ test "a swipe up or down scrolls and never edits the plan, from whichever contro
   }
 
   expect_same_history(tab)
-}
-
-test "a finger that lands on a slider while another is scrolling changes nothing" {
-  tab = open_plan(example_plan(), device: :phone)
-  spot = spot_on(tab, "Charge at the start")
-  beside = spot_on(tab, css(".system dl"))
-  scroll_to(tab, spot)
-  put_down(tab, beside)
-  move_from(tab, beside, 0.0, -50.0)
-  wait(1s)
-  put_down(tab, spot, finger: 2)
-  for finger in [1, 2] { tab.finger_up(finger: finger) }
-
-  expect saved_plan(tab) == example_plan() and tab.value(spot.target) == "100"
-}
-
-test "the page follows a finger on a slider, and saves once it lifts" {
-  tab = open_house(one_day(2000), [fridge], device: :phone)
-  knob = spot_on(tab, "Kept in reserve", across: 0.12)
-  scroll_to(tab, knob)
-  put_down(tab, knob)
-  tab.finger_move(knob.target, tab.bounding_box(knob.target).width, knob.y)
-  expect headline(tab) == "The power runs out Friday at 6 PM"
-  expect saved_plan(tab).supply == one_day(2000)
-  tab.finger_up()
-  expect saved_plan(tab).supply.equipment.reserve_percent == 100
-
-  // A tap on the track works too, and so do the keys after a swipe.
-  tab.tap(knob.target)
-  expect saved_plan(tab).supply.equipment.reserve_percent == 50
-  flick_beside(tab, knob)
-  tab.press_in(knob.target, "right")
-  expect saved_plan(tab).supply.equipment.reserve_percent == 51
 }
 
 test "the keys paint and rank straight after a pinch" {

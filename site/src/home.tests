@@ -1,7 +1,5 @@
 import test_tabs { css, open_blank_tab, open_tab, role }
-import ./helpers/visits {
-  headline, open_house, open_plan, save_elsewhere, saved_plan, slide_by_touch, start_over,
-}
+import ./helpers/visits { headline, open_house, save_elsewhere, saved_plan, start_over }
 import ./rules/appliance { Appliance }
 import ./rules/plan { Plan }
 import ./rules/samples { fridge, heater, one_day }
@@ -38,44 +36,6 @@ test "going back to the example is known as that, and a second time changes noth
   tab.reload()
   expect tab.has_text(css(".introduction"), "example house")
   expect headline(tab) == "The power runs out Saturday at 9:55 PM"
-}
-
-type Between = nothing | undo | undo_and_redo | edit_here | heard_save | unheard_save
-
-test "one Undo takes back just the last change, whatever came before it" {
-  set_time_limit(120s)
-  (first_drag, last_control) = (each([60, 50], [60, 100]), each("Kept in reserve", "Lasting for"))
-  hers = Plan { supply: one_day(2000), appliances: [fridge] }
-  theirs = Plan { supply: one_day(3000), appliances: [heater] }
-  tab = open_plan(hers, device: :touch_screen)
-  var wrong = List<Between>()
-  for between in Between.all {
-    save_elsewhere(tab, hers)
-    tab.type("In the season", "summer")
-    slide_by_touch(tab, "Charge at the start", first_drag)
-    match between {
-      :nothing => {}
-      :undo | :undo_and_redo => tab.tap("Undo")
-      :edit_here => tab.tap("Fridge is essential")
-      :heard_save => save_elsewhere(tab, theirs)
-      :unheard_save => save_elsewhere(tab, theirs, is_heard: false)
-    }
-
-    if between == :undo_and_redo { tab.tap("Redo") }
-    before = saved_plan(tab)
-    if last_control == "Lasting for" {
-      tab.type(last_control, "5 days")
-    } else {
-      slide_by_touch(tab, last_control, [30, 50])
-    }
-
-    expect saved_plan(tab) != before
-    is_ready = tab.is_enabled("Undo") and tab.is_disabled("Redo")
-    if is_ready { tab.tap("Undo") }
-    if not is_ready or saved_plan(tab) != before { wrong.push(between) }
-  }
-
-  expect wrong == []
 }
 
 test "two tabs share the plan, and Undo can't erase the other's work" {

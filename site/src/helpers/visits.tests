@@ -30,20 +30,6 @@ pub fn save_elsewhere(tab: BrowserTab, plan: Plan, is_heard: Bool = true) {
   tab.store(:local, "plan", json.encode(plan), is_heard: is_heard)
 }
 
-// A finger goes from the slider's thumb to about each of these percentages, and lifts. Unlike a
-// mouse, it doesn't give the slider the focus.
-pub fn slide_by_touch(tab: BrowserTab, slider: Str, stops: [Int]) {
-  start = tab.value(slider).to_int() else panic("a slider has a number")
-  highest = (tab.attribute(slider, "max") else "").to_float() else panic("a slider has an end")
-  travel = tab.bounding_box(slider).width - 16.0
-  tab.finger_down(slider, 8.0 + travel * F64(start) / highest, 8.0)
-  for stop in stops {
-    tab.finger_move(slider, 8.0 + travel * F64(stop) / highest, 8.0)
-  }
-
-  tab.finger_up()
-}
-
 // Chooses this item from the menu, and agrees to it.
 pub fn start_over(tab: BrowserTab, item: Str) {
   tab.click("Start over")
@@ -76,3 +62,5 @@ pub fn shown_and_printed(tab: BrowserTab, part: Str, elements: Str) -> List<Text
 
 // What's said to be still wrong once the list is followed, a paragraph at a time.
 pub fn outcome(tab: BrowserTab) -> List<Text> { shown_and_printed(tab, "#switch-off", ".outcome") }
+
+pub const sliders: List<Text> = ["Charge at the start", "Kept in reserve", "Margin for extra hours"]

@@ -2,7 +2,7 @@ import json
 import test_tabs { BrowserTab, becomes_true, css, open_blank_tab, open_tab }
 import ../helpers/visits {
   enter_top_up, headline, open_house, open_plan, save_elsewhere, saved_plan, shown_and_printed,
-  slide_by_touch, start_over,
+  start_over,
 }
 import ../rules/appliance { Appliance }
 import ../rules/example { example_plan }
@@ -57,14 +57,6 @@ test "the margin changes the runs, and nothing else on the page" {
   ])
   expect tab.texts(rest) == before
   expect saved_plan(tab).appliances == example_plan().appliances
-}
-
-test "one Undo takes back a drag of the margin" {
-  tab = open_house(one_day(2000), [fridge, heater], device: :touch_screen)
-  slide_by_touch(tab, margin, [25, 40])
-  expect tab.value(margin) == "40"
-  tab.tap("Undo")
-  expect tab.value(margin) == "10" and tab.is_disabled("Undo")
 }
 
 test "the margin is kept and shared, until she goes back to the example" {

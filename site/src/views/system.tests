@@ -1,61 +1,9 @@
 import test_tabs { css }
-import ../helpers/visits { headline, open_house, saved_plan, slide_by_touch }
+import ../helpers/visits { headline, open_house, saved_plan }
 import ../rules/equipment { Equipment, Inverter }
 import ../rules/samples { fridge, one_day }
 
 with test_tabs
-
-test "the sliders set how much of the battery there is to use" {
-  tab = open_house(one_day(2000), [fridge])
-  tab.type("Charge at the start", "50")
-  tab.type("Kept in reserve", "25")
-  expect tab.is_visible("That leaves 500 Wh to use, before any sun.")
-  expect headline(tab) == "The power runs out Saturday at 4 AM"
-  tab.type("Kept in reserve", "80")
-  expect headline(tab) == "The power runs out Friday at 6 PM"
-}
-
-test "each drag of a slider is one step to undo" {
-  tab = open_house(one_day(2000), [fridge])
-  slider = "Charge at the start"
-  var stops = List<Text>()
-  for (from, to) in [(250.0, 200.0), (150.0, 100.0)] {
-    tab.point_at(slider, from, 8.0)
-    tab.pointer_down()
-    tab.point_at(slider, to, 8.0)
-    tab.pointer_up()
-    stops.push(tab.value(slider))
-  }
-
-  expect stops[0] != stops[1]
-  tab.click("Undo")
-  expect tab.value(slider) == stops[0]
-  tab.click("Undo")
-  expect tab.value(slider) == "100"
-}
-
-test "a drag can be undone, even after one that came back to where it began" {
-  tab = open_house(one_day(2000), [fridge], device: :touch_screen)
-  slider = "Charge at the start"
-  tab.type("Lasting for", "2 days")
-  slide_by_touch(tab, slider, [60, 100])
-  tab.tap("Undo")
-  slide_by_touch(tab, slider, [80, 40])
-  expect tab.value(slider) != "100" and tab.is_disabled("Redo")
-  tab.tap("Undo")
-  expect tab.value(slider) == "100"
-}
-
-test "a slider's last move is what's saved" {
-  tab = open_house(one_day(2000), [fridge])
-  slider = "Kept in reserve"
-  tab.point_at(slider, 100.0, 8.0)
-  tab.pointer_down()
-  tab.point_at(slider, tab.bounding_box(slider).width - 1.0, 8.0)
-  tab.pointer_up()
-  expect saved_plan(tab).supply.equipment.reserve_percent == 100
-  expect tab.is_visible("That leaves 0 Wh to use, before any sun.")
-}
 
 test "the form saves each figure as it's typed, and keeps the charge and the reserve" {
   var supply = one_day(9000)

@@ -1,0 +1,168 @@
+// The three sliders, by mouse, keys and finger. gestures.tests also sweeps over every control.
+import test_tabs { css, wait }
+import ../helpers/fingers { flick_beside, move_from, put_down, scroll_to, slide_by_touch, spot_on }
+import ../helpers/visits { headline, open_house, open_plan, save_elsewhere, saved_plan, sliders }
+import ../rules/example { example_plan }
+import ../rules/plan { Plan }
+import ../rules/samples { fridge, heater, one_day }
+
+with test_tabs
+
+test "the sliders set how much of the battery there is to use" {
+  tab = open_house(one_day(2000), [fridge])
+  tab.type("Charge at the start", "50")
+  tab.type("Kept in reserve", "25")
+  expect tab.is_visible("That leaves 500 Wh to use, before any sun.")
+  expect headline(tab) == "The power runs out Saturday at 4 AM"
+  tab.type("Kept in reserve", "80")
+  expect headline(tab) == "The power runs out Friday at 6 PM"
+}
+
+test "a slider's last move is what's saved" {
+  tab = open_house(one_day(2000), [fridge])
+  slider = "Kept in reserve"
+  tab.point_at(slider, 100.0, 8.0)
+  tab.pointer_down()
+  tab.point_at(slider, tab.bounding_box(slider).width - 1.0, 8.0)
+  tab.pointer_up()
+  expect saved_plan(tab).supply.equipment.reserve_percent == 100
+  expect tab.is_visible("That leaves 0 Wh to use, before any sun.")
+}
+
+test "each drag of a slider is one step to undo" {
+  tab = open_house(one_day(2000), [fridge])
+  slider = "Charge at the start"
+  var stops = List<Text>()
+  for (from, to) in [(250.0, 200.0), (150.0, 100.0)] {
+    tab.point_at(slider, from, 8.0)
+    tab.pointer_down()
+    tab.point_at(slider, to, 8.0)
+    tab.pointer_up()
+    stops.push(tab.value(slider))
+  }
+
+  expect stops[0] != stops[1]
+  tab.click("Undo")
+  expect tab.value(slider) == stops[0]
+  tab.click("Undo")
+  expect tab.value(slider) == "100"
+}
+
+test "the page follows a finger on a slider, and saves once it lifts" {
+  tab = open_house(one_day(2000), [fridge], device: :phone)
+  knob = spot_on(tab, "Kept in reserve", across: 0.12)
+  scroll_to(tab, knob)
+  put_down(tab, knob)
+  tab.finger_move(knob.target, tab.bounding_box(knob.target).width, knob.y)
+  expect headline(tab) == "The power runs out Friday at 6 PM"
+  expect saved_plan(tab).supply == one_day(2000)
+  tab.finger_up()
+  expect saved_plan(tab).supply.equipment.reserve_percent == 100
+
+  // A tap on the track works too, and so do the keys after a swipe.
+  tab.tap(knob.target)
+  expect saved_plan(tab).supply.equipment.reserve_percent == 50
+  flick_beside(tab, knob)
+  tab.press_in(knob.target, "right")
+  expect saved_plan(tab).supply.equipment.reserve_percent == 51
+}
+
+test "a swipe up from a slider only scrolls, and a sideways drag is one step" {
+  var plan = example_plan()
+  plan.supply.equipment.charge_percent = 30
+  tab = open_plan(plan, device: :phone)
+  for slider in sliders {
+    spot = spot_on(tab, slider, across: 0.87)
+    scroll_to(tab, spot)
+    put_down(tab, spot)
+    move_from(tab, spot, 0.0, -150.0)
+    tab.finger_up()
+    expect tab.bounding_box(slider).y < 300.0
+    expect sliders.map(it => tab.value(it)) == ["30", "10", "10"] and tab.is_disabled("Undo")
+  }
+
+  tab.reload()
+  expect sliders.map(it => tab.value(it)) == ["30", "10", "10"]
+  expect headline(tab) == "The power runs out Friday at 7:20 PM"
+  expect tab.count(css(".steps li")) == 8
+  for slider in sliders {
+    scroll_to(tab, spot_on(tab, slider))
+    slide_by_touch(tab, slider, [20, 40])
+    expect tab.value(slider) == "40" and saved_plan(tab) != plan
+    tab.tap("Undo")
+    expect saved_plan(tab) == plan and tab.is_disabled("Undo")
+  }
+}
+
+test "a finger that lands on a slider while another is scrolling changes nothing" {
+  tab = open_plan(example_plan(), device: :phone)
+  spot = spot_on(tab, "Charge at the start")
+  beside = spot_on(tab, css(".system dl"))
+  scroll_to(tab, spot)
+  put_down(tab, beside)
+  move_from(tab, beside, 0.0, -50.0)
+  wait(1s)
+  put_down(tab, spot, finger: 2)
+  for finger in [1, 2] { tab.finger_up(finger: finger) }
+
+  expect saved_plan(tab) == example_plan() and tab.value(spot.target) == "100"
+}
+
+test "one Undo takes back a drag of the margin" {
+  tab = open_house(one_day(2000), [fridge, heater], device: :touch_screen)
+  margin = "Margin for extra hours"
+  slide_by_touch(tab, margin, [25, 40])
+  expect tab.value(margin) == "40"
+  tab.tap("Undo")
+  expect tab.value(margin) == "10" and tab.is_disabled("Undo")
+}
+
+test "a drag can be undone, even after one that came back to where it began" {
+  tab = open_house(one_day(2000), [fridge], device: :touch_screen)
+  slider = "Charge at the start"
+  tab.type("Lasting for", "2 days")
+  slide_by_touch(tab, slider, [60, 100])
+  tab.tap("Undo")
+  slide_by_touch(tab, slider, [80, 40])
+  expect tab.value(slider) != "100" and tab.is_disabled("Redo")
+  tab.tap("Undo")
+  expect tab.value(slider) == "100"
+}
+
+type Between = nothing | undo | undo_and_redo | edit_here | heard_save | unheard_save
+
+test "one Undo takes back just the last change, whatever came before it" {
+  set_time_limit(120s)
+  (first_drag, last_control) = (each([60, 50], [60, 100]), each("Kept in reserve", "Lasting for"))
+  hers = Plan { supply: one_day(2000), appliances: [fridge] }
+  theirs = Plan { supply: one_day(3000), appliances: [heater] }
+  tab = open_plan(hers, device: :touch_screen)
+  var wrong = List<Between>()
+  for between in Between.all {
+    save_elsewhere(tab, hers)
+    tab.type("In the season", "summer")
+    slide_by_touch(tab, "Charge at the start", first_drag)
+    match between {
+      :nothing => {}
+      :undo | :undo_and_redo => tab.tap("Undo")
+      :edit_here => tab.tap("Fridge is essential")
+      :heard_save => save_elsewhere(tab, theirs)
+      :unheard_save => save_elsewhere(tab, theirs, is_heard: false)
+    }
+
+    if between == :undo_and_redo { tab.tap("Redo") }
+    before = saved_plan(tab)
+    if last_control == "Lasting for" {
+      tab.type(last_control, "5 days")
+    } else {
+      slide_by_touch(tab, last_control, [30, 50])
+    }
+
+    expect saved_plan(tab) != before
+    is_ready = tab.is_enabled("Undo") and tab.is_disabled("Redo")
+    if is_ready { tab.tap("Undo") }
+    if not is_ready or saved_plan(tab) != before { wrong.push(between) }
+  }
+
+  expect wrong == []
+}
