@@ -1,5 +1,5 @@
 import test_tabs { css, open_blank_tab, open_tab, role }
-import ./helpers/visits { headline, open_house, save_elsewhere, saved_plan, start_over }
+import ./helpers/visits { headline, open_house, saved_plan, start_over }
 import ./rules/appliance { Appliance }
 import ./rules/plan { Plan }
 import ./rules/samples { fridge, heater, one_day }
@@ -38,14 +38,6 @@ test "going back to the example is known as that, and a second time changes noth
   expect headline(tab) == "The power runs out Saturday at 9:55 PM"
 }
 
-test "two tabs share the plan, and Undo can't erase the other's work" {
-  (first, second) = (open_tab("/"), open_tab("/"))
-  first.type("Lasting for", "5 days")
-  second.type("In the season", "summer")
-  expect (first.value("In the season"), second.value("Lasting for")) == ("summer", "5")
-  expect first.is_disabled("Undo") and second.is_enabled("Undo")
-}
-
 test "the page goes on working when it can't save" {
   tab = open_tab("/")
   tab.set_storage_full(true)
@@ -69,35 +61,4 @@ test "two appliances that were saved under one id are still told apart" {
   tab.click("Edit Heater")
   tab.click("Remove")
   expect saved_plan(tab).appliances == [fridge]
-}
-
-const with_starred_heater = Plan {
-  supply: one_day(2000),
-  appliances: [fridge, Appliance { ..heater, status: :essential }],
-}
-
-test "a tab that hasn't heard of a star leaves that essential on" {
-  (before, after) = each(
-    ("Fridge at 3 AM", "Heater is on"),
-    ("Fridge at 3 AM", "Switch these off"),
-    ("Heater is on", "Heater at 3 AM"),
-    ("Edit Heater", "Save"),
-  )
-  tab = open_house(one_day(2000), [fridge, heater])
-  tab.click(before)
-  save_elsewhere(tab, with_starred_heater, is_heard: false)
-  tab.click(after)
-  expect saved_plan(tab).appliances[1].status == :essential
-  expect tab.is_checked("Heater is on") and tab.is_disabled("Heater is on")
-}
-
-test "Undo and Redo can't erase a star that this tab hasn't heard of" {
-  button = each("Undo", "Redo")
-  tab = open_house(one_day(2000), [fridge, Appliance { ..heater, status: :off }])
-  tab.type("Lasting for", "5 days")
-  if button == "Redo" { tab.click("Undo") }
-  save_elsewhere(tab, with_starred_heater, is_heard: false)
-  tab.click(button)
-  expect saved_plan(tab).appliances[1].status == :essential
-  expect tab.is_disabled("Undo") and tab.is_disabled("Redo")
 }

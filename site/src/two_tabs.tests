@@ -1,7 +1,9 @@
-// What one tab's controls do to a plan that another tab has changed.
+// All that two tabs share, and what one's controls do to a plan that the other has changed.
 import random
 import test_tabs { BrowserTab, css, open_tab }
-import ./helpers/visits { open_house, save_elsewhere, saved_plan, start_over }
+import ./helpers/visits {
+  enter_top_up, open_house, save_elsewhere, saved_plan, start_over, top_up_line,
+}
 import ./rules/appliance { Appliance }
 import ./rules/catalog { Kind }
 import ./rules/equipment { Equipment, Inverter }
@@ -13,12 +15,96 @@ import ./rules/top_up { TopUp }
 
 with test_tabs
 
+test "two tabs share the plan, and Undo can't erase the other's work" {
+  (first, second) = (open_tab("/"), open_tab("/"))
+  first.type("Lasting for", "5 days")
+  second.type("In the season", "summer")
+  expect (first.value("In the season"), second.value("Lasting for")) == ("summer", "5")
+  expect first.is_disabled("Undo") and second.is_enabled("Undo")
+}
+
+test "the margin is kept and shared, until she goes back to the example" {
+  set_time_limit(120s)
+  margin = "Margin for extra hours"
+  (first, second) = (open_tab("/"), open_tab("/"))
+  first.type(margin, "20")
+  first.reload()
+  expect (first.value(margin), second.value(margin)) == ("20", "20")
+  start_over(second, "Go back to the example house")
+  expect (first.value(margin), second.value(margin)) == ("10", "10")
+}
+
+test "two tabs share the top-up, and Undo can't erase the other's" {
+  first = open_house(one_day(2000), [fridge])
+  second = open_tab("/")
+  enter_top_up(first, "3", "8 AM")
+  expect top_up_line(second) == "3 kWh at 8 AM each day"
+  enter_top_up(second, "2", "8 AM")
+  expect top_up_line(first) == "2 kWh at 8 AM each day" and first.is_disabled("Undo")
+}
+
+test "Undo brings back what another tab saved while starting over was being asked about" {
+  tab = open_house(one_day(2000), [fridge])
+  tab.click("Start over")
+  tab.click(each("Remove every appliance", "Go back to the example house"))
+  newest = Plan { supply: one_day(3000), appliances: [fridge, heater] }
+  save_elsewhere(tab, newest)
+  tab.click(css("dialog button.danger"))
+  expect not saved_plan(tab).appliances.has(heater)
+  tab.click("Undo")
+  expect saved_plan(tab) == newest
+}
+
+const with_starred_heater = Plan {
+  supply: one_day(2000),
+  appliances: [fridge, Appliance { ..heater, status: :essential }],
+}
+
+test "a tab that hasn't heard of a star leaves that essential on" {
+  (before, after) = each(
+    ("Fridge at 3 AM", "Heater is on"),
+    ("Fridge at 3 AM", "Switch these off"),
+    ("Heater is on", "Heater at 3 AM"),
+    ("Edit Heater", "Save"),
+  )
+  tab = open_house(one_day(2000), [fridge, heater])
+  tab.click(before)
+  save_elsewhere(tab, with_starred_heater, is_heard: false)
+  tab.click(after)
+  expect saved_plan(tab).appliances[1].status == :essential
+  expect tab.is_checked("Heater is on") and tab.is_disabled("Heater is on")
+}
+
+test "Undo and Redo can't erase a star that this tab hasn't heard of" {
+  button = each("Undo", "Redo")
+  tab = open_house(one_day(2000), [fridge, Appliance { ..heater, status: :off }])
+  tab.type("Lasting for", "5 days")
+  if button == "Redo" { tab.click("Undo") }
+  save_elsewhere(tab, with_starred_heater, is_heard: false)
+  tab.click(button)
+  expect saved_plan(tab).appliances[1].status == :essential
+  expect tab.is_disabled("Undo") and tab.is_disabled("Redo")
+}
+
 test "painting an hour keeps the watts and the hours that this tab hasn't heard of" {
   tab = open_house(one_day(2000), [heater])
   corrected = Appliance { ..heater, watts: 1500, schedule: during([1]) }
   save_elsewhere(tab, Plan { supply: one_day(2000), appliances: [corrected] }, is_heard: false)
   tab.click("Heater at 3 AM")
   expect saved_plan(tab).appliances == [Appliance { ..corrected, schedule: during([1, 3]) }]
+}
+
+test "saving a form keeps what another tab has changed meanwhile" {
+  first = open_house(one_day(9000), [pump])
+  second = open_tab("/")
+  first.click("Edit Pump")
+  first.type("Name", "Well")
+  second.click("Pump at 1 PM")
+  second.click("Edit Pump")
+  second.type(css("[name=minutes]"), "30")
+  second.click("Save")
+  first.click("Save")
+  expect second.texts(css(".identity b, .daily")) == ["Well", "1,500 Wh a day"]
 }
 
 test "an hour that's ticked in a form keeps one that another tab paints meanwhile" {
@@ -43,6 +129,54 @@ test "the equipment form keeps a battery and a reserve that this tab hasn't hear
   expect saved_plan(tab).supply == supply
 }
 
+test "the margin and the reserve each keep the other, if this tab hasn't heard of it" {
+  margin = "Margin for extra hours"
+  tab = open_house(one_day(2000), [fridge, heater])
+  var supply = one_day(2000)
+  supply.equipment.reserve_percent = 5
+  save_elsewhere(tab, Plan { supply, appliances: [fridge, heater] }, is_heard: false)
+  tab.type(margin, "30")
+  supply.margin_percent = 30
+  expect saved_plan(tab).supply == supply
+
+  supply.margin_percent = 45
+  save_elsewhere(tab, Plan { supply, appliances: [fridge, heater] }, is_heard: false)
+  tab.type("Kept in reserve", "7")
+  supply.equipment.reserve_percent = 7
+  expect saved_plan(tab).supply == supply
+}
+
+// She opens the form on 1 kWh at 6 AM. Another tab saves `theirs`, and then she saves.
+fn saved_after(theirs: TopUp?, is_heard: Bool, amount: Str? = none, hour: Str? = none) -> TopUp? {
+  tab = open_house(Supply { ..one_day(2000), top_up: TopUp { amount: 1000, hour: 6 } }, [fridge])
+  tab.click("Change daily top-up")
+  if amount is some(typed) { tab.type(css("[name=amount]"), typed) }
+  if hour is some(chosen) { tab.type(css("[name=hour]"), chosen) }
+  newest = Supply { ..one_day(2000), top_up: theirs, margin_percent: 33 }
+  save_elsewhere(tab, Plan { supply: newest, appliances: [fridge] }, is_heard: is_heard)
+  tab.click("Save")
+  saved = saved_plan(tab).supply
+  expect saved.margin_percent == 33
+  tab.close()
+  saved.top_up
+}
+
+test "the top-up's form saves only what she changed, whatever another tab has saved" {
+  set_time_limit(120s)
+  (theirs, is_heard) = (TopUp { amount: 5000, hour: 20 }, each(false, true))
+  expect saved_after(theirs, is_heard) == theirs
+  expect saved_after(theirs, is_heard, amount: "2") == TopUp { amount: 2000, hour: 20 }
+  expect saved_after(theirs, is_heard, hour: "9 AM") == TopUp { amount: 5000, hour: 9 }
+}
+
+test "a top-up that another tab removed comes back only if she changes it" {
+  set_time_limit(120s)
+  is_heard = each(false, true)
+  expect saved_after(none, is_heard) is none
+  expect saved_after(none, is_heard, amount: "2") == TopUp { amount: 2000, hour: 6 }
+  expect saved_after(none, is_heard, hour: "9 AM") == TopUp { amount: 1000, hour: 9 }
+}
+
 test "“Switch these off” leaves on what wasn't on the list that she saw" {
   tab = open_house(one_day(2000), [fridge, lamp, heater])
   expect tab.texts(css(".steps b")) == ["Heater"]
@@ -52,6 +186,17 @@ test "“Switch these off” leaves on what wasn't on the list that she saw" {
   tab.click("Switch these off")
   expect saved_plan(tab) == newest
   expect tab.texts(css(".steps b")) == ["Lamp"]
+}
+
+test "a form closes for good when another tab removes its appliance" {
+  first = open_house(one_day(9000), [pump])
+  second = open_tab("/")
+  first.click("Edit Pump")
+  expect first.is_visible(css("dialog"))
+  second.click("Edit Pump")
+  second.click("Remove")
+  second.click("Undo")
+  expect not first.is_visible(css("dialog"))
 }
 
 test "a row that's out of date can't remove the oxygen concentrator that came after it" {

@@ -64,3 +64,5 @@ pub fn shown_and_printed(tab: BrowserTab, part: Str, elements: Str) -> List<Text
 pub fn outcome(tab: BrowserTab) -> List<Text> { shown_and_printed(tab, "#switch-off", ".outcome") }
 
 pub const sliders: List<Text> = ["Charge at the start", "Kept in reserve", "Margin for extra hours"]
+
+pub fn top_up_line(tab: BrowserTab) -> Text { tab.texts(css(".system .top-up p")).join("") }

@@ -1,4 +1,4 @@
-import test_tabs { css, open_tab }
+import test_tabs { css }
 import ../helpers/visits { open_house }
 import ../rules/samples { fridge, one_day, pump }
 
@@ -40,28 +40,4 @@ test "Undo puts a removed appliance back at its rank" {
   expect tab.texts(css(".identity b")) == ["Fridge"]
   tab.click("Undo")
   expect tab.texts(css(".identity b")) == ["Pump", "Fridge"]
-}
-
-test "a form closes for good when another tab removes its appliance" {
-  first = open_house(one_day(9000), [pump])
-  second = open_tab("/")
-  first.click("Edit Pump")
-  expect first.is_visible(css("dialog"))
-  second.click("Edit Pump")
-  second.click("Remove")
-  second.click("Undo")
-  expect not first.is_visible(css("dialog"))
-}
-
-test "saving a form keeps what another tab has changed meanwhile" {
-  first = open_house(one_day(9000), [pump])
-  second = open_tab("/")
-  first.click("Edit Pump")
-  first.type("Name", "Well")
-  second.click("Pump at 1 PM")
-  second.click("Edit Pump")
-  second.type(css("[name=minutes]"), "30")
-  second.click("Save")
-  first.click("Save")
-  expect second.texts(css(".identity b, .daily")) == ["Well", "1,500 Wh a day"]
 }

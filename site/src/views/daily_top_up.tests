@@ -1,23 +1,19 @@
-import test_tabs { BrowserTab, css, open_tab }
-import ../helpers/visits {
-  enter_top_up, headline, open_house, save_elsewhere, saved_plan, start_over,
-}
-import ../rules/plan { Plan, Supply }
+import test_tabs { css, open_tab }
+import ../helpers/visits { enter_top_up, headline, open_house, saved_plan, start_over, top_up_line }
+import ../rules/plan { Supply }
 import ../rules/samples { fridge, one_day }
 
 with test_tabs
-
-fn shown(tab: BrowserTab) -> Text { tab.texts(css(".system .top-up p")).join("") }
 
 fn topped_up(top_up: TopUp?) -> Supply { Supply { ..one_day(2000), top_up } }
 
 test "a top-up is added, kept through a reload and a preset, and gone with the example" {
   set_time_limit(120s)
   tab = open_tab("/")
-  expect shown(tab) == "None" and tab.is_visible("Add daily top-up")
+  expect top_up_line(tab) == "None" and tab.is_visible("Add daily top-up")
   enter_top_up(tab, "1", "6 AM")
   tab.reload()
-  expect shown(tab) == "1 kWh at 6 AM each day"
+  expect top_up_line(tab) == "1 kWh at 6 AM each day"
   expect tab.texts(css(".verdict > *")) == [
     "The power runs out Sunday at 1:09 AM",
     "That’s 33 h 9 min into the outage. The house goes short in 15 of its 72 hours.",
@@ -30,9 +26,9 @@ test "a top-up is added, kept through a reload and a preset, and gone with the e
   tab.click("Change your system")
   tab.click("Two batteries")
   tab.click("Save")
-  expect tab.is_visible("27 kWh") and shown(tab) == "1 kWh at 6 AM each day"
+  expect tab.is_visible("27 kWh") and top_up_line(tab) == "1 kWh at 6 AM each day"
   start_over(tab, "Go back to the example house")
-  expect shown(tab) == "None" and saved_plan(tab).supply.top_up is none
+  expect top_up_line(tab) == "None" and saved_plan(tab).supply.top_up is none
 }
 
 test "one Undo takes back removing it, changing it or adding it" {
@@ -43,11 +39,11 @@ test "one Undo takes back removing it, changing it or adding it" {
   tab.click("Change daily top-up")
   expect (tab.value(css("[name=amount]")), tab.value(css("[name=hour]"))) == ("1", "6")
   tab.click("Remove")
-  expect (shown(tab), headline(tab)) == ("None", "The power runs out Saturday at 9:55 PM")
+  expect (top_up_line(tab), headline(tab)) == ("None", "The power runs out Saturday at 9:55 PM")
   expect tab.is_focused("Add daily top-up")
   for before in ["1 kWh at 6 AM each day", "3 kWh at 8 AM each day", "None"] {
     tab.click("Undo")
-    expect shown(tab) == before
+    expect top_up_line(tab) == before
   }
 
   expect tab.is_disabled("Undo")
@@ -63,7 +59,7 @@ test "any amount from 0.1 to 100 kWh is taken, at any hour" {
   ] {
     enter_top_up(tab, amount, hour)
     expect saved_plan(tab).supply == topped_up(saved)
-    expect shown(tab) == "{amount} kWh at {hour} each day"
+    expect top_up_line(tab) == "{amount} kWh at {hour} each day"
   }
 }
 
@@ -81,49 +77,9 @@ test "any other amount is refused with what's allowed, and changes nothing" {
   }
 }
 
-test "two tabs share it, and Undo can't erase the other's" {
-  first = open_house(one_day(2000), [fridge])
-  second = open_tab("/")
-  enter_top_up(first, "3", "8 AM")
-  expect shown(second) == "3 kWh at 8 AM each day"
-  enter_top_up(second, "2", "8 AM")
-  expect shown(first) == "2 kWh at 8 AM each day" and first.is_disabled("Undo")
-}
-
-// She opens the form on 1 kWh at 6 AM. Another tab saves `theirs`, and then she saves.
-fn saved_after(theirs: TopUp?, is_heard: Bool, amount: Str? = none, hour: Str? = none) -> TopUp? {
-  tab = open_house(topped_up(TopUp { amount: 1000, hour: 6 }), [fridge])
-  tab.click("Change daily top-up")
-  if amount is some(typed) { tab.type(css("[name=amount]"), typed) }
-  if hour is some(chosen) { tab.type(css("[name=hour]"), chosen) }
-  newest = Supply { ..topped_up(theirs), margin_percent: 33 }
-  save_elsewhere(tab, Plan { supply: newest, appliances: [fridge] }, is_heard: is_heard)
-  tab.click("Save")
-  saved = saved_plan(tab).supply
-  expect saved.margin_percent == 33
-  tab.close()
-  saved.top_up
-}
-
-test "the form saves only what she changed, whatever another tab has saved" {
-  set_time_limit(120s)
-  (theirs, is_heard) = (TopUp { amount: 5000, hour: 20 }, each(false, true))
-  expect saved_after(theirs, is_heard) == theirs
-  expect saved_after(theirs, is_heard, amount: "2") == TopUp { amount: 2000, hour: 20 }
-  expect saved_after(theirs, is_heard, hour: "9 AM") == TopUp { amount: 5000, hour: 9 }
-}
-
-test "a top-up that another tab removed comes back only if she changes it" {
-  set_time_limit(120s)
-  is_heard = each(false, true)
-  expect saved_after(none, is_heard) is none
-  expect saved_after(none, is_heard, amount: "2") == TopUp { amount: 2000, hour: 6 }
-  expect saved_after(none, is_heard, hour: "9 AM") == TopUp { amount: 1000, hour: 9 }
-}
-
 test "an amount may have a comma for its point" {
   tab = open_house(one_day(2000), [fridge])
   enter_top_up(tab, " 2,5 ", "8 AM")
-  expect shown(tab) == "2.5 kWh at 8 AM each day"
+  expect top_up_line(tab) == "2.5 kWh at 8 AM each day"
   expect [".5", "5.", "0,25", "1,2,5"].map(it => read_amount(it) else 0) == [500, 5000, 250, 0]
 }

@@ -1,14 +1,13 @@
 import json
 import test_tabs { BrowserTab, becomes_true, css, open_blank_tab, open_tab }
 import ../helpers/visits {
-  enter_top_up, headline, open_house, open_plan, save_elsewhere, saved_plan, shown_and_printed,
-  start_over,
+  enter_top_up, headline, open_house, open_plan, saved_plan, shown_and_printed,
 }
 import ../rules/appliance { Appliance }
 import ../rules/example { example_plan }
 import ../rules/outage { Sky }
 import ../rules/plan { Plan }
-import ../rules/samples { fridge, heater, lamp, one_day, television_house, with_top_up }
+import ../rules/samples { lamp, one_day, television_house, with_top_up }
 import ../rules/schedule { between, during }
 
 with test_tabs
@@ -57,32 +56,6 @@ test "the margin changes the runs, and nothing else on the page" {
   ])
   expect tab.texts(rest) == before
   expect saved_plan(tab).appliances == example_plan().appliances
-}
-
-test "the margin is kept and shared, until she goes back to the example" {
-  set_time_limit(120s)
-  (first, second) = (open_tab("/"), open_tab("/"))
-  first.type(margin, "20")
-  first.reload()
-  expect (first.value(margin), second.value(margin)) == ("20", "20")
-  start_over(second, "Go back to the example house")
-  expect (first.value(margin), second.value(margin)) == ("10", "10")
-}
-
-test "the margin and the reserve each keep the other, if this tab hasn't heard of it" {
-  tab = open_house(one_day(2000), [fridge, heater])
-  var supply = one_day(2000)
-  supply.equipment.reserve_percent = 5
-  save_elsewhere(tab, Plan { supply, appliances: [fridge, heater] }, is_heard: false)
-  tab.type(margin, "30")
-  supply.margin_percent = 30
-  expect saved_plan(tab).supply == supply
-
-  supply.margin_percent = 45
-  save_elsewhere(tab, Plan { supply, appliances: [fridge, heater] }, is_heard: false)
-  tab.type("Kept in reserve", "7")
-  supply.equipment.reserve_percent = 7
-  expect saved_plan(tab).supply == supply
 }
 
 test "a plan from before the margin opens with all its appliances, and 10%" {

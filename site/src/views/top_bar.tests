@@ -1,7 +1,5 @@
 import test_tabs { BrowserTab, css, open_tab }
-import ../helpers/visits { open_house, save_elsewhere, saved_plan, start_over }
-import ../rules/plan { Plan }
-import ../rules/samples { fridge, heater, one_day }
+import ../helpers/visits { saved_plan, start_over }
 
 with test_tabs
 
@@ -55,15 +53,4 @@ test "declining changes nothing, and one Undo takes back agreeing" {
   expect (tab.value("Charge at the start"), tab.count(css(".identity"))) == ("60", 0)
   tab.click("Undo")
   expect saved_plan(tab) == hers and tab.count(css(".identity")) == 12
-}
-
-test "Undo brings back what another tab saved while the question was open" {
-  tab = open_house(one_day(2000), [fridge])
-  choose(tab, each("Remove every appliance", "Go back to the example house"))
-  newest = Plan { supply: one_day(3000), appliances: [fridge, heater] }
-  save_elsewhere(tab, newest)
-  tab.click(css("dialog button.danger"))
-  expect not saved_plan(tab).appliances.has(heater)
-  tab.click("Undo")
-  expect saved_plan(tab) == newest
 }
