@@ -9,7 +9,7 @@ import ./rules/catalog { Kind }
 import ./rules/equipment { Equipment, Inverter }
 import ./rules/outage { Outage }
 import ./rules/plan { Plan, Supply }
-import ./rules/samples { fridge, heater, lamp, one_day, pump }
+import ./rules/samples { fridge, heater, lamp, one_day, pump, with_top_up }
 import ./rules/schedule { Schedule, during }
 import ./rules/top_up { TopUp }
 
@@ -263,7 +263,7 @@ test "a control changes just what it's for, whatever another tab has saved" {
   var rng = random.new(1), wrong = List<Control>()
   tab = open_house(one_day(9000), [])
   for control in Control.all {
-    save_elsewhere(tab, Plan { supply: one_day(9000), appliances: [pump, fridge] })
+    save_elsewhere(tab, first_seen(control))
     begin(tab, control)
     var plan = changed_throughout(edit rng)
     save_elsewhere(tab, plan, is_heard: is_heard)
@@ -275,9 +275,17 @@ test "a control changes just what it's for, whatever another tab has saved" {
   expect wrong == []
 }
 
-// The same two appliances, with every figure drawn afresh. The pump is still off at 3 AM.
+// The lamp is off, so that the margin's slider is on the page.
+const three_appliances: List<Appliance> = [pump, fridge, Appliance { ..lamp, status: :off }]
+
+fn first_seen(control: Control) -> Plan {
+  plan = Plan { supply: one_day(9000), appliances: three_appliances }
+  if control.form == "Change daily top-up" { with_top_up(plan, 1000, 6) } else { plan }
+}
+
+// The same appliances, with every figure drawn afresh. The pump is still off at 3 AM.
 fn changed_throughout(edit rng: random.Rng) -> Plan {
-  var appliances: List<Appliance> = [pump, fridge]
+  var appliances = copy three_appliances
   for edit appliance in appliances {
     appliance.name = "{appliance.name} {rng.below(100)}"
     appliance.watts = 200 + rng.below(500)
@@ -308,35 +316,43 @@ fn changed_throughout(edit rng: random.Rng) -> Plan {
   }
 
   top_up = TopUp { amount: 100 + rng.below(5000), hour: rng.below(24) }
-  Plan { supply: Supply { equipment, outage, top_up }, appliances }
+  Plan {
+    supply: Supply { equipment, outage, margin_percent: 11 + rng.below(30), top_up },
+    appliances,
+  }
 }
 
-// A form is filled in before the other tab saves. The rest are used afterward.
-table Control    | form: Str?           | typed: Str? {
-  name           | "Edit Pump"          | "Well"
-  watts          | "Edit Pump"          | "900"
-  starting_watts | "Edit Pump"          | ""
-  minutes        | "Edit Pump"          | "7"
-  tick           | "Edit Pump"          | none
-  remove         | "Edit Pump"          | none
-  capacity       | "Change your system" | "7"
-  panels         | "Change your system" | "8"
-  running_limit  | "Change your system" | "3000"
-  surge_limit    | "Change your system" | "5000"
-  standby        | "Change your system" | "40"
-  loss_percent   | "Change your system" | "17"
-  paint          | none                 | none
-  star           | none                 | none
-  switch         | none                 | none
-  rank           | none                 | none
-  charge         | none                 | none
-  reserve        | none                 | none
-  together       | none                 | none
-  weekday        | none                 | none
-  start          | none                 | none
-  days           | none                 | none
-  season         | none                 | none
-  sky            | none                 | none
+// A form is filled in before the other tab saves. The rest are used afterward. Each control that
+// edits the plan is here, except those that add something, follow the list or start over.
+table Control    | form: Str?            | typed: Str? {
+  name           | "Edit Pump"           | "Well"
+  watts          | "Edit Pump"           | "900"
+  starting_watts | "Edit Pump"           | ""
+  minutes        | "Edit Pump"           | "7"
+  tick           | "Edit Pump"           | none
+  remove         | "Edit Pump"           | none
+  capacity       | "Change your system"  | "7"
+  panels         | "Change your system"  | "8"
+  running_limit  | "Change your system"  | "3000"
+  surge_limit    | "Change your system"  | "5000"
+  standby        | "Change your system"  | "40"
+  loss_percent   | "Change your system"  | "17"
+  amount         | "Change daily top-up" | "7"
+  hour           | "Change daily top-up" | "9 AM"
+  remove_top_up  | "Change daily top-up" | none
+  paint          | none                  | none
+  star           | none                  | none
+  switch         | none                  | none
+  rank           | none                  | none
+  charge         | none                  | none
+  reserve        | none                  | none
+  margin         | none                  | none
+  together       | none                  | none
+  weekday        | none                  | none
+  start          | none                  | none
+  days           | none                  | none
+  season         | none                  | none
+  sky            | none                  | none
 }
 
 fn begin(tab: BrowserTab, control: Control) {
@@ -347,17 +363,18 @@ fn begin(tab: BrowserTab, control: Control) {
 
 fn finish(tab: BrowserTab, control: Control) {
   match control {
-    :remove => tab.click("Remove")
+    :remove | :remove_top_up => tab.click("Remove")
     :paint => tab.click(css("#hours-{pump.id}-3"))
     :star => tab.click(css(".ranking > li:first-child .star"))
     :switch => tab.click(css(".ranking > li:first-child [role=switch]"))
     :rank => {
-      tab.press_in(css(".ranking > li:last-child > button"), "space")
+      tab.press_in(css(".ranking > li:nth-child(2) > button"), "space")
       tab.press("up")
       tab.press("space")
     }
     :charge => tab.type("Charge at the start", "50")
     :reserve => tab.type("Kept in reserve", "5")
+    :margin => tab.type("Margin for extra hours", "45")
     :together => tab.click("Start every motor together")
     :weekday => tab.type("The grid goes down on", "Monday")
     :start => tab.type("Starting at", "9 PM")
@@ -388,8 +405,12 @@ fn apply(edit plan: Plan, control: Control) {
     :surge_limit => plan.supply.equipment.inverter.surge_limit = 5000
     :standby => plan.supply.equipment.inverter.standby = 40
     :loss_percent => plan.supply.equipment.inverter.loss_percent = 17
+    :amount => if edit plan.supply.top_up is some(top_up) { top_up.amount = 7000 }
+    :hour => if edit plan.supply.top_up is some(top_up) { top_up.hour = 9 }
+    :remove_top_up => plan.supply.top_up = none
     :charge => plan.supply.equipment.charge_percent = 50
     :reserve => plan.supply.equipment.reserve_percent = 5
+    :margin => plan.supply.margin_percent = 45
     :together => plan.supply.starts = :together
     :weekday => plan.supply.outage.weekday = :monday
     :start => plan.supply.outage.start = 21

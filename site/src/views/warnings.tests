@@ -1,9 +1,7 @@
 // The warnings of a close call and of a restart, in each of the three places that give them.
 import random
 import test_tabs { BrowserTab, css, open_tab }
-import ../helpers/visits {
-  enter_top_up, headline, open_house, open_plan, save_elsewhere, shown_and_printed,
-}
+import ../helpers/visits { enter_top_up, headline, open_house, open_plan, save_elsewhere, shown_and_printed }
 import ../rules/advice { Advice }
 import ../rules/appliance { Appliance }
 import ../rules/close_call_model { draw_house_near_reserve, slow_close_call }
