@@ -1,5 +1,6 @@
-import test_tabs { css }
-import ../helpers/visits { open_house }
+import test_tabs { css, open_tab }
+import ../helpers/visits { open_house, saved_plan }
+import ../rules/example { example_plan }
 import ../rules/samples { fridge, one_day, pump }
 
 with test_tabs
@@ -40,4 +41,14 @@ test "Undo puts a removed appliance back at its rank" {
   expect tab.texts(css(".identity b")) == ["Fridge"]
   tab.click("Undo")
   expect tab.texts(css(".identity b")) == ["Pump", "Fridge"]
+}
+
+test "a name that's taken gets a number, and the appliance that had it keeps it" {
+  tab = open_tab("/")
+  tab.click("Edit Television")
+  tab.type("Name", "Lights")
+  tab.click("Save")
+  var renamed = example_plan()
+  renamed.appliances[9].name = "Lights 2"
+  expect saved_plan(tab) == renamed
 }

@@ -1,6 +1,8 @@
 import json
 import test_tabs { BrowserTab, becomes_true, css, open_blank_tab, open_tab }
-import ../helpers/visits { enter_top_up, headline, open_house, open_plan, saved_plan, shown_and_printed }
+import ../helpers/visits {
+  enter_top_up, headline, open_house, open_plan, saved_plan, shown_and_printed,
+}
 import ../rules/appliance { Appliance }
 import ../rules/example { example_plan }
 import ../rules/outage { Sky }

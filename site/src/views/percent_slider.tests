@@ -1,5 +1,5 @@
 // The three sliders, by mouse, keys and finger. gestures.tests also sweeps over every control.
-import test_tabs { css, wait }
+import test_tabs { BrowserTab, css, open_tab, wait }
 import ../helpers/fingers { flick_beside, move_from, put_down, scroll_to, slide_by_touch, spot_on }
 import ../helpers/visits { headline, open_house, open_plan, save_elsewhere, saved_plan, sliders }
 import ../rules/example { example_plan }
@@ -7,6 +7,8 @@ import ../rules/plan { Plan }
 import ../rules/samples { fridge, heater, one_day }
 
 with test_tabs
+
+const margin = "Margin for extra hours"
 
 test "the sliders set how much of the battery there is to use" {
   tab = open_house(one_day(2000), [fridge])
@@ -48,6 +50,26 @@ test "each drag of a slider is one step to undo" {
   expect tab.value(slider) == "100"
 }
 
+test "a mouse saves as it drags, in one step, and each press of a key is a step" {
+  tab = open_tab("/")
+  slider = "Charge at the start"
+  tab.point_at(slider, tab.bounding_box(slider).width - 8.0, 8.0)
+  tab.pointer_down()
+  for x in [100.0, 1.0] { tab.point_at(slider, x, 8.0) }
+
+  expect headline(tab) == "The power runs out Friday at 4 PM"
+  expect saved_plan(tab).supply.equipment.charge_percent == 0
+  tab.pointer_up()
+  tab.click("Undo")
+  expect tab.value(slider) == "100" and tab.is_disabled("Undo")
+
+  for _ in 0..3 { tab.press_in(slider, "left") }
+
+  expect saved_plan(tab).supply.equipment.charge_percent == 97
+  tab.click("Undo")
+  expect saved_plan(tab).supply.equipment.charge_percent == 98
+}
+
 test "the page follows a finger on a slider, and saves once it lifts" {
   tab = open_house(one_day(2000), [fridge], device: :phone)
   knob = spot_on(tab, "Kept in reserve", across: 0.12)
@@ -65,6 +87,66 @@ test "the page follows a finger on a slider, and saves once it lifts" {
   flick_beside(tab, knob)
   tab.press_in(knob.target, "right")
   expect saved_plan(tab).supply.equipment.reserve_percent == 51
+}
+
+// It leaves the finger down, with the knob at 50%.
+fn hold_margin_at_its_end(tab: BrowserTab) {
+  knob = spot_on(tab, margin, across: 0.2)
+  scroll_to(tab, knob)
+  put_down(tab, knob)
+  tab.finger_move(margin, tab.bounding_box(margin).width, knob.y)
+}
+
+fn margin_label(tab: BrowserTab) -> Text { tab.texts(css("#extra-hours label b")).join("") }
+
+test "a touch that's interrupted leaves the plan and the page as they were" {
+  tab = open_plan(example_plan(), device: :phone)
+  hold_margin_at_its_end(tab)
+  expect margin_label(tab) == "50%" and tab.is_visible("No extra hours fit.")
+  expect saved_plan(tab) == example_plan()
+  tab.cancel_touch()
+  expect (margin_label(tab), tab.value(margin)) == ("10%", "10")
+  expect tab.texts(css("#extra-hours .gauge b")) == ["87%", "71%", "55%"]
+  expect saved_plan(tab) == example_plan() and tab.is_disabled("Undo")
+}
+
+test "another tab's save is shown while a finger is down, and lifting it adds its figure" {
+  tab = open_plan(example_plan(), device: :phone)
+  hold_margin_at_its_end(tab)
+  var newest = example_plan()
+  newest.supply.outage.weekday = :monday
+  save_elsewhere(tab, newest)
+  expect (margin_label(tab), tab.value(margin)) == ("10%", "50")
+  tab.finger_up()
+  newest.supply.margin_percent = 50
+  expect saved_plan(tab) == newest
+}
+
+test "a slider that goes from under a finger forgets it" {
+  tab = open_plan(example_plan(), device: :phone)
+  hold_margin_at_its_end(tab)
+  save_elsewhere(tab, Plan { ..example_plan(), appliances: [] })
+  expect not tab.is_visible(margin)
+  tab.finger_up()
+  save_elsewhere(tab, example_plan())
+  tab.press_in(margin, "right")
+  expect saved_plan(tab).supply.margin_percent == 11
+}
+
+test "a finger on each of two sliders saves neither" {
+  tab = open_plan(example_plan(), device: :phone)
+  (charge, reserve) = (spot_on(tab, "Charge at the start"), spot_on(tab, "Kept in reserve"))
+  scroll_to(tab, charge)
+  put_down(tab, charge)
+  move_from(tab, charge, -40.0, 0.0)
+  put_down(tab, reserve, finger: 2)
+  move_from(tab, reserve, 40.0, 0.0, finger: 2)
+  move_from(tab, charge, -60.0, 0.0)
+  tab.finger_up(finger: 2)
+  move_from(tab, charge, -80.0, 0.0)
+  tab.finger_up()
+  expect saved_plan(tab) == example_plan() and tab.is_disabled("Undo")
+  expect sliders.map(it => tab.value(it)) == ["100", "10", "10"]
 }
 
 test "a swipe up from a slider only scrolls, and a sideways drag is one step" {
@@ -110,7 +192,6 @@ test "a finger that lands on a slider while another is scrolling changes nothing
 
 test "one Undo takes back a drag of the margin" {
   tab = open_house(one_day(2000), [fridge, heater], device: :touch_screen)
-  margin = "Margin for extra hours"
   slide_by_touch(tab, margin, [25, 40])
   expect tab.value(margin) == "40"
   tab.tap("Undo")

@@ -1,10 +1,14 @@
 // The warnings of a close call and of a restart, in each of the three places that give them.
 import random
 import test_tabs { BrowserTab, css, open_tab }
-import ../helpers/visits { enter_top_up, headline, open_house, open_plan, save_elsewhere, shown_and_printed }
+import ../helpers/visits {
+  enter_top_up, headline, open_house, open_plan, outcome, save_elsewhere, shown_and_printed,
+}
 import ../rules/advice { Advice }
 import ../rules/appliance { Appliance }
+import ../rules/catalog { Kind }
 import ../rules/close_call_model { draw_house_near_reserve, slow_close_call }
+import ../rules/example { example_plan }
 import ../rules/outage { Sky }
 import ../rules/plan { Supply }
 import ../rules/power
@@ -159,6 +163,28 @@ test "the example is warned as it stands, and not once its list is followed" {
   expect tab.texts(css(".steps b")) == ["Space heater", "Induction cooktop"]
 }
 
+test "with every motor starting together, the example has three overloads and no restart" {
+  tab = open_tab("/")
+  tab.click("Start every motor together")
+  expect tab.texts(css(".overloads summary")) == ["7 AM to 8 AM", "12 PM to 1 PM", "6 PM to 7 PM"]
+  expect_restarts(tab, none, none)
+  expect tab.texts(css(".steps b")) == ["Space heater", "Well pump"]
+  expect shown_and_printed(tab, "#extra-hours", ".run") == [
+    "Space heater: Sunday at 8 PM for 2 hours, about 40 min an hour, if the battery shows at least 51%.",
+  ]
+}
+
+test "a restart that only following the list brings is in the outcome alone" {
+  var plan = three_motors()
+  plan.add(Kind.laptop.typical(), 1)
+  tab = open_plan(plan)
+  expect headline(tab) == "The power runs out Friday at 11:41 PM"
+  expect tab.is_visible(all_is_well) and tab.is_visible("No overload")
+  expect tab.texts(css(".steps b")) == ["Laptop"]
+  expect outcome(tab)[0].contains("is still 12,369 Wh short")
+  expect_restarts(tab, none, restart("Monday at 10 AM"))
+}
+
 test "in any house, the headline and the outcome each warn of just their own first restart" {
   set_time_limit(120s)
   var rng = random.new(1), seen = Set<(Bool, Bool)>()
@@ -182,4 +208,25 @@ fn slow_restart_warning(supply: Supply, appliances: [Appliance]) -> Text? {
   (elapsed, watts) = try slow_restart(supply, appliances)
   limit = supply.equipment.inverter.surge_limit
   restart(words.moment(supply.outage, elapsed * 60), watts.with_commas(), limit.with_commas())
+}
+
+test "a house with every trouble is told of each, in order" {
+  var plan = example_plan()
+  plan.supply.equipment.charge_percent = 82
+  for edit appliance in plan.appliances { appliance.status = :essential }
+
+  tab = open_plan(plan)
+  both: List<Text> = [close_call("Saturday at 7 AM"), restart("Monday at 7 AM", "10,015", "8,500")]
+  expect headline(tab) == "The power runs out Saturday at 8:21 PM"
+  expect tab.texts(css(".verdict > p:not(.energy-check)"))
+    == both + ["The inverter could overload and cut out: 6 PM to 7 PM."]
+  expect tab.count(css(".steps li")) == 0
+  paragraphs = outcome(tab)
+  expect paragraphs[0].starts_with(
+    "At best, the power runs out Saturday at 8:21 PM. Over the whole outage, the house is still 10,245 Wh short."
+  )
+  expect paragraphs[1].starts_with(
+    "The essentials alone could overload the inverter: 6 PM to 7 PM."
+  )
+  expect paragraphs[2..] == both
 }
