@@ -4,7 +4,6 @@ import extra/undo
 import ./rules/advice { Advice }
 import ./rules/appliance { Appliance }
 import ./rules/close_call
-import ./rules/dial { Dial }
 import ./rules/equipment { Equipment }
 import ./rules/example { example_plan, is_example_list }
 import ./rules/extra_hours
@@ -14,13 +13,14 @@ import ./rules/plan { Plan, Supply, leaves_essentials_alone }
 import ./rules/power
 import ./rules/remedies
 import ./rules/restart
+import ./rules/slider { Slider }
 import ./rules/top_up { TopUp }
+import ./state/sliding
 
 pub var history = undo.History<Plan>.new()
 
-// Whether the newest step is a drag that may still be going on. A drag that ends where it began
-// sends no event, so everything else that changes the history has to end it too.
-var is_sliding = false
+// Whether the newest step for Undo is a drag that may have more moves to come.
+var is_step_open = false
 
 // Undo would erase what another tab has done, so a change from there ends the history.
 live saved = storage.slot(
@@ -31,13 +31,11 @@ live saved = storage.slot(
 )
 
 fn forget_history() {
-  end_slide()
+  sliding.close_step_and_drop_preview()
   @history.clear()
 }
 
-// What a finger on a slider would save if it lifted now. The whole page follows it.
-var previewed: Supply? = none
-pub live supply = @previewed else @saved.value.supply
+pub live supply = sliding.with_preview(@saved.value.supply)
 live shown = Plan { ..@saved.value, supply: @supply }
 
 pub live is_unreadable = @saved.is_unreadable
@@ -70,7 +68,7 @@ pub live extra_runs = extra_hours.runs(@supply, @advised.followed)
 
 // Every edit comes through here, and is one step for Undo unless it changes nothing.
 pub fn change(make_change: pure fn(edit Plan)) {
-  end_slide()
+  sliding.close_step_and_drop_preview()
   edit_newest(plan => @history.change(edit plan, make_change))
 }
 
@@ -85,31 +83,24 @@ fn edit_newest(make_change: fn(edit Plan)) {
 // The page's claims are about this call. They compare the plan with what it was before the edit.
 fn save_edit(_before: Plan, plan: Plan) { @saved.set(plan) }
 
-// A slider changes the plan as it moves, but only its first move begins a step for Undo.
-pub fn slide(dial: Dial, percent: Int) {
+// This saves at once, but only a drag's first move begins a step for Undo.
+pub fn drag_slider(slider: Slider, percent: Int) {
   edit_newest(plan => {
-    if @is_sliding {
-      dial.set(edit plan.supply, percent)
+    if @is_step_open {
+      slider.set(edit plan.supply, percent)
     } else {
-      @history.change(edit plan, it => dial.set(edit it.supply, percent))
+      @history.change(edit plan, it => slider.set(edit it.supply, percent))
     }
   })
 
   // A first move that only matched another tab's save has begun no step.
-  @is_sliding = @history.can_undo()
+  @is_step_open = @history.can_undo()
 }
 
-pub fn set_dial(dial: Dial, percent: Int) { change(plan => dial.set(edit plan.supply, percent)) }
+pub fn close_step() { @is_step_open = false }
 
-pub fn preview(dial: Dial, percent: Int) {
-  var trial = copy @saved.value.supply
-  dial.set(edit trial, percent)
-  @previewed = trial
-}
-
-pub fn end_slide() {
-  @is_sliding = false
-  @previewed = none
+pub fn set_slider(slider: Slider, percent: Int) {
+  change(plan => slider.set(edit plan.supply, percent))
 }
 
 // Another tab may still have a row or a form for something that has gone, so no id may come back.
@@ -167,14 +158,14 @@ pub fn follow_advice(listed: [Int]) {
 
 // A tab that was frozen may have missed another's change, so these look for one first.
 pub fn undo_change() {
-  end_slide()
+  sliding.close_step_and_drop_preview()
   @saved.read_again()
   var plan = copy @saved.value
   if @history.undo(edit plan) { @saved.set(plan) }
 }
 
 pub fn redo_change() {
-  end_slide()
+  sliding.close_step_and_drop_preview()
   @saved.read_again()
   var plan = copy @saved.value
   if @history.redo(edit plan) { @saved.set(plan) }

@@ -3,13 +3,13 @@ import ./rules/outage { Outage }
 import ./rules/schedule { Hour, Schedule }
 import ./rules/top_up { TopUp }
 
-fn on_the_dial(hour: Hour) -> Int { (hour + 11) % 12 + 1 }
+fn on_the_clock_face(hour: Hour) -> Int { (hour + 11) % 12 + 1 }
 
 fn half_of_day(hour: Hour) -> Str {
   if hour < 12 { "AM" } else { "PM" }
 }
 
-pub fn clock(hour: Hour) -> Text { "{on_the_dial(hour)} {half_of_day(hour)}" }
+pub fn clock(hour: Hour) -> Text { "{on_the_clock_face(hour)} {half_of_day(hour)}" }
 
 pub fn hours(schedule: Schedule) -> Text {
   match schedule.hour_count() {
@@ -30,7 +30,7 @@ pub fn moment(outage: Outage, minutes: Size) -> Text {
   (elapsed, minute) = (minutes / 60, minutes % 60)
   hour = outage.hour_at(elapsed)
   past = if minute == 0 { "" } else { ":{minute.zero_pad(2)}" }
-  "{day(outage, outage.date_at(elapsed))} at {on_the_dial(hour)}{past} {half_of_day(hour)}"
+  "{day(outage, outage.date_at(elapsed))} at {on_the_clock_face(hour)}{past} {half_of_day(hour)}"
 }
 
 pub fn duration(minutes: Size) -> Text {

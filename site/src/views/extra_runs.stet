@@ -20,7 +20,7 @@ pub view ExtraHours() {
       </p>
     </hgroup>
     <div>
-      <PercentSlider dial={:margin}/>
+      <PercentSlider slider={:margin}/>
       <small class="muted">"How much of the battery they leave above its reserve."</small>
     </div>
     <Runs scrolls={home.extra_runs.size > most_drawn_at_once}/>

@@ -1,50 +1,35 @@
-// A slider for one of the plan's percentages. The browser moves its knob as soon as a finger lands,
-// even one that goes on to scroll. So what a finger does is only a preview until it lifts.
+// A slider for one of the plan's percentages. state/sliding.stet says when its figure is saved.
 import ../home
-import ../touches
-import ../rules/dial { Dial }
+import ../rules/slider { Slider }
+import ../state/sliding
 
-type Finger = away | landed | moved
+pub view PercentSlider(slider: Slider) {
+  live percent = slider.percent_in(home.supply)
+  live knob = sliding.due_on_lifting(slider) else @percent
 
-pub view PercentSlider(dial: Dial) {
-  var finger = Finger.away
-  var under_finger: Int? = none
-  live unsaved = if touches.is_for_page { none } else { @under_finger }
-  live percent = dial.percent_in(home.supply)
-  live knob = @unsaved else @percent
-
-  fn move_knob(to: Int) {
-    if @finger == :away {
-      home.slide(dial, to)
-    } else {
-      @under_finger = to
-      if @finger == :moved and not touches.is_for_page { home.preview(dial, to) }
-    }
-  }
-
-  fn end_touch() {
-    if @unsaved is some(to) { home.set_dial(dial, to) }
-    home.end_slide()
-    @finger = :away
-    @under_finger = none
+  // Another tab can take the margin's slider from under a finger, which is then never heard to
+  // lift.
+  task forget_finger_when_gone {
+    on_exit(() => sliding.forget_finger(slider))
+    await sleep(forever)
   }
 
   // The knob may still follow a finger whose pointer was canceled, so this goes by touch events.
   <label>
-    <span>{dial.label} <b>"{@percent}%"</b></span>
+    <span>{slider.label} <b>"{@percent}%"</b></span>
     <input
       type="range"
       min="0"
-      max={dial.highest}
-      aria-label={dial.label}
+      max={slider.highest}
+      aria-label={slider.label}
       value={@knob}
-      on.input={move_knob(value)}
-      on.change={home.end_slide()}
-      on.blur={home.end_slide()}
-      on.touchstart={@finger = :landed}
-      on.touchmove={if @finger == :landed { @finger = :moved }}
-      on.touchend={end_touch()}
-      on.touchcancel={end_touch()}
+      on.input={sliding.move_knob(slider, value)}
+      on.change={sliding.close_step_and_drop_preview()}
+      on.blur={sliding.close_step_and_drop_preview()}
+      on.touchstart={sliding.land_finger(slider)}
+      on.touchmove={sliding.move_finger(slider)}
+      on.touchend={sliding.lift_finger(slider)}
+      on.touchcancel={sliding.lift_finger(slider)}
     />
   </label>
 }

@@ -25,8 +25,8 @@ pub view SystemCard() {
       <div><dt>"Running limit"</dt> <dd>{words.watts(@equipment.inverter.running_limit)}</dd></div>
       <div><dt>"Surge limit"</dt> <dd>{words.watts(@equipment.inverter.surge_limit)}</dd></div>
     </dl>
-    <PercentSlider dial={:charge}/>
-    <PercentSlider dial={:reserve}/>
+    <PercentSlider slider={:charge}/>
+    <PercentSlider slider={:reserve}/>
     <p class="muted">
       "That leaves {words.watt_hours(home.forecast.start.usable())} to use, before any {@refills}."
     </p>
