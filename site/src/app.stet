@@ -1,8 +1,10 @@
 // A planner for a power outage: what a home's solar panels and battery can keep running.
 import widgets/dialog
 import widgets/tooltips
-import ./home
 import ./rules/plan
+import ./state/edits
+import ./state/home
+import ./state/saving
 import ./views/appliance_list { ApplianceList }
 import ./views/assumptions { Assumptions }
 import ./views/chart { Chart }
@@ -17,14 +19,14 @@ import ./views/verdict { AdviceLink, Verdict }
 import ./views/weather { OutageFields, Skies }
 
 // No edit, by any handler, switches an essential off.
-claim before home.save_edit(was, now) { plan.switches_no_essential_off(was, now) }
+claim before saving.save_edit(was, now) { plan.switches_no_essential_off(was, now) }
 
 // The only other way to save is by Undo or Redo, which bring back a whole plan that she had.
-claim never uses Storage.set except [home.save_edit, home.undo_change, home.redo_change]
+claim never uses Storage.set except [saving.save_edit, saving.undo_change, saving.redo_change]
 
 // Neither way of starting over happens until she has agreed to it.
-claim before home.remove_every_appliance() { dialog.confirm returned true }
-claim before home.go_back_to_example() { dialog.confirm returned true }
+claim before edits.remove_every_appliance() { dialog.confirm returned true }
+claim before edits.go_back_to_example() { dialog.confirm returned true }
 
 view Page() {
   <div class="planner">
@@ -49,7 +51,7 @@ view Outlook() {
   <div class="outlook dark">
     <div class="page-columns">
       <section aria-label="Outlook">
-        if home.is_unreadable {
+        if saving.is_unreadable {
           <p class="alert warning" role="alert">
             "Your saved plan couldn’t be read, so this is the example house."
           </p>

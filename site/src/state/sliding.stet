@@ -2,8 +2,9 @@
 //
 // A mouse or a key saves each move at once, so its figure is only ever in the saved plan. A finger
 // may turn out to be scrolling or zooming, so its figure is only in `fingers` until it lifts.
-import ../home
-import ../touches
+import ./edits
+import ./saving
+import ./touches
 import ../rules/plan { Supply }
 import ../rules/slider { Slider }
 
@@ -32,7 +33,7 @@ pub fn due_on_lifting(slider: Slider) -> Int? {
 }
 
 pub fn move_knob(slider: Slider, percent: Int) {
-  if not @fingers.has(slider) { return home.drag_slider(slider, percent) }
+  if not @fingers.has(slider) { return edits.drag_slider(slider, percent) }
   if not touches.is_for_page and edit @fingers.get(slider) is some(finger) {
     finger.unsaved_percent = percent
     if finger.stage == :moved { finger.stage = :previewing }
@@ -48,7 +49,7 @@ pub fn move_finger(slider: Slider) {
 }
 
 pub fn lift_finger(slider: Slider) {
-  if due_on_lifting(slider) is some(percent) { home.set_slider(slider, percent) }
+  if due_on_lifting(slider) is some(percent) { edits.set_slider(slider, percent) }
   forget_finger(slider)
   close_step_and_drop_preview()
 }
@@ -58,7 +59,7 @@ pub fn forget_finger(slider: Slider) { _ = @fingers.swap_remove(slider) }
 // A drag that ends where it began sends no event, so all else that changes the plan calls this too.
 // A finger that's still down keeps its figure, and previews again with its next move.
 pub fn close_step_and_drop_preview() {
-  home.close_step()
+  saving.close_step()
   for _, edit finger in @fingers {
     if finger.stage == :previewing { finger.stage = :moved }
   }

@@ -5,10 +5,11 @@ import widgets/combobox
 import widgets/dialog
 import ./appliance_form { ApplianceForm }
 import ./pictures
-import ../home
 import ../words
 import ../rules/appliance { Appliance }
 import ../rules/catalog { Kind }
+import ../state/edits
+import ../state/home
 
 type Stage = closed | choosing | describing(name: Text)
 
@@ -16,7 +17,7 @@ pub view AddAppliance() {
   var stage = Stage.closed
 
   fn add_own(appliance: Appliance) {
-    home.add(appliance)
+    edits.add(appliance)
     @stage = :closed
   }
 
@@ -47,7 +48,7 @@ view Catalog(on.describe: Text, on.close) {
 
   fn pick(kind: Kind) {
     if kind == :other { return on.describe(@search.trim()) }
-    home.add(kind.typical())
+    edits.add(kind.typical())
     @news = "{kind.label} is now last in your list."
   }
 

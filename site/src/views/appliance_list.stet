@@ -6,11 +6,12 @@ import ./appliance_form { ApplianceForm }
 import ./hour_strip { HourScale, HourStrip }
 import ./pictures
 import ./power_bars { PowerBars, PowerKey }
-import ../home
-import ../touches
 import ../words
 import ../rules/appliance { Appliance }
 import ../rules/schedule { Schedule }
+import ../state/edits
+import ../state/home
+import ../state/touches
 
 pub view ApplianceList() {
   var edited_id: Int? = none
@@ -61,8 +62,7 @@ pub view ApplianceList() {
 }
 
 fn rank(move: sortable.Move<Int>) {
-  if touches.is_for_page { return }
-  home.change(plan => move.apply(edit plan.appliances, it => it.id))
+  if not touches.is_for_page { edits.rank(move) }
 }
 
 view Editor(appliance: Appliance, on.close) {
@@ -71,7 +71,7 @@ view Editor(appliance: Appliance, on.close) {
     title="Edit appliance"
     appliance={appliance}
     on.save={
-      home.update(appliance, value)
+      edits.update(appliance, value)
       on.close()
     }
     on.close={on.close()}
@@ -80,7 +80,7 @@ view Editor(appliance: Appliance, on.close) {
       type="button"
       class="ghost danger remove"
       on.click={
-        home.remove(appliance.id)
+        edits.remove(appliance.id)
         on.close()
       }
     >
@@ -106,7 +106,7 @@ view Row(appliance: Appliance, is_ranking: Bool, on.open) {
         schedule={appliance.schedule}
         flagged={if @is_off { Schedule {} } else { home.overloaded_hours }}
         can_paint={not is_ranking}
-        on.change={home.update(appliance, Appliance { ..appliance, schedule: value })}
+        on.change={edits.update(appliance, Appliance { ..appliance, schedule: value })}
       />
     </div>
     <p class="daily">
@@ -136,7 +136,7 @@ view Star(appliance: Appliance) {
     aria-label="{appliance.name} is essential"
     aria-pressed={@is_essential}
     data-tip="Essential: never suggested for switching off"
-    on.click={home.star(appliance.id, not @is_essential)}
+    on.click={edits.star(appliance.id, not @is_essential)}
   >
     <Icon name={icons.star}/>
   </button>
@@ -144,7 +144,7 @@ view Star(appliance: Appliance) {
 
 view Switch(appliance: Appliance) {
   // It saves only by this edit, which leaves every essential alone, even if the row is out of date.
-  claim never uses Storage.set except [home.switch]
+  claim never uses Storage.set except [edits.switch]
 
   <input
     type="checkbox"
@@ -152,6 +152,6 @@ view Switch(appliance: Appliance) {
     aria-label="{appliance.name} is on"
     checked={appliance.status != :off}
     disabled={appliance.status == :essential}
-    on.change={home.switch(appliance.id, checked)}
+    on.change={edits.switch(appliance.id, checked)}
   />
 }

@@ -1,7 +1,7 @@
 // The battery's charge through the outage, above the sun and the demand that drive it.
 import ./chart_paths { Band, bands, height, y_of }
-import ../home
 import ../words
+import ../state/home
 
 live hour_count = home.forecast.hours.size
 live width = @hour_count * 60

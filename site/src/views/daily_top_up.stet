@@ -3,10 +3,11 @@ import calls
 import icons { Icon }
 import widgets/dialog
 import ./equipment_form { from_kilo }
-import ../home
 import ../words
 import ../rules/schedule { Hour }
 import ../rules/top_up { Amount, TopUp }
+import ../state/edits
+import ../state/home
 
 // The amount is read here, since a number's field would refuse "lots" without saying what's
 // allowed.
@@ -44,12 +45,12 @@ view TopUpForm(on.close) {
   fn save(entry: Entry) {
     amount = read_amount(entry.amount)
       else fail calls.invalid("Enter from 0.1 to 100 kWh.", field: "amount")
-    home.update_top_up(@shown, TopUp { amount, hour: entry.hour })
+    edits.update_top_up(@shown, TopUp { amount, hour: entry.hour })
     on.close()
   }
 
   fn remove() {
-    home.remove_top_up()
+    edits.remove_top_up()
     on.close()
   }
 

@@ -1,10 +1,10 @@
 // The itemized energy total, with a line for each appliance that's on and one for the inverter.
 import fields
 import extra/data_table { column }
-import ../home
 import ../words
 import ../rules/appliance { Appliance }
 import ../rules/tally { Tally }
+import ../state/home
 
 data Line { id: Text, name: Text, working: Text, daily: Int, whole: Int }
 Line is fields.Fields

@@ -1,10 +1,11 @@
 // The dialog for the figures on the system's data sheet.
 import calls
 import widgets/dialog
-import ../home
 import ../words
 import ../rules/equipment { Equipment, Inverter, Percent }
 import ../rules/presets { Preset }
+import ../state/edits
+import ../state/home
 
 type BatterySize = F64 where 0.1 <= it <= 1000.0, "Enter from 0.1 to 1,000 kWh."
 type ArraySize = F64 where 0.0 <= it <= 99.0, "Enter from 0 to 99 kW. A 400 W panel is 0.4 kW."
@@ -45,7 +46,7 @@ pub view EquipmentForm(on.close) {
       inverter,
     }
 
-    home.update_equipment(home.equipment, entered)
+    edits.update_equipment(home.equipment, entered)
     on.close()
   }
 

@@ -1,8 +1,8 @@
 // When something that's switched off can still run, and the margin that this has to leave.
 import ./percent_slider { PercentSlider }
-import ../home
 import ../words
 import ../rules/extra_hours { Run }
+import ../state/home
 
 // A week of 100 appliances can have 8,400 runs, and drawing them all would slow every edit. So past
 // this many, the page's list scrolls in a box, and only the rows in view are drawn. The printout's

@@ -1,8 +1,8 @@
 // A day's 24 hours in a row, to switch on and off by a click, a drag or the keys.
 import widgets/list_keys
-import ../touches
 import ../words
 import ../rules/schedule { Hour, Schedule }
+import ../state/touches
 
 // A drag that's under way. It's only a preview until the pointer lifts, so a finger that turns out
 // to be scrolling or zooming changes nothing.

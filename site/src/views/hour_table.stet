@@ -1,10 +1,10 @@
 // The figures of the chart and the power bars, with a line for each hour of the outage.
 import fields
 import extra/data_table { column }
-import ../home
 import ../words
 import ../rules/forecast { Flow }
 import ../rules/power { Draw }
+import ../state/home
 
 data Line { elapsed: Int, flow: Flow, draw: Draw }
 Line is fields.Fields

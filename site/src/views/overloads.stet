@@ -1,9 +1,9 @@
 // Says which appliances are too much together, and by how far.
 import icons { Icon }
-import ../home
 import ../words
 import ../rules/power { Excess, Overload }
 import ../rules/remedies
+import ../state/home
 
 pub view Overloads() {
   if home.overloads.is_empty() { return }

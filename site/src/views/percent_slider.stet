@@ -1,6 +1,6 @@
 // A slider for one of the plan's percentages. state/sliding.stet says when its figure is saved.
-import ../home
 import ../rules/slider { Slider }
+import ../state/home
 import ../state/sliding
 
 pub view PercentSlider(slider: Slider) {

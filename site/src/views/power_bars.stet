@@ -1,6 +1,7 @@
 // The most power that each hour of the day can draw, against the inverter's two limits.
-import ../home
 import ../words
+import ../state/edits
+import ../state/home
 
 pub view PowerBars() {
   live inverter = home.equipment.inverter
@@ -46,9 +47,7 @@ pub view PowerKey() {
       <input
         type="checkbox"
         checked={home.starts == :together}
-        on.change={home.change(
-          plan => plan.supply.starts = if checked { :together } else { :one_at_a_time }
-        )}
+        on.change={edits.set_motor_starts(if checked { :together } else { :one_at_a_time })}
       />
       "Start every motor together"
     </label>

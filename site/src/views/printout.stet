@@ -1,8 +1,8 @@
 // The sheet that's printed in place of the page, for when there's no power to look at a screen.
 import ./extra_runs { Runs }
 import ./switch_off { Outcome }
-import ../home
 import ../words
+import ../state/home
 
 pub view Printout() {
   <article class="printout">

@@ -2,9 +2,10 @@
 import icons { Icon }
 import ./overloads { EssentialsOverload }
 import ./verdict { CloseCall, RiskyRestart }
-import ../home
 import ../words
 import ../rules/advice { Step }
+import ../state/edits
+import ../state/home
 
 pub view SwitchOffList() {
   live steps = home.advised.steps
@@ -33,9 +34,9 @@ pub view SwitchOffList() {
 
 view FollowButton(steps: [Step]) {
   // It saves only by this edit, which leaves every essential alone.
-  claim never uses Storage.set except [home.follow_advice]
+  claim never uses Storage.set except [edits.follow_advice]
 
-  <button class="primary" on.click={home.follow_advice(steps.map(step => step.appliance.id))}>
+  <button class="primary" on.click={edits.follow_advice(steps.map(step => step.appliance.id))}>
     <Icon name={icons.power}/> "Switch these off"
   </button>
 }

@@ -3,8 +3,8 @@ import icons { Icon }
 import ./daily_top_up { DailyTopUp }
 import ./equipment_form { EquipmentForm }
 import ./percent_slider { PercentSlider }
-import ../home
 import ../words
+import ../state/home
 
 pub view SystemCard() {
   var is_editing = false

@@ -2,8 +2,10 @@
 import icons { Icon }
 import widgets/dialog
 import widgets/menus
-import ../home
 import ../words
+import ../state/edits
+import ../state/home
+import ../state/saving
 
 const undo_limit =
   "Undo can take this back, until the page is reloaded or another tab saves a change."
@@ -17,7 +19,7 @@ action ask_to_remove_every_appliance() {
     accept: "Remove them all",
     is_destructive: true,
   )
-  if is_agreed { home.remove_every_appliance() }
+  if is_agreed { edits.remove_every_appliance() }
 }
 
 action ask_to_go_back_to_example() {
@@ -29,7 +31,7 @@ action ask_to_go_back_to_example() {
     accept: "Replace my plan",
     is_destructive: true,
   )
-  if is_agreed { home.go_back_to_example() }
+  if is_agreed { edits.go_back_to_example() }
 }
 
 pub view TopBar() {
@@ -42,8 +44,8 @@ pub view TopBar() {
           class="ghost icon"
           aria-label="Undo"
           data-tip="Undo"
-          disabled={not home.history.can_undo()}
-          on.click={home.undo_change()}
+          disabled={not saving.history.can_undo()}
+          on.click={saving.undo_change()}
         >
           <Icon name={icons.undo_2}/>
         </button>
@@ -51,8 +53,8 @@ pub view TopBar() {
           class="ghost icon"
           aria-label="Redo"
           data-tip="Redo"
-          disabled={not home.history.can_redo()}
-          on.click={home.redo_change()}
+          disabled={not saving.history.can_redo()}
+          on.click={saving.redo_change()}
         >
           <Icon name={icons.redo_2}/>
         </button>

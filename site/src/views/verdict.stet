@@ -1,8 +1,8 @@
 // The two answers at the top of the page: does the energy last, and can the inverter carry it?
 import icons { Icon }
-import ../home
 import ../words
 import ../rules/restart { Restart }
+import ../state/home
 
 pub view Verdict() {
   <div class="verdict" role="status">

@@ -2,38 +2,28 @@
 import icons { Icon }
 import widgets/menus
 import ./pictures
-import ../home
 import ../words
 import ../rules/outage { Season, Sky, Weekday, max_days }
+import ../state/edits
+import ../state/home
 
 pub view OutageFields() {
   <div class="outage">
     <label>
       "The grid goes down on"
-      <select
-        value={home.outage.weekday}
-        on.change={home.change(plan => plan.supply.outage.weekday = value)}
-      >
+      <select value={home.outage.weekday} on.change={edits.set_weekday(value)}>
         for weekday in Weekday.all { <option value={weekday.name}>{weekday.label}</option> }
       </select>
     </label>
     <label>
       "at"
-      <select
-        aria-label="Starting at"
-        value={home.outage.start}
-        on.change={home.change(plan => plan.supply.outage.start = value)}
-      >
+      <select aria-label="Starting at" value={home.outage.start} on.change={edits.set_start(value)}>
         for hour in 0..24 { <option value={hour}>{words.clock(hour)}</option> }
       </select>
     </label>
     <label>
       "for"
-      <select
-        aria-label="Lasting for"
-        value={home.outage.days}
-        on.change={home.change(plan => plan.supply.outage.days = value)}
-      >
+      <select aria-label="Lasting for" value={home.outage.days} on.change={edits.set_days(value)}>
         for days in 1..=max_days {
           <option value={days}>{days.with_noun("day", "days")}</option>
         }
@@ -44,7 +34,7 @@ pub view OutageFields() {
       <select
         aria-label="In the season"
         value={home.outage.season}
-        on.change={home.change(plan => plan.supply.outage.season = value)}
+        on.change={edits.set_season(value)}
       >
         for season in Season.all { <option value={season.name}>{season.label}</option> }
       </select>
@@ -72,10 +62,7 @@ view SkyPicker(date: Int) {
       <span><b>{@weekday.short}</b> <small>{@chosen.label}</small></span>
     }
     for sky in Sky.all {
-      <menus.Option
-        selected={sky == @chosen}
-        on.click={home.change(plan => plan.supply.outage.skies[date] = sky)}
-      >
+      <menus.Option selected={sky == @chosen} on.click={edits.set_sky(date, sky)}>
         <Icon name={pictures.of_sky(sky)}/>
         "{sky.label} ({sky.percent}% sun)"
       </menus.Option>

@@ -1,8 +1,8 @@
 import test_tabs { css, open_blank_tab, open_tab, role }
-import ./helpers/visits { headline, open_house, saved_plan, start_over }
-import ./rules/appliance { Appliance }
-import ./rules/plan { Plan }
-import ./rules/samples { fridge, heater, one_day }
+import ../helpers/visits { headline, open_house, saved_plan, start_over }
+import ../rules/appliance { Appliance }
+import ../rules/plan { Plan }
+import ../rules/samples { fridge, heater, one_day }
 
 with test_tabs
 
