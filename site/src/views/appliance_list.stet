@@ -9,6 +9,7 @@ import ./power_bars { PowerBars, PowerKey }
 import ../words
 import ../rules/appliance { Appliance }
 import ../rules/schedule { Schedule }
+import ../state/answers
 import ../state/edits
 import ../state/home
 import ../state/touches
@@ -104,7 +105,7 @@ view Row(appliance: Appliance, is_ranking: Bool, on.open) {
         id="hours-{appliance.id}"
         label={appliance.name}
         schedule={appliance.schedule}
-        flagged={if @is_off { Schedule {} } else { home.overloaded_hours }}
+        flagged={if @is_off { Schedule {} } else { answers.as_it_stands.overloaded_hours }}
         can_paint={not is_ranking}
         on.change={edits.update(appliance, Appliance { ..appliance, schedule: value })}
       />

@@ -1,12 +1,14 @@
 // The battery's charge through the outage, above the sun and the demand that drive it.
 import ./chart_paths { Band, bands, height, y_of }
 import ../words
+import ../state/answers
 import ../state/home
 
-live hour_count = home.forecast.hours.size
+live forecast = answers.as_it_stands.forecast
+live hour_count = @forecast.hours.size
 live width = @hour_count * 60
 live nights = bands(@hour_count, at => if home.outage.is_night(at) { 0 } else { 60 })
-live blackouts = bands(@hour_count, at => home.forecast.hours[at].powered_minutes())
+live blackouts = bands(@hour_count, at => @forecast.hours[at].powered_minutes())
 
 fn percent_across(minutes: Int) -> F64 { F64(minutes) * 100.0 / F64(@width) }
 
@@ -43,8 +45,8 @@ pub view Chart() {
 }
 
 view ChargePlot() {
-  live line = chart_paths.charge_line(home.forecast)
-  live reserve_y = y_of(home.forecast.start.reserve, home.forecast.start.capacity)
+  live line = chart_paths.charge_line(@forecast)
+  live reserve_y = y_of(@forecast.start.reserve, @forecast.start.capacity)
 
   <div class="plot charge-plot">
     <div class="scale" aria-hidden="true">
@@ -60,8 +62,8 @@ view ChargePlot() {
       <Bands spans={@blackouts} class="blackout"/>
       <path class="charge-area" d="{@line} V{height} H0 Z"/>
       <path class="reserve" d="M0 {@reserve_y} H{@width}"/>
-      if not home.advised.steps.is_empty() {
-        <path class="advised" d={chart_paths.charge_line(home.advised_forecast)}/>
+      if not answers.advice.steps.is_empty() {
+        <path class="advised" d={chart_paths.charge_line(answers.once_followed.forecast)}/>
       }
       <path class="charge" d={@line}/>
     </svg>
@@ -74,7 +76,7 @@ view ChargePlot() {
         style.left="{percent_across(elapsed * 60)}%"
       ></i>
     }
-    if home.forecast.runs_out_after() is some(minutes) {
+    if @forecast.runs_out_after() is some(minutes) {
       <div
         class="runs-out"
         class.flipped={minutes * 4 > @width * 3}
@@ -88,9 +90,9 @@ view ChargePlot() {
 
 view FlowPlot() {
   // The scale ends at the next half of a kilowatt-hour.
-  live peak = home.forecast.hours.map(flow => max(flow.solar, flow.demand)).max() else 0
+  live peak = @forecast.hours.map(flow => max(flow.solar, flow.demand)).max() else 0
   live most = max(1, @peak.ceil_div(500)) * 500
-  live demand = chart_paths.steps(home.forecast.hours.map(it => it.demand), @most)
+  live demand = chart_paths.steps(@forecast.hours.map(it => it.demand), @most)
 
   <div class="plot flow-plot">
     <div class="scale" aria-hidden="true">
@@ -104,11 +106,11 @@ view FlowPlot() {
     >
       <Bands spans={@nights} class="night"/>
       <path class="demand-area" d={@demand}/>
-      <path class="solar" d={chart_paths.steps(home.forecast.hours.map(it => it.solar), @most)}/>
+      <path class="solar" d={chart_paths.steps(@forecast.hours.map(it => it.solar), @most)}/>
       <path class="demand" d={@demand}/>
     </svg>
     for elapsed in 0..@hour_count {
-      if home.overloaded_hours.has(home.outage.hour_at(elapsed)) {
+      if answers.as_it_stands.overloaded_hours.has(home.outage.hour_at(elapsed)) {
         <i class="overload-mark" style.left="{percent_across(elapsed * 60 + 30)}%"></i>
       }
     }
@@ -143,7 +145,7 @@ view TimeAxis() {
 
 view Legend() {
   <span class="key charge-key">"Battery"</span>
-  if not home.advised.steps.is_empty() {
+  if not answers.advice.steps.is_empty() {
     <span class="key advised-key">"After switching off"</span>
   }
   <span class="key reserve-key">"Reserve"</span>
@@ -151,15 +153,15 @@ view Legend() {
   <span class="key solar-key">"Solar"</span>
   <span class="key demand-key">"House"</span>
   if not @blackouts.is_empty() { <span class="key blackout-key">"No power"</span> }
-  if not home.overloads.is_empty() { <span class="key overload-key">"Overload"</span> }
+  if not answers.overloads.is_empty() { <span class="key overload-key">"Overload"</span> }
 }
 
 view Readout(elapsed: Int) {
-  flow = home.forecast.hours.get(elapsed) else return
-  before = home.forecast.percent(home.forecast.stored_before(elapsed))
+  flow = @forecast.hours.get(elapsed) else return
+  before = @forecast.percent(@forecast.stored_before(elapsed))
 
   <strong>{words.moment(home.outage, elapsed * 60)}</strong>
-  <span class="key charge-key">"Battery {before}% → {home.forecast.percent(flow.stored)}%"</span>
+  <span class="key charge-key">"Battery {before}% → {@forecast.percent(flow.stored)}%"</span>
   if home.top_ups[elapsed] > 0 {
     <span class="key top-up-key">"Top-up {words.watt_hours(flow.topped_up)}"</span>
   }

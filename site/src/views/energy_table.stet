@@ -4,11 +4,13 @@ import extra/data_table { column }
 import ../words
 import ../rules/appliance { Appliance }
 import ../rules/tally { Tally }
+import ../state/answers
 import ../state/home
 
 data Line { id: Text, name: Text, working: Text, daily: Int, whole: Int }
 Line is fields.Fields
 
+live forecast = answers.as_it_stands.forecast
 live day = Tally(home.appliances, home.equipment.inverter)
 live lines = @day.items.map(it => appliance_line(it)) + [inverter_line()]
 
@@ -72,13 +74,13 @@ view Totals() {
     <Total label="Total for the outage" amount={@day.total * home.outage.days}/>
     <Total
       label="Straight from the sun"
-      amount={home.forecast.hours.sum(it => min(it.solar, it.demand))}
+      amount={@forecast.hours.sum(it => min(it.solar, it.demand))}
     />
-    <Total label="From the battery" amount={home.forecast.hours.sum(it => it.supplied)}/>
+    <Total label="From the battery" amount={@forecast.hours.sum(it => it.supplied)}/>
     <Total
       label="Not covered"
-      amount={home.forecast.shortfall()}
-      class.danger={home.forecast.shortfall() > 0}
+      amount={@forecast.shortfall()}
+      class.danger={@forecast.shortfall() > 0}
     />
   </dl>
 }

@@ -2,6 +2,7 @@
 import ./percent_slider { PercentSlider }
 import ../words
 import ../rules/extra_hours { Run }
+import ../state/answers
 import ../state/home
 
 // A week of 100 appliances can have 8,400 runs, and drawing them all would slow every edit. So past
@@ -10,7 +11,7 @@ import ../state/home
 const most_drawn_at_once = 50
 
 pub view ExtraHours() {
-  if not home.is_anything_off { return }
+  if not answers.is_anything_off { return }
   <section class="panel" id="extra-hours" aria-labelledby="extra-hours-title">
     <hgroup>
       <h2 id="extra-hours-title">"Extra hours"</h2>
@@ -23,12 +24,12 @@ pub view ExtraHours() {
       <PercentSlider slider={:margin}/>
       <small class="muted">"How much of the battery they leave above its reserve."</small>
     </div>
-    <Runs scrolls={home.extra_runs.size > most_drawn_at_once}/>
+    <Runs scrolls={answers.extra_runs.size > most_drawn_at_once}/>
   </section>
 }
 
 pub view Runs(scrolls: Bool = false) {
-  if home.extra_runs.is_empty() {
+  if answers.extra_runs.is_empty() {
     <p class="no-runs">"No extra hours fit."</p>
   } else {
     <div
@@ -44,7 +45,7 @@ pub view Runs(scrolls: Bool = false) {
 }
 
 view Day(date: Size, scrolls: Bool) {
-  live runs = home.extra_runs.filter(it => home.outage.date_at(it.start) == date)
+  live runs = answers.extra_runs.filter(it => home.outage.date_at(it.start) == date)
 
   if @runs.is_empty() { return }
   <div class="day">

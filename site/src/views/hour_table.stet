@@ -4,16 +4,18 @@ import extra/data_table { column }
 import ../words
 import ../rules/forecast { Flow }
 import ../rules/power { Draw }
+import ../state/answers
 import ../state/home
 
 data Line { elapsed: Int, flow: Flow, draw: Draw }
 Line is fields.Fields
 
 pub view HourTable() {
-  live lines = List.filled_by(home.forecast.hours.size, elapsed => Line {
+  live forecast = answers.as_it_stands.forecast
+  live lines = List.filled_by(@forecast.hours.size, elapsed => Line {
     elapsed,
-    flow: home.forecast.hours[elapsed],
-    draw: home.draws[home.outage.hour_at(elapsed)],
+    flow: @forecast.hours[elapsed],
+    draw: answers.draws[home.outage.hour_at(elapsed)],
   })
 
   live columns = [
@@ -40,7 +42,7 @@ pub view HourTable() {
         }
         "flow.solar" => "{words.watt_hours(flow.solar)}"
         "flow.demand" => "{words.watt_hours(flow.demand)}"
-        "flow.stored" => "{words.watt_hours(flow.stored)} ({home.forecast.percent(flow.stored)}%)"
+        "flow.stored" => "{words.watt_hours(flow.stored)} ({@forecast.percent(flow.stored)}%)"
         "draw.running" => "{words.watts(line.draw.running)}"
         "draw.starting" => "{words.watts(line.draw.starting)}"
         else => if flow.unmet > 0 {
@@ -55,7 +57,7 @@ pub view HourTable() {
 
 view When(elapsed: Int) {
   "{words.moment(home.outage, elapsed * 60)} "
-  if home.overloaded_hours.has(home.outage.hour_at(elapsed)) {
+  if answers.as_it_stands.overloaded_hours.has(home.outage.hour_at(elapsed)) {
     <span class="badge danger">"Overload"</span>
   }
 }

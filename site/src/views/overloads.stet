@@ -3,13 +3,14 @@ import icons { Icon }
 import ../words
 import ../rules/power { Excess, Overload }
 import ../rules/remedies
+import ../state/answers
 import ../state/home
 
 pub view Overloads() {
-  if home.overloads.is_empty() { return }
+  if answers.overloads.is_empty() { return }
   <section class="panel overloads" aria-labelledby="overloads-title">
     <h2 id="overloads-title"><Icon name={icons.triangle_alert}/> "Too much at once"</h2>
-    for at, overload in home.overloads key at {
+    for at, overload in answers.overloads key at {
       <details open={at == 0}>
         <summary>{words.hours(overload.hours)}</summary>
         <p>{explain(overload)}</p>
@@ -22,7 +23,8 @@ pub view Overloads() {
 
 // Both suggestions may be due, when clearing the others away still leaves an overload.
 view WhatToDo() {
-  live movable = remedies.movable(home.appliances, home.overloaded_hours).map(it => it.name)
+  live movable =
+    remedies.movable(home.appliances, answers.as_it_stands.overloaded_hours).map(it => it.name)
 
   <p>
     "A full battery won’t prevent this. "
@@ -30,12 +32,12 @@ view WhatToDo() {
       "Move something that isn’t essential to another hour, or switch it off: "
       "{words.list(@movable, joined_by: "or")}. "
     }
-    if home.advised_overloaded_hours.hour_count() > 0 { <EssentialsOverload/> }
+    if answers.once_followed.overloaded_hours.hour_count() > 0 { <EssentialsOverload/> }
   </p>
 }
 
 pub view EssentialsOverload() {
-  "The essentials alone could overload the inverter: {words.hours(home.advised_overloaded_hours)}. "
+  "The essentials alone could overload the inverter: {words.hours(answers.once_followed.overloaded_hours)}. "
   "They need a larger inverter, or another source of power for some of them."
 }
 

@@ -1,11 +1,12 @@
 // The most power that each hour of the day can draw, against the inverter's two limits.
 import ../words
+import ../state/answers
 import ../state/edits
 import ../state/home
 
 pub view PowerBars() {
   live inverter = home.equipment.inverter
-  live most = max(home.draws.map(it => it.starting).max() else 0, max(@inverter.surge_limit, 1))
+  live most = max(answers.draws.map(it => it.starting).max() else 0, max(@inverter.surge_limit, 1))
 
   fn percent(watts: Int) -> F64 { F64(watts) * 100.0 / F64(@most) }
 
@@ -20,11 +21,11 @@ pub view PowerBars() {
     </div>
     <div class="power-bars" role="group" aria-label="The most power drawn in each hour">
       // For the keyboard, the same figures are in the table of hours.
-      for hour, draw in home.draws key hour {
+      for hour, draw in answers.draws key hour {
         figures = "{words.clock(hour)}: {words.watts(draw.running)} running, {words.watts(draw.starting)} starting"
         <div
           class="hour"
-          class.overloaded={home.overloaded_hours.has(hour)}
+          class.overloaded={answers.as_it_stands.overloaded_hours.has(hour)}
           role="img"
           aria-label={figures}
           data-tip={figures}

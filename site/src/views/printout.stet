@@ -2,6 +2,7 @@
 import ./extra_runs { Runs }
 import ./switch_off { Outcome }
 import ../words
+import ../state/answers
 import ../state/home
 
 pub view Printout() {
@@ -14,7 +15,7 @@ pub view Printout() {
     <h2>"Keep running"</h2>
     <p>"Run what isn’t essential in these hours only."</p>
     <ToKeep/>
-    if home.is_anything_off { <Exceptions/> }
+    if answers.is_anything_off { <Exceptions/> }
     <p>
       "This is an estimate, so watch the battery’s own gauge. "
       "Have a second plan for anything that someone’s health depends on."
@@ -48,7 +49,7 @@ view ToSwitchOff() {
         <li><b>{appliance.name}</b> <span>"Off from the start"</span></li>
       }
     }
-    for step in home.advised.steps key step.appliance.id {
+    for step in answers.advice.steps key step.appliance.id {
       <li><b>{step.appliance.name}</b> <span>{switch_off.benefit(step)}</span></li>
     }
     <li>"Anything else that isn’t listed below"</li>
@@ -57,7 +58,7 @@ view ToSwitchOff() {
 
 view ToKeep() {
   <ul class="to-keep">
-    for appliance in home.advised.followed {
+    for appliance in answers.advice.followed {
       if appliance.status == :off { continue }
       <li>
         <b>
@@ -75,7 +76,7 @@ view ToKeep() {
 view Exceptions() {
   <section class="exceptions">
     <h2>"Extra hours"</h2>
-    if not home.extra_runs.is_empty() {
+    if not answers.extra_runs.is_empty() {
       <p>
         "These are exceptions to the “Switch off” list. Check the battery’s gauge as each begins, "
         "and skip it if the gauge is lower than its figure. Switch off again when its time is up."

@@ -1,14 +1,15 @@
 // The list of what to switch off, and what would come of following it.
 import icons { Icon }
 import ./overloads { EssentialsOverload }
-import ./verdict { CloseCall, RiskyRestart }
+import ./warnings
 import ../words
 import ../rules/advice { Step }
+import ../state/answers
 import ../state/edits
 import ../state/home
 
 pub view SwitchOffList() {
-  live steps = home.advised.steps
+  live steps = answers.advice.steps
   live already_off = home.appliances.filter(it => it.status == :off).map(it => it.name)
 
   <section class="panel" id="switch-off" aria-labelledby="switch-off-title" tabindex="-1">
@@ -60,10 +61,10 @@ pub fn benefit(step: Step) -> Text {
 
 // Says what's still wrong once the whole list has been followed.
 pub view Outcome() {
-  live runs_out = home.advised_forecast.runs_out_after()
-  live shortfall = home.advised_forecast.shortfall()
-  live needs: List<Text> = home.advised_remedies.map(it => "{it.label}")
-  live is_overloaded = home.advised_overloaded_hours.hour_count() > 0
+  live runs_out = answers.once_followed.forecast.runs_out_after()
+  live shortfall = answers.once_followed.forecast.shortfall()
+  live needs: List<Text> = answers.shortfall_remedies.map(it => "{it.label}")
+  live is_overloaded = answers.once_followed.overloaded_hours.hour_count() > 0
 
   if @runs_out is some(minutes) {
     <p class="alert warning outcome">
@@ -75,7 +76,7 @@ pub view Outcome() {
   if @is_overloaded { <p class="alert danger outcome"><EssentialsOverload/></p> }
   if @runs_out is none and not @is_overloaded {
     <p class="alert success outcome">
-      if home.advised.steps.is_empty() {
+      if answers.advice.steps.is_empty() {
         "Nothing more has to go. The"
       } else {
         "With these off, the"
@@ -83,10 +84,7 @@ pub view Outcome() {
       " power lasts until the grid is back on {words.moment(home.outage, home.outage.hour_count() * 60)}."
     </p>
   }
-  if home.advised_close_call is some(elapsed) {
-    <p class="alert warning outcome"><CloseCall elapsed={elapsed}/></p>
-  }
-  if home.advised_risky_restart is some(restart) {
-    <p class="alert warning outcome"><RiskyRestart restart={restart}/></p>
+  for warning in warnings.due_for(answers.once_followed) {
+    <p class="alert warning outcome">{warning}</p>
   }
 }

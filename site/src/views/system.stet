@@ -4,6 +4,7 @@ import ./daily_top_up { DailyTopUp }
 import ./equipment_form { EquipmentForm }
 import ./percent_slider { PercentSlider }
 import ../words
+import ../state/answers
 import ../state/home
 
 pub view SystemCard() {
@@ -28,7 +29,7 @@ pub view SystemCard() {
     <PercentSlider slider={:charge}/>
     <PercentSlider slider={:reserve}/>
     <p class="muted">
-      "That leaves {words.watt_hours(home.forecast.start.usable())} to use, before any {@refills}."
+      "That leaves {words.watt_hours(answers.as_it_stands.forecast.start.usable())} to use, before any {@refills}."
     </p>
     <DailyTopUp/>
   </section>
@@ -37,7 +38,8 @@ pub view SystemCard() {
 
 // Its windows are lit if the plan works, and its battery is as full as the real one.
 view House() {
-  live works = home.forecast.runs_out_after() is none and home.overloads.is_empty()
+  live works =
+    answers.as_it_stands.forecast.runs_out_after() is none and answers.overloads.is_empty()
   live level = F64(home.equipment.charge_percent) * 0.44
 
   <svg viewBox="0 0 290 128" aria-hidden="true" class.lit={@works}>

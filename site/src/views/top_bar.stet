@@ -3,8 +3,8 @@ import icons { Icon }
 import widgets/dialog
 import widgets/menus
 import ../words
+import ../state/answers
 import ../state/edits
-import ../state/home
 import ../state/saving
 
 const undo_limit =
@@ -74,12 +74,12 @@ pub view TopBar() {
 
 view Summary() {
   <p class="summary">
-    if home.forecast.runs_out_after() is some(minutes) {
+    if answers.as_it_stands.forecast.runs_out_after() is some(minutes) {
       <span class="status danger">"Runs out after {words.duration(minutes)}"</span>
     } else {
       <span class="status success">"Energy lasts"</span>
     }
-    if home.overloads.is_empty() {
+    if answers.overloads.is_empty() {
       <span class="status success">"No overload"</span>
     } else {
       <span class="status danger">"Overload"</span>
