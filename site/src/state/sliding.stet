@@ -8,20 +8,20 @@ import ./touches
 import ../rules/plan { Supply }
 import ../rules/slider { Slider }
 
-// The browser moves the knob as soon as a finger lands, even one that goes on to scroll. So the
-// rest of the page previews the figure only once the finger has moved, and has then moved the knob.
-type Stage = landed | moved | previewing
-
-data Finger { stage: Stage = :landed, unsaved_percent: Int? = none }
+data Finger {
+  has_moved: Bool = false,
+  // Where it has put the knob, which is what's saved when it lifts.
+  knob: Int? = none,
+  // What the rest of the page shows. The browser moves the knob as soon as a finger lands, even one
+  // that goes on to scroll, so this follows the knob only during a sideways drag.
+  previewed: Int? = none,
+}
 
 var fingers = Map<Slider, Finger>()
 
-// The supply as it would be if the finger lifted now.
 pub fn with_preview(take saved: Supply) -> Supply {
   for slider, finger in @fingers {
-    if finger.stage == :previewing and finger.unsaved_percent is some(percent) {
-      slider.set(edit saved, percent)
-    }
+    if finger.previewed is some(percent) { slider.set(edit saved, percent) }
   }
 
   saved
@@ -29,23 +29,23 @@ pub fn with_preview(take saved: Supply) -> Supply {
 
 // What a finger on this slider would save if it lifted now.
 pub fn due_on_lifting(slider: Slider) -> Int? {
-  if touches.is_for_page { none } else { @fingers.get(slider)?.unsaved_percent }
+  if touches.is_for_page { none } else { @fingers.get(slider)?.knob }
 }
 
 pub fn move_knob(slider: Slider, percent: Int) {
-  if not @fingers.has(slider) { return edits.drag_slider(slider, percent) }
-  if not touches.is_for_page and edit @fingers.get(slider) is some(finger) {
-    finger.unsaved_percent = percent
-    if finger.stage == :moved { finger.stage = :previewing }
+  finger = @fingers.get(slider) else return edits.drag_slider(slider, percent)
+  if finger.has_moved and not touches.is_for_page {
+    drop_preview()
+    @fingers[slider] = Finger { ..finger, knob: percent, previewed: percent }
+  } else {
+    @fingers[slider] = Finger { ..finger, knob: percent }
   }
 }
 
-pub fn land_finger(slider: Slider) {
-  if not @fingers.has(slider) { @fingers[slider] = Finger {} }
-}
+pub fn land_finger(slider: Slider) { @fingers.get_or_insert(slider, Finger {}).has_moved = false }
 
 pub fn move_finger(slider: Slider) {
-  if edit @fingers.get(slider) is some(finger) and finger.stage == :landed { finger.stage = :moved }
+  if edit @fingers.get(slider) is some(finger) { finger.has_moved = true }
 }
 
 pub fn lift_finger(slider: Slider) {
@@ -57,10 +57,12 @@ pub fn lift_finger(slider: Slider) {
 pub fn forget_finger(slider: Slider) { _ = @fingers.swap_remove(slider) }
 
 // A drag that ends where it began sends no event, so all else that changes the plan calls this too.
-// A finger that's still down keeps its figure, and previews again with its next move.
 pub fn close_step_and_drop_preview() {
   saving.close_step()
-  for _, edit finger in @fingers {
-    if finger.stage == :previewing { finger.stage = :moved }
-  }
+  drop_preview()
+}
+
+// A finger that's still down keeps its knob, and previews again with its next move.
+fn drop_preview() {
+  for _, edit finger in @fingers { finger.previewed = none }
 }

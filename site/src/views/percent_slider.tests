@@ -149,6 +149,18 @@ test "a finger on each of two sliders saves neither" {
   expect sliders.map(it => tab.value(it)) == ["100", "10", "10"]
 }
 
+test "a second finger stops the preview, but the knob is still where the first has put it" {
+  tab = open_plan(example_plan(), device: :phone)
+  hold_margin_at_its_end(tab)
+  put_down(tab, spot_on(tab, css("#extra-hours-title")), finger: 2)
+  tab.finger_move(margin, 0.0, 8.0)
+  expect margin_label(tab) == "50%"
+
+  // After a key, the touch is no longer taken for a pinch.
+  tab.press("shift")
+  expect (margin_label(tab), tab.value(margin)) == ("50%", "0")
+}
+
 test "a swipe up from a slider only scrolls, and a sideways drag is one step" {
   var plan = example_plan()
   plan.supply.equipment.charge_percent = 30
