@@ -3,7 +3,7 @@ import ./home
 import ../rules/advice { Advice }
 import ../rules/appliance { Appliance }
 import ../rules/close_call
-import ../rules/extra_hours
+import ../rules/extra_hours/extra_hours
 import ../rules/forecast { Forecast }
 import ../rules/power
 import ../rules/remedies

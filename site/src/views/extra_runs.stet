@@ -1,7 +1,7 @@
 // When something that's switched off can still run, and the margin that this has to leave.
 import ./percent_slider { PercentSlider }
 import ../words
-import ../rules/extra_hours { Run }
+import ../rules/extra_hours/extra_hours { Run }
 import ../state/answers
 import ../state/home
 

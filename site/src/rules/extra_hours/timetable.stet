@@ -1,10 +1,10 @@
 // Chooses the hours of the outage in which what's switched off can still run.
-import ./appliance { Appliance }
 import ./load { Load }
-import ./plan { Supply }
 import ./runway { Runway, Toll }
+import ../appliance { Appliance }
+import ../plan { Supply }
 
-part timetable_proofs
+part timetable_spec
 
 pub type Timetable {
   pub readonly supply: Supply,

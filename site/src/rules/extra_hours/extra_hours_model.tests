@@ -1,12 +1,12 @@
 // A slow model of extra hours, written from the owner's words, and houses with a little to spare.
 import random
-import ./appliance { Appliance, Status }
-import ./outage { Outage, Season, Sky }
-import ./plan { Plan, Supply }
-import ./power { MotorStarts }
-import ./samples { fridge, heater, kettle, lamp, one_day, pump }
-import ./schedule { Schedule, between }
-import ./top_up { TopUp }
+import ../appliance { Appliance, Status }
+import ../outage { Outage, Season, Sky }
+import ../plan { Plan, Supply }
+import ../power { MotorStarts }
+import ../samples { fridge, heater, kettle, lamp, one_day, pump }
+import ../schedule { Schedule, between }
+import ../top_up { TopUp }
 
 // For each hour of the outage, the ranks of the appliances that have it as an extra hour.
 pub fn slow_extra_hours(supply: Supply, appliances: [Appliance]) -> List<List<Int>> {

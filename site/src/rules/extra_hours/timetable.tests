@@ -1,8 +1,8 @@
 import random
 import ./extra_hours_model { draw_house_with_spare, slow_extra_hours }
-import ./plan { Plan }
-import ./samples { heater, kettle, lamp, one_day, pump }
-import ./schedule { Hour, all_day, during }
+import ../plan { Plan }
+import ../samples { heater, kettle, lamp, one_day, pump }
+import ../schedule { Hour, all_day, during }
 
 fn ranks_by_hour(supply: Supply, appliances: [Appliance]) -> List<List<Int>> {
   ranks = List.filled_by(appliances.size, rank => Int(rank))

@@ -1,13 +1,13 @@
 // All that's on in an hour, added up so that one more appliance can be tried on top of it.
-import ./appliance { Appliance }
-import ./close_call
-import ./forecast { Forecast }
-import ./plan { Supply }
-import ./power { Draw }
 import ./runway { Toll }
-import ./schedule { Hour, Schedule }
+import ../appliance { Appliance }
+import ../close_call
+import ../forecast { Forecast }
+import ../plan { Supply }
+import ../power { Draw }
+import ../schedule { Hour, Schedule }
 
-part load_proofs
+part load_spec
 
 // A close call is worked out in ten-thousandths of a watt-minute.
 const per_watt_hour = 60 * 10_000

@@ -1,12 +1,12 @@
 import random
-import ./advice { Advice }
-import ./catalog { Kind }
-import ./example { example_plan }
 import ./extra_hours_model { draw_house_with_spare, slow_extra_hours, slow_gauge, slow_outage }
-import ./outage { Sky }
-import ./plan { Plan }
-import ./samples { sump_pump_house, television_house, with_top_up }
-import ../words
+import ../../words
+import ../advice { Advice }
+import ../catalog { Kind }
+import ../example { example_plan }
+import ../outage { Sky }
+import ../plan { Plan }
+import ../samples { sump_pump_house, television_house, with_top_up }
 
 fn listed(plan: Plan) -> List<Text> {
   runs(plan.supply, Advice(plan).followed).map(run => {

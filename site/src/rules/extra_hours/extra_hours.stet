@@ -1,12 +1,24 @@
-// Joins the extra hours into runs, each with the figure that the battery's gauge must show first.
-import ./advice { Advice }
-import ./appliance { Appliance }
-import ./equipment { Equipment, Percent }
-import ./forecast { Forecast }
+// Extra hours are when something that's off can still run. README.md gives the rule under that
+// name. The page calls only `runs`, and each of these modules builds on those above it.
+//
+// - load adds up what's on in one hour. It says whether one more appliance would overload it, and
+//   gives that hour's toll on the battery.
+// - runway has a toll for each hour. It says whether the battery would get through with one
+//   heavier.
+// - timetable offers each appliance its hours in turn, and keeps those that both of these allow.
+// - This file joins those hours into runs, each with the figure that the gauge must show first.
+//
+// A `_spec` file has the plain definitions that its module's claims are written in, and the lemmas
+// that prove them. extra_hours_promises.stet builds on those claims, to prove what README.md tells
+// a user. extra_hours_model.tests is a slow model of the whole rule, for the tests to compare with.
 import ./load
-import ./plan { Plan, Supply }
 import ./runway { Runway }
 import ./timetable { Timetable, house }
+import ../advice { Advice }
+import ../appliance { Appliance }
+import ../equipment { Equipment, Percent }
+import ../forecast { Forecast }
+import ../plan { Plan, Supply }
 
 part extra_hours_promises
 

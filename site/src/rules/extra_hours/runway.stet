@@ -1,8 +1,8 @@
 // Whether the battery would get through the rest of the outage, if one of its hours took more. A
 // week of 100 appliances asks that 16,800 times, which is too many to work out a forecast for each.
-import ./battery { Battery }
+import ../battery { Battery }
 
-part runway_proofs
+part runway_spec
 
 // What an hour does to the battery. Its `top_up` comes first, and `gain` is its sun less its
 // demand. `headroom` is what it needs above the reserve once it's topped up, so as neither to go
