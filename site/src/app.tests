@@ -47,12 +47,12 @@ test "in every form, each message is beneath its field, and no field leaves its 
   columns = tab.bounding_boxes(labels).map(it => (it.x, it.width))
 
   // The mistakes pile up, until every field has one.
-  for at, label in tab.texts(labels) {
+  for earlier_mistakes, label in tab.texts(labels) {
     tab.type(label, if label == "Name" { " " } else { "-1" })
     tab.click("Save")
     (fields, messages) = (tab.bounding_boxes(labels), tab.bounding_boxes(css(".field-error")))
     expect fields.map(it => (it.x, it.width)) == columns
-    expect messages.size == at + 1
+    expect messages.size == earlier_mistakes + 1
     for position, message in messages {
       field = fields[position]
       expect message.x == field.x and message.width <= field.width

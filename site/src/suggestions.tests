@@ -38,7 +38,7 @@ test "the page and the printout suggest just what's safe and to be had, in any h
     essentials = appliances.filter(it => it.status == :essential)
     for_power = due_for_power(supply, essentials)
     outcome = due_for_energy(supply, essentials) + for_power
-    at_once = due_for_extras(supply, appliances) + for_power
+    at_once = due_for_unstarred(supply, appliances) + for_power
     expect_just(tab, ".overloads", at_once)
     expect_just(tab, "#switch-off", outcome)
     expect_just(tab, "body", outcome + at_once)
@@ -85,7 +85,7 @@ fn due_for_power(supply: Supply, essentials: [Appliance]) -> List<Text> {
   ]
 }
 
-fn due_for_extras(supply: Supply, appliances: [Appliance]) -> List<Text> {
+fn due_for_unstarred(supply: Supply, appliances: [Appliance]) -> List<Text> {
   overloads = power.overloads(appliances, supply.equipment.inverter, supply.starts)
   var names = appliances
     .filter(it => it.status == :on and overloads.any(overload => overload.appliances.has(it)))

@@ -21,8 +21,8 @@ pub fn Advice.new(plan: Plan) -> Advice {
   }
 
   claim only_switches_off(plan.appliances, result.followed)
-  claim every at, appliance in plan.appliances {
-    if appliance.status == :essential { result.followed[at] == appliance }
+  claim every rank, appliance in plan.appliances {
+    if appliance.status == :essential { result.followed[rank] == appliance }
   }
 
   // Each of the others stays on exactly if it fits beside the essentials and what's kept above it.
@@ -43,9 +43,9 @@ pub fn Advice.new(plan: Plan) -> Advice {
 }
 
 spec fn only_switches_off(before: [Appliance], after: [Appliance]) -> Bool {
-  after.size == before.size and every at, appliance in before {
-    after[at] == appliance
-      or (appliance.status == :on and after[at] == Appliance { ..appliance, status: :off })
+  after.size == before.size and every rank, appliance in before {
+    after[rank] == appliance
+      or (appliance.status == :on and after[rank] == Appliance { ..appliance, status: :off })
   }
 }
 
@@ -64,11 +64,11 @@ spec fn follows_the_ranking(
 
   // Each `returns _` only tells the lemmas that a forecast could be worked out.
   bare = essentials_only(appliances)
-  shortfall(supply, bare) returns _ and every at in 0..up_to {
-    if appliances[at].status == :on {
-      trial = kept[..at] + [appliances[at]] + bare[at + 1..]
+  shortfall(supply, bare) returns _ and every rank in 0..up_to {
+    if appliances[rank].status == :on {
+      trial = kept[..rank] + [appliances[rank]] + bare[rank + 1..]
       (shortfall(supply, trial) returns _ or not only_essentials_overload(supply, trial))
-        and (kept[at].status == :on) == fits(supply, trial, bare)
+        and (kept[rank].status == :on) == fits(supply, trial, bare)
     }
   }
 }
@@ -77,7 +77,7 @@ spec fn follows_the_ranking(
 spec fn ranks_switched_off(before: [Appliance], after: [Appliance], from: Int) -> [Int] {
   require 0 <= from <= before.size == after.size
   decreases before.size - from
-  claim result.all(at => from <= at < before.size)
+  claim result.all(rank => from <= rank < before.size)
 
   if from == before.size { return [] }
   lower = ranks_switched_off(before, after, from + 1)
@@ -89,28 +89,28 @@ spec fn lists_what_goes(plan: Plan, followed: [Appliance], steps: [Step], from: 
 
   ranks = ranks_switched_off(plan.appliances, followed, from)
   steps.size == ranks.size
-    and every number, at in ranks { describes(steps[number], plan, followed, at) }
+    and every number, rank in ranks { describes(steps[number], plan, followed, rank) }
 }
 
 // A step's time is for the house with it and all the earlier steps done. It "eases an overload" if
 // putting it back would cause one that the essentials alone aren't to blame for.
-spec fn describes(step: Step, plan: Plan, followed: [Appliance], at: Int) -> Bool {
-  require 0 <= at < plan.appliances.size == followed.size
+spec fn describes(step: Step, plan: Plan, followed: [Appliance], rank: Int) -> Bool {
+  require 0 <= rank < plan.appliances.size == followed.size
 
-  so_far = plan.appliances[..at] + followed[at..]
-  put_back = followed.with_item_at(at, plan.appliances[at])
-  step.appliance == plan.appliances[at]
+  so_far = plan.appliances[..rank] + followed[rank..]
+  put_back = followed.with_item_at(rank, plan.appliances[rank])
+  step.appliance == plan.appliances[rank]
     and step.runs_out_after == runs_out_after(plan.supply, so_far)
     and step.would_overload != only_essentials_overload(plan.supply, put_back)
 }
 
-spec fn is_carried(supply: Supply, appliances: [Appliance], hour: Hour) -> Bool {
+spec fn carries_clock_hour(supply: Supply, appliances: [Appliance], hour: Hour) -> Bool {
   power.can_carry(appliances, hour, supply.equipment.inverter, supply.starts)
 }
 
 spec fn only_essentials_overload(supply: Supply, appliances: [Appliance]) -> Bool {
   every hour in 0..24 {
-    is_carried(supply, appliances, hour)
+    carries_clock_hour(supply, appliances, hour)
       or appliances.all(it => it.status == :essential or not it.runs_at(hour))
   }
 }
@@ -138,8 +138,8 @@ fn overloads_needlessly(supply: Supply, appliances: [Appliance]) -> Bool {
   claim result != only_essentials_overload(supply, appliances)
 
   for hour in 0..24 {
-    has_extras = appliances.any(it => it.status == :on and it.runs_at(hour))
-    if has_extras and not is_within_limits(supply, appliances, hour) { return true }
+    has_unstarred = appliances.any(it => it.status == :on and it.runs_at(hour))
+    if has_unstarred and not is_within_limits(supply, appliances, hour) { return true }
   }
 
   false
@@ -155,13 +155,13 @@ fn keep_what_fits(supply: Supply, appliances: [Appliance]) -> List<Appliance> {
 
   var kept = essentials_only(appliances)
   unavoidable = shortfall(supply, kept)
-  for at, appliance in appliances {
-    invariant kept[at..] == essentials_only(appliances)[at..]
-    invariant follows_the_ranking(supply, appliances, kept, at)
+  for rank, appliance in appliances {
+    invariant kept[rank..] == essentials_only(appliances)[rank..]
+    invariant follows_the_ranking(supply, appliances, kept, rank)
 
     if appliance.status != :on { continue }
     var trial = copy kept
-    trial[at] = appliance
+    trial[rank] = appliance
     if not overloads_needlessly(supply, trial) and shortfall(supply, trial) <= unavoidable {
       kept = trial
     }
@@ -180,15 +180,15 @@ fn steps_toward(plan: Plan, followed: [Appliance]) -> List<Step> {
   claim lists_what_goes(plan, followed, result, 0)
 
   var steps = List<Step>(), so_far = copy plan.appliances
-  for at, appliance in reverse plan.appliances {
+  for rank, appliance in reverse plan.appliances {
     // The advice has been followed from the bottom of the list up to here.
-    invariant so_far == plan.appliances[..at] + followed[at..]
-    invariant lists_what_goes(plan, followed, steps, at)
+    invariant so_far == plan.appliances[..rank] + followed[rank..]
+    invariant lists_what_goes(plan, followed, steps, rank)
 
-    if followed[at].status == appliance.status { continue }
-    so_far[at].status = :off
+    if followed[rank].status == appliance.status { continue }
+    so_far[rank].status = :off
     var put_back: List<Appliance> = followed
-    put_back[at] = appliance
+    put_back[rank] = appliance
     steps.push(Step {
       appliance,
       would_overload: overloads_needlessly(plan.supply, put_back),

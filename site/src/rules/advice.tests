@@ -65,14 +65,14 @@ test "the advice is what the ranking calls for, and no more" (
   expect Advice(Plan { supply, appliances: advice.followed }).steps.is_empty()
 
   var switched_off = List<Appliance>()
-  for at, appliance in reverse appliances {
-    if advice.followed[at] == appliance { continue }
+  for rank, appliance in reverse appliances {
+    if advice.followed[rank] == appliance { continue }
     switched_off.push(appliance)
 
     // It wouldn't fit even if everything ranked below it gave way.
-    house = advice.followed[..at]
+    house = advice.followed[..rank]
       + [appliance]
-      + appliances[at + 1..].filter(it => it.status == :essential)
+      + appliances[rank + 1..].filter(it => it.status == :essential)
     overloads = power.overloads(house, supply.equipment.inverter, supply.starts)
     expect Forecast(supply, house).shortfall() > bare.shortfall()
       or overloads.any(it => it.appliances.has(appliance))

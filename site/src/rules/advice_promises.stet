@@ -21,18 +21,18 @@ pub proof fn no_choice_lasts_longer(plan: Plan, choice: [Appliance]) {
 
 // She never gives something up for nothing, or for the sake of something that she ranked lower. If
 // any choice that fits keeps it, with all that the advice keeps above it, the advice keeps it too.
-pub proof fn nothing_goes_needlessly(plan: Plan, choice: [Appliance], at: Size) {
+pub proof fn nothing_goes_needlessly(plan: Plan, choice: [Appliance], rank: Size) {
   spec followed = Advice(plan).followed
   spec bare = essentials_only(plan.appliances)
 
   require only_switches_off(plan.appliances, choice)
   require shortfall(plan.supply, choice) returns _ and fits(plan.supply, choice, bare)
-  require at < choice.size and choice[at].status == :on
-  require every above in 0..at { followed[above].status != :on or choice[above].status == :on }
+  require rank < choice.size and choice[rank].status == :on
+  require every above in 0..rank { followed[above].status != :on or choice[above].status == :on }
 
-  claim followed[at] == plan.appliances[at]
+  claim followed[rank] == plan.appliances[rank]
 
-  trial = followed[..at] + [plan.appliances[at]] + bare[at + 1..]
+  trial = followed[..rank] + [plan.appliances[rank]] + bare[rank + 1..]
   switching_off_saves_power(plan.supply, choice, trial)
   forecast.using_more_never_helps(plan.supply, trial, choice)
   prove only_essentials_overload(plan.supply, trial)
@@ -42,13 +42,15 @@ pub proof fn nothing_goes_needlessly(plan: Plan, choice: [Appliance], at: Size) 
 pub proof fn a_plan_that_works_is_left_alone(plan: Plan) {
   require shortfall(plan.supply, plan.appliances) returns _
   require shortfall(plan.supply, plan.appliances) == 0
-  require every hour in 0..24 { is_carried(plan.supply, plan.appliances, hour) }
+  require every hour in 0..24 { carries_clock_hour(plan.supply, plan.appliances, hour) }
 
   spec advice = Advice(plan)
   claim advice.followed == plan.appliances and advice.steps.is_empty()
 
-  prove every at in 0..plan.appliances.size { advice.followed[at] == plan.appliances[at] } by {
-    if plan.appliances[at].status == :on { nothing_goes_needlessly(plan, plan.appliances, at) }
+  prove every rank in 0..plan.appliances.size {
+    advice.followed[rank] == plan.appliances[rank]
+  } by {
+    if plan.appliances[rank].status == :on { nothing_goes_needlessly(plan, plan.appliances, rank) }
   }
 }
 
@@ -59,14 +61,15 @@ pub proof fn following_settles_it(plan: Plan) {
   claim again == followed
 
   prove essentials_only(followed) == essentials_only(plan.appliances)
-  prove every at in 0..followed.size { again[at] == followed[at] }
+  prove every rank in 0..followed.size { again[rank] == followed[rank] }
 }
 
 // "The essentials alone could overload the inverter" is said of just the hours in which they could.
 pub proof fn what_still_overloads_is_essential(plan: Plan, hour: Hour) {
   spec followed = Advice(plan).followed
   spec bare = essentials_only(plan.appliances)
-  claim is_carried(plan.supply, followed, hour) == is_carried(plan.supply, bare, hour)
+  claim carries_clock_hour(plan.supply, followed, hour)
+    == carries_clock_hour(plan.supply, bare, hour)
 
   switching_off_saves_power(plan.supply, followed, bare)
 }
@@ -75,6 +78,6 @@ proof fn switching_off_saves_power(supply: Supply, before: [Appliance], after: [
   require only_switches_off(before, after)
 
   claim every hour in 0..24 {
-    if is_carried(supply, before, hour) { is_carried(supply, after, hour) }
+    if carries_clock_hour(supply, before, hour) { carries_clock_hour(supply, after, hour) }
   }
 }

@@ -13,17 +13,21 @@ part close_call_promises
 pub fn first(supply: Supply, appliances: [Appliance]) -> Size? {
   spec planned = Forecast(supply, appliances)
   spec powered_hours = planned.lasts_for() / 60
-  claim if result is some(at) {
-    at < powered_hours and is_close(supply, appliances, planned, at)
+  claim if result is some(elapsed) {
+    elapsed < powered_hours and is_close_in_forecast(supply, appliances, planned, elapsed)
   }
 
-  claim every at in 0..(result else powered_hours) { not is_close(supply, appliances, planned, at) }
+  claim every elapsed in 0..(result else powered_hours) {
+    not is_close_in_forecast(supply, appliances, planned, elapsed)
+  }
 
   forecast = Forecast(supply, appliances)
   (equipment, outage) = (supply.equipment, supply.outage)
   drawn = List.filled_by(24, hour => drawn_by_minute(appliances, hour, equipment.inverter))
   for elapsed, flow in forecast.hours {
-    invariant every at in 0..elapsed { not is_close(supply, appliances, forecast, at) }
+    invariant every earlier in 0..elapsed {
+      not is_close_in_forecast(supply, appliances, forecast, earlier)
+    }
 
     if flow.unmet > 0 { return none }
     prove forecast.hours[..elapsed + 1].all(it => it.unmet == 0)
@@ -58,13 +62,15 @@ fn outruns(drawn: [Int], sun: Int, usable: Int) -> Bool {
   false
 }
 
-pub spec fn is_close(
+pub spec fn is_close_in_forecast(
   supply: Supply,
   appliances: [Appliance],
   forecast: Forecast,
-  at: Size,
+  elapsed: Size,
 ) -> Bool {
-  any minute in 0..=60 { is_overdrawn(supply, appliances, forecast, at, minute, 1) }
+  any minute in 0..=60 {
+    is_overdrawn(supply, appliances, forecast, elapsed, minute, 1)
+  }
 }
 
 // The owner's rule, for the moment that's `ticks / per_minute` minutes into an hour.
@@ -72,14 +78,14 @@ spec fn is_overdrawn(
   supply: Supply,
   appliances: [Appliance],
   forecast: Forecast,
-  at: Size,
+  elapsed: Size,
   ticks: Int,
   per_minute: Int,
 ) -> Bool {
   (equipment, outage) = (supply.equipment, supply.outage)
-  drawn = drawn_by(appliances, outage.hour_at(at), equipment.inverter, ticks, per_minute)
-  sun = equipment.panels * outage.sun_share(at)
-  held = max(0, forecast.stored_once_topped_up(at) - forecast.start.reserve)
+  drawn = drawn_by(appliances, outage.hour_at(elapsed), equipment.inverter, ticks, per_minute)
+  sun = equipment.panels * outage.sun_share(elapsed)
+  held = max(0, forecast.stored_once_topped_up(elapsed) - forecast.start.reserve)
   drawn - sun * ticks > held * 60 * 10_000 * per_minute
 }
 

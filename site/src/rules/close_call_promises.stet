@@ -6,24 +6,24 @@ part of close_call
 pub proof fn no_moment_is_missed(
   supply: Supply,
   appliances: [Appliance],
-  at: Size,
+  elapsed: Size,
   ticks: Int,
   per_minute: Int,
 ) {
   spec forecast = Forecast(supply, appliances)
 
-  require at < (first(supply, appliances) else (forecast.lasts_for() / 60))
+  require elapsed < (first(supply, appliances) else (forecast.lasts_for() / 60))
   require per_minute > 0 and 0 <= ticks <= 60 * per_minute
 
-  claim not is_overdrawn(supply, appliances, forecast, at, ticks, per_minute)
+  claim not is_overdrawn(supply, appliances, forecast, elapsed, ticks, per_minute)
 
   minute = min(ticks / per_minute, 59)
   past = ticks - minute * per_minute
-  hour = supply.outage.hour_at(at)
+  hour = supply.outage.hour_at(elapsed)
   inverter = supply.equipment.inverter
-  prove not is_close(supply, appliances, forecast, at)
-  prove not is_overdrawn(supply, appliances, forecast, at, minute, 1)
-  prove not is_overdrawn(supply, appliances, forecast, at, minute + 1, 1)
+  prove not is_close_in_forecast(supply, appliances, forecast, elapsed)
+  prove not is_overdrawn(supply, appliances, forecast, elapsed, minute, 1)
+  prove not is_overdrawn(supply, appliances, forecast, elapsed, minute + 1, 1)
   is_steady_within_a_minute(appliances, hour, minute, past, per_minute)
   start = drawn_by(appliances, hour, inverter, minute, 1)
   end = drawn_by(appliances, hour, inverter, minute + 1, 1)
@@ -32,8 +32,8 @@ pub proof fn no_moment_is_missed(
   stays_under(
     start,
     end,
-    supply.equipment.panels * supply.outage.sun_share(at),
-    max(0, forecast.stored_once_topped_up(at) - forecast.start.reserve) * 60 * 10_000,
+    supply.equipment.panels * supply.outage.sun_share(elapsed),
+    max(0, forecast.stored_once_topped_up(elapsed) - forecast.start.reserve) * 60 * 10_000,
     minute,
     past,
     per_minute,

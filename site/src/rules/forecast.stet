@@ -69,23 +69,26 @@ pub fn Forecast.new(supply: Supply, appliances: [Appliance]) -> Forecast {
   claim result.hours.size == supply.outage.days * 24
 
   // Each hour is given its own sun, and is asked for at least what its appliances use.
-  claim every at, flow in result.hours {
-    flow.solar == supply.outage.solar_at(at, supply.equipment.panels)
-      and flow.demand >= appliances.sum(it => it.energy_at(supply.outage.hour_at(at)))
+  claim every elapsed, flow in result.hours {
+    flow.solar == supply.outage.solar_at(elapsed, supply.equipment.panels)
+      and flow.demand >= appliances.sum(it => it.energy_at(supply.outage.hour_at(elapsed)))
   }
 
   // Its demand is just that, with the inverter's standby and losses on top.
-  claim every at, flow in result.hours {
-    flow.demand == needed_at(appliances, supply.outage.hour_at(at), supply.equipment.inverter)
+  claim every elapsed, flow in result.hours {
+    flow.demand == needed_at(appliances, supply.outage.hour_at(elapsed), supply.equipment.inverter)
   }
 
   // Each time that its hour begins, the battery takes all of the top-up that it has room for.
-  claim every at, flow in result.hours {
-    flow.topped_up == min(supply.top_up_at(at), capacity - result.stored_before(at))
+  claim every elapsed, flow in result.hours {
+    flow.topped_up == min(supply.top_up_at(elapsed), capacity - result.stored_before(elapsed))
   }
 
   // The battery never holds more than its capacity, or supplies energy from below its reserve.
-  claim every at in 0..result.hours.size { 0 <= result.stored_once_topped_up(at) <= capacity }
+  claim every elapsed in 0..result.hours.size {
+    0 <= result.stored_once_topped_up(elapsed) <= capacity
+  }
+
   claim every flow in result.hours { 0 <= flow.stored <= capacity }
   claim every flow in result.hours {
     flow.supplied == 0 or flow.stored * 100 >= capacity * reserve_percent
@@ -108,8 +111,8 @@ pub fn Forecast.new(supply: Supply, appliances: [Appliance]) -> Forecast {
     flow.solar + flow.supplied == (flow.demand - flow.unmet) + flow.charged + flow.spilled
   }
 
-  claim every at, flow in result.hours {
-    flow.stored == result.stored_before(at) + flow.topped_up + flow.charged - flow.supplied
+  claim every elapsed, flow in result.hours {
+    flow.stored == result.stored_before(elapsed) + flow.topped_up + flow.charged - flow.supplied
   }
 
   (equipment, outage) = (supply.equipment, supply.outage)
@@ -196,13 +199,18 @@ pub proof fn using_more_never_helps(supply: Supply, fewer: [Appliance], more: [A
     needed_at(fewer, hour, inverter) <= needed_at(more, hour, inverter)
   }
 
-  prove every at in 0..hour_count { light.hours[at].demand <= heavy.hours[at].demand }
+  prove every elapsed in 0..hour_count {
+    light.hours[elapsed].demand <= heavy.hours[elapsed].demand
+  }
 
   // The busier house's battery is never the fuller, so it goes at least as short in every hour.
-  prove every at in 0..=hour_count { heavy.stored_before(at) <= light.stored_before(at) }
-  prove every at in 0..hour_count { light.hours[at].unmet <= heavy.hours[at].unmet }
+  prove every elapsed in 0..=hour_count {
+    heavy.stored_before(elapsed) <= light.stored_before(elapsed)
+  }
+
+  prove every elapsed in 0..hour_count { light.hours[elapsed].unmet <= heavy.hours[elapsed].unmet }
   prove if heavy.shortfall() == light.shortfall() {
-    every at in 0..hour_count { light.hours[at].unmet == heavy.hours[at].unmet }
+    every elapsed in 0..hour_count { light.hours[elapsed].unmet == heavy.hours[elapsed].unmet }
   }
 
   // In the hour when the quieter house runs out, the busier one has no more to draw on.
@@ -223,8 +231,11 @@ pub proof fn topping_up_never_hurts(supply: Supply, more: TopUp, appliances: [Ap
 
   // The battery is never the emptier for it, so no hour goes shorter.
   spec hour_count = before.hours.size
-  prove every at in 0..=hour_count { before.stored_before(at) <= after.stored_before(at) }
-  prove every at in 0..hour_count { after.hours[at].unmet <= before.hours[at].unmet }
+  prove every elapsed in 0..=hour_count {
+    before.stored_before(elapsed) <= after.stored_before(elapsed)
+  }
+
+  prove every elapsed in 0..hour_count { after.hours[elapsed].unmet <= before.hours[elapsed].unmet }
   if after.runs_out_after() is some(minutes) {
     gives_out_no_later(after.hours[minutes / 60], before.hours[minutes / 60], minutes % 60 + 1)
   }

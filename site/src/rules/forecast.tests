@@ -48,10 +48,10 @@ test "the standby and the losses bring the time for running out forward" {
 test "one more appliance never leaves the house better off" (
   supply: Supply,
   appliances: List<Appliance>,
-  extra: Appliance,
+  another: Appliance,
 ) {
-  (fewer, more) = (Forecast(supply, appliances), Forecast(supply, appliances + [extra]))
-  for at, flow in more.hours {
-    expect flow.stored <= fewer.hours[at].stored and flow.unmet >= fewer.hours[at].unmet
+  (fewer, more) = (Forecast(supply, appliances), Forecast(supply, appliances + [another]))
+  for elapsed, flow in more.hours {
+    expect flow.stored <= fewer.hours[elapsed].stored and flow.unmet >= fewer.hours[elapsed].unmet
   }
 }

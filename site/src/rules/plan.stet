@@ -54,7 +54,10 @@ pub fn Plan.from_saved(text: Str) -> Plan? {
 // A plan that was edited by hand may repeat an id. That's no reason for her to lose any of it.
 fn with_own_ids(saved: [Appliance]) -> List<Appliance> {
   claim have_own_ids(result) and result.size == saved.size
-  claim every at, appliance in saved { result[at] == Appliance { ..appliance, id: result[at].id } }
+  claim every rank, appliance in saved {
+    result[rank] == Appliance { ..appliance, id: result[rank].id }
+  }
+
   claim if have_own_ids(saved) { result == saved }
 
   var appliances = List<Appliance>()
@@ -75,8 +78,8 @@ fn unused_id(appliances: [Appliance], from_id: Int) -> Int {
 
 // Every essential is still at its rank, with its star, its hours and its figures.
 pub spec fn leaves_essentials_alone(before: Plan, after: Plan) -> Bool {
-  every at, appliance in before.appliances {
-    appliance.status != :essential or after.appliances.get(at) == appliance
+  every rank, appliance in before.appliances {
+    appliance.status != :essential or after.appliances.get(rank) == appliance
   }
 }
 
@@ -106,13 +109,13 @@ pub fn Plan.add(edit self, appliance: Appliance, from_id: Int) {
 pub fn Plan.update(edit self, shown: Appliance, entered: Appliance) {
   // It changes no other appliance, and no star or switch.
   claim @supply == old @supply and @appliances.size == old @appliances.size
-  claim every at, was in old @appliances {
-    @appliances[at].status == was.status and (was.id == shown.id or @appliances[at] == was)
+  claim every rank, was in old @appliances {
+    @appliances[rank].status == was.status and (was.id == shown.id or @appliances[rank] == was)
   }
 
-  at = @appliances.find_where(it => it.id == shown.id) else return
-  merged = merging.of_appliance(@appliances[at], shown, entered)
-  @appliances[at] = Appliance { ..merged, name: @unused_name(merged.name, shown.id) }
+  rank = @appliances.find_where(it => it.id == shown.id) else return
+  merged = merging.of_appliance(@appliances[rank], shown, entered)
+  @appliances[rank] = Appliance { ..merged, name: @unused_name(merged.name, shown.id) }
 }
 
 // A row's switch does nothing to an essential.
@@ -123,9 +126,9 @@ pub fn Plan.switch(edit self, id: Int, is_on: Bool) {
   // It does switch the one that's named, and changes nothing else.
   spec status = if is_on { Status.on } else { :off }
   claim @supply == old @supply and @appliances.size == old @appliances.size
-  claim every at, was in old @appliances {
+  claim every rank, was in old @appliances {
     is_switched = was.id == id and was.status != :essential
-    @appliances[at] == if is_switched { Appliance { ..was, status } } else { was }
+    @appliances[rank] == if is_switched { Appliance { ..was, status } } else { was }
   }
 
   for edit appliance in @appliances {
@@ -137,9 +140,9 @@ pub fn Plan.switch(edit self, id: Int, is_on: Bool) {
 pub fn Plan.switch_off(edit self, listed: [Int]) {
   // What's listed goes off, unless it's essential, and nothing else changes.
   claim @supply == old @supply and @appliances.size == old @appliances.size
-  claim every at, was in old @appliances {
+  claim every rank, was in old @appliances {
     goes_off = listed.has(was.id) and was.status != :essential
-    @appliances[at] == if goes_off { Appliance { ..was, status: :off } } else { was }
+    @appliances[rank] == if goes_off { Appliance { ..was, status: :off } } else { was }
   }
 
   for edit appliance in @appliances {
@@ -150,10 +153,11 @@ pub fn Plan.switch_off(edit self, listed: [Int]) {
 // Starring something switches it on, and removing its star leaves it on.
 pub fn Plan.star(edit self, id: Int, is_essential: Bool) {
   claim @supply == old @supply and @appliances.size == old @appliances.size
-  claim every at, was in old @appliances {
+  claim every rank, was in old @appliances {
     is_starred = if was.id == id { is_essential } else { was.status == :essential }
     unstarred = if was.status == :off { Status.off } else { :on }
-    @appliances[at] == Appliance { ..was, status: if is_starred { :essential } else { unstarred } }
+    @appliances[rank]
+      == Appliance { ..was, status: if is_starred { :essential } else { unstarred } }
   }
 
   for edit appliance in @appliances {

@@ -15,11 +15,11 @@ pub type Limit = running | surge
 // Whether it's the draw of all these running, and then with every surge on top, or just the
 // largest.
 spec fn is_draw_of(draw: Draw, running: [Appliance], starts: MotorStarts) -> Bool {
-  extra = draw.starting - draw.running
+  surge = draw.starting - draw.running
   draw.running == running.sum(it => it.watts) and match starts {
-    :together => extra == running.sum(it => it.surge())
-    :one_at_a_time => running.all(it => it.surge() <= extra)
-      and (extra == 0 or running.any(it => it.surge() == extra))
+    :together => surge == running.sum(it => it.surge())
+    :one_at_a_time => running.all(it => it.surge() <= surge)
+      and (surge == 0 or running.any(it => it.surge() == surge))
   }
 }
 

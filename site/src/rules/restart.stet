@@ -16,14 +16,16 @@ pub fn first_too_large(supply: Supply, appliances: [Appliance]) -> Restart? {
       and found.watts == peak_at(supply, appliances, found.elapsed)
   }
 
-  claim every at in 1..(result?.elapsed else planned.hours.size) {
-    not needs_warning(supply, appliances, planned, at)
+  claim every elapsed in 1..(result?.elapsed else planned.hours.size) {
+    not needs_warning(supply, appliances, planned, elapsed)
   }
 
   forecast = Forecast(supply, appliances)
   inverter = supply.equipment.inverter
   for elapsed in 1..forecast.hours.size {
-    invariant every at in 1..elapsed { not needs_warning(supply, appliances, forecast, at) }
+    invariant every earlier in 1..elapsed {
+      not needs_warning(supply, appliances, forecast, earlier)
+    }
 
     if not comes_back(forecast, elapsed) { continue }
     hour = supply.outage.hour_at(elapsed)
@@ -46,31 +48,33 @@ spec fn needs_warning(
   supply: Supply,
   appliances: [Appliance],
   forecast: Forecast,
-  at: Int,
+  elapsed: Int,
 ) -> Bool {
-  (before, now, inverter) = (forecast.hours[at - 1], forecast.hours[at], supply.equipment.inverter)
+  (before, now, inverter) =
+    (forecast.hours[elapsed - 1], forecast.hours[elapsed], supply.equipment.inverter)
   before.unmet > 0
     and (now.unmet == 0 or before.stored + now.topped_up > supply.equipment.battery().reserve)
-    and power.can_carry(appliances, supply.outage.hour_at(at), inverter, supply.starts)
-    and peak_at(supply, appliances, at) > inverter.surge_limit
+    and power.can_carry(appliances, supply.outage.hour_at(elapsed), inverter, supply.starts)
+    and peak_at(supply, appliances, elapsed) > inverter.surge_limit
 }
 
 // All that's on in an hour, each at the larger of the two figures that were entered for it.
-spec fn peak_at(supply: Supply, appliances: [Appliance], at: Int) -> Int {
-  hour = supply.outage.hour_at(at)
+spec fn peak_at(supply: Supply, appliances: [Appliance], elapsed: Int) -> Int {
+  hour = supply.outage.hour_at(elapsed)
   appliances.sum(it => if it.runs_at(hour) { max(it.watts, it.starting_watts else 0) } else { 0 })
 }
 
 // The harm to rule out is a house that's told nothing, and whose inverter trips as soon as it has
 // power again, whether the sun covers the house or the battery gives it anything at all.
-pub proof fn no_restart_trips_untold(supply: Supply, appliances: [Appliance], at: Size) {
+pub proof fn no_restart_trips_untold(supply: Supply, appliances: [Appliance], elapsed: Size) {
   spec hours = Forecast(supply, appliances).hours
   spec inverter = supply.equipment.inverter
 
-  require 1 <= at < hours.size and hours[at - 1].unmet > 0
-  require hours[at].solar >= hours[at].demand or hours[at].supplied > 0
+  require 1 <= elapsed < hours.size and hours[elapsed - 1].unmet > 0
+  require hours[elapsed].solar >= hours[elapsed].demand or hours[elapsed].supplied > 0
   require first_too_large(supply, appliances) is none
-  require power.broken_limit(appliances, supply.outage.hour_at(at), inverter, supply.starts) is none
+  require power.broken_limit(appliances, supply.outage.hour_at(elapsed), inverter, supply.starts)
+    is none
 
-  claim peak_at(supply, appliances, at) <= inverter.surge_limit
+  claim peak_at(supply, appliances, elapsed) <= inverter.surge_limit
 }

@@ -64,8 +64,8 @@ view Catalog(on.describe: Text, on.close) {
         on.input={@search = value}
         on.pick={pick(value)}
       >
-        view heading(kind, at) {
-          if kind != :other and (at == 0 or @matches.get(at - 1)?.group != kind.group) {
+        view heading(kind, position) {
+          if kind != :other and (position == 0 or @matches.get(position - 1)?.group != kind.group) {
             <h3>{kind.group.label}</h3>
           }
         }

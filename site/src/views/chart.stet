@@ -7,8 +7,8 @@ import ../state/home
 live forecast = answers.as_it_stands.forecast
 live hour_count = @forecast.hours.size
 live width = @hour_count * 60
-live nights = bands(@hour_count, at => if home.outage.is_night(at) { 0 } else { 60 })
-live blackouts = bands(@hour_count, at => @forecast.hours[at].powered_minutes())
+live nights = bands(@hour_count, elapsed => if home.outage.is_night(elapsed) { 0 } else { 60 })
+live blackouts = bands(@hour_count, elapsed => @forecast.hours[elapsed].powered_minutes())
 
 fn percent_across(minutes: Int) -> F64 { F64(minutes) * 100.0 / F64(@width) }
 

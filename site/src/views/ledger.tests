@@ -109,8 +109,8 @@ test "every figure that only pointing shows is in its hour's line of the table" 
 fn figures(text: Str) -> List<Text> {
   parts = text.words().list()
   var found = List<Text>()
-  for at, part in parts {
-    if part is "W" | "Wh" { found.push("{parts[at - 1]} {part}") }
+  for position, part in parts {
+    if part is "W" | "Wh" { found.push("{parts[position - 1]} {part}") }
   }
 
   found

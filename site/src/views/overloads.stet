@@ -10,8 +10,8 @@ pub view Overloads() {
   if answers.overloads.is_empty() { return }
   <section class="panel overloads" aria-labelledby="overloads-title">
     <h2 id="overloads-title"><Icon name={icons.triangle_alert}/> "Too much at once"</h2>
-    for at, overload in answers.overloads key at {
-      <details open={at == 0}>
+    for position, overload in answers.overloads key position {
+      <details open={position == 0}>
         <summary>{words.hours(overload.hours)}</summary>
         <p>{explain(overload)}</p>
         <p class="muted">"On then: {words.list(overload.appliances.map(it => it.name))}."</p>

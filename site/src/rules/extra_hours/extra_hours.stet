@@ -3,8 +3,8 @@
 //
 // - load adds up what's on in one hour. It says whether one more appliance would overload it, and
 //   gives that hour's toll on the battery.
-// - runway has a toll for each hour. It says whether the battery would get through with one
-//   heavier.
+// - runway has a toll for each hour. It says whether the battery would still get through to the
+//   end if one of them were heavier.
 // - timetable offers each appliance its hours in turn, and keeps those that both of these allow.
 // - This file joins those hours into runs, each with the figure that the gauge must show first.
 //
@@ -37,8 +37,10 @@ pub data Run {
 pub fn runs(supply: Supply, appliances: [Appliance]) -> List<Run> {
   spec chosen = Timetable(supply, appliances)
   claim every run in result { is_run_of(run, chosen) }
-  claim every at, row in chosen.is_extra {
-    every rank, is_extra in row { not is_extra or result.any(run => covers(run, rank, at)) }
+  claim every elapsed, row in chosen.is_extra {
+    every rank, is_extra in row {
+      not is_extra or result.any(run => covers(run, rank, elapsed))
+    }
   }
 
   claim every later in 1..result.size {
@@ -50,17 +52,17 @@ pub fn runs(supply: Supply, appliances: [Appliance]) -> List<Run> {
   var found = List<Run>()
   for start, row in planned.is_extra {
     invariant every run in found { is_run_of(run, planned) and run.start < start }
-    invariant every at in 0..start {
-      every rank, is_extra in planned.is_extra[at] {
-        not is_extra or found.any(run => covers(run, rank, at))
+    invariant every elapsed in 0..start {
+      every rank, is_extra in planned.is_extra[elapsed] {
+        not is_extra or found.any(run => covers(run, rank, elapsed))
       }
     }
 
     for rank, is_extra in row {
       invariant every run in found { is_run_of(run, planned) and comes_before(run, start, rank) }
-      invariant every at in 0..start {
-        every other, was_extra in planned.is_extra[at] {
-          not was_extra or found.any(run => covers(run, other, at))
+      invariant every elapsed in 0..start {
+        every other, was_extra in planned.is_extra[elapsed] {
+          not was_extra or found.any(run => covers(run, other, elapsed))
         }
       }
 
@@ -84,7 +86,10 @@ pub fn runs(supply: Supply, appliances: [Appliance]) -> List<Run> {
 }
 
 fn hours_from(is_extra: [List<Bool>], rank: Size, start: Size) -> Size {
-  claim every at in start..start + result { at < is_extra.size and is_extra[at][rank] }
+  claim every elapsed in start..start + result {
+    elapsed < is_extra.size and is_extra[elapsed][rank]
+  }
+
   claim start + result >= is_extra.size or not is_extra[start + result][rank]
 
   var end = start
@@ -100,8 +105,8 @@ fn lowest_percent(equipment: Equipment, least: Int) -> Percent {
   max(equipment.reserve_percent, (least * 100).ceil_div(equipment.capacity))
 }
 
-spec fn covers(run: Run, rank: Int, at: Int) -> Bool {
-  run.rank == rank and run.start <= at < run.start + run.hours
+spec fn covers(run: Run, rank: Int, elapsed: Int) -> Bool {
+  run.rank == rank and run.start <= elapsed < run.start + run.hours
 }
 
 spec fn comes_before(run: Run, start: Int, rank: Int) -> Bool {
@@ -113,7 +118,7 @@ spec fn is_run_of(run: Run, chosen: Timetable) -> Bool {
   (is_extra, end) = (chosen.is_extra, run.start + run.hours)
   chosen.appliances.get(run.rank) == run.appliance
     and run.start < end <= is_extra.size
-    and every at in run.start..end { is_extra[at][run.rank] }
+    and every elapsed in run.start..end { is_extra[elapsed][run.rank] }
     and (run.start == 0 or not is_extra[run.start - 1][run.rank])
     and (end == is_extra.size or not is_extra[end][run.rank])
     and run.is_after_top_up == (chosen.supply.top_up_at(run.start) > 0)

@@ -139,8 +139,11 @@ test "the runs are the slow model's hours, joined and in order, with its figures
   extras = slow_extra_hours(supply, appliances)
   found = runs(supply, appliances)
   expect found == found.sorted_by(it => (it.start, it.rank))
-  for at, ranks in extras {
-    expect found.filter(it => it.start <= at < it.start + it.hours).map(it => Int(it.rank)).sorted()
+  for elapsed, ranks in extras {
+    expect found
+        .filter(it => it.start <= elapsed < it.start + it.hours)
+        .map(it => Int(it.rank))
+        .sorted()
       == ranks
   }
 
@@ -161,13 +164,14 @@ test "running them does no harm, and following the list leaves them as they were
   without = List.filled(supply.outage.hour_count(), List<Int>())
   var extras = copy without
   for run in found {
-    for at in run.start..run.start + run.hours { extras[at].push(run.rank) }
+    for elapsed in run.start..run.start + run.hours { extras[elapsed].push(run.rank) }
   }
 
   before = slow_outage(supply, advice.followed, without)
-  for at, hour in slow_outage(supply, advice.followed, extras) {
-    expect extras[at].is_empty() or not hour.is_overloaded
-    expect hour.short == before[at].short and hour.is_close == before[at].is_close
+  for elapsed, hour in slow_outage(supply, advice.followed, extras) {
+    expect extras[elapsed].is_empty() or not hour.is_overloaded
+    expect hour.short == before[elapsed].short
+      and hour.is_close_call == before[elapsed].is_close_call
   }
 
   plan.switch_off(advice.steps.map(it => it.appliance.id))

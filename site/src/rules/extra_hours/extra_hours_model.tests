@@ -13,20 +13,23 @@ pub fn slow_extra_hours(supply: Supply, appliances: [Appliance]) -> List<List<In
   count = supply.outage.days * 24
   var extras = List.filled(count, List<Int>())
   for rank, appliance in appliances {
-    painted = List.filled_by(count, at => appliance.schedule.is_on[(supply.outage.start + at) % 24])
+    painted = List.filled_by(
+      count,
+      elapsed => appliance.schedule.is_on[(supply.outage.start + elapsed) % 24],
+    )
     for wanted in reverse 0..count {
       if appliance.status != :off or not painted[wanted] { continue }
       var choices: List<Int> = [wanted]
       if is_overloaded(supply, on_in(supply, appliances, extras, wanted) + [appliance]) {
         choices = [wanted - 1, wanted + 1].filter(
-          at => 0 <= at < count and not painted[at] and not extras[at].has(rank)
+          elapsed => 0 <= elapsed < count and not painted[elapsed] and not extras[elapsed].has(rank)
         )
       }
 
-      for at in choices {
+      for elapsed in choices {
         var trial = copy extras
-        trial[at].push(rank)
-        if passes(supply, appliances, trial, at) {
+        trial[elapsed].push(rank)
+        if passes(supply, appliances, trial, elapsed) {
           extras = trial
           break
         }
@@ -37,18 +40,23 @@ pub fn slow_extra_hours(supply: Supply, appliances: [Appliance]) -> List<List<In
   extras
 }
 
-fn passes(supply: Supply, appliances: [Appliance], extras: [List<Int>], at: Int) -> Bool {
+fn passes(supply: Supply, appliances: [Appliance], extras: [List<Int>], elapsed: Int) -> Bool {
   equipment = supply.equipment
-  if is_overloaded(supply, on_in(supply, appliances, extras, at)) { return false }
+  if is_overloaded(supply, on_in(supply, appliances, extras, elapsed)) { return false }
   least = equipment.capacity * (equipment.reserve_percent + supply.margin_percent)
-  slow_outage(supply, appliances, extras)[at..]
-    .all(it => it.short == 0 and not it.is_close and it.stored * 100 >= least)
+  slow_outage(supply, appliances, extras)[elapsed..]
+    .all(it => it.short == 0 and not it.is_close_call and it.stored * 100 >= least)
 }
 
-fn on_in(supply: Supply, appliances: [Appliance], extras: [List<Int>], at: Int) -> List<Appliance> {
-  hour = (supply.outage.start + at) % 24
+fn on_in(
+  supply: Supply,
+  appliances: [Appliance],
+  extras: [List<Int>],
+  elapsed: Int,
+) -> List<Appliance> {
+  hour = (supply.outage.start + elapsed) % 24
   appliances.filter(it => it.status != :off and it.schedule.is_on[hour])
-    + extras[at].map(rank => appliances[rank])
+    + extras[elapsed].map(rank => appliances[rank])
 }
 
 fn is_overloaded(supply: Supply, running: [Appliance]) -> Bool {
@@ -59,11 +67,11 @@ fn is_overloaded(supply: Supply, running: [Appliance]) -> Bool {
   watts > inverter.running_limit or watts + surge > inverter.surge_limit
 }
 
-pub data SlowHour { short: Int, is_close: Bool, is_overloaded: Bool, stored: Int }
+pub data SlowHour { short: Int, is_close_call: Bool, is_overloaded: Bool, stored: Int }
 
-fn after_any_top_up(supply: Supply, at: Int, stored: Int) -> Int {
+fn after_any_top_up(supply: Supply, elapsed: Int, stored: Int) -> Int {
   top_up = supply.top_up else return stored
-  if (supply.outage.start + at) % 24 != top_up.hour { return stored }
+  if (supply.outage.start + elapsed) % 24 != top_up.hour { return stored }
   min(supply.equipment.capacity, stored + top_up.amount)
 }
 
@@ -84,14 +92,14 @@ fn slow_hours(
   (equipment, inverter) = (supply.equipment, supply.equipment.inverter)
   reserve = (equipment.capacity * equipment.reserve_percent + 99) / 100
   var stored = start, hours = List<SlowHour>()
-  for at in from..extras.size {
-    if at > from { stored = after_any_top_up(supply, at, stored) }
-    running = on_in(supply, appliances, extras, at)
+  for elapsed in from..extras.size {
+    if elapsed > from { stored = after_any_top_up(supply, elapsed, stored) }
+    running = on_in(supply, appliances, extras, elapsed)
     usable = max(0, stored - reserve)
 
     // At 10,000 W of panels, the sun's figure has nothing to round.
-    exact_sun = equipment.panels * supply.outage.solar_at(at, 10_000)
-    is_close = (running.map(it => Int(it.minutes)) + [60]).any(minute => {
+    exact_sun = equipment.panels * supply.outage.solar_at(elapsed, 10_000)
+    is_close_call = (running.map(it => Int(it.minutes)) + [60]).any(minute => {
       used = running.sum(it => it.watts * min(minute, it.minutes))
       drawn = used * (100 + inverter.loss_percent) * 100 + inverter.standby * minute * 10_000
       drawn - exact_sun * minute > usable * 60 * 10_000
@@ -103,7 +111,7 @@ fn slow_hours(
     stored = min(equipment.capacity, stored - min(wanted, usable))
     hours.push(SlowHour {
       short: max(0, wanted - usable),
-      is_close,
+      is_close_call,
       is_overloaded: is_overloaded(supply, running),
       stored,
     })
@@ -153,7 +161,7 @@ pub fn slow_gauge(supply: Supply, appliances: [Appliance], extras: [List<Int>], 
   for percent in supply.equipment.reserve_percent..=100 {
     start = supply.equipment.capacity * percent / 100
     hours = slow_hours(supply, appliances, extras, from, start)
-    if hours.all(it => it.short == 0 and not it.is_close) { return percent }
+    if hours.all(it => it.short == 0 and not it.is_close_call) { return percent }
   }
 
   none

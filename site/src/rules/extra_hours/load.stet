@@ -54,14 +54,18 @@ pub fn Load.plus(self, supply: Supply, appliance: Appliance) -> Load {
 }
 
 // What it does to the battery in this hour of the outage.
-pub fn Load.toll(self, supply: Supply, at: Size) -> Toll {
-  claim is_toll_for(result, self, supply, at)
+pub fn Load.toll(self, supply: Supply, elapsed: Size) -> Toll {
+  claim is_toll_for(result, self, supply, elapsed)
 
   (equipment, outage) = (supply.equipment, supply.outage)
   demand = @energy + equipment.inverter.overhead(@energy)
-  gain = outage.solar_at(at, equipment.panels) - demand
-  burst = deepest_dip(@drawn, equipment.panels * outage.sun_share(at))
-  Toll { top_up: supply.top_up_at(at), gain, headroom: max(-gain, burst.ceil_div(per_watt_hour)) }
+  gain = outage.solar_at(elapsed, equipment.panels) - demand
+  burst = deepest_dip(@drawn, equipment.panels * outage.sun_share(elapsed))
+  Toll {
+    top_up: supply.top_up_at(elapsed),
+    gain,
+    headroom: max(-gain, burst.ceil_div(per_watt_hour)),
+  }
 }
 
 // The furthest that a burst gets ahead of the sun.

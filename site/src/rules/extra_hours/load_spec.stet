@@ -6,32 +6,39 @@ pub spec fn running(appliance: Appliance) -> Appliance {
   Appliance { ..appliance, status: :on, schedule: Schedule { is_on: [true; 24] } }
 }
 
-pub spec fn is_carried(supply: Supply, house: [Appliance], at: Size) -> Bool {
-  power.can_carry(house, supply.outage.hour_at(at), supply.equipment.inverter, supply.starts)
+pub spec fn carries_outage_hour(supply: Supply, house: [Appliance], elapsed: Size) -> Bool {
+  power.can_carry(house, supply.outage.hour_at(elapsed), supply.equipment.inverter, supply.starts)
 }
 
 // The sun less the demand, in this hour of the outage.
-pub spec fn gain_in(supply: Supply, house: [Appliance], at: Size) -> Int {
-  supply.outage.solar_at(at, supply.equipment.panels)
-    - forecast.needed_at(house, supply.outage.hour_at(at), supply.equipment.inverter)
+pub spec fn gain_in(supply: Supply, house: [Appliance], elapsed: Size) -> Int {
+  supply.outage.solar_at(elapsed, supply.equipment.panels)
+    - forecast.needed_at(house, supply.outage.hour_at(elapsed), supply.equipment.inverter)
 }
 
 // Whether it's a close call, if the battery has `usable` above the reserve once it's topped up.
-pub spec fn is_close(supply: Supply, house: [Appliance], at: Size, usable: Int) -> Bool {
+pub spec fn is_close_with_usable(
+  supply: Supply,
+  house: [Appliance],
+  elapsed: Size,
+  usable: Int,
+) -> Bool {
   (equipment, outage) = (supply.equipment, supply.outage)
-  sun = equipment.panels * outage.sun_share(at)
+  sun = equipment.panels * outage.sun_share(elapsed)
   any minute in 0..=60 {
-    close_call.drawn_by(house, outage.hour_at(at), equipment.inverter, minute, 1) - sun * minute
+    close_call.drawn_by(house, outage.hour_at(elapsed), equipment.inverter, minute, 1)
+        - sun * minute
       > usable * 60 * 10_000
   }
 }
 
 // The headroom is just enough for the hour neither to go short nor to be a close call.
-pub spec fn is_toll_of(toll: Toll, supply: Supply, house: [Appliance], at: Size) -> Bool {
-  toll.top_up == supply.top_up_at(at)
-    and toll.gain == gain_in(supply, house, at)
-    and not is_close(supply, house, at, toll.headroom)
-    and (toll.headroom == max(0, -toll.gain) or is_close(supply, house, at, toll.headroom - 1))
+pub spec fn is_toll_of(toll: Toll, supply: Supply, house: [Appliance], elapsed: Size) -> Bool {
+  toll.top_up == supply.top_up_at(elapsed)
+    and toll.gain == gain_in(supply, house, elapsed)
+    and not is_close_with_usable(supply, house, elapsed, toll.headroom)
+    and (toll.headroom == max(0, -toll.gain)
+      or is_close_with_usable(supply, house, elapsed, toll.headroom - 1))
 }
 
 pub spec fn is_load_of(load: Load, supply: Supply, house: [Appliance], hour: Hour) -> Bool {
@@ -73,13 +80,13 @@ pub spec fn adds_to_load(before: Load, after: Load, supply: Supply, appliance: A
     }
 }
 
-pub spec fn is_toll_for(toll: Toll, load: Load, supply: Supply, at: Size) -> Bool {
+pub spec fn is_toll_for(toll: Toll, load: Load, supply: Supply, elapsed: Size) -> Bool {
   (equipment, outage) = (supply.equipment, supply.outage)
   demand =
     (load.energy * (100 + equipment.inverter.loss_percent) + 99) / 100 + equipment.inverter.standby
-  sun = equipment.panels * outage.sun_share(at)
-  toll.top_up == supply.top_up_at(at)
-    and toll.gain == outage.solar_at(at, equipment.panels) - demand
+  sun = equipment.panels * outage.sun_share(elapsed)
+  toll.top_up == supply.top_up_at(elapsed)
+    and toll.gain == outage.solar_at(elapsed, equipment.panels) - demand
     and every minute in 0..load.drawn.size {
       load.drawn[minute] - sun * minute <= toll.headroom * 60 * 10_000
     }
@@ -88,11 +95,17 @@ pub spec fn is_toll_for(toll: Toll, load: Load, supply: Supply, at: Size) -> Boo
     })
 }
 
-pub proof fn toll_is_right(toll: Toll, load: Load, supply: Supply, house: [Appliance], at: Size) {
-  require is_load_of(load, supply, house, supply.outage.hour_at(at))
-  require is_toll_for(toll, load, supply, at)
+pub proof fn toll_is_right(
+  toll: Toll,
+  load: Load,
+  supply: Supply,
+  house: [Appliance],
+  elapsed: Size,
+) {
+  require is_load_of(load, supply, house, supply.outage.hour_at(elapsed))
+  require is_toll_for(toll, load, supply, elapsed)
 
-  claim is_toll_of(toll, supply, house, at)
+  claim is_toll_of(toll, supply, house, elapsed)
 }
 
 pub proof fn plus_is_right(
@@ -111,9 +124,15 @@ pub proof fn plus_is_right(
 }
 
 // It's the same close call as the one that the headline warns of.
-pub proof fn is_close_as_forecast(supply: Supply, house: [Appliance], planned: Forecast, at: Size) {
-  require at < planned.hours.size and supply.outage.sun_share(at) returns _
+pub proof fn close_calls_agree(
+  supply: Supply,
+  house: [Appliance],
+  planned: Forecast,
+  elapsed: Size,
+) {
+  require elapsed < planned.hours.size and supply.outage.sun_share(elapsed) returns _
 
-  spec usable = max(0, planned.stored_once_topped_up(at) - planned.start.reserve)
-  claim is_close(supply, house, at, usable) == close_call.is_close(supply, house, planned, at)
+  spec usable = max(0, planned.stored_once_topped_up(elapsed) - planned.start.reserve)
+  claim is_close_with_usable(supply, house, elapsed, usable)
+    == close_call.is_close_in_forecast(supply, house, planned, elapsed)
 }

@@ -60,48 +60,48 @@ pub fn Runway.new(battery: Battery, floor: Int, take tolls: List<Toll>) -> Runwa
 }
 
 // What the battery holds as this hour begins.
-fn Runway.stored_at(edit self, at: Size) -> Int {
-  proved require at <= @tolls.size
-  claim result == left_after_all(@battery, @tolls[..at]) and @stored.size > at
+fn Runway.stored_at(edit self, elapsed: Size) -> Int {
+  proved require elapsed <= @tolls.size
+  claim result == left_after_all(@battery, @tolls[..elapsed]) and @stored.size > elapsed
   claim @battery == old @battery and @floor == old @floor and @tolls == old @tolls
 
-  while @stored.size <= at {
+  while @stored.size <= elapsed {
     passed = @stored.size - 1
     @stored.push(stored_after(@battery, @tolls[passed], @stored[passed]))
   }
 
-  @stored[at]
+  @stored[elapsed]
 }
 
 // The least that the battery could hold as this hour begins, and still get through to the end.
-fn Runway.least_at(edit self, at: Size) -> Int {
-  proved require at <= @tolls.size
-  claim result == least_for(@battery, @floor, @tolls[at..])
+fn Runway.least_at(edit self, elapsed: Size) -> Int {
+  proved require elapsed <= @tolls.size
+  claim result == least_for(@battery, @floor, @tolls[elapsed..])
   claim @battery == old @battery and @floor == old @floor and @tolls == old @tolls
 
-  while @least.size <= @tolls.size - at {
+  while @least.size <= @tolls.size - elapsed {
     wanted = max(@floor, @least[@least.size - 1])
     @least.push(least_before(@battery, @tolls[@tolls.size - @least.size], wanted))
   }
 
-  @least[@tolls.size - at]
+  @least[@tolls.size - elapsed]
 }
 
 // The same, for just after this hour's top-up, if it has one.
-pub fn Runway.least_once_topped_up(edit self, at: Size) -> Int {
-  proved require at < @tolls.size
-  claim result == least_after_first_top_up(@battery, @floor, @tolls[at..])
+pub fn Runway.least_once_topped_up(edit self, elapsed: Size) -> Int {
+  proved require elapsed < @tolls.size
+  claim result == least_after_first_top_up(@battery, @floor, @tolls[elapsed..])
   claim @battery == old @battery and @floor == old @floor and @tolls == old @tolls
 
-  wanted = max(@floor, @least_at(at + 1))
-  least_after_top_up(@battery, @tolls[at], wanted)
+  wanted = max(@floor, @least_at(elapsed + 1))
+  least_after_top_up(@battery, @tolls[elapsed], wanted)
 }
 
 // Gives an hour a new toll if the battery then gets through from there, and returns whether it did.
-pub fn Runway.try_toll(edit self, at: Size, toll: Toll) -> Bool {
-  proved require at < @tolls.size
-  spec trial = (old @tolls).with_item_at(at, toll)
-  claim result == gets_through(@battery, @floor, trial, at)
+pub fn Runway.try_toll(edit self, elapsed: Size, toll: Toll) -> Bool {
+  proved require elapsed < @tolls.size
+  spec trial = (old @tolls).with_item_at(elapsed, toll)
+  claim result == gets_through(@battery, @floor, trial, elapsed)
   claim @tolls == if result { trial } else { old @tolls }
   claim @battery == old @battery and @floor == old @floor
 
@@ -112,12 +112,12 @@ pub fn Runway.try_toll(edit self, at: Size, toll: Toll) -> Bool {
     }
   }
 
-  proof least_is_just_enough(@battery, @floor, trial, at)
-  wanted = max(@floor, @least_at(at + 1))
-  if @stored_at(at) < least_before(@battery, toll, wanted) { return false }
+  proof least_is_just_enough(@battery, @floor, trial, elapsed)
+  wanted = max(@floor, @least_at(elapsed + 1))
+  if @stored_at(elapsed) < least_before(@battery, toll, wanted) { return false }
 
-  @tolls[at] = toll
-  @stored.truncate(at + 1)
-  @least.truncate(@tolls.size - at)
+  @tolls[elapsed] = toll
+  @stored.truncate(elapsed + 1)
+  @least.truncate(@tolls.size - elapsed)
   true
 }

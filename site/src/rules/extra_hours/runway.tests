@@ -40,14 +40,14 @@ test "it agrees with following a battery through, whatever order the hours are t
   var rng = random.new(seed)
   top_ups = each([0; 6], [5, 0, 0, 40, 0, 200])
   (battery, floor) = (Battery(100, rng.below(30), rng.below(101)), rng.below(40))
-  var tolls = List.filled_by(6, at => Toll { ..draw_toll(edit rng), top_up: top_ups[at] })
+  var tolls = List.filled_by(6, elapsed => Toll { ..draw_toll(edit rng), top_up: top_ups[elapsed] })
   var runway = Runway(battery, floor, tolls)
   for _ in 0..30 {
-    at = rng.below(6)
+    elapsed = rng.below(6)
     var trial = copy tolls
-    trial[at] = Toll { ..draw_toll(edit rng), top_up: top_ups[at] }
-    fits = follows_through(battery, floor, trial, at)
-    expect runway.try_toll(at, trial[at]) == fits
+    trial[elapsed] = Toll { ..draw_toll(edit rng), top_up: top_ups[elapsed] }
+    fits = follows_through(battery, floor, trial, elapsed)
+    expect runway.try_toll(elapsed, trial[elapsed]) == fits
     if fits { tolls = trial }
   }
 }
@@ -58,12 +58,12 @@ fn draw_toll(edit rng: random.Rng) -> Toll {
 
 fn follows_through(start: Battery, floor: Int, tolls: [Toll], from: Int) -> Bool {
   var battery = copy start
-  for at, toll in tolls {
+  for elapsed, toll in tolls {
     _ = battery.charge(toll.top_up)
     has_headroom = battery.usable() >= toll.headroom
     _ = battery.charge(max(0, toll.gain))
     _ = battery.supply(max(0, -toll.gain))
-    if at >= from and not (has_headroom and battery.stored >= floor) { return false }
+    if elapsed >= from and not (has_headroom and battery.stored >= floor) { return false }
   }
 
   true

@@ -29,8 +29,8 @@ pub spec fn passes(battery: Battery, floor: Int, toll: Toll, stored: Int) -> Boo
 pub spec fn gets_through(battery: Battery, floor: Int, tolls: [Toll], from: Int) -> Bool {
   require from >= 0
 
-  every at in from..tolls.size {
-    passes(battery, floor, tolls[at], left_after_all(battery, tolls[..at]))
+  every elapsed in from..tolls.size {
+    passes(battery, floor, tolls[elapsed], left_after_all(battery, tolls[..elapsed]))
   }
 }
 

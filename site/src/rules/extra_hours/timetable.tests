@@ -12,8 +12,8 @@ fn ranks_by_hour(supply: Supply, appliances: [Appliance]) -> List<List<Int>> {
 // The hours on the clock that the last appliance is given.
 fn hours_given(supply: Supply, appliances: [Appliance]) -> List<Int> {
   var hours = List<Int>()
-  for at, ranks in ranks_by_hour(supply, appliances) {
-    if ranks.has(appliances.size - 1) { hours.push(supply.outage.hour_at(at)) }
+  for elapsed, ranks in ranks_by_hour(supply, appliances) {
+    if ranks.has(appliances.size - 1) { hours.push(supply.outage.hour_at(elapsed)) }
   }
 
   hours
