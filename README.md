@@ -59,7 +59,7 @@ check of its own, but the list, "At best" and the remedies take no notice of bur
   however much energy remains. In an hour that isn't flagged, any one motor can start while the rest
   run. Several starting at once are flagged only if "Start every motor together" is ticked. (power.stet)
 - **The first restart that would pass the surge limit is always found,** with its hour and its watts, and
-  none is found if there's none. See "When the power comes back" below. If none is found, then in any
+  none is found if there's none. See "Restarts" below. If none is found, then in any
   unflagged hour that has power after one that went short, from the battery or from sun that covers the
   house, all the motors can start together. (restart.stet)
 - **Each overload is listed once, with just the appliances that are on in its hours.** Its watts add
@@ -200,7 +200,7 @@ time, total or list.
 - The hour in which the power runs out isn't looked at, so a burst may cut it earlier in that hour than
   the minute that's given.
 
-## When the power comes back
+## Restarts
 
 After a blackout, all the motors that are on start together. The power comes back in an hour if the hour
 before went short, and this one either doesn't go short or begins with the battery above its reserve, just

@@ -1,6 +1,5 @@
 // The forecast spreads an hour's energy evenly, so this looks for a burst that could cut the power.
-// It supposes that all that's on begins at the hour's first minute. So that nothing is rounded,
-// energy here is in ten-thousandths of a watt-minute.
+// It supposes that all that's on begins at the hour's first minute.
 import ./appliance { Appliance }
 import ./equipment { Inverter }
 import ./forecast { Forecast }
@@ -8,6 +7,11 @@ import ./plan { Supply }
 import ./schedule { Hour }
 
 part close_call_promises
+
+// So that nothing is rounded, a burst's energy is in ten-thousandths of a watt-minute. That's what
+// a minute of `Outage.sun_share` gives. The spec functions spell it out, to check these figures.
+const per_watt_minute = 10_000
+pub const per_watt_hour = 60 * per_watt_minute
 
 // How many hours pass before the first close call, if there's one before the power runs out.
 pub fn first(supply: Supply, appliances: [Appliance]) -> Size? {
@@ -33,7 +37,7 @@ pub fn first(supply: Supply, appliances: [Appliance]) -> Size? {
     prove forecast.hours[..elapsed + 1].all(it => it.unmet == 0)
     sun = equipment.panels * outage.sun_share(elapsed)
     usable = max(0, forecast.stored_once_topped_up(elapsed) - forecast.start.reserve)
-    if outruns(drawn[outage.hour_at(elapsed)], sun, usable * 60 * 10_000) { return elapsed }
+    if outruns(drawn[outage.hour_at(elapsed)], sun, usable * per_watt_hour) { return elapsed }
   }
 
   none
@@ -48,7 +52,7 @@ pub fn drawn_by_minute(appliances: [Appliance], hour: Hour, inverter: Inverter) 
 
   List.filled_by(61, minute => {
     used = appliances.sum(it => it.watts_at(hour) * min(minute, it.minutes))
-    used * (100 + inverter.loss_percent) * 100 + inverter.standby * minute * 10_000
+    used * (100 + inverter.loss_percent) * 100 + inverter.standby * minute * per_watt_minute
   })
 }
 
@@ -73,7 +77,8 @@ pub spec fn is_close_in_forecast(
   }
 }
 
-// The owner's rule, for the moment that's `ticks / per_minute` minutes into an hour.
+// The rule under "Close calls" in README.md, for the moment that's `ticks / per_minute` minutes
+// into an hour.
 spec fn is_overdrawn(
   supply: Supply,
   appliances: [Appliance],

@@ -105,5 +105,7 @@ pub fn Outage.solar_at(self, elapsed: Size, panels: Watts) -> Int {
 pub fn Outage.sun_share(self, elapsed: Size) -> Int {
   claim result == clear_output(@season, @hour_at(elapsed)) * @skies[@date_at(elapsed)].percent
 
+  // The share is two percents multiplied, so 10,000 W of panels make just that many watt-hours,
+  // with nothing to round.
   @solar_at(elapsed, 10_000)
 }

@@ -4,7 +4,8 @@ import ./appliance { Appliance }
 import ./equipment { Inverter }
 import ./schedule { Hour, Schedule }
 
-// Motors usually start at different moments, but they all start together when power comes back.
+// Her choice of how to check every hour for an overload, by "Start every motor together". A restart
+// after a blackout has its own check in restart.stet, which always starts them together.
 pub type MotorStarts = one_at_a_time | together
 
 // The worst moments of an hour, in watts. Appliances that share an hour may all run at once.

@@ -43,7 +43,7 @@ fn comes_back(forecast: Forecast, elapsed: Size) -> Bool {
   forecast.hours[elapsed - 1].unmet > 0 and (forecast.hours[elapsed].unmet == 0 or has_charge)
 }
 
-// The owner's rule, for any hour but the outage's first.
+// The rule under "Restarts" in README.md, for any hour but the outage's first.
 spec fn needs_warning(
   supply: Supply,
   appliances: [Appliance],

@@ -1,4 +1,4 @@
-// A slow model of a restart, written from the owner's rule, and houses that are prone to one.
+// A slow model of the rule under "Restarts" in README.md, and houses that are prone to one.
 import random
 import ./appliance { Appliance, Status }
 import ./catalog { Kind }

@@ -1,4 +1,4 @@
-// A slow model of extra hours, written from the owner's words, and houses with a little to spare.
+// A slow model of the rule under "Extra hours" in README.md, and houses with a little to spare.
 import random
 import ../appliance { Appliance, Status }
 import ../outage { Outage, Season, Sky }

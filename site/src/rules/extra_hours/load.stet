@@ -1,16 +1,13 @@
 // All that's on in an hour, added up so that one more appliance can be tried on top of it.
 import ./runway { Toll }
 import ../appliance { Appliance }
-import ../close_call
+import ../close_call { per_watt_hour }
 import ../forecast { Forecast }
 import ../plan { Supply }
 import ../power { Draw }
 import ../schedule { Hour, Schedule }
 
 part load_spec
-
-// A close call is worked out in ten-thousandths of a watt-minute.
-const per_watt_hour = 60 * 10_000
 
 // `energy` is the appliances' watt-hours. `drawn` is what a burst has taken after 0 to 60 minutes.
 pub data Load { draw: Draw, energy: Size, drawn: List<Int> }
