@@ -83,7 +83,6 @@ h1, h2, h3, p { margin: 0; }
 
 .wide-dialog { width: 38rem; max-width: calc(100vw - 1.5rem); }
 
-/* A message is put after its label, so each label needs a div to keep the two in one cell. */
 .fields {
   display: grid;
   grid-template-columns: repeat(auto-fit, minmax(9.5rem, 1fr));

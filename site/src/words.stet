@@ -1,4 +1,4 @@
-// How the page writes times, energy and lists.
+// How the page writes times, energy and lists, and reads thousands back.
 import ./rules/outage { Outage }
 import ./rules/schedule { Hour, Schedule }
 import ./rules/top_up { TopUp }
@@ -47,6 +47,11 @@ pub fn kilo(amount: Size) -> Text {
   var text = "{amount / 1000}.{(amount % 1000).zero_pad(3)}"
   while text.ends_with("0") { text.truncate(text.size - 1) }
   text.strip_suffix(".") else text
+}
+
+// The inverse of `kilo`, to the nearest whole unit, for an amount that a form has found in range.
+pub fn from_kilo(amount: F64) -> Int {
+  (amount * 1000.0).round().to_int() else panic("the form limits it")
 }
 
 pub fn each_day(top_up: TopUp) -> Text {

@@ -2,6 +2,7 @@
 import calls
 import unicode
 import widgets/dialog
+import ./field { Field }
 import ../words
 import ../rules/appliance { Appliance, Minutes }
 import ../rules/schedule { Hour, Schedule }
@@ -47,27 +48,15 @@ pub view ApplianceForm(
         "Name" <input name="name" value={appliance.name} maxlength="60" autocomplete="off"/>
       </label>
       <div class="fields">
-        <div>
-          <label>
-            "Running watts"
-            <input name="watts" inputmode="numeric" value={appliance.watts}/>
-            <small>"On its label, or volts × amps."</small>
-          </label>
-        </div>
-        <div>
-          <label>
-            "Starting watts"
-            <input name="starting_watts" inputmode="numeric" value={appliance.starting_watts}/>
-            <small>"For a motor, volts × LRA. Otherwise leave it blank."</small>
-          </label>
-        </div>
-        <div>
-          <label>
-            "Minutes an hour"
-            <input name="minutes" inputmode="numeric" value={appliance.minutes}/>
-            <small>"How long it really runs in each of its hours."</small>
-          </label>
-        </div>
+        <Field label="Running watts" hint="On its label, or volts × amps.">
+          <input name="watts" inputmode="numeric" value={appliance.watts}/>
+        </Field>
+        <Field label="Starting watts" hint="For a motor, volts × LRA. Otherwise leave it blank.">
+          <input name="starting_watts" inputmode="numeric" value={appliance.starting_watts}/>
+        </Field>
+        <Field label="Minutes an hour" hint="How long it really runs in each of its hours.">
+          <input name="minutes" inputmode="numeric" value={appliance.minutes}/>
+        </Field>
       </div>
       <fieldset>
         <legend>"Hours when it’s on"</legend>

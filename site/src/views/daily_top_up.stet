@@ -2,7 +2,7 @@
 import calls
 import icons { Icon }
 import widgets/dialog
-import ./equipment_form { from_kilo }
+import ./field { Field }
 import ../words
 import ../rules/schedule { Hour }
 import ../rules/top_up { Amount, TopUp }
@@ -18,7 +18,7 @@ fn read_amount(typed: Str) -> Amount? {
   text = typed.trim()
   if text.cut(',').1?.size == 3 { return none }
   kilowatt_hours = try text.replace(",", ".").to_float()
-  if 0.1 <= kilowatt_hours <= 100.0 { from_kilo(kilowatt_hours) } else { none }
+  if 0.1 <= kilowatt_hours <= 100.0 { words.from_kilo(kilowatt_hours) } else { none }
 }
 
 const usual_hour = 8
@@ -62,26 +62,18 @@ view TopUpForm(on.close) {
         <p>"What you can put into the battery each day, from a generator or your car."</p>
       </hgroup>
       <div class="fields pairs">
-        <div>
-          <label>
-            "Amount (kWh)"
-            <input
-              name="amount"
-              inputmode="decimal"
-              value={@shown.map(it => words.kilo(it.amount)) else ""}
-            />
-            <small>"From 0.1 to 100. What a full battery can’t take is lost."</small>
-          </label>
-        </div>
-        <div>
-          <label>
-            "Hour"
-            <select name="hour" value={@shown?.hour else usual_hour}>
-              for hour in 0..24 { <option value={hour}>{words.clock(hour)}</option> }
-            </select>
-            <small>"It all counts as this hour begins."</small>
-          </label>
-        </div>
+        <Field label="Amount (kWh)" hint="From 0.1 to 100. What a full battery can’t take is lost.">
+          <input
+            name="amount"
+            inputmode="decimal"
+            value={@shown.map(it => words.kilo(it.amount)) else ""}
+          />
+        </Field>
+        <Field label="Hour" hint="It all counts as this hour begins.">
+          <select name="hour" value={@shown?.hour else usual_hour}>
+            for hour in 0..24 { <option value={hour}>{words.clock(hour)}</option> }
+          </select>
+        </Field>
       </div>
       <footer>
         if @shown is not none {

@@ -1,6 +1,7 @@
 // The dialog for the figures on the system's data sheet.
 import calls
 import widgets/dialog
+import ./field { Field }
 import ../words
 import ../rules/equipment { Equipment, Inverter, Percent }
 import ../rules/presets { Preset }
@@ -21,10 +22,6 @@ data Entry {
   loss_percent: Percent,
 }
 
-pub fn from_kilo(amount: F64) -> Int {
-  (amount * 1000.0).round().to_int() else panic("the form limits it")
-}
-
 pub view EquipmentForm(on.close) {
   var picked: Preset? = none
   live shown = @picked?.apply_to(home.equipment) else home.equipment
@@ -41,8 +38,8 @@ pub view EquipmentForm(on.close) {
     inverter = Inverter { running_limit, surge_limit, standby, loss_percent }
     entered = Equipment {
       ..home.equipment,
-      capacity: from_kilo(capacity),
-      panels: from_kilo(panels),
+      capacity: words.from_kilo(capacity),
+      panels: words.from_kilo(panels),
       inverter,
     }
 
@@ -84,49 +81,23 @@ view Fields(equipment: Equipment) {
   inverter = equipment.inverter
 
   <div class="fields pairs">
-    <Field
-      name="capacity"
-      label="Battery (kWh)"
-      text={words.kilo(equipment.capacity)}
-      hint="Its usable capacity."
-    />
-    <Field
-      name="panels"
-      label="Solar panels (kW)"
-      text={words.kilo(equipment.panels)}
-      hint="Enter 0 if they stop when the grid does."
-    />
-    <Field
-      name="running_limit"
-      label="Running limit (W)"
-      text="{inverter.running_limit}"
-      hint="The inverter’s continuous output."
-    />
-    <Field
-      name="surge_limit"
-      label="Surge limit (W)"
-      text="{inverter.surge_limit}"
-      hint="Its peak output, for a few seconds."
-    />
-    <Field
-      name="standby"
-      label="Standby (W)"
-      text="{inverter.standby}"
-      hint="What it draws just by being on."
-    />
-    <Field
-      name="loss_percent"
-      label="Losses (%)"
-      text="{inverter.loss_percent}"
-      hint="Added to what the appliances use."
-    />
-  </div>
-}
-
-view Field(name: HtmlName, label: Str, text: Str, hint: Str) {
-  <div>
-    <label>
-      {label} <input name={name} inputmode="decimal" value={text}/> <small>{hint}</small>
-    </label>
+    <Field label="Battery (kWh)" hint="Its usable capacity.">
+      <input name="capacity" inputmode="decimal" value={words.kilo(equipment.capacity)}/>
+    </Field>
+    <Field label="Solar panels (kW)" hint="Enter 0 if they stop when the grid does.">
+      <input name="panels" inputmode="decimal" value={words.kilo(equipment.panels)}/>
+    </Field>
+    <Field label="Running limit (W)" hint="The inverter’s continuous output.">
+      <input name="running_limit" inputmode="decimal" value="{inverter.running_limit}"/>
+    </Field>
+    <Field label="Surge limit (W)" hint="Its peak output, for a few seconds.">
+      <input name="surge_limit" inputmode="decimal" value="{inverter.surge_limit}"/>
+    </Field>
+    <Field label="Standby (W)" hint="What it draws just by being on.">
+      <input name="standby" inputmode="decimal" value="{inverter.standby}"/>
+    </Field>
+    <Field label="Losses (%)" hint="Added to what the appliances use.">
+      <input name="loss_percent" inputmode="decimal" value="{inverter.loss_percent}"/>
+    </Field>
   </div>
 }
