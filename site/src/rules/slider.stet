@@ -1,4 +1,5 @@
 // The percentages that she sets with a slider.
+import ./equipment { Equipment }
 import ./plan { Supply, max_margin }
 
 pub table Slider | label: Str               | highest: Int {
@@ -15,10 +16,13 @@ pub fn Slider.percent_in(self, supply: Supply) -> Int {
   }
 }
 
-pub fn Slider.set(self, edit supply: Supply, percent: Int) {
+// This builds a new record. The page calls it for a live value, and editing one in place there
+// makes the advice slower to work out.
+pub fn Slider.apply_to(self, supply: Supply, percent: Int) -> Supply {
+  equipment = supply.equipment
   match self {
-    :charge => supply.equipment.charge_percent = percent
-    :reserve => supply.equipment.reserve_percent = percent
-    :margin => supply.margin_percent = percent
+    :charge => Supply { ..supply, equipment: Equipment { ..equipment, charge_percent: percent } }
+    :reserve => Supply { ..supply, equipment: Equipment { ..equipment, reserve_percent: percent } }
+    :margin => Supply { ..supply, margin_percent: percent }
   }
 }

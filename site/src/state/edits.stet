@@ -63,12 +63,12 @@ pub fn update_top_up(shown: TopUp?, entered: TopUp) {
 pub fn remove_top_up() { saving.change(plan => plan.supply.top_up = none) }
 
 pub fn set_slider(slider: Slider, percent: Int) {
-  saving.change(plan => slider.set(edit plan.supply, percent))
+  saving.change(plan => plan.supply = slider.apply_to(plan.supply, percent))
 }
 
 // The moves of one drag are one step for Undo.
 pub fn drag_slider(slider: Slider, percent: Int) {
-  saving.change_in_open_step(plan => slider.set(edit plan.supply, percent))
+  saving.change_in_open_step(plan => plan.supply = slider.apply_to(plan.supply, percent))
 }
 
 pub fn set_motor_starts(starts: MotorStarts) { saving.change(plan => plan.supply.starts = starts) }

@@ -19,9 +19,9 @@ data Finger {
 
 var fingers = Map<Slider, Finger>()
 
-pub fn with_preview(take saved: Supply) -> Supply {
+pub fn with_preview(saved: Supply) -> Supply {
   for slider, finger in @fingers {
-    if finger.previewed is some(percent) { slider.set(edit saved, percent) }
+    if finger.previewed is some(percent) { return slider.apply_to(saved, percent) }
   }
 
   saved
