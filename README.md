@@ -84,7 +84,9 @@ source of power.
 The advice starts from the essentials, and keeps each other appliance that still fits, in order of rank.
 One fits if the house goes no shorter than with only the essentials on, and nothing unstarred runs in an
 overloaded hour. The list is the rest, least important first. It switches off whole appliances and moves no
-hours, so something small may stay on when something larger and more important can't.
+hours, so something small may stay on when something larger and more important can't. Each step says how
+long the energy lasts with it and the earlier steps done. It "eases an overload" if putting it back would
+leave something unstarred in one. The advice takes no notice of close calls or restarts.
 
 An essential can't be switched off until its star is removed, and medical equipment from the catalog starts
 with a star. Its printed hours are no limit on it, though the estimate counts no others.
@@ -110,8 +112,10 @@ begins with the battery above its reserve. The outage's first hour never counts.
 such hour that isn't flagged as an overload, and in which all that's on would pass the surge limit with
 every motor starting together. Extra hours don't count, since you start those by hand.
 
-Both kinds of warning are given under the headline and in the outcome, each for its own plan, and the
-outcome's are printed. They change no time, total, list or remedy. While a restart's warning is under the
+### Where the two warnings appear
+
+A close call and a restart are warned of under the headline and in the outcome, each for its own plan, and
+the outcome's are printed. The warnings change no other answer. While a restart's warning is under the
 headline, the line below doesn't say that the inverter can start everything. That line is only about the
 plan as it stands, so it may still say so when just the outcome warns. The top bar may say "No overload"
 beside the warning.
@@ -140,8 +144,8 @@ Runs are listed under their days, by start and then by rank, and on a wide scree
 ### Saving and Undo
 
 Each edit is saved at once. Undo takes it back, until the page is reloaded or another tab saves a change.
-Both ways of starting over ask first, and say what will be lost. An appliance whose name is taken gets a
-number, as in "Lights 2".
+Both ways of starting over always ask first, with the focus on Cancel, and say what will be lost. An appliance
+whose name is taken gets a number, as in "Lights 2".
 
 Tabs share the plan, and an edit saves only what you changed. If two tabs change the same figure or hour, the
 later save wins. If one stars an appliance, the other's switch for it does nothing. If one removes an
@@ -201,8 +205,7 @@ forecast's, so a burst or an overload can still cut the power sooner.
   appliances that are on, and its watts add up from theirs. (power)
 - **An essential is never on the list,** or picked to move out of an overload. (advice, remedies)
 - **The list follows the ranking, and has nothing needless.** It's empty for a plan that lasts and doesn't
-  overload. Each step has the right time, and "eases an overload" exactly if putting it back would leave
-  something unstarred in one. (advice)
+  overload. Each step's time, and whether it eases an overload, follow the rule above. (advice)
 - **"At best" is the best.** With the list followed, the power lasts to the same minute as with only the
   essentials on, and the same hours are overloaded. No other choice of unstarred appliances lasts longer or
   goes less short. A change to the battery is suggested exactly when it gains a minute. (advice, remedies)
@@ -210,8 +213,8 @@ forecast's, so a burst or an overload can still cut the power sooner.
   (close_call, restart)
 - **Extra hours do no harm, if all goes as planned.** They're only for what's off, and never overload the
   inverter, make an hour go shorter or add a close call. An hour that's tried is given exactly if it passes
-  both tests. The runs are just those hours, in order, and each gauge figure is just enough. Following the
-  list doesn't change them. (extra_hours)
+  both tests, and still passes them once all are given. The runs are just those hours, in order, and each
+  gauge figure is just enough. Following the list doesn't change them. (extra_hours)
 - **Editing an appliance changes no other, and no star or switch.** No two share an id when a plan is opened,
   and a new one never gets an id that's in use. (plan)
 
@@ -230,7 +233,7 @@ These are proved of the page's handlers, and rest on Stet's experimental model o
 - No sentence suggests cutting back an essential, or a change to the battery that gains nothing. That test
   reads 80 houses, and knows advice by a list of words.
 - The right extra hours are tried, in the right order, and moved to the right place. They're compared with a
-  slow model for 600 houses, half of them with a top-up.
+  slow model for 600 houses, half of them with a top-up. The margin changes nothing else.
 - Saving, Undo and two tabs follow the rules above, and older plans still open. An id never comes to mean
   another appliance.
 - Sliding, scrolling and zooming follow the rules above, in Chromium's emulation of a phone. A gliding page
